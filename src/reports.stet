@@ -1,0 +1,17 @@
+// A violation report, as a front server forwards it.
+import ./sources { Kind, Source }
+
+// A page type, such as `booking`. It's never a page's address.
+pub type Page = Text where is_label(it)
+
+// An opaque tag that a front server gives to all the reports of one browser.
+pub type Browser = Text where is_label(it)
+
+pub data Report { browser: Browser, page: Page, kind: Kind, source: Source }
+
+const max_label_size = 64
+
+fn is_label(text: Str) -> Bool {
+  1 <= text.size <= max_label_size
+    and text.bytes.all(c => c is 'a'..='z' | 'A'..='Z' | '0'..='9' | '-' | '_' | '.')
+}
