@@ -1,10 +1,37 @@
 // These tests run the real main on a simulated network, disk and clock.
-import server/scenarios { count_writes_containing, power_loss, stored_rows, write_bytes }
+import server/scenarios {
+  close, count_writes_containing, power_loss, start, stored_rows, write_bytes,
+}
 
 with scenarios
 
+const fronts: List<Text> = ["east", "west", "north"]
+
+fn token_of(name: Str) -> Text { "{name}-0123456789abcdef" }
+
+// Starts the server, and signs in a connection for each front and one called "developer".
 fn with_server(scenario: fn()) {
-  scenarios.run(main, settings: ["--listen", "127.0.0.1:8090"], scenario)
+  settings: List<Text> = [
+    "--listen",
+    "127.0.0.1:8090",
+    "FRONT_TOKENS={fronts.map(front => "{front}:{token_of(front)}").join(",")}",
+    "DEVELOPER_TOKENS=dana:{token_of("dana")}",
+  ]
+  scenarios.run(main, settings: settings.map(setting => setting[..]), () => {
+    sign_in()
+    scenario()
+  })
+}
+
+fn sign_in() {
+  for front in fronts { expect send(front, "FRONT {token_of(front)}") == "OK" }
+  expect send("developer", "DEVELOPER {token_of("dana")}") == "OK"
+}
+
+// Replaces the connections that a restart has ended.
+fn reconnect() {
+  for connection in fronts + ["developer"] { close(connection) }
+  sign_in()
 }
 
 // Sends lines on the named connection, which stays open. Returns the reply, which is empty if there
@@ -13,11 +40,21 @@ fn send(connection: Str, request: Str) -> Text {
   write_bytes(connection, "{request}\n", 10s).bytes().utf8_lossy().trim_end()
 }
 
+// Returns the lines of a developer's answer, after its "OK n".
+fn ask(query: Str) -> List<Text> {
+  reply = send("developer", query)
+  lines = reply.lines()
+  expect lines[0] == "OK {lines.size - 1}"
+  lines[1..].map(line => "{line}")
+}
+
 test "a confirmed report survives a power failure" {
   with_server(() => {
     expect send("east", "REPORT b1 home font https://fonts.example") == "OK"
     power_loss()
-    expect stored_rows("reports").size == 1
+    start([])
+    reconnect()
+    expect ask("STATUS") == ["2027-03-01 east reports=1 rows=1"]
   })
 }
 
@@ -57,5 +94,44 @@ test "a line that's too long closes the connection" {
   with_server(() => {
     reply = write_bytes("east", "REPORT b1 home font data:{"a".repeat(16_384)}\n", 1s)
     expect reply.bytes() == "ERR long\n" and reply.is_closed()
+  })
+}
+
+test "the status counts each front's reports and rows" {
+  with_server(() => {
+    expect ask("STATUS").is_empty()
+    for source in ["https://a.example", "https://A.example/x.js", "https://b.example"] {
+      expect send("west", "REPORT b1 home script {source}") == "OK"
+    }
+
+    expect send("east", "REPORT b1 home script https://a.example") == "OK"
+    expect ask("STATUS") == ["2027-03-01 east reports=1 rows=1", "2027-03-01 west reports=3 rows=2"]
+  })
+}
+
+test "nothing is done for a client without the right token" {
+  with_server(() => {
+    for first_line in [
+      "STATUS",
+      "REPORT b1 home font data",
+      "FRONT",
+      "FRONT {token_of("south")}",
+      "FRONT {token_of("dana")}",
+      "DEVELOPER {token_of("east")}",
+    ] {
+      reply = write_bytes("stranger", "{first_line}\nREPORT b1 home font data\nSTATUS\n", 1s)
+      expect reply.bytes() == "ERR denied\n" and reply.is_closed()
+      close("stranger")
+    }
+
+    expect ask("STATUS").is_empty()
+  })
+}
+
+test "a front can't read, and a developer can't report" {
+  with_server(() => {
+    expect send("east", "STATUS") == "ERR unknown"
+    expect send("developer", "REPORT b1 home font data") == "ERR unknown"
+    expect stored_rows("reports").is_empty()
   })
 }

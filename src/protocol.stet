@@ -1,28 +1,43 @@
-// Parses a line into a request.
+// Parses the lines that follow a sign-in.
 import ./reports { Browser, Page, Report }
 import ./sources { Kind }
 
-pub type Request = report(Report)
+// What a developer can ask.
+pub type Query = status
 
 // Why a request was rejected. The client gets "ERR" and the case's name.
-pub type Rejection =
-  | unknown  // There's no such command.
-  | args     // It has the wrong number of arguments.
-  | browser  // The browser tag is malformed.
-  | page     // The page type is malformed.
-  | kind     // The kind isn't script, font or image.
-  | source   // The source is malformed.
+pub table Rejection | closes_connection: Bool {
+  denied            | true   // The first line isn't a sign-in with a valid token.
+  busy              | true   // The server can't take this client now.
+  down              | true   // A report couldn't be saved.
+  long              | true   // The line is too long.
+  unknown           | true   // This client has no such command, and may speak another protocol.
+  args              | false  // The command has the wrong number of arguments.
+  browser           | false  // The browser tag is malformed.
+  page              | false  // The page type is malformed.
+  kind              | false  // The kind isn't script, font or image.
+  source            | false  // The source is malformed.
+}
 
-pub fn parse(line: [u8]) -> Request {
-  text = line.utf8_lossy()
-  match text.words().list()[..] {
-    ["REPORT", browser, page, kind, source] => :report(Report {
+pub fn Rejection.reply(self) -> Text { "ERR {@name}\n" }
+
+pub fn parse_report(line: Str) -> Report {
+  match line.words().list()[..] {
+    ["REPORT", browser, page, kind, source] => Report {
       browser: Browser.of(browser) else fail Rejection.browser,
       page: Page.of(page) else fail Rejection.page,
       kind: Kind.from_name(kind) else fail Rejection.kind,
       source: sources.parse(source) else fail Rejection.source,
-    })
+    }
     ["REPORT", ..] => fail Rejection.args
+    else => fail Rejection.unknown
+  }
+}
+
+pub fn parse_query(line: Str) -> Query {
+  match line.words().list()[..] {
+    ["STATUS"] => :status
+    ["STATUS", ..] => fail Rejection.args
     else => fail Rejection.unknown
   }
 }

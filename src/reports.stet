@@ -1,6 +1,9 @@
 // A violation report, as a front server forwards it.
 import ./sources { Kind, Source }
 
+// The name of a front server, which its token proves.
+pub type Front = Text where is_label(it)
+
 // A page type, such as `booking`. It's never a page's address.
 pub type Page = Text where is_label(it)
 

@@ -1,10 +1,13 @@
 // Handles one connection. A report is confirmed only once it's safely on disk.
-import error
+import cores
 import net
 import time
 import server/listener
 import server/rules
-import ./protocol { Rejection }
+import ./access { Access, Client }
+import ./protocol { Query, Rejection }
+import ./queries
+import ./reports { Front, Report }
 import ./state { database }
 
 // Enough for a long policy.
@@ -17,37 +20,58 @@ pub const options: listener.Options = listener.Options {
   files_per_connection: 0,
 }
 
-pub fn handle_connection(edit connection: listener.Connection) {
-  loop {
-    connection.mark_idle()  // A shutdown doesn't wait for a connection that is between requests.
-    line = connection.read_line(max_line_size)
-    respond(line) catch e {
-      match e {
-        // The client may be speaking another protocol, so its later lines mustn't run as commands.
-        Rejection(:unknown) => return connection.send("ERR unknown\n")
-        Rejection(reason) => connection.send("ERR {reason.name}\n")
-        error.Error(failure) => {
-          Log.line("can't save a report: {failure}")
-          return connection.send("ERR down\n")
-        }
-      }
+pub fn handle_connection(edit connection: listener.Connection, access: Access) {
+  first_line = next_line(edit connection)
+  client = access.sign_in(connection.socket, first_line) catch rejection {
+    return connection.send(rejection.reply())
+  }
 
-      continue
+  connection.send("OK\n")
+  loop {
+    line = next_line(edit connection)
+    reply = respond(client, line) catch rejection {
+      if rejection.closes_connection { return connection.send(rejection.reply()) }
+      rejection.reply()
     }
 
-    connection.send("OK\n")
+    connection.send(reply)
   }
 }
 
-fn respond(line: [u8]) {
-  :report(report) = protocol.parse(line)
-  database.change(rules.no_caller(), (state, tx) => state.add(time.date(tx.now), report))
+fn next_line(edit connection: listener.Connection) -> Text {
+  connection.mark_idle()  // A shutdown doesn't wait for a connection that is between requests.
+  connection.read_line(max_line_size).utf8_lossy()
+}
+
+fn respond(client: Client, line: Str) -> Text {
+  match client {
+    :front(front) => save(front, protocol.parse_report(line))
+    :developer => answer(protocol.parse_query(line))
+  }
+}
+
+fn save(front: Front, report: Report) -> Text {
+  database.change(
+    rules.no_caller(),
+    (state, tx) => state.add(time.date(tx.now), front, report),
+  ) catch failure {
+    Log.line("can't save a report: {failure}")
+    fail Rejection.down
+  }
+
+  "OK\n"
+}
+
+// A query reads every retained report, so it works on a snapshot while other clients are served.
+fn answer(query: Query) -> Text {
+  snapshot = database.state()
+  cores.compute(() => queries.run(snapshot, query)) else fail Rejection.busy
 }
 
 pub fn send_goodbye(socket: net.Conn, reason: listener.EndReason) {
   match reason {
-    :full => _ = Net.write(socket, "ERR busy\n")
-    :too_long => _ = Net.write(socket, "ERR long\n")
+    :full => _ = Net.write(socket, Rejection.busy.reply())
+    :too_long => _ = Net.write(socket, Rejection.long.reply())
     :draining | :idle | :stopped(_) | :closed | :aborted => {}
   }
 }
