@@ -1,30 +1,35 @@
-// collector --listen HOST:PORT [--data DIR]
+// collector --listen HOST:PORT --config FILE [--data DIR]
 //
 // Collects a site's Content Security Policy violation reports. README.md has the protocol.
 // FRONT_TOKENS and DEVELOPER_TOKENS each hold `name:token` pairs, separated by commas.
 import cli
 import net
+import settings
 import system
 import tasks
 import server/listener
 import server/saved_state
 import ./access { Access }
+import ./expiry
+import ./site { Site }
 import ./state { database }
 import ./talk
 
 data Options is cli.Cli {
   listen: net.Address,  // where front servers and developers connect
+  config: cli.File,     // the owner's settings, in JSON
   data: cli.File?,      // the folder that holds the reports (data by default)
 }
 
-fn run_listener(address: net.Address, tokens: Access) {
+fn run_listener(address: net.Address, tokens: Access, site: Site) {
   has_listened = listener.serve(
     address.host,
     address.port,
     talk.options,
     port => Console.line("listening on {address.line_with_port(port)}"),
-    connection => talk.handle_connection(edit connection, tokens),
+    connection => talk.handle_connection(edit connection, tokens, site),
     talk.send_goodbye,
+    background: () => expiry.run(site.retention),
   )
   if not has_listened { tasks.quit(1) }
 }
@@ -34,9 +39,10 @@ fn run_listener(address: net.Address, tokens: Access) {
 fn main() {
   system.private_file_modes()  // so that this machine's other users can't read the reports
   options = cli.read<Options>("collector")
+  site = settings.json_file<Site>(options.config.path())
   tokens = access.from_env()
   data: Path = options.data?.path() else "data"
   with saved_state.Store = database.open_in(data) {
-    database.upkeep().run(() => run_listener(options.listen, tokens))
+    database.upkeep().run(() => run_listener(options.listen, tokens, site))
   }
 }

@@ -1,6 +1,6 @@
 // These tests run the real main on a simulated network, disk and clock.
 import server/scenarios {
-  close, count_writes_containing, power_loss, start, stored_rows, write_bytes,
+  close, count_writes_containing, move_clock, power_loss, start, stored_rows, wait, write_bytes,
 }
 
 with scenarios
@@ -10,17 +10,26 @@ const fronts: List<Text> = ["east", "west", "north"]
 fn token_of(name: Str) -> Text { "{name}-0123456789abcdef" }
 
 // Starts the server, and signs in a connection for each front and one called "developer".
-fn with_server(scenario: fn()) {
+fn with_server(scenario: fn()) { with_config("\{}", scenario) }
+
+fn with_config(config: Str, scenario: fn()) {
   settings: List<Text> = [
     "--listen",
     "127.0.0.1:8090",
+    "--config",
+    "site.json",
     "FRONT_TOKENS={fronts.map(front => "{front}:{token_of(front)}").join(",")}",
     "DEVELOPER_TOKENS=dana:{token_of("dana")}",
   ]
-  scenarios.run(main, settings: settings.map(setting => setting[..]), () => {
-    sign_in()
-    scenario()
-  })
+  scenarios.run(
+    main,
+    settings: settings.map(setting => setting[..]),
+    files: [("site.json", config)],
+    () => {
+      sign_in()
+      scenario()
+    },
+  )
 }
 
 fn sign_in() {
@@ -133,5 +142,45 @@ test "a front can't read, and a developer can't report" {
     expect send("east", "STATUS") == "ERR unknown"
     expect send("developer", "REPORT b1 home font data") == "ERR unknown"
     expect stored_rows("reports").is_empty()
+  })
+}
+
+test "a sender that has used up its quota is refused until tomorrow, and others aren't" {
+  with_config(`{"retention": {"rows_per_front": 3, "rows_per_browser": 2}}`, () => {
+    for (front, browser, page, reply) in [
+      ("east", "b1", "home", "OK"),
+      ("east", "b1", "booking", "OK"),
+      ("east", "b1", "results", "ERR quota"),
+      ("east", "b10", "home", "OK"),
+      ("east", "b2", "home", "ERR quota"),
+      ("east", "b1", "home", "OK"),  // A repeat needs no new row.
+      ("west", "b2", "home", "OK"),
+    ] {
+      expect send(front, "REPORT {browser} {page} image data") == reply
+    }
+
+    move_clock(24h)
+    expect send("east", "REPORT b1 results image data") == "OK"
+    expect ask("STATUS") == [
+      "2027-03-01 east reports=4 rows=3",
+      "2027-03-01 west reports=1 rows=1",
+      "2027-03-02 east reports=1 rows=1",
+    ]
+  })
+}
+
+test "reports are removed when their retention ends, and not before" {
+  with_config(`{"retention": {"days": 2}}`, () => {
+    expect send("east", "REPORT b1 home image data") == "OK"
+    move_clock(24h)
+    expect send("east", "REPORT b2 home image data") == "OK"
+    move_clock(14h + 50m)  // It's now ten minutes to midnight.
+    wait(2m)
+    expect ask("STATUS").size == 2
+
+    move_clock(10m)
+    wait(2m)
+    expect ask("STATUS") == ["2027-03-02 east reports=1 rows=1"]
+    expect stored_rows("reports").size == 1
   })
 }

@@ -17,6 +17,7 @@ pub table Rejection | closes_connection: Bool {
   page              | false  // The page type is malformed.
   kind              | false  // The kind isn't script, font or image.
   source            | false  // The source is malformed.
+  quota             | false  // The front or the browser has used up its rows for today.
 }
 
 pub fn Rejection.reply(self) -> Text { "ERR {@name}\n" }

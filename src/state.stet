@@ -3,6 +3,9 @@ import time
 import server/saved_state
 import server/store
 import ./reports { Browser, Front, Page, Report }
+import ./site { Retention }
+
+const rows_per_removal = 5_000
 
 // The day (in UTC), the front, the browser, the page type, the kind's name and the source.
 type Key = (time.Date, Front, Browser, Page, Text, Text)
@@ -19,9 +22,37 @@ pub State is saved_state.Stored {
   fn rules(_before: State, _after: State, edit _tx: saved_state.Tx) {}
 }
 
-pub fn State.add(edit self, today: time.Date, front: Front, report: Report) {
+// Returns false if the report needs a new row, and its front or its browser has used up today's.
+pub fn State.add(
+  edit self,
+  today: time.Date,
+  front: Front,
+  report: Report,
+  retention: Retention,
+) -> Bool {
   key: Key = (today, front, report.browser, report.page, report.kind.name, "{report.source}")
-  @reports.put(key, Repeats { count: (@reports.get(key)?.count else 0) + 1 })
+  if @reports.update(key, repeats => { repeats.count += 1 }) { return true }
+  if @reports.count_under((today, front)) >= retention.rows_per_front
+      or @reports.count_under((today, front, report.browser)) >= retention.rows_per_browser {
+    return false
+  }
+
+  @reports.insert(key, Repeats { count: 1 })
+  true
+}
+
+// The earliest day whose reports are still retained.
+fn first_day(today: time.Date, retention: Retention) -> time.Date {
+  // A retention that reaches back past the start of the calendar keeps everything.
+  today.plus_days(1 - retention.days) else time.Date { year: 0, month: 1, day: 1 }
+}
+
+pub fn State.has_expired(self, today: time.Date, retention: Retention) -> Bool {
+  @reports.all().before(first_day(today, retention)).limit(1).count() > 0
+}
+
+pub fn State.remove_expired_batch(edit self, today: time.Date, retention: Retention) {
+  _ = @reports.remove_range(:before(first_day(today, retention)), rows_per_removal)
 }
 
 // What one front server sent on one day.

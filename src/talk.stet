@@ -8,6 +8,7 @@ import ./access { Access, Client }
 import ./protocol { Query, Rejection }
 import ./queries
 import ./reports { Front, Report }
+import ./site { Site }
 import ./state { database }
 
 // Enough for a long policy.
@@ -20,7 +21,7 @@ pub const options: listener.Options = listener.Options {
   files_per_connection: 0,
 }
 
-pub fn handle_connection(edit connection: listener.Connection, access: Access) {
+pub fn handle_connection(edit connection: listener.Connection, access: Access, site: Site) {
   first_line = next_line(edit connection)
   client = access.sign_in(connection.socket, first_line) catch rejection {
     return connection.send(rejection.reply())
@@ -29,7 +30,7 @@ pub fn handle_connection(edit connection: listener.Connection, access: Access) {
   connection.send("OK\n")
   loop {
     line = next_line(edit connection)
-    reply = respond(client, line) catch rejection {
+    reply = respond(client, line, site) catch rejection {
       if rejection.closes_connection { return connection.send(rejection.reply()) }
       rejection.reply()
     }
@@ -43,22 +44,23 @@ fn next_line(edit connection: listener.Connection) -> Text {
   connection.read_line(max_line_size).utf8_lossy()
 }
 
-fn respond(client: Client, line: Str) -> Text {
+fn respond(client: Client, line: Str, site: Site) -> Text {
   match client {
-    :front(front) => save(front, protocol.parse_report(line))
+    :front(front) => save(front, protocol.parse_report(line), site)
     :developer => answer(protocol.parse_query(line))
   }
 }
 
-fn save(front: Front, report: Report) -> Text {
-  database.change(
+fn save(front: Front, report: Report, site: Site) -> Text {
+  was_kept = database.change(
     rules.no_caller(),
-    (state, tx) => state.add(time.date(tx.now), front, report),
+    (state, tx) => state.add(time.date(tx.now), front, report, site.retention),
   ) catch failure {
     Log.line("can't save a report: {failure}")
     fail Rejection.down
   }
 
+  if not was_kept { fail Rejection.quota }
   "OK\n"
 }
 

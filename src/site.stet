@@ -1,0 +1,14 @@
+// The owner's settings, which are read from a JSON file at startup.
+import json { Json }
+
+type Positive = Int where it >= 1
+
+// The quotas are for one day (in UTC), and count rows, each of which holds all the repeats of one
+// report. A sender who reaches one is refused, so a flood never pushes out anyone else's reports.
+pub data Retention is Json {
+  days: Positive = 7,  // Today counts as one.
+  rows_per_front: Positive = 50_000,
+  rows_per_browser: Positive = 500,
+}
+
+pub data Site is Json { retention: Retention = Retention {} }
