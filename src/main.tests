@@ -1,6 +1,8 @@
 // These tests run the real main on a simulated network, disk and clock.
+import tasks
 import server/scenarios {
-  close, count_writes_containing, move_clock, power_loss, start, stored_rows, wait, write_bytes,
+  close, count_writes_containing, move_clock, power_loss, set_disk_fault, start, stored_rows, wait,
+  write_bytes,
 }
 
 with scenarios
@@ -182,5 +184,67 @@ test "reports are removed when their retention ends, and not before" {
     wait(2m)
     expect ask("STATUS") == ["2027-03-02 east reports=1 rows=1"]
     expect stored_rows("reports").size == 1
+  })
+}
+
+test "reports that are sent together are each answered, in order" {
+  with_config(`{"retention": {"rows_per_browser": 1}}`, () => {
+    lines: List<Text> = [
+      "REPORT b1 home image data",
+      "REPORT b1 home style data",
+      "REPORT b1 home image blob",
+      "REPORT b2 home image blob",
+      "HELLO",
+      "REPORT b3 home image blob",
+    ]
+    expect send("east", lines.join("\n")) == "OK\nERR kind\nERR quota\nOK\nERR unknown"
+    expect ask("STATUS") == ["2027-03-01 east reports=2 rows=2"]
+  })
+}
+
+test "the reports before a line that's too long are still confirmed" {
+  with_server(() => {
+    expect send("east", "REPORT b1 home image data\n{"a".repeat(20_000)}") == "OK\nERR long"
+  })
+}
+
+test "connections that report at once lose no count, and share their front's quota" {
+  with_config(`{"retention": {"rows_per_front": 2}}`, () => {
+    replies = simulate(
+      only: [],
+      () => tasks.map_index(
+        3,
+        i => send(
+          "east-{i}",
+          "FRONT {token_of("east")}\nREPORT b home image data\nREPORT b{i} home image data",
+        ),
+      ),
+    )
+    expect replies.sorted() == ["OK\nOK\nERR quota", "OK\nOK\nERR quota", "OK\nOK\nOK"]
+    expect ask("STATUS") == ["2027-03-01 east reports=4 rows=2"]
+  })
+}
+
+test "a report that can't be saved isn't confirmed or counted" {
+  with_server(() => {
+    set_disk_fault(:full)
+    expect send("east", "REPORT b1 home image data") == "ERR down"
+    expect ask("STATUS").is_empty()
+
+    set_disk_fault(:ok)
+    expect send("west", "REPORT b1 home image data") == "OK"
+  })
+}
+
+// This runs many times, with a crash, a power loss, a full disk or a failed sync at each step.
+test "whatever fails, a confirmed report is counted exactly once" {
+  with_server(() => {
+    reply = simulate(() => send("east", "REPORT b1 home image data"))
+
+    power_loss()
+    start([])
+    reconnect()
+    status = ask("STATUS")
+    expect status == ["2027-03-01 east reports=1 rows=1"] or (status.is_empty() and reply != "OK")
   })
 }

@@ -4,7 +4,7 @@ import net
 import time
 import server/listener
 import server/rules
-import ./access { Access, Client }
+import ./access { Access }
 import ./protocol { Query, Rejection }
 import ./queries
 import ./reports { Front, Report }
@@ -13,6 +13,7 @@ import ./state { database }
 
 // Enough for a long policy.
 const max_line_size = 16_384
+const max_batch_size = 1_000
 
 pub const options: listener.Options = listener.Options {
   idle_timeout: 5m,
@@ -28,14 +29,9 @@ pub fn handle_connection(edit connection: listener.Connection, access: Access, s
   }
 
   connection.send("OK\n")
-  loop {
-    line = next_line(edit connection)
-    reply = respond(client, line, site) catch rejection {
-      if rejection.closes_connection { return connection.send(rejection.reply()) }
-      rejection.reply()
-    }
-
-    connection.send(reply)
+  match client {
+    :front(front) => serve_front(edit connection, front, site)
+    :developer => serve_developer(edit connection)
   }
 }
 
@@ -44,36 +40,82 @@ fn next_line(edit connection: listener.Connection) -> Text {
   connection.read_line(max_line_size).utf8_lossy()
 }
 
-fn respond(client: Client, line: Str, site: Site) -> Text {
-  match client {
-    :front(front) => save(front, protocol.parse_report(line), site)
-    :developer => answer(protocol.parse_query(line))
-  }
-}
-
-fn save(front: Front, report: Report, site: Site) -> Text {
-  was_kept = database.change(
-    rules.no_caller(),
-    (state, tx) => state.add(time.date(tx.now), front, report, site.retention),
-  ) catch failure {
-    Log.line("can't save a report: {failure}")
-    fail Rejection.down
-  }
-
-  if not was_kept { fail Rejection.quota }
-  "OK\n"
-}
-
-// A query reads every retained report, so it works on a snapshot while other clients are served.
-fn answer(query: Query) -> Text {
-  snapshot = database.state()
-  cores.compute(() => queries.run(snapshot, query)) else fail Rejection.busy
-}
-
 pub fn send_goodbye(socket: net.Conn, reason: listener.EndReason) {
   match reason {
     :full => _ = Net.write(socket, Rejection.busy.reply())
     :too_long => _ = Net.write(socket, Rejection.long.reply())
     :draining | :idle | :stopped(_) | :closed | :aborted => {}
   }
+}
+
+// ## Front servers
+
+// A line from a front server. Once it has been handled, a `:report` is one that was saved.
+type Entry = report(Report) | rejected(Rejection)
+
+fn Entry.closes_connection(self) -> Bool {
+  self is :rejected(rejection) and rejection.closes_connection
+}
+
+fn serve_front(edit connection: listener.Connection, front: Front, site: Site) {
+  loop {
+    batch = read_batch(edit connection)
+    handled = save(batch, front, site) catch failure {
+      Log.line("can't save reports: {failure}")
+      return connection.send(Rejection.down.reply())
+    }
+
+    replies = handled.map(entry => if entry is :rejected(why) { why.reply() } else { "OK\n" })
+    connection.send(replies.join(""))
+    if handled.any(entry => entry.closes_connection()) { return }
+  }
+}
+
+// Waits for one line, and takes those that have already arrived behind it, so that they all share
+// one write to the disk.
+fn read_batch(edit connection: listener.Connection) -> List<Entry> {
+  var batch = List<Entry>()
+  connection.mark_idle()
+  loop {
+    line = connection.read_line(max_line_size).utf8_lossy()
+    entry = Entry.report(protocol.parse_report(line)) catch rejection { Entry.rejected(rejection) }
+    is_last = entry.closes_connection() or not has_whole_line(connection)
+    batch.push(entry)
+    if is_last or batch.size == max_batch_size { return batch }
+  }
+}
+
+fn has_whole_line(connection: listener.Connection) -> Bool {
+  connection.buffered().first_items(max_line_size).has('\n')
+}
+
+fn save(batch: [Entry], front: Front, site: Site) -> List<Entry> {
+  database.change(rules.no_caller(), (state, tx) => {
+    today = time.date(tx.now)
+    batch.map(entry => match entry {
+      :report(report) if not state.add(today, front, report, site.retention) =>
+        Entry.rejected(:quota)
+      else => entry
+    })
+  })
+}
+
+// ## Developers
+
+fn serve_developer(edit connection: listener.Connection) {
+  loop {
+    line = next_line(edit connection)
+    reply = answer(protocol.parse_query(line)) catch rejection {
+      if rejection.closes_connection { return connection.send(rejection.reply()) }
+      rejection.reply()
+    }
+
+    connection.send(reply)
+  }
+}
+
+// A query reads every retained report, so it works on a snapshot while other clients are served.
+fn answer(query: Query) -> Text {
+  snapshot = database.state()
+  cores.compute(() => queries.run(snapshot, query)) else fail Rejection.busy
 }
