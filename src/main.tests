@@ -12,9 +12,12 @@ const fronts: List<Text> = ["east", "west", "north"]
 fn token_of(name: Str) -> Text { "{name}-0123456789abcdef" }
 
 // Starts the server, and signs in a connection for each front and one called "developer".
-fn with_server(scenario: fn()) { with_config("\{}", scenario) }
+fn with_server(scenario: fn()) { with_config("", scenario) }
 
-fn with_config(config: Str, scenario: fn()) {
+// `fields` are added to the smallest configuration that's valid.
+fn with_config(fields: Str, scenario: fn()) {
+  separator = if fields.is_empty() { "" } else { ", " }
+  config = `{"origin": "https://portal.example"` + separator + fields + "}"
   settings: List<Text> = [
     "--listen",
     "127.0.0.1:8090",
@@ -148,7 +151,7 @@ test "a front can't read, and a developer can't report" {
 }
 
 test "a sender that has used up its quota is refused until tomorrow, and others aren't" {
-  with_config(`{"retention": {"rows_per_front": 3, "rows_per_browser": 2}}`, () => {
+  with_config(`"retention": {"rows_per_front": 3, "rows_per_browser": 2}`, () => {
     for (front, browser, page, reply) in [
       ("east", "b1", "home", "OK"),
       ("east", "b1", "booking", "OK"),
@@ -172,7 +175,7 @@ test "a sender that has used up its quota is refused until tomorrow, and others 
 }
 
 test "reports are removed when their retention ends, and not before" {
-  with_config(`{"retention": {"days": 2}}`, () => {
+  with_config(`"retention": {"days": 2}`, () => {
     expect send("east", "REPORT b1 home image data") == "OK"
     move_clock(24h)
     expect send("east", "REPORT b2 home image data") == "OK"
@@ -188,7 +191,7 @@ test "reports are removed when their retention ends, and not before" {
 }
 
 test "reports that are sent together are each answered, in order" {
-  with_config(`{"retention": {"rows_per_browser": 1}}`, () => {
+  with_config(`"retention": {"rows_per_browser": 1}`, () => {
     lines: List<Text> = [
       "REPORT b1 home image data",
       "REPORT b1 home style data",
@@ -209,7 +212,7 @@ test "the reports before a line that's too long are still confirmed" {
 }
 
 test "connections that report at once lose no count, and share their front's quota" {
-  with_config(`{"retention": {"rows_per_front": 2}}`, () => {
+  with_config(`"retention": {"rows_per_front": 2}`, () => {
     replies = simulate(
       only: [],
       () => tasks.map_index(
@@ -246,5 +249,38 @@ test "whatever fails, a confirmed report is counted exactly once" {
     reconnect()
     status = ask("STATUS")
     expect status == ["2027-03-01 east reports=1 rows=1"] or (status.is_empty() and reply != "OK")
+  })
+}
+
+test "a policy is tested against every retained report, including repeats" {
+  with_server(() => {
+    for (front, report) in [
+      ("east", "b1 home script https://portal.example/app.js"),
+      ("east", "b1 home script https://cdn.example"),
+      ("east", "b1 home script https://cdn.example"),
+      ("west", "b1 booking script https://cdn.example"),
+      ("west", "b1 booking image https://cdn.example"),
+      ("west", "b1 booking font data"),
+      ("west", "b2 booking font data"),
+    ] {
+      expect send(front, "REPORT {report}") == "OK"
+    }
+
+    expect ask("TEST default-src 'self'; img-src *") == [
+      "allowed=2 blocked=5",
+      "font data reports=2 browsers=2 pages=1",
+      "script https://cdn.example reports=3 browsers=1 pages=2",
+    ]
+    expect ask("TEST page=home default-src *") == ["allowed=3 blocked=0"]
+    expect ask("TEST page=absent default-src 'none'") == ["allowed=0 blocked=0"]
+  })
+}
+
+test "a query that can't be answered exactly is refused, and the connection stays open" {
+  with_server(() => {
+    expect send("developer", "TEST script-src 'strict-dynamic'") == "ERR policy 'strict-dynamic'"
+    expect send("developer", "TEST page=home") == "ERR args"
+    expect send("developer", "TEST page= default-src *") == "ERR page"
+    expect send("developer", "STATUS now") == "ERR args"
   })
 }

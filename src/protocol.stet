@@ -1,9 +1,10 @@
 // Parses the lines that follow a sign-in.
+import ./policies { Policy }
 import ./reports { Browser, Page, Report }
 import ./sources { Kind }
 
-// What a developer can ask.
-pub type Query = status
+// What a developer can ask. With no page, a query is about the whole site.
+pub type Query = status | test(Page?, Policy)
 
 // Why a request was rejected. The client gets "ERR" and the case's name.
 pub table Rejection | closes_connection: Bool {
@@ -36,9 +37,21 @@ pub fn parse_report(line: Str) -> Report {
 }
 
 pub fn parse_query(line: Str) -> Query {
-  match line.words().list()[..] {
-    ["STATUS"] => :status
-    ["STATUS", ..] => fail Rejection.args
+  words = line.words().list()
+  command = words.first() else fail Rejection.unknown
+  match command {
+    "STATUS" => if words.size == 1 { :status } else { fail Rejection.args }
+    "TEST" => {
+      (page, policy) = split_page(words[1..])
+      if policy.is_empty() { fail Rejection.args }
+      :test(page, policies.parse(policy.join(" ")))
+    }
     else => fail Rejection.unknown
   }
+}
+
+// Takes an optional `page=NAME` off the front of a query's arguments.
+fn split_page(words: [Str]) -> (Page?, [Str]) {
+  name = words.first()?.strip_prefix("page=") else return (none, words)
+  (Page.of(name) else fail Rejection.page, words[1..])
 }

@@ -12,6 +12,9 @@ pub type Browser = Text where is_label(it)
 
 pub data Report { browser: Browser, page: Page, kind: Kind, source: Source }
 
+// A report that a front server sent `count` times on one day.
+pub data Retained { front: Front, report: Report, count: Int } where count >= 1
+
 const max_label_size = 64
 
 fn is_label(text: Str) -> Bool {

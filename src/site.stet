@@ -1,5 +1,6 @@
 // The owner's settings, which are read from a JSON file at startup.
 import json { Json }
+import ./sources { Origin }
 
 type Positive = Int where it >= 1
 
@@ -11,4 +12,7 @@ pub data Retention is Json {
   rows_per_browser: Positive = 500,
 }
 
-pub data Site is Json { retention: Retention = Retention {} }
+pub data Site is Json {
+  origin: Origin,  // What 'self' means in a policy.
+  retention: Retention = Retention {},
+} where origin.protocol is :https, "the origin must be on HTTPS"

@@ -83,6 +83,14 @@ pub Origin is Shown {
   }
 }
 
+pub Origin is FromText {
+  misfit = "must be an origin, such as https://portal.example"
+
+  fn read(text: Str) -> Origin? {
+    if parse(text) is some(:origin(origin)) { origin } else { none }
+  }
+}
+
 // Each source has one spelling, which `parse` reads back.
 pub Source is Shown {
   fn text(self) -> Text {

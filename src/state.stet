@@ -2,8 +2,9 @@
 import time
 import server/saved_state
 import server/store
-import ./reports { Browser, Front, Page, Report }
+import ./reports { Browser, Front, Page, Report, Retained }
 import ./site { Retention }
+import ./sources { Kind }
 
 const rows_per_removal = 5_000
 
@@ -39,6 +40,20 @@ pub fn State.add(
 
   @reports.insert(key, Repeats { count: 1 })
   true
+}
+
+pub fn State.retained(self) -> List<Retained> {
+  @reports.all().map(row => {
+    (_, front, browser, page, kind, source) = row.key()
+    report = Report {
+      browser,
+      page,
+      kind: Kind.from_name(kind) else panic("a stored kind is a Kind's name"),
+      source: sources.parse(source) else panic("a stored source reads back"),
+    }
+
+    Retained { front, report, count: row.value().count }
+  })
 }
 
 // The earliest day whose reports are still retained.

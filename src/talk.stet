@@ -4,7 +4,9 @@ import net
 import time
 import server/listener
 import server/rules
+import server/slots
 import ./access { Access }
+import ./policies { Untestable }
 import ./protocol { Query, Rejection }
 import ./queries
 import ./reports { Front, Report }
@@ -31,7 +33,7 @@ pub fn handle_connection(edit connection: listener.Connection, access: Access, s
   connection.send("OK\n")
   match client {
     :front(front) => serve_front(edit connection, front, site)
-    :developer => serve_developer(edit connection)
+    :developer => serve_developer(edit connection, site)
   }
 }
 
@@ -102,20 +104,28 @@ fn save(batch: [Entry], front: Front, site: Site) -> List<Entry> {
 
 // ## Developers
 
-fn serve_developer(edit connection: listener.Connection) {
+fn serve_developer(edit connection: listener.Connection, site: Site) {
   loop {
     line = next_line(edit connection)
-    reply = answer(protocol.parse_query(line)) catch rejection {
-      if rejection.closes_connection { return connection.send(rejection.reply()) }
-      rejection.reply()
+    reply = answer(protocol.parse_query(line), site) catch e {
+      match e {
+        Rejection(why) if why.closes_connection => return connection.send(why.reply())
+        Rejection(why) => why.reply()
+        Untestable(refusal) => "ERR policy {refusal.word}\n"
+      }
     }
 
     connection.send(reply)
   }
 }
 
-// A query reads every retained report, so it works on a snapshot while other clients are served.
-fn answer(query: Query) -> Text {
-  snapshot = database.state()
-  cores.compute(() => queries.run(snapshot, query)) else fail Rejection.busy
+// A query works on a snapshot while other clients are served. It copies every retained report, so
+// only one runs at a time.
+fn answer(query: Query, site: Site) -> Text {
+  reply = slots.run_when_free("queries", () => 1, 1m, () => {
+    snapshot = database.state()
+    cores.compute(() => queries.run(snapshot, query, site)) else fail Rejection.busy
+  })
+
+  reply else fail Rejection.busy
 }
