@@ -3,6 +3,14 @@ import json { Json }
 import ./sources { Origin }
 
 type Positive = Int where it >= 1
+type Several = Int where it >= 2
+type Percent = Int where 1 <= it <= 100
+
+// The evidence that a source needs. No setting lets one browser be enough.
+pub data Bar is Json {
+  browsers: Several = 20,  // How many have to report it on one page, through one front.
+  percent: Percent = 10,   // What share that has to be of the browsers which that front saw there.
+}
 
 // The quotas are for one day (in UTC), and count rows, each of which holds all the repeats of one
 // report. A sender who reaches one is refused, so a flood never pushes out anyone else's reports.

@@ -1,0 +1,47 @@
+import ./traffic
+
+fn visits(first: Int, last: Int, pages: Str) -> List<Retained> {
+  traffic.visits("east", first, last, pages)
+}
+
+fn seen(first: Int, last: Int, pages: Str) -> List<Retained> {
+  traffic.seen("east", first, last, pages, "https://cdn.example")
+}
+
+// The default bar is 20 browsers and 10 percent.
+fn pages_in_need(others: List<Retained>, sightings: List<Retained>) -> List<Page> {
+  Audience.of(others + sightings).pages_in_need(sightings, Bar {}).keys()
+}
+
+test "a page needs a source that enough browsers report" {
+  expect pages_in_need([], seen(1, 20, "map")) == ["map"]
+  expect pages_in_need([], seen(1, 19, "map")).is_empty()
+  expect pages_in_need([], []).is_empty()
+}
+
+test "they have to be a large enough share of the page's browsers" {
+  expect pages_in_need(visits(1, 200, "map"), seen(1, 20, "map")) == ["map"]
+  expect pages_in_need(visits(1, 201, "map"), seen(1, 20, "map")).is_empty()
+}
+
+test "browsers on different pages don't add up, and nor do repeats" {
+  expect pages_in_need([], seen(1, 19, "map") + seen(20, 38, "home")).is_empty()
+  expect pages_in_need([], seen(1, 19, "map") + seen(1, 19, "map")).is_empty()
+}
+
+test "a source on every page is needed if many browsers have it" {
+  expect pages_in_need(visits(1, 100, "home map"), seen(1, 90, "home map")) == ["home", "map"]
+}
+
+test "an add-on isn't needed even by a quiet page whose visitors all have it" {
+  expect pages_in_need(visits(1, 500, "home"), seen(1, 30, "home staff")).is_empty()
+}
+
+test "quiet pages do need a source that stays behind when their visitors move on" {
+  expect pages_in_need(visits(1, 500, "home"), seen(1, 30, "map clinics")) == ["map", "clinics"]
+}
+
+test "one browser can't make a quiet page's need look like an add-on" {
+  sightings = seen(501, 530, "map") + seen(600, 600, "home map clinics")
+  expect pages_in_need(visits(1, 500, "home"), sightings) == ["map"]
+}
