@@ -24,6 +24,10 @@ pub fn from_env() -> Access {
   Access { fronts, developers }
 }
 
+pub fn Access.front_names(self) -> Set<Front> {
+  Set.of(@fronts.names().map(name => front_named(name)))
+}
+
 // Checks the first line of a connection.
 pub fn Access.sign_in(self, socket: net.Conn, line: Str) -> Client {
   match line.words().list()[..] {

@@ -7,6 +7,7 @@ import net
 import settings
 import system
 import tasks
+import server/config
 import server/listener
 import server/saved_state
 import ./access { Access }
@@ -41,6 +42,10 @@ fn main() {
   options = cli.read<Options>("collector")
   site = settings.json_file<Site>(options.config.path())
   tokens = access.from_env()
+  if tokens.front_names().size < site.bar.fronts {
+    fail config.exit_error(2, "FRONT_TOKENS has to name at least {site.bar.fronts} fronts")
+  }
+
   data: Path = options.data?.path() else "data"
   with saved_state.Store = database.open_in(data) {
     database.upkeep().run(() => run_listener(options.listen, tokens, site))

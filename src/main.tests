@@ -284,3 +284,25 @@ test "a query that can't be answered exactly is refused, and the connection stay
     expect send("developer", "STATUS now") == "ERR args"
   })
 }
+
+// Sends a report such as "home font data" from each of the browsers numbered `first` to `last`.
+fn report_from(front: Str, first: Int, last: Int, report: Str) {
+  lines = List.filled_by(last - first + 1, i => "REPORT b{first + i} {report}")
+  expect send(front, lines.join("\n")) == lines.map(_ => "OK").join("\n")
+}
+
+test "a developer reads the proposal and its evidence" {
+  with_server(() => {
+    report_from("east", 1, 30, "map image https://tiles.example/4/2/7.png")
+    report_from("east", 1, 40, "map script https://portal.example")
+    report_from("west", 41, 60, "map image https://tiles.example")
+    report_from("north", 61, 160, "home script https://evil.example")
+
+    expect ask("PROPOSE")
+      == ["script-src 'self'; font-src 'self'; img-src 'self' https://tiles.example"]
+    expect ask("EVIDENCE") == ["image https://tiles.example map east=30/40 west=20/20"]
+    expect ask("PROPOSE page=home") == ["script-src 'self'; font-src 'self'; img-src 'self'"]
+    expect ask("EVIDENCE page=home").is_empty()
+    expect send("developer", "PROPOSE home") == "ERR args"
+  })
+}

@@ -51,6 +51,21 @@ fn Hosts.has(self, host: Host) -> Bool {
   }
 }
 
+pub fn narrowest_for(source: Source) -> Pattern {
+  match source {
+    :origin(Origin { protocol, host, port }) =>
+      :origins(Origins { protocol, hosts: :one(host), port })
+    :scheme(scheme) => :scheme(scheme)
+    :inline => :unsafe_inline
+    :eval => :unsafe_eval
+    :wasm_eval => :wasm_unsafe_eval
+  }
+}
+
+pub fn Pattern.is_one_secure_origin(self) -> Bool {
+  self is :origins(Origins { protocol: :https, hosts: :one(_), port: some(_) })
+}
+
 // Returns none if the text is malformed, or if a report doesn't say enough to tell whether it's
 // allowed, as with a path, a nonce, a hash or 'strict-dynamic'.
 pub fn parse(text: Str) -> Pattern? {

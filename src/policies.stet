@@ -13,6 +13,15 @@ pub fn Policy.allows(self, kind: Kind, source: Source, site: Origin) -> Bool {
   list.any(pattern => pattern.allows(source, site))
 }
 
+// The value for a Content-Security-Policy header.
+pub Policy is Shown {
+  fn text(self) -> Text {
+    @lists
+      .map((kind, list) => "{kind.directive} {list.map(pattern => "{pattern}").join(" ")}")
+      .join("; ")
+  }
+}
+
 // Reads a header's value. As in a browser, a kind falls back to default-src, and only the first of
 // two directives with the same name counts.
 pub fn parse(text: Str) -> Policy {

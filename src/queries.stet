@@ -1,14 +1,18 @@
 // Answers a developer's queries. Every answer is "OK n" and then n lines.
+import ./ballots { Need }
 import ./policies { Policy }
+import ./proposals { Votes }
 import ./protocol { Query }
-import ./reports { Page, Retained }
+import ./reports { Front, Page, Retained }
 import ./site { Site }
 import ./state { State }
 import ./trial
 
-pub fn run(state: State, query: Query, site: Site) -> Text {
-  lines = match query {
+pub fn run(state: State, query: Query, fronts: Set<Front>, site: Site) -> Text {
+  lines: List<Text> = match query {
     :status => status(state)
+    :propose(page) => ["{proposals.policy_for(needs_of(state, fronts, site).keys(), page)}"]
+    :evidence(page) => evidence(needs_of(state, fronts, site), page)
     :test(page, policy) => test_policy(policy, on_page(state.retained(), page), site)
   }
 
@@ -17,13 +21,28 @@ pub fn run(state: State, query: Query, site: Site) -> Text {
   reply
 }
 
+fn needs_of(state: State, fronts: Set<Front>, site: Site) -> Map<Need, Votes> {
+  proposals.accepted(proposals.count_votes(state.retained(), fronts, site), site)
+}
+
 fn on_page(take retained: List<Retained>, page: Page?) -> List<Retained> {
-  if page is some(name) { retained.retain(row => row.report.page == name) }
+  retained.retain(row => reports.is_in_scope(row.report.page, page))
   retained
 }
 
 fn status(state: State) -> List<Text> {
   state.usage().map(usage => "{usage.day} {usage.front} reports={usage.reports} rows={usage.rows}")
+}
+
+fn evidence(needs: Map<Need, Votes>, page: Page?) -> List<Text> {
+  var lines = List<Text>()
+  for need, votes in needs {
+    if not reports.is_in_scope(need.page, page) { continue }
+    shares = votes.map((front, support) => "{front}={support.browsers.size}/{support.out_of}")
+    lines.push("{need.kind.name} {need.pattern} {need.page} {shares.sorted().join(" ")}")
+  }
+
+  lines.sorted()
 }
 
 fn test_policy(policy: Policy, retained: [Retained], site: Site) -> List<Text> {

@@ -46,6 +46,11 @@ fn is_scheme(text: Str) -> Bool {
     and text.bytes.all(c => c is 'a'..='z' | '0'..='9' | '+' | '-' | '.')
 }
 
+// Whether this is the scheme that some browser gives to an add-on's own files.
+pub fn Source.is_add_on(self) -> Bool {
+  self is :scheme(scheme) and (scheme.ends_with("-extension") or scheme == "webkit-masked-url")
+}
+
 pub fn parse_port(text: Str) -> Port? { Port.of(try text.parse_digits(10)) }
 
 // Reads a source, in either case of letters. The path, query and fragment of a URL are dropped,

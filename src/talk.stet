@@ -33,7 +33,7 @@ pub fn handle_connection(edit connection: listener.Connection, access: Access, s
   connection.send("OK\n")
   match client {
     :front(front) => serve_front(edit connection, front, site)
-    :developer => serve_developer(edit connection, site)
+    :developer => serve_developer(edit connection, access.front_names(), site)
   }
 }
 
@@ -104,10 +104,10 @@ fn save(batch: [Entry], front: Front, site: Site) -> List<Entry> {
 
 // ## Developers
 
-fn serve_developer(edit connection: listener.Connection, site: Site) {
+fn serve_developer(edit connection: listener.Connection, fronts: Set<Front>, site: Site) {
   loop {
     line = next_line(edit connection)
-    reply = answer(protocol.parse_query(line), site) catch e {
+    reply = answer(protocol.parse_query(line), fronts, site) catch e {
       match e {
         Rejection(why) if why.closes_connection => return connection.send(why.reply())
         Rejection(why) => why.reply()
@@ -121,10 +121,10 @@ fn serve_developer(edit connection: listener.Connection, site: Site) {
 
 // A query works on a snapshot while other clients are served. It copies every retained report, so
 // only one runs at a time.
-fn answer(query: Query, site: Site) -> Text {
+fn answer(query: Query, fronts: Set<Front>, site: Site) -> Text {
   reply = slots.run_when_free("queries", () => 1, 1m, () => {
     snapshot = database.state()
-    cores.compute(() => queries.run(snapshot, query, site)) else fail Rejection.busy
+    cores.compute(() => queries.run(snapshot, query, fronts, site)) else fail Rejection.busy
   })
 
   reply else fail Rejection.busy
