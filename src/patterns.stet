@@ -110,6 +110,12 @@ fn parse_hosts(text: Str) -> Hosts? {
   :one(try Host.of(text))
 }
 
+pub Pattern is FromText {
+  misfit = "must be a source expression, such as https://*.cdn.example"
+
+  fn read(text: Str) -> Pattern? { parse(text) }
+}
+
 pub Pattern is Shown {
   fn text(self) -> Text {
     match self {

@@ -26,7 +26,8 @@ pub fn count_votes(retained: [Retained], fronts: Set<Front>, site: Site) -> Map<
 // The needs that earn a place in the policy.
 pub fn accepted(votes: Map<Need, Votes>, site: Site) -> Map<Need, Votes> {
   votes.filter(
-    (need, voters) => voters.size >= site.bar.fronts and need.pattern.is_one_secure_origin()
+    (need, voters) => voters.size >= site.bar.fronts
+      and site.permits.let_in(need.kind, need.pattern)
   )
 }
 

@@ -1,3 +1,5 @@
+import ./permits { Permit, Permits }
+import ./reports { Report }
 import ./site { Bar }
 import ./traffic { portal, seen, visits }
 
@@ -49,7 +51,61 @@ test "the owner can ask for more fronts" {
     != only_self
 }
 
-test "only an HTTPS origin is proposed, however many browsers report something else" {
+test "without a permit, only an HTTPS origin is proposed, however many browsers report something else" {
   source = each("inline", "eval", "wasm-eval", "data", "http://a.example", "moz-extension")
   expect propose(seen("east west", 1, 20, "home", source)) == only_self
+}
+
+// The permits are a list of words, and are for scripts.
+fn permitting(words: Str) -> Site {
+  script = words.words().map(word => {
+    Permit.of(patterns.parse(word) else panic("not a pattern")) else panic("not a permit")
+  })
+
+  Site { ..defaults, permits: Permits { script } }
+}
+
+fn script_list(retained: [Retained], permits: Str) -> Text {
+  propose(retained, owner: permitting(permits)).cut(';').0.trim_prefix("script-src 'self'").trim()
+}
+
+// Each of 20 browsers gets a host of its own.
+fn scattered(fronts: Str, domain: Str, kind: Kind = :script) -> List<Retained> {
+  List.filled_by(20, i => seen(fronts, i, i, "home", "https://h{i}.{domain}", kind)).join([])
+}
+
+test "a permit lets in what's needed, and nothing else" {
+  retained = seen("east west", 1, 20, "home", "inline") + seen("east", 1, 20, "home", "data")
+  expect script_list(retained, "'unsafe-inline' 'unsafe-eval' data:") == "'unsafe-inline'"
+}
+
+test "scattered hosts get the narrowest wildcard that's permitted, or none" {
+  retained = scattered("east west", "tiles.maps.example")
+  expect script_list(retained, "") == ""
+  expect script_list(retained, "*.other.example *.h1.tiles.maps.example") == ""
+  expect script_list(retained, "*.maps.example") == "https://*.maps.example"
+
+  both = each("*.maps.example *.tiles.maps.example", "*.tiles.maps.example *.maps.example")
+  expect script_list(retained, both) == "https://*.tiles.maps.example"
+}
+
+test "a permit is for one kind of resource" {
+  retained = scattered("east west", "maps.example", :image)
+    + seen("east west", 1, 20, "home", "data", :image)
+  expect propose(retained, owner: permitting("*.maps.example data:")) == only_self
+}
+
+test "a flood can't widen a needed origin into a permitted wildcard" {
+  need = seen("east west", 1, 20, "home", "https://a.cdn.example")
+  from_one_front = scattered("east", "cdn.example")
+  from_one_browser = scattered("east west", "cdn.example")
+    .map(row => Retained { ..row, report: Report { ..row.report, browser: "flooder" } })
+  for flood in [from_one_front, from_one_browser] {
+    expect script_list(need + flood, "*.cdn.example") == "https://a.cdn.example"
+  }
+}
+
+test "nor can a front that drowns out the origin in its own reports" {
+  need = seen("west", 1, 20, "home", "https://a.cdn.example")
+  expect script_list(need + scattered("east", "cdn.example"), "*.cdn.example") == ""
 }

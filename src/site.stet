@@ -1,5 +1,6 @@
 // The owner's settings, which are read from a JSON file at startup.
 import json { Json }
+import ./permits { Permits }
 import ./sources { Origin }
 
 type Positive = Int where it >= 1
@@ -23,6 +24,7 @@ pub data Retention is Json {
 
 pub data Site is Json {
   origin: Origin,  // What 'self' means in a policy.
+  permits: Permits = Permits {},
   bar: Bar = Bar {},
   retention: Retention = Retention {},
 } where origin.protocol is :https, "the origin must be on HTTPS"

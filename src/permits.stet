@@ -1,0 +1,53 @@
+// What the owner lets a proposal use, besides single HTTPS origins. A permit doesn't put anything
+// in the proposal by itself, since that still takes evidence.
+import json { Json }
+import ./patterns { Origins, Pattern }
+import ./sources { Kind, Origin, Source }
+
+pub type Permit = Pattern
+  where can_be_permitted(it),
+    "must be https://*.DOMAIN, one origin, data:, blob: or a keyword such as 'unsafe-inline'"
+
+pub data Permits is Json {
+  script: List<Permit> = [],
+  font: List<Permit> = [],
+  image: List<Permit> = [],
+}
+
+// A proposal has no use for the rest, such as `*` and `https:`.
+fn can_be_permitted(pattern: Pattern) -> Bool {
+  match pattern {
+    :origins(Origins { hosts: :one(_), port: some(_), .. }) => true
+    :origins(Origins { protocol: :https, hosts: :subdomains_of(_), port: some(_) }) => true
+    :scheme(scheme) => scheme == "data" or scheme == "blob"
+    :unsafe_inline | :unsafe_eval | :wasm_unsafe_eval => true
+    :origins(_) | :site | :anywhere => false
+  }
+}
+
+pub fn Permits.for_kind(self, kind: Kind) -> [Permit] {
+  match kind {
+    :script => @script
+    :font => @font
+    :image => @image
+  }
+}
+
+pub fn Permits.let_in(self, kind: Kind, pattern: Pattern) -> Bool {
+  pattern.is_one_secure_origin() or @for_kind(kind).has(pattern)
+}
+
+// The narrowest permitted wildcard that covers a source.
+pub fn Permits.wildcard_for(self, kind: Kind, source: Source, site: Origin) -> Pattern? {
+  var narrowest: Pattern? = none, longest_domain = 0
+  for permit in @for_kind(kind) {
+    if permit is :origins(Origins { hosts: :subdomains_of(domain), .. })
+        and domain.size > longest_domain
+        and permit.allows(source, site) {
+      narrowest = permit
+      longest_domain = domain.size
+    }
+  }
+
+  narrowest
+}
