@@ -268,8 +268,8 @@ test "a policy is tested against every retained report, including repeats" {
 
     expect ask("TEST default-src 'self'; img-src *") == [
       "allowed=2 blocked=5",
-      "font data reports=2 browsers=2 pages=1",
-      "script https://cdn.example reports=3 browsers=1 pages=2",
+      "font data few-browsers reports=2 browsers=2 pages=1",
+      "script https://cdn.example few-browsers reports=3 browsers=1 pages=2",
     ]
     expect ask("TEST page=home default-src *") == ["allowed=3 blocked=0"]
     expect ask("TEST page=absent default-src 'none'") == ["allowed=0 blocked=0"]
@@ -304,5 +304,43 @@ test "a developer reads the proposal and its evidence" {
     expect ask("PROPOSE page=home") == ["script-src 'self'; font-src 'self'; img-src 'self'"]
     expect ask("EVIDENCE page=home").is_empty()
     expect send("developer", "PROPOSE home") == "ERR args"
+  })
+}
+
+test "a developer reads what the proposal would still block, and why" {
+  with_config(`"permits": {"image": ["https://*.maps.example"]}`, () => {
+    for front in ["east", "west"] {
+      report_from(front, 1, 100, "home font https://fonts.example")
+      report_from(front, 1, 40, "map script inline")
+      report_from(front, 1, 50, "home script chrome-extension")
+      for page in ["home", "map"] {
+        report_from(front, 1, 3, "{page} script https://coupons.example")
+      }
+    }
+
+    report_from("north", 101, 130, "map script https://evil.example")
+    report_from("north", 101, 110, "map image https://a.maps.example")
+    report_from("north", 111, 120, "map image https://b.maps.example")
+    report_from("east", 7, 7, "home image https://stray.example")
+
+    expect ask("BLOCKED") == [
+      "allowed=200 blocked=243",
+      "script chrome-extension add-on reports=100 browsers=50 pages=1",
+      "script inline not-permitted reports=80 browsers=40 pages=1",
+      "script https://evil.example few-fronts reports=30 browsers=30 pages=1",
+      "image https://a.maps.example few-fronts reports=10 browsers=10 pages=1",
+      "image https://b.maps.example few-fronts reports=10 browsers=10 pages=1",
+      "script https://coupons.example add-on reports=12 browsers=3 pages=2",
+      "image https://stray.example few-browsers reports=1 browsers=1 pages=1",
+    ]
+    expect ask("TEST {ask("PROPOSE")[0]}") == ask("BLOCKED")
+
+    // One page's list still knows an add-on by what it does on the others.
+    expect ask("TEST page=home default-src 'self'; img-src *") == [
+      "allowed=1 blocked=306",
+      "font https://fonts.example needed reports=200 browsers=100 pages=1",
+      "script chrome-extension add-on reports=100 browsers=50 pages=1",
+      "script https://coupons.example add-on reports=6 browsers=3 pages=1",
+    ]
   })
 }

@@ -4,7 +4,7 @@ import ./reports { Browser, Page, Report }
 import ./sources { Kind }
 
 // What a developer can ask. With no page, a query is about the whole site.
-pub type Query = status | propose(Page?) | evidence(Page?) | test(Page?, Policy)
+pub type Query = status | propose(Page?) | evidence(Page?) | blocked(Page?) | test(Page?, Policy)
 
 // Why a request was rejected. The client gets "ERR" and the case's name.
 pub table Rejection | closes_connection: Bool {
@@ -43,6 +43,7 @@ pub fn parse_query(line: Str) -> Query {
     "STATUS" => if words.size == 1 { :status } else { fail Rejection.args }
     "PROPOSE" => :propose(only_page(words[1..]))
     "EVIDENCE" => :evidence(only_page(words[1..]))
+    "BLOCKED" => :blocked(only_page(words[1..]))
     "TEST" => {
       (page, policy) = split_page(words[1..])
       if policy.is_empty() { fail Rejection.args }

@@ -7,13 +7,15 @@ import ./reports { Front, Page, Retained }
 import ./site { Site }
 import ./state { State }
 import ./trial
+import ./verdicts { Findings }
 
 pub fn run(state: State, query: Query, fronts: Set<Front>, site: Site) -> Text {
   lines: List<Text> = match query {
     :status => status(state)
     :propose(page) => ["{proposals.policy_for(needs_of(state, fronts, site).keys(), page)}"]
     :evidence(page) => evidence(needs_of(state, fronts, site), page)
-    :test(page, policy) => test_policy(policy, on_page(state.retained(), page), site)
+    :blocked(page) => test_policy(state, none, page, fronts, site)
+    :test(page, policy) => test_policy(state, policy, page, fronts, site)
   }
 
   var reply = "OK {lines.size}\n"
@@ -23,11 +25,6 @@ pub fn run(state: State, query: Query, fronts: Set<Front>, site: Site) -> Text {
 
 fn needs_of(state: State, fronts: Set<Front>, site: Site) -> Map<Need, Votes> {
   proposals.accepted(proposals.count_votes(state.retained(), fronts, site), site)
-}
-
-fn on_page(take retained: List<Retained>, page: Page?) -> List<Retained> {
-  retained.retain(row => reports.is_in_scope(row.report.page, page))
-  retained
 }
 
 fn status(state: State) -> List<Text> {
@@ -45,12 +42,25 @@ fn evidence(needs: Map<Need, Votes>, page: Page?) -> List<Text> {
   lines.sorted()
 }
 
-fn test_policy(policy: Policy, retained: [Retained], site: Site) -> List<Text> {
+// With no `candidate`, this tests the proposal.
+fn test_policy(
+  state: State,
+  candidate: Policy?,
+  page: Page?,
+  fronts: Set<Front>,
+  site: Site,
+) -> List<Text> {
+  var retained = state.retained()
+  findings = Findings.of(retained, page, fronts, site)
+  policy = candidate else findings.proposal
+  retained.retain(row => reports.is_in_scope(row.report.page, page))
+
   counts = trial.count(policy, retained, site.origin)
   var lines: List<Text> = ["allowed={counts.allowed} blocked={counts.blocked}"]
   for blocked in trial.blocked_sources(policy, retained, site.origin) {
+    verdict = findings.verdict(blocked.kind, blocked.source, site)
     numbers = "reports={blocked.reports} browsers={blocked.browsers} pages={blocked.pages}"
-    lines.push("{blocked.kind.name} {blocked.source} {numbers}")
+    lines.push("{blocked.kind.name} {blocked.source} {verdict.word} {numbers}")
   }
 
   lines

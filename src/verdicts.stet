@@ -1,0 +1,61 @@
+// Explains a blocked source to a developer. Verdicts have no effect on the proposal.
+import ./audience { Audience }
+import ./patterns { Pattern }
+import ./policies { Policy }
+import ./proposals
+import ./reports { Front, Page, Retained }
+import ./site { Site }
+import ./sources { Kind, Source }
+
+pub table Verdict | word: Str {
+  needed          | "needed"         // The proposal allows it, so blocking it would break a page.
+  not_permitted   | "not-permitted"  // It has the evidence, but would take the owner's permit.
+  few_fronts      | "few-fronts"     // Some fronts vouch for it, but not enough.
+  add_on          | "add-on"         // It's an add-on's file, or follows a few browsers everywhere.
+  few_browsers    | "few-browsers"   // No front saw enough browsers report it on one page.
+}
+
+// What the reports show about one page type, or about the whole site.
+pub type Findings {
+  pub readonly proposal: Policy,
+  most_votes: Map<(Kind, Pattern), Int>,  // For each pattern, on its best page.
+  followers: Set<(Kind, Source)>,
+}
+
+// `retained` is always the whole site's reports, since an add-on shows only across pages.
+pub fn Findings.of(retained: [Retained], page: Page?, fronts: Set<Front>, site: Site) -> Findings {
+  votes = proposals.count_votes(retained, fronts, site)
+  var most_votes = Map<(Kind, Pattern), Int>()
+  for need, voters in votes {
+    if not reports.is_in_scope(need.page, page) { continue }
+    edit most = most_votes.get_or_insert((need.kind, need.pattern), 0)
+    most = max(most, voters.size)
+  }
+
+  audience = Audience.of(retained)
+  var followers = Set<(Kind, Source)>()
+  for key, sightings in retained.group_by(row => (row.report.kind, row.report.source)) {
+    if audience.is_followed(sightings, site.bar) { followers.add(key) }
+  }
+
+  Findings {
+    proposal: proposals.policy_for(proposals.accepted(votes, site).keys(), page),
+    most_votes,
+    followers,
+  }
+}
+
+pub fn Findings.verdict(self, kind: Kind, source: Source, site: Site) -> Verdict {
+  if @proposal.allows(kind, source, site.origin) { return :needed }
+  if source.is_add_on() { return :add_on }
+
+  votes = @most_votes.get((kind, patterns.narrowest_for(source))) else 0
+  if votes >= site.bar.fronts { return :not_permitted }
+
+  wildcard = site.permits.wildcard_for(kind, source, site.origin)
+  if votes > 0 or (wildcard is some(pattern) and @most_votes.has((kind, pattern))) {
+    return :few_fronts
+  }
+
+  if @followers.has((kind, source)) { :add_on } else { :few_browsers }
+}
