@@ -34,7 +34,8 @@ pub fn Permits.for_kind(self, kind: Kind) -> [Permit] {
 }
 
 pub fn Permits.let_in(self, kind: Kind, pattern: Pattern) -> Bool {
-  pattern.is_one_secure_origin() or @for_kind(kind).has(pattern)
+  pattern.is_one_secure_origin()
+    or (Permit.of(pattern) is some(permit) and @for_kind(kind).has(permit))
 }
 
 // The narrowest permitted wildcard that covers a source.

@@ -52,7 +52,7 @@ test "the owner can ask for more fronts" {
 }
 
 test "without a permit, only an HTTPS origin is proposed, however many browsers report something else" {
-  source = each("inline", "eval", "wasm-eval", "data", "http://a.example", "moz-extension")
+  source = each("inline", "eval", "wasm-eval", "data", "about", "http://a.example", "moz-extension")
   expect propose(seen("east west", 1, 20, "home", source)) == only_self
 }
 
