@@ -38,6 +38,18 @@ fn protocol_allows(allowed: Protocol, protocol: Protocol) -> Bool {
 }
 
 pub fn Origins.has(self, origin: Origin) -> Bool {
+  // One HTTPS origin lets in nothing but itself.
+  claim if @protocol is :https and @hosts is :one(host) and @port is some(port) {
+    result == (origin.protocol is :https and origin.host == host and origin.port == port)
+  }
+
+  // *.a.example lets in neither a.example nor evila.example.
+  claim if result and @hosts is :subdomains_of(domain) {
+    origin.host.size > domain.size
+      and origin.host.ends_with(domain)
+      and origin.host[origin.host.size - domain.size - 1] == '.'
+  }
+
   if not protocol_allows(@protocol, origin.protocol) or not @hosts.has(origin.host) { return false }
   port = @port else return true
   origin.port == if port == @protocol.default_port { origin.protocol.default_port } else { port }

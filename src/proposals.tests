@@ -8,7 +8,7 @@ const only_self = "script-src 'self'; font-src 'self'; img-src 'self'"
 
 fn propose(retained: [Retained], page: Page? = none, owner: Site = defaults) -> Text {
   votes = count_votes(retained, Set.of<Front>(["east", "west", "north"]), owner)
-  "{policy_for(accepted(votes, owner).keys(), page)}"
+  "{policy_for(votes, page, owner)}"
 }
 
 expect propose([]) == only_self

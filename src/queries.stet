@@ -12,8 +12,8 @@ import ./verdicts { Findings }
 pub fn run(state: State, query: Query, fronts: Set<Front>, site: Site) -> Text {
   lines: List<Text> = match query {
     :status => status(state)
-    :propose(page) => ["{proposals.policy_for(needs_of(state, fronts, site).keys(), page)}"]
-    :evidence(page) => evidence(needs_of(state, fronts, site), page)
+    :propose(page) => ["{proposals.policy_for(votes_in(state, fronts, site), page, site)}"]
+    :evidence(page) => evidence(proposals.accepted(votes_in(state, fronts, site), site), page)
     :blocked(page) => test_policy(state, none, page, fronts, site)
     :test(page, policy) => test_policy(state, policy, page, fronts, site)
   }
@@ -23,8 +23,8 @@ pub fn run(state: State, query: Query, fronts: Set<Front>, site: Site) -> Text {
   reply
 }
 
-fn needs_of(state: State, fronts: Set<Front>, site: Site) -> Map<Need, Votes> {
-  proposals.accepted(proposals.count_votes(state.retained(), fronts, site), site)
+fn votes_in(state: State, fronts: Set<Front>, site: Site) -> Map<Need, Votes> {
+  proposals.count_votes(state.retained(), fronts, site)
 }
 
 fn status(state: State) -> List<Text> {

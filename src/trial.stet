@@ -10,6 +10,13 @@ pub data Counts { allowed: Int, blocked: Int }
 pub data Blocked { kind: Kind, source: Source, reports: Int, browsers: Int, pages: Int }
 
 pub fn count(policy: Policy, retained: [Retained], site: Origin) -> Counts {
+  // **Exact counts.** Every report is counted once, on the side that the policy puts it.
+  claim result.allowed + result.blocked == retained.sum(row => row.count)
+  claim result.allowed
+    == retained
+      .filter(row => policy.allows(row.report.kind, row.report.source, site))
+      .sum(row => row.count)
+
   var allowed = 0, blocked = 0
   for row in retained {
     if policy.allows(row.report.kind, row.report.source, site) {

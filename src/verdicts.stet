@@ -38,11 +38,7 @@ pub fn Findings.of(retained: [Retained], page: Page?, fronts: Set<Front>, site: 
     if audience.is_followed(sightings, site.bar) { followers.add(key) }
   }
 
-  Findings {
-    proposal: proposals.policy_for(proposals.accepted(votes, site).keys(), page),
-    most_votes,
-    followers,
-  }
+  Findings { proposal: proposals.policy_for(votes, page, site), most_votes, followers }
 }
 
 pub fn Findings.verdict(self, kind: Kind, source: Source, site: Site) -> Verdict {
