@@ -26,6 +26,12 @@ pub data Support { browsers: Set<Browser>, out_of: Int }
 
 // Returns the pages that need a source. `sightings` are this audience's reports of that source.
 pub fn Audience.pages_in_need(self, sightings: [Retained], bar: Bar) -> Map<Page, Support> {
+  claim every page, support in result {
+    support.browsers.size >= bar.browsers and every browser in support.browsers {
+      any row in sightings { row.report.browser == browser and row.report.page == page }
+    }
+  }
+
   var pages = Map<Page, Support>()
   if @is_followed(sightings, bar) { return pages }
   for page, rows in sightings.group_by(row => row.report.page) {

@@ -64,6 +64,8 @@ fn Hosts.has(self, host: Host) -> Bool {
 }
 
 pub fn narrowest_for(source: Source) -> Pattern {
+  claim every site: Origin { result.allows(source, site) }
+
   match source {
     :origin(Origin { protocol, host, port }) =>
       :origins(Origins { protocol, hosts: :one(host), port })

@@ -40,6 +40,8 @@ pub fn Permits.let_in(self, kind: Kind, pattern: Pattern) -> Bool {
 
 // The narrowest permitted wildcard that covers a source.
 pub fn Permits.wildcard_for(self, kind: Kind, source: Source, site: Origin) -> Pattern? {
+  claim if result is some(wildcard) { wildcard.allows(source, site) }
+
   var narrowest: Pattern? = none, longest_domain = 0
   for permit in @for_kind(kind) {
     if permit is :origins(Origins { hosts: :subdomains_of(domain), .. })

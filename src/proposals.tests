@@ -6,54 +6,54 @@ import ./traffic { portal, seen, visits }
 const defaults = Site { origin: portal }
 const only_self = "script-src 'self'; font-src 'self'; img-src 'self'"
 
-fn propose(retained: [Retained], page: Page? = none, owner: Site = defaults) -> Text {
-  votes = count_votes(retained, Set.of<Front>(["east", "west", "north"]), owner)
-  "{policy_for(votes, page, owner)}"
+fn proposed(retained: [Retained], page: Page? = none, owner: Site = defaults) -> Text {
+  fronts = Set.of<Front>(["east", "west", "north"])
+  "{propose(retained, page, fronts, owner).policy}"
 }
 
-expect propose([]) == only_self
+expect proposed([]) == only_self
 
 test "each need is listed once, under its own kind, and only for its own pages" {
   retained = seen("east west", 1, 20, "map", "https://tiles.example:8443", :image)
     + seen("east north", 1, 20, "map home", "https://b.example")
     + seen("east west", 1, 20, "home", "https://a.example")
     + visits("east west", 1, 20, "map home")
-  expect propose(retained)
+  expect proposed(retained)
     == "script-src 'self' https://a.example https://b.example; font-src 'self'; img-src 'self' https://tiles.example:8443"
-  expect propose(retained, "home")
+  expect proposed(retained, "home")
     == "script-src 'self' https://a.example https://b.example; font-src 'self'; img-src 'self'"
-  expect propose(retained, "results") == only_self
+  expect proposed(retained, "results") == only_self
 }
 
 test "one browser's flood earns nothing, even through every front" {
   flood = seen("east west north", 1, 1, "home map", "https://evil.example")
-  expect propose(flood.map(row => Retained { ..row, count: 1_000_000_000 })) == only_self
+  expect proposed(flood.map(row => Retained { ..row, count: 1_000_000_000 })) == only_self
 }
 
 test "one front's flood of made-up browsers earns nothing, even beside a few real sightings" {
   flood = seen("east", 1, 2_000, "home", "https://evil.example")
-  expect propose(flood + seen("west north", 1, 19, "home", "https://evil.example")) == only_self
+  expect proposed(flood + seen("west north", 1, 19, "home", "https://evil.example")) == only_self
 }
 
 test "one front's flood can't drown out a need that two others vouch for" {
   need = seen("east west north", 1, 20, "home", "https://a.example")
-  expect propose(need + visits("east", 1, 2_000, "home")).contains("https://a.example")
+  expect proposed(need + visits("east", 1, 2_000, "home")).contains("https://a.example")
 }
 
 test "a front that's no longer configured has no vote" {
-  expect propose(seen("east old-east", 1, 20, "home", "https://evil.example")) == only_self
+  expect proposed(seen("east old-east", 1, 20, "home", "https://evil.example")) == only_self
 }
 
 test "the owner can ask for more fronts" {
   strict = Site { ..defaults, bar: Bar { fronts: 3 } }
-  expect propose(seen("east west", 1, 20, "home", "https://a.example"), owner: strict) == only_self
-  expect propose(seen("east west north", 1, 20, "home", "https://a.example"), owner: strict)
+  expect proposed(seen("east west", 1, 20, "home", "https://a.example"), owner: strict) == only_self
+  expect proposed(seen("east west north", 1, 20, "home", "https://a.example"), owner: strict)
     != only_self
 }
 
 test "without a permit, only an HTTPS origin is proposed, however many browsers report something else" {
   source = each("inline", "eval", "wasm-eval", "data", "about", "http://a.example", "moz-extension")
-  expect propose(seen("east west", 1, 20, "home", source)) == only_self
+  expect proposed(seen("east west", 1, 20, "home", source)) == only_self
 }
 
 // The permits are a list of words, and are for scripts.
@@ -66,7 +66,7 @@ fn permitting(words: Str) -> Site {
 }
 
 fn script_list(retained: [Retained], permits: Str) -> Text {
-  propose(retained, owner: permitting(permits)).cut(';').0.trim_prefix("script-src 'self'").trim()
+  proposed(retained, owner: permitting(permits)).cut(';').0.trim_prefix("script-src 'self'").trim()
 }
 
 // Each of 20 browsers gets a host of its own.
@@ -92,7 +92,7 @@ test "scattered hosts get the narrowest wildcard that's permitted, or none" {
 test "a permit is for one kind of resource" {
   retained = scattered("east west", "maps.example", :image)
     + seen("east west", 1, 20, "home", "data", :image)
-  expect propose(retained, owner: permitting("*.maps.example data:")) == only_self
+  expect proposed(retained, owner: permitting("*.maps.example data:")) == only_self
 }
 
 test "a flood can't widen a needed origin into a permitted wildcard" {

@@ -1,5 +1,4 @@
 // Answers a developer's queries. Every answer is "OK n" and then n lines.
-import ./ballots { Need }
 import ./policies { Policy }
 import ./proposals { Votes }
 import ./protocol { Query }
@@ -12,8 +11,8 @@ import ./verdicts { Findings }
 pub fn run(state: State, query: Query, fronts: Set<Front>, site: Site) -> Text {
   lines: List<Text> = match query {
     :status => status(state)
-    :propose(page) => ["{proposals.policy_for(votes_in(state, fronts, site), page, site)}"]
-    :evidence(page) => evidence(proposals.accepted(votes_in(state, fronts, site), site), page)
+    :propose(page) => ["{proposals.propose(state.retained(), page, fronts, site).policy}"]
+    :evidence(page) => evidence(state, page, fronts, site)
     :blocked(page) => test_policy(state, none, page, fronts, site)
     :test(page, policy) => test_policy(state, policy, page, fronts, site)
   }
@@ -23,17 +22,14 @@ pub fn run(state: State, query: Query, fronts: Set<Front>, site: Site) -> Text {
   reply
 }
 
-fn votes_in(state: State, fronts: Set<Front>, site: Site) -> Map<Need, Votes> {
-  proposals.count_votes(state.retained(), fronts, site)
-}
-
 fn status(state: State) -> List<Text> {
   state.usage().map(usage => "{usage.day} {usage.front} reports={usage.reports} rows={usage.rows}")
 }
 
-fn evidence(needs: Map<Need, Votes>, page: Page?) -> List<Text> {
+fn evidence(state: State, page: Page?, fronts: Set<Front>, site: Site) -> List<Text> {
+  proposal = proposals.propose(state.retained(), page, fronts, site)
   var lines = List<Text>()
-  for need, votes in needs {
+  for need, votes in proposals.accepted(proposal.votes, site) {
     if not reports.is_in_scope(need.page, page) { continue }
     shares = votes.map((front, support) => "{front}={support.browsers.size}/{support.out_of}")
     lines.push("{need.kind.name} {need.pattern} {need.page} {shares.sorted().join(" ")}")

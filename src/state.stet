@@ -33,6 +33,11 @@ pub fn State.add(
   report: Report,
   retention: Retention,
 ) -> Bool {
+  // Whatever is sent, no report that's already kept is lost.
+  claim every kept: Key {
+    count_of(@reports.row(kept)) >= count_of((old @reports).row(kept))
+  }
+
   key: Key = (today, front, report.browser, report.page, report.kind.name, "{report.source}")
   if @reports.update(key, repeats => { repeats.count += 1 }) { return true }
   if @reports.count_under((today, front)) >= retention.rows_per_front
@@ -43,6 +48,8 @@ pub fn State.add(
   @reports.insert(key, Repeats { count: 1 })
   true
 }
+
+spec fn count_of(row: Repeats?) -> Int { row?.count else 0 }
 
 pub fn State.retained(self) -> List<Retained> {
   @reports.all().map(row => {

@@ -2,7 +2,7 @@
 import ./audience { Audience }
 import ./patterns { Pattern }
 import ./policies { Policy }
-import ./proposals
+import ./proposals { Proposal }
 import ./reports { Front, Page, Retained }
 import ./site { Site }
 import ./sources { Kind, Source }
@@ -24,7 +24,7 @@ pub type Findings {
 
 // `retained` is always the whole site's reports, since an add-on shows only across pages.
 pub fn Findings.of(retained: [Retained], page: Page?, fronts: Set<Front>, site: Site) -> Findings {
-  votes = proposals.count_votes(retained, fronts, site)
+  Proposal { policy, votes } = proposals.propose(retained, page, fronts, site)
   var most_votes = Map<(Kind, Pattern), Int>()
   for need, voters in votes {
     if not reports.is_in_scope(need.page, page) { continue }
@@ -38,7 +38,7 @@ pub fn Findings.of(retained: [Retained], page: Page?, fronts: Set<Front>, site: 
     if audience.is_followed(sightings, site.bar) { followers.add(key) }
   }
 
-  Findings { proposal: proposals.policy_for(votes, page, site), most_votes, followers }
+  Findings { proposal: policy, most_votes, followers }
 }
 
 pub fn Findings.verdict(self, kind: Kind, source: Source, site: Site) -> Verdict {
