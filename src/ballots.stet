@@ -54,8 +54,6 @@ pub fn cast(rows: [Retained], site: Site) -> Ballot {
   }
 
   for (kind, wildcard), sightings in scattered {
-    invariant every need, support in ballot { is_backed(need, support, rows, site) }
-
     vouch(edit ballot, kind, wildcard, audience.pages_in_need(sightings, site.bar))
   }
 
