@@ -18,6 +18,10 @@ pub type Pattern =
 
 // Whether a browser on a page of `site` would let this source through.
 pub fn Pattern.allows(self, source: Source, site: Origin) -> Bool {
+  claim if self is :origins(origins) {
+    result == (source is :origin(origin) and origins.has(origin))
+  }
+
   match (self, source) {
     (:site, :origin(origin)) => origin == site
     (:anywhere, :origin(_)) => true
