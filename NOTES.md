@@ -3,6 +3,7 @@
 ## Open questions about the spec
 - **How are browsers told apart?** The spec strips a report to page type, resource kind and source, but also asks whether a source follows a few browsers. That can't be known from those three, so a report also carries an opaque browser tag, which the front server makes. A visitor who can choose their own tag can pose as many browsers, so it has to come from something that they can't choose, such as a keyed hash of their network address.
 - **Who is "one sender"?** It could be a browser or a front server, so both are covered. A browser counts once however much it sends, and a source needs the word of two front servers. A portal with only one front server therefore can't use the collector.
+- **How many is "many"?** The spec gives no numbers, so the defaults in README.md are guesses that the owner can change. An add-on that a tenth of all visitors have can't be told from a site-wide need, and would be proposed. Read the evidence before enforcing a policy.
 
 ## Rules that must always hold
 1. A flood from one sender, whether a browser or a front server, never earns a source a place in the policy.
@@ -12,3 +13,15 @@
 5. A report that was confirmed is kept until its retention ends, whatever crashes and whoever floods.
 6. Only front servers add reports, and only developers read what was found.
 7. The path and the query of an address, which could identify a patient, are never stored.
+
+## Other rules
+- The proposal always allows `'self'`, whatever was reported, and the site has to be on HTTPS.
+- An add-on's own files, such as `chrome-extension`, are never proposed and can't be permitted.
+- A front that's removed from FRONT_TOKENS loses its vote at the next start. Its reports still count in BLOCKED and TEST until they expire.
+- A report over a quota gets `ERR quota`, and nothing older is dropped to make room. A repeat of one that's already kept that day is always accepted.
+- A report is dated when it's saved. A day's reports are removed within about a minute of their retention's end, and count until then. The store's files can hold them for a day longer.
+- After `ERR down` or a lost connection, an unconfirmed report may have been saved. Sending it again can add to the counts of reports, but not to those of browsers.
+- A report whose host a policy couldn't name (one with an underscore, a final dot or an IPv6 address) gets `ERR source`, and isn't retained. An IPv4 address is treated as a host name.
+- TEST ignores directives about other things, such as `style-src` and `report-uri`. It refuses one that it doesn't know, and `script-src-elem`, `script-src-attr`, `sandbox` and `upgrade-insecure-requests`, whose effect the reports don't show.
+- Queries run one at a time, and one that has waited a minute gets `ERR busy`. A connection that's silent for five minutes is closed.
+- The server refuses to start, with exit code 2, if it has fewer fronts than the bar asks for, or if a front and a developer share a token.

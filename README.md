@@ -1,3 +1,89 @@
 # What the Page Policy Blocks
 
-A collector of Content Security Policy violation reports. SPEC.md says what it's for.
+A TCP server that collects a site's Content Security Policy violation reports, tells what its pages need from what browser add-ons inject, and proposes a narrow policy for scripts, fonts and images. Developers can read the evidence, see what the proposal would still block, and test policies of their own.
+
+## Try it
+Build it with `stet build`, and then run this in bash:
+
+```bash
+echo '{"origin": "https://portal.example"}' > tmp/site.json
+FRONT_TOKENS=east:east-0123456789abcdef,west:west-0123456789abcdef \
+DEVELOPER_TOKENS=dana:dana-0123456789abcdef \
+  tmp/main --listen 127.0.0.1:7400 --config tmp/site.json --data tmp/data &
+sleep 1
+
+# Sends standard input to the collector, and prints a second's worth of replies.
+talk() { (exec 3<> /dev/tcp/127.0.0.1/7400; cat >&3; timeout 1 cat <&3); }
+
+for front in east west; do
+  {
+    echo "FRONT $front-0123456789abcdef"
+    for n in {1..50}; do echo "REPORT $front$n clinics image https://maps.example"; done
+    for page in home clinics; do echo "REPORT ${front}7 $page script https://coupons.example"; done
+  } | talk > /dev/null
+done
+printf '%s\n' 'DEVELOPER dana-0123456789abcdef' PROPOSE EVIDENCE BLOCKED | talk
+kill $!
+```
+```text
+OK
+OK 1
+script-src 'self'; font-src 'self'; img-src 'self' https://maps.example
+OK 1
+image https://maps.example clinics east=50/50 west=50/50
+OK 2
+allowed=100 blocked=4
+script https://coupons.example add-on reports=4 browsers=2 pages=2
+```
+
+## How it decides
+Each front server's reports are judged apart from the others'. A front *vouches* for a source on a page type when all of these hold:
+- At least 20 different browsers reported it there. Repeats don't count.
+- They're at least 10% of the browsers that reported anything there.
+- It doesn't follow a few browsers everywhere. It does if under 10% of the whole site's browsers have it, and those that had it on every page type they visited (two or more) outnumber those that left it behind, and are at least a quarter of all that have it.
+
+A source is proposed once two fronts vouch for it on the same page type. Anything but a single HTTPS origin also takes the owner's permit. A permitted wildcard is used only if the hosts under it that don't pass by themselves do pass together, and each host counts toward the narrowest wildcard that covers it.
+
+## Setting it up
+Serve the pages with `Content-Security-Policy-Report-Only: script-src 'none'; font-src 'none'; img-src 'none'` and a reporting address. With `'none'`, every visit is reported. A looser trial hides the visitors who have no add-ons, which makes add-ons look common.
+
+Each front server needs its own name and a token made from 16 random bytes, in FRONT_TOKENS. It should send all of a page view's reports itself, and tag each browser with something that a visitor can't choose, such as a keyed hash of their address. To send fewer reports, sample whole browsers. There's no TLS, so keep the collector on a private network.
+
+In the file that `--config` names, only `origin` is required. There are no permits by default, and these numbers are the defaults:
+
+```json
+{
+  "origin": "https://portal.example",
+  "permits": {"script": [], "font": ["data:"], "image": ["https://*.tiles.example"]},
+  "bar": {"browsers": 20, "percent": 10, "fronts": 2},
+  "retention": {"days": 7, "rows_per_front": 50000, "rows_per_browser": 500}
+}
+```
+A permit is `https://*.DOMAIN`, an HTTP origin, `data:`, `blob:`, `'unsafe-inline'`, `'unsafe-eval'` or `'wasm-unsafe-eval'`. `browsers` and `fronts` can't be under 2. The two quotas are for a day in UTC, and a row holds all of that day's repeats of one report. A million rows, a third of them as long as is allowed, took 1.5 GB of memory at the peak, 3 s for PROPOSE and 4 s for BLOCKED.
+
+## The protocol
+A request is one line of words, of up to 16 KB. The first is `FRONT token` or `DEVELOPER token`, and gets `OK`.
+
+A front then sends `REPORT browser page kind source`, and gets `OK` once that's on disk. It needn't wait before it sends the next. The browser tag and the page type are 1 to 64 letters, digits or `-_.`, and the kind is `script`, `font` or `image`. The source is the report's `blocked-uri`: a URL, of which only the origin is kept, a scheme such as `data`, or `inline`, `eval` or `wasm-eval`.
+
+A developer's query gets `OK n` and then n lines. To ask about one page type, put `page=NAME` right after any command but STATUS.
+
+| Query | Its lines |
+|-|-|
+| `PROPOSE` | The proposed policy, as a header's value |
+| `EVIDENCE` | Each proposed source and page type, with each vouching front's browsers, out of all that it saw there |
+| `BLOCKED` | How many reports the proposal allows and blocks, and then each blocked source, those with the most browsers first |
+| `TEST policy` | The same for a policy of yours, such as `TEST default-src 'self' *.cdn.example` |
+| `STATUS` | How many reports and rows are retained for each day and front |
+
+Each blocked source has a verdict: `add-on`, `few-browsers`, `few-fronts`, `not-permitted` (it has the evidence but no permit), or `needed` (the proposal allows it, and your policy doesn't).
+
+A rejected request gets `ERR word`, and src/protocol.stet explains each word. `ERR policy word` names the part of a policy that's malformed, or that can't be counted exactly from the reports, such as a path, a nonce, a hash or `'strict-dynamic'`.
+
+## What's proved
+- **Floods.** Everything proposed, besides `'self'`, has the votes of the required number of configured fronts. Each vote rests on the required number of different browser tags in that front's own reports. So whichever browser and whichever front you suspect, each entry allows something that another browser reported through another front.
+- **Wildcards.** The proposal restricts all three kinds, and each entry is `'self'`, one HTTPS origin, or something that the owner listed for that kind.
+- **Counts.** Given the retained reports and a parsed policy, each report is counted once, as allowed or as blocked according to the matching function. One HTTPS origin matches only itself, and `*.a.example` only hosts that end in `.a.example`.
+- Adding a report never lowers the count of one that's already kept.
+
+The rest is only tested: that real needs do get proposed and add-ons don't (also against a plain model), the other matching rules, parsing and printing, reading the reports from the store and picking one page type's, the numbers in the listings, sign-in, quotas, expiry, that paths never reach the disk, and that confirmed reports survive crashes. Matching was written from the CSP Level 3 rules, and hasn't been compared with a real browser.
