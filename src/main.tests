@@ -344,3 +344,116 @@ test "a developer reads what the proposal would still block, and why" {
     ]
   })
 }
+
+// ## Needs and add-ons
+
+const coupons = "https://coupons.example"
+const video = "https://video.example"
+const only_self = "script-src 'self'; font-src 'self'; img-src 'self'"
+
+fn policy_with(script: Str) -> Text {
+  "script-src 'self' {script}; font-src 'self'; img-src 'self'"
+}
+
+// Each of these browsers visits `pages`, and reports a script on `reports_on`. Both list words.
+data Crowd { browsers: Int, pages: Text, reports_on: Text = "" }
+
+// Each front has browser tags of its own, and every visit reports the site's own script.
+fn send_crowds(senders: Str, script: Str, crowds: [Crowd]) {
+  for front in senders.words() {
+    var first = 10_000 * (fronts.find("{front}") else panic("not a front"))
+    for crowd in crowds {
+      last = first + crowd.browsers - 1
+      for page in crowd.pages.words() {
+        report_from(front, first, last, "{page} script https://portal.example")
+      }
+
+      for page in crowd.reports_on.words() {
+        report_from(front, first, last, "{page} script {script}")
+      }
+
+      first = last + 1
+    }
+  }
+}
+
+const coupons_everywhere: List<Crowd> = [
+  Crowd { browsers: 820, pages: "home" },
+  Crowd { browsers: 100, pages: "clinics" },
+  Crowd { browsers: 45, pages: "home", reports_on: "home" },
+  Crowd { browsers: 20, pages: "clinics", reports_on: "clinics" },
+  Crowd { browsers: 15, pages: "home clinics", reports_on: "home clinics" },
+]
+
+const coupons_on_clinics: List<Crowd> = [
+  Crowd { browsers: 865, pages: "home" },
+  Crowd { browsers: 100, pages: "clinics" },
+  Crowd { browsers: 20, pages: "clinics", reports_on: "clinics" },
+  Crowd { browsers: 15, pages: "home clinics", reports_on: "clinics" },
+]
+
+const appointments: List<Crowd> = [
+  Crowd { browsers: 900, pages: "home" },
+  Crowd { browsers: 60, pages: "waiting call", reports_on: "waiting call" },
+]
+
+test "an add-on isn't proposed when most of its browsers see just one page" {
+  with_server(() => {
+    send_crowds("east west", coupons, coupons_everywhere)
+    expect ask("PROPOSE") == [only_self]
+    expect ask("EVIDENCE").is_empty()
+    expect ask("BLOCKED") == [
+      "allowed=2030 blocked=190",
+      "script https://coupons.example add-on reports=190 browsers=160 pages=2",
+    ]
+  })
+}
+
+test "an add-on isn't proposed for a quiet page whose visitors all have it" {
+  with_server(() => {
+    send_crowds("east west", coupons, [
+      Crowd { browsers: 470, pages: "home" },
+      Crowd { browsers: 30, pages: "home staff", reports_on: "home staff" },
+    ])
+    expect ask("PROPOSE") == [only_self]
+    expect ask("BLOCKED") == [
+      "allowed=1060 blocked=120",
+      "script https://coupons.example add-on reports=120 browsers=60 pages=2",
+    ]
+  })
+}
+
+test "a need is proposed when its visitors see only the pages that need it" {
+  with_server(() => {
+    send_crowds("east west", video, appointments)
+    expect ask("PROPOSE") == [policy_with(video)]
+    expect ask("EVIDENCE") == [
+      "script https://video.example call east=60/60 west=60/60",
+      "script https://video.example waiting east=60/60 west=60/60",
+    ]
+    expect ask("BLOCKED") == ["allowed=2280 blocked=0"]
+  })
+}
+
+test "one browser's flood on every page doesn't turn that need into an add-on" {
+  with_server(() => {
+    send_crowds("east west", video, appointments)
+    for front in ["east", "west"] {
+      for page in ["home", "waiting", "call"] {
+        flood = "REPORT flooder {page} script {video}\n".repeat(1_000)
+        expect send(front, flood.trim_end()) == "OK\n".repeat(1_000).trim_end()
+      }
+    }
+
+    expect ask("PROPOSE") == [policy_with(video)]
+  })
+}
+
+test "a source that stays on one page is proposed, even if a third front sees an add-on" {
+  with_server(() => {
+    send_crowds("east west", coupons, coupons_on_clinics)
+    if each(false, true) { send_crowds("north", coupons, coupons_everywhere) }
+    expect ask("PROPOSE") == [policy_with(coupons)]
+    expect ask("EVIDENCE") == ["script https://coupons.example clinics east=35/135 west=35/135"]
+  })
+}
