@@ -9,7 +9,7 @@
 1. A flood from one sender, whether a browser or a front server, never earns a source a place in the policy.
 2. The proposal never uses a wildcard broader than its owner permits.
 3. Testing a policy against the retained reports gives exact blocked and allowed counts. A policy that can't be counted exactly is refused.
-4. A source that follows a few browsers everywhere isn't proposed, and one that many browsers need on a page is.
+4. A source that follows a few browsers everywhere isn't proposed, and one that many browsers need on particular pages is. README.md gives the rule that tells them apart, and where it can be wrong.
 5. A report that was confirmed is kept until its retention ends, whatever crashes and whoever floods.
 6. Only front servers add reports, and only developers read what was found.
 7. The path and the query of an address, which could identify a patient, are never stored.

@@ -40,9 +40,23 @@ script https://coupons.example add-on reports=4 browsers=2 pages=2
 Each front server's reports are judged apart from the others'. A front *vouches* for a source on a page type when all of these hold:
 - At least 20 different browsers reported it there. Repeats don't count.
 - They're at least 10% of the browsers that reported anything there.
-- It doesn't follow a few browsers everywhere. It does if under 10% of the whole site's browsers have it, and those that had it on every page type they visited (two or more) outnumber those that left it behind, and are at least a quarter of all that have it.
+- It isn't an add-on.
+
+**A source is an add-on if it follows its browsers, and they're few.**
+- *It follows them* if, of those that were seen on two or more page types, more than half reported it on every one.
+- *They're few* if they're under 10% of all the browsers seen on the page types where it was reported. Stray reports don't bring a page type into that count: those where under 10% have the source are left out, unless a quarter of its browsers reported it on them.
 
 A source is proposed once two fronts vouch for it on the same page type. Anything but a single HTTPS origin also takes the owner's permit. A permitted wildcard is used only if the hosts under it that don't pass by themselves do pass together, and each host counts toward the narrowest wildcard that covers it.
+
+### Where it can be wrong
+Reports can't always settle what a source is, so read the evidence before you enforce a policy. An add-on may be proposed if:
+- A tenth of all visitors have it, which looks like a need of the whole site. Two fronts can also see a tenth by chance, if it's a little rarer or they see few browsers.
+- Its browsers mostly keep to page types where a tenth have it, such as staff who see only staff pages.
+- It isn't seen to follow them, because it runs on only some pages, or because a front sees hardly any of them on a second page type.
+
+A real need may be left out, and called an add-on, if its browsers seldom see a page without it and:
+- Under a tenth of its pages' visitors use it, such as a font for a language that few choose.
+- It's needed on quiet pages, but a quarter of its browsers also load it on a busy one where it's rare.
 
 ## Setting it up
 Serve the pages with `Content-Security-Policy-Report-Only: script-src 'none'; font-src 'none'; img-src 'none'` and a reporting address. With `'none'`, every visit is reported. A looser trial hides the visitors who have no add-ons, which makes add-ons look common.

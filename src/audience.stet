@@ -4,17 +4,17 @@ import ./reports { Browser, Page, Retained }
 import ./site { Bar }
 
 pub type Audience {
-  pages_of: Map<Browser, Int>,  // How many page types each browser was seen on.
-  browsers_on: Map<Page, Int>,  // How many browsers were seen on each page type.
+  pages_of: Map<Browser, Int>,            // How many page types each browser was seen on.
+  browsers_on: Map<Page, List<Browser>>,  // The browsers seen on each page type, once each.
 }
 
 pub fn Audience.of(rows: [Retained]) -> Audience {
   var visits = Set<(Browser, Page)>()
-  var pages_of = Map<Browser, Int>(), browsers_on = Map<Page, Int>()
+  var pages_of = Map<Browser, Int>(), browsers_on = Map<Page, List<Browser>>()
   for row in rows {
     if visits.add((row.report.browser, row.report.page)) {
       pages_of.increment(row.report.browser)
-      browsers_on.increment(row.report.page)
+      browsers_on.get_or_insert(row.report.page, []).push(row.report.browser)
     }
   }
 
@@ -36,7 +36,7 @@ pub fn Audience.pages_in_need(self, sightings: [Retained], bar: Bar) -> Map<Page
   if @is_followed(sightings, bar) { return pages }
   for page, rows in sightings.group_by(row => row.report.page) {
     browsers = Set.of(rows.map(row => row.report.browser))
-    out_of = @browsers_on[page]
+    out_of = @browsers_on[page].size
     if browsers.size >= bar.browsers and has_share(browsers.size, out_of, bar) {
       pages[page] = Support { browsers, out_of }
     }
@@ -45,18 +45,45 @@ pub fn Audience.pages_in_need(self, sightings: [Retained], bar: Bar) -> Map<Page
   pages
 }
 
-// Whether a source follows a few browsers everywhere, as an add-on does. A page's own needs stay
-// behind when the visitor moves on, and what every page needs is seen by more than a few.
+// Whether a source follows a few browsers everywhere, as an add-on does. A page's own need either
+// stays behind when the visitor moves on, or is common among the visitors of the pages that have
+// it.
 pub fn Audience.is_followed(self, sightings: [Retained], bar: Bar) -> Bool {
-  reach = Audience.of(sightings).pages_of
-  if has_share(reach.size, @pages_of.size, bar) { return false }
+  reach = Audience.of(sightings)
 
   // A browser that was seen on just one page tells nothing either way.
-  followed = reach.count((browser, pages) => pages >= 2 and pages == @pages_of[browser])
-  left_behind = reach.count((browser, pages) => pages < @pages_of[browser])
+  followed = reach.pages_of.count((browser, pages) => pages >= 2 and pages == @pages_of[browser])
+  left_behind = reach.pages_of.count((browser, pages) => pages < @pages_of[browser])
 
-  // The quarter stops a stray browser from deciding for a crowd that saw one page each.
-  followed > left_behind and followed * 4 >= reach.size
+  followed > left_behind and @are_few(reach.pages_of.size, @pages_reached(reach, bar), bar)
+}
+
+// The pages that a source was reported on. Those where it's rare count only if a quarter of its
+// browsers reported it on them, or one stray report on a busy page could drown out a quiet one.
+fn Audience.pages_reached(self, reach: Audience, bar: Bar) -> List<Page> {
+  var common_on = List<Page>(), strays = Set<Browser>()
+  for page, browsers in reach.browsers_on {
+    if has_share(browsers.size, @browsers_on[page].size, bar) {
+      common_on.push(page)
+    } else {
+      strays.extend(browsers)
+    }
+  }
+
+  if strays.size * 4 >= reach.pages_of.size { reach.browsers_on.keys() } else { common_on }
+}
+
+// Whether that many browsers are under the bar's share of all those that were seen on `pages`.
+fn Audience.are_few(self, browsers: Int, pages: [Page], bar: Bar) -> Bool {
+  var visitors = Set<Browser>()
+  for page in pages {
+    for visitor in @browsers_on[page] {
+      // Stopping early keeps each of many rare sources from costing a pass over a busy page.
+      if visitors.add(visitor) and not has_share(browsers, visitors.size, bar) { return true }
+    }
+  }
+
+  false
 }
 
 fn has_share(part: Int, whole: Int, bar: Bar) -> Bool { part * 100 >= whole * bar.percent }

@@ -45,3 +45,32 @@ test "one browser can't make a quiet page's need look like an add-on" {
   sightings = seen(501, 530, "map") + seen(600, 600, "home map clinics")
   expect pages_in_need(visits(1, 500, "home"), sightings) == ["map"]
 }
+
+test "quiet pages need a source that a tenth of their visitors have, who go nowhere else" {
+  busy = visits(1_001, 2_000, "home")
+  sightings = seen(1, 20, "waiting call")
+  expect pages_in_need(busy + visits(1, 200, "waiting call"), sightings) == ["waiting", "call"]
+  expect pages_in_need(busy + visits(1, 200, "waiting") + visits(2, 201, "call"), sightings)
+    .is_empty()
+}
+
+test "an add-on isn't needed even if its browsers get about enough to be a tenth of each page's" {
+  others = visits(101, 560, "home") + visits(561, 1_020, "clinics")
+  expect pages_in_need(others, seen(1, 80, "home clinics")).is_empty()
+}
+
+test "a busy page counts against a source once a quarter of its browsers report it there" {
+  others = visits(101, 1_000, "home")
+  sightings = seen(1, 60, "waiting call")
+  expect pages_in_need(others, sightings + seen(1, 14, "home")) == ["waiting", "call"]
+  expect pages_in_need(others, sightings + seen(1, 15, "home")).is_empty()
+}
+
+test "a source that most leave behind is needed, even if it's also rare on a busy page" {
+  sightings = seen(1, 30, "map") + seen(31, 60, "home")
+  others = visits(101, 1_000, "home")
+  expect pages_in_need(others + visits(1, 3, "home"), sightings + seen(61, 63, "home map"))
+    == ["map"]
+  expect pages_in_need(others + visits(1, 2, "home"), sightings + seen(61, 63, "home map"))
+    .is_empty()
+}

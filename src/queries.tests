@@ -36,6 +36,8 @@ fn pages_seen(sent: [Sent], browser: Int) -> Int {
   all_pages.count(page => sent.any(report => report.browser == browser and report.page == page))
 }
 
+fn on(page: Str, sent: [Sent]) -> List<Sent> { sent.filter(report => report.page == page) }
+
 fn is_many(some_of: [Sent], whole: [Sent]) -> Bool {
   browsers(some_of).size * 5 >= browsers(whole).size * 2
 }
@@ -43,16 +45,17 @@ fn is_many(some_of: [Sent], whole: [Sent]) -> Bool {
 fn follows_a_few(sightings: [Sent], own: [Sent]) -> Bool {
   travelers = browsers(sightings).filter(browser => pages_seen(own, browser) > 1)
   followed = travelers.count(browser => pages_seen(sightings, browser) == pages_seen(own, browser))
-  not is_many(sightings, own)
-    and followed * 2 > travelers.size
-    and followed * 4 >= browsers(sightings).size
+  strays = sightings.filter(report => not is_many(on(report.page, sightings), on(report.page, own)))
+  counted = sightings.filter(
+    report => browsers(strays).size * 4 >= browsers(sightings).size or not strays.has(report)
+  )
+  followed * 2 > travelers.size
+    and not is_many(sightings, own.filter(report => not on(report.page, counted).is_empty()))
 }
 
 fn is_needed(sightings: [Sent], own: [Sent], page: Str) -> Bool {
-  here = sightings.filter(report => report.page == page)
-  browsers(here).size >= 2
-    and is_many(here, own.filter(report => report.page == page))
-    and not follows_a_few(sightings, own)
+  here = on(page, sightings)
+  browsers(here).size >= 2 and is_many(here, on(page, own)) and not follows_a_few(sightings, own)
 }
 
 fn names(entry: Str, source: Str) -> Bool {
