@@ -457,3 +457,16 @@ test "a source that stays on one page is proposed, even if a third front sees an
     expect ask("EVIDENCE") == ["script https://coupons.example clinics east=35/135 west=35/135"]
   })
 }
+
+test "another front's reports don't hide why an add-on was left out" {
+  with_server(() => {
+    send_crowds("east west", coupons, coupons_everywhere)
+    send_crowds("north", coupons, [
+      Crowd { browsers: 500, pages: "home" },
+      Crowd { browsers: 30, pages: "home clinics", reports_on: "home" },
+    ])
+    expect ask("PROPOSE") == [only_self]
+    expect ask("BLOCKED")[1]
+      == "script https://coupons.example add-on reports=220 browsers=190 pages=2"
+  })
+}
