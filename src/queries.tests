@@ -85,6 +85,28 @@ fn expected_list(sent: [Sent], kind: Str, pages: [Text]) -> List<Text> {
   })
 }
 
+// The verdict on a source that the proposal for `pages` blocks.
+fn expected_verdict(sent: [Sent], kind: Str, source: Str, pages: [Text]) -> Text {
+  if source == "moz-extension" { return "add-on" }
+  var entries = all_sources.map(((_, name)) => name)
+  if kind == "script" { entries.push(wildcard) }
+  entries.retain(entry => names(entry, source))
+
+  by_front = sent.group_by(report => report.front)
+  votes = entries.flat_map(entry => pages.map(page => {
+    by_front.count((front, own) => all_fronts.has(front) and vouches(own, kind, entry, page))
+  }))
+
+  if votes.any(count => count >= 2) { return "not-permitted" }
+  if votes.has(1) { return "few-fronts" }
+
+  is_add_on = by_front.any((_, own) => {
+    follows_a_few(own.filter(report => report.kind == kind and report.source == source), own)
+  })
+
+  if is_add_on { "add-on" } else { "few-browsers" }
+}
+
 // ## The comparison
 
 fn permit(text: Str) -> Permit {
@@ -121,7 +143,7 @@ fn random_traffic(seed: u64) -> List<Sent> {
   sent
 }
 
-test "the proposal and its counts match the model" (seed: u64) {
+test "the proposal, its counts and the verdicts match the model" (seed: u64) {
   sent = random_traffic(seed)
   var state = State.new()
   for i, one in sent {
@@ -144,6 +166,10 @@ test "the proposal and its counts match the model" (seed: u64) {
     answer = ask(state, "BLOCKED {scope}")
     expect answer[0] == "allowed={allowed} blocked={blocked}"
     expect answer[1..].sum(line => reports_in(line)) == blocked
+    for line in answer[1..] {
+      [kind, source, verdict, ..] = line.words().list() else panic("no verdict in the line")
+      expect verdict == expected_verdict(sent, kind, source, pages)
+    }
   }
 }
 
