@@ -90,7 +90,7 @@ A developer's query gets `OK n` and then n lines. To ask about one page type, pu
 | `TEST policy` | The same for a policy of yours, such as `TEST default-src 'self' *.cdn.example` |
 | `STATUS` | How many reports and rows are retained for each day and front |
 
-Each blocked source has a verdict: `add-on`, `few-browsers`, `few-fronts`, `not-permitted` (it has the evidence but no permit), or `needed` (the proposal allows it, and your policy doesn't).
+Each blocked source has a verdict: `add-on`, `few-browsers`, `few-fronts`, `not-permitted` (it has the evidence but no permit), or `needed` (the proposal allows it, and your policy doesn't). `add-on` means that it's an add-on's own file, or that no front vouches for it and at least one finds it to be an add-on by the rule above.
 
 A rejected request gets `ERR word`, and src/protocol.stet explains each word. `ERR policy word` names the part of a policy that's malformed, or that can't be counted exactly from the reports, such as a path, a nonce, a hash or `'strict-dynamic'`.
 

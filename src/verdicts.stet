@@ -32,10 +32,14 @@ pub fn Findings.of(retained: [Retained], page: Page?, fronts: Set<Front>, site: 
     most = max(most, voters.size)
   }
 
-  audience = Audience.of(retained)
+  // Each front's reports are judged apart, as they are for its ballot.
   var followers = Set<(Kind, Source)>()
-  for key, sightings in retained.group_by(row => (row.report.kind, row.report.source)) {
-    if audience.is_followed(sightings, site.bar) { followers.add(key) }
+  for front in Set.of(retained.map(row => row.front)) {
+    rows = retained.filter(row => row.front == front)
+    audience = Audience.of(rows)
+    for key, sightings in rows.group_by(row => (row.report.kind, row.report.source)) {
+      if audience.is_followed(sightings, site.bar) { followers.add(key) }
+    }
   }
 
   Findings { proposal: policy, most_votes, followers }
