@@ -1,10 +1,5 @@
 # Notes
 
-## Open questions about the spec
-- **How are browsers told apart?** The spec strips a report to page type, resource kind and source, but also asks whether a source follows a few browsers. That can't be known from those three, so a report also carries an opaque browser tag, which the front server makes. A visitor who can choose their own tag can pose as many browsers, so it has to come from something that they can't choose, such as a keyed hash of their network address.
-- **Who is "one sender"?** It could be a browser or a front server, so both are covered. A browser counts once however much it sends, and a source needs the word of two front servers. A portal with only one front server therefore can't use the collector.
-- **How many is "many"?** The spec gives no numbers, so the defaults in README.md are guesses that the owner can change. An add-on that a tenth of all visitors have can't be told from a site-wide need, and would be proposed. Read the evidence before enforcing a policy.
-
 ## Rules that must always hold
 1. A flood from one sender, whether a browser or a front server, never earns a source a place in the policy.
 2. The proposal never uses a wildcard broader than its owner permits.
@@ -15,6 +10,7 @@
 7. The path and the query of an address, which could identify a patient, are never stored.
 
 ## Other rules
+- Besides the spec's three fields, a report carries an opaque browser tag, which the front server makes. Browsers are told apart by that alone.
 - The proposal always allows `'self'`, whatever was reported, and the site has to be on HTTPS.
 - An add-on's own files, such as `chrome-extension`, are never proposed and can't be permitted.
 - A front that's removed from FRONT_TOKENS loses its vote at the next start. Its reports still count in BLOCKED and TEST until they expire.

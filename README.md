@@ -61,7 +61,7 @@ A real need may be left out, and called an add-on, if its browsers seldom see a 
 ## Setting it up
 Serve the pages with `Content-Security-Policy-Report-Only: script-src 'none'; font-src 'none'; img-src 'none'` and a reporting address. With `'none'`, every visit is reported. A looser trial hides the visitors who have no add-ons, which makes add-ons look common.
 
-Each front server needs its own name and a token made from 16 random bytes, in FRONT_TOKENS. It should send all of a page view's reports itself, and tag each browser with something that a visitor can't choose, such as a keyed hash of their address. To send fewer reports, sample whole browsers. There's no TLS, so keep the collector on a private network.
+A portal needs at least two front servers, since neither one browser nor one front is believed alone. Each needs its own name and a token made from 16 random bytes, in FRONT_TOKENS. A front should send all of a page view's reports itself, and tag each browser with something that a visitor can't choose, such as a keyed hash of their address. To send fewer reports, sample whole browsers. There's no TLS, so keep the collector on a private network.
 
 In the file that `--config` names, only `origin` is required. There are no permits by default, and these numbers are the defaults:
 
