@@ -58,6 +58,8 @@ A real need may be left out, and called an add-on, if its browsers seldom see a 
 - Under a tenth of its pages' visitors use it, such as a font for a language that few choose.
 - It's needed on quiet pages, but a quarter of its browsers also load it on a busy one where it's rare.
 
+A browser counts once however much it sends, but one can still tip a source that's right at one of these thresholds.
+
 ## Setting it up
 Serve the pages with `Content-Security-Policy-Report-Only: script-src 'none'; font-src 'none'; img-src 'none'` and a reporting address. With `'none'`, every visit is reported. A looser trial hides the visitors who have no add-ons, which makes add-ons look common.
 
@@ -100,4 +102,4 @@ A rejected request gets `ERR word`, and src/protocol.stet explains each word. `E
 - **Counts.** Given the retained reports and a parsed policy, each report is counted once, as allowed or as blocked according to the matching function. One HTTPS origin matches only itself, and `*.a.example` only hosts that end in `.a.example`.
 - Adding a report never lowers the count of one that's already kept.
 
-The rest is only tested: that real needs do get proposed and add-ons don't (also against a plain model), the other matching rules, parsing and printing, reading the reports from the store and picking one page type's, the numbers in the listings, sign-in, quotas, expiry, that paths never reach the disk, and that confirmed reports survive crashes. Matching was written from the CSP Level 3 rules, and hasn't been compared with a real browser.
+The rest is only tested: that real needs do get proposed and add-ons don't, the verdicts (on examples, on drawn traffic and against a plain model), the other matching rules, parsing and printing, reading the reports from the store and picking one page type's, the numbers in the listings, sign-in, quotas, expiry, that paths never reach the disk, and that confirmed reports survive crashes. Matching was written from the CSP Level 3 rules, and hasn't been compared with a real browser.
