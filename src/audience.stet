@@ -46,8 +46,7 @@ pub fn Audience.pages_in_need(self, sightings: [Retained], bar: Bar) -> Map<Page
 }
 
 // Whether a source follows a few browsers everywhere, as an add-on does. A page's own need either
-// stays behind when the visitor moves on, or is common among the visitors of the pages that have
-// it.
+// stays behind when the visitor moves on, or is common among the visitors of its pages.
 pub fn Audience.is_followed(self, sightings: [Retained], bar: Bar) -> Bool {
   reach = Audience.of(sightings)
 
