@@ -1,8 +1,9 @@
 #!/usr/bin/env python3
-"""Runs the built collector at the size of a week's default quota for each of three fronts.
+"""Runs the built collector at the size of a day's default quota for each of three fronts.
 
 Two fronts send realistic traffic while the third floods with the longest reports allowed. The
-answers have to be exact, and the same after a kill. The test runner sets PROGRAM and PORT.
+answers have to be exact, and the same after a kill. The test runner sets PROGRAM and PORT, and
+slow/week.sh sets DAYS for the full size.
 """
 import json
 import os
@@ -11,7 +12,7 @@ import subprocess
 import time
 from concurrent.futures import ThreadPoolExecutor
 
-ROWS = 7 * 50_000
+ROWS = int(os.environ.get("DAYS", 1)) * 50_000
 BROWSERS = ROWS // 5
 PORT = int(os.environ["PORT"])
 FRONTS = ["east", "west", "north"]
