@@ -46,7 +46,7 @@ Each front server's reports are judged apart from the others'. A front *vouches*
 - *It follows them* if, of those that were seen on two or more page types, more than half reported it on every one.
 - *They're few* if they're under 10% of all the browsers seen on the page types where it was reported. Stray reports don't bring a page type into that count: those where under 10% have the source are left out, unless a quarter of its browsers reported it on them.
 
-A source is proposed once two fronts vouch for it on the same page type. Anything but a single HTTPS origin also takes the owner's permit. A permitted wildcard is used only if the hosts under it that don't pass by themselves do pass together, and each host counts toward the narrowest wildcard that covers it.
+A source is proposed once two fronts vouch for it on the same page type. Anything but a single HTTPS origin also takes the owner's permit. A permitted wildcard is used only if the hosts under it that don't pass by themselves do pass together, and each host but the site's own counts toward the narrowest wildcard that covers it.
 
 ### Where it can be wrong
 Reports can't always settle what a source is, so read the evidence before you enforce a policy. An add-on may be proposed if:

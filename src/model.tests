@@ -1,0 +1,204 @@
+// A slow, plain model of a developer's answers, written from README.md. It works on texts and
+// numbers, and calls none of the program's code.
+
+pub const all_fronts: List<Text> = ["east", "north", "west"]
+pub const all_pages: List<Text> = ["booking", "home", "map"]
+pub const all_kinds: List<Text> = ["script", "font", "image"]
+
+// Each source, and how a policy would name it.
+pub const all_sources: List<(Text, Text)> = [
+  ("https://a.cdn.example", "https://a.cdn.example"),
+  ("https://b.cdn.example", "https://b.cdn.example"),
+  ("https://c.cdn.example", "https://c.cdn.example"),
+  ("https://x.a.cdn.example", "https://x.a.cdn.example"),
+  ("https://y.a.cdn.example", "https://y.a.cdn.example"),
+  ("https://a.cdn.example:8443", "https://a.cdn.example:8443"),
+  ("http://a.cdn.example", "http://a.cdn.example"),
+  ("https://cdn.example", "https://cdn.example"),
+  ("https://evilcdn.example", "https://evilcdn.example"),
+  ("https://portal.example", "'self'"),
+  ("data", "data:"),
+  ("inline", "'unsafe-inline'"),
+  ("eval", "'unsafe-eval'"),
+  ("wasm-eval", "'wasm-unsafe-eval'"),
+  ("moz-extension", "moz-extension:"),
+]
+
+// The narrowest comes first.
+pub const wildcards: List<Text> = [
+  "https://*.a.cdn.example",
+  "https://*.cdn.example",
+  "https://*.example",
+]
+
+pub data Sent { front: Text, browser: Int, page: Text, kind: Text, source: Text }
+
+// Each permit is a kind and an entry.
+pub data Owner { browsers: Int, percent: Int, fronts: Int, permits: List<(Text, Text)> }
+
+fn name_of(source: Str) -> Text {
+  (all_sources.first_where(((known, _)) => known == source) else panic("not a source")).1
+}
+
+fn allows(entry: Str, source: Str) -> Bool {
+  if entry.strip_prefix("https://*") is some(suffix) {
+    return source.starts_with("https://") and source.ends_with(suffix)
+  }
+
+  entry == name_of(source)
+    or (entry == "http://a.cdn.example" and source == "https://a.cdn.example")
+    or (entry == "'unsafe-eval'" and source == "wasm-eval")
+}
+
+// ## One front's vote
+
+fn browsers(sent: [Sent]) -> Set<Int> { Set.of(sent.map(report => report.browser)) }
+
+fn pages_seen(sent: [Sent], browser: Int) -> Int {
+  all_pages.count(page => sent.any(report => report.browser == browser and report.page == page))
+}
+
+fn on(page: Str, sent: [Sent]) -> List<Sent> { sent.filter(report => report.page == page) }
+
+fn reports_of(kind: Str, source: Str, sent: [Sent]) -> List<Sent> {
+  sent.filter(report => report.kind == kind and report.source == source)
+}
+
+fn Owner.is_many(self, some_of: [Sent], whole: [Sent]) -> Bool {
+  browsers(some_of).size * 100 >= browsers(whole).size * @percent
+}
+
+fn Owner.follows_a_few(self, sightings: [Sent], own: [Sent]) -> Bool {
+  travelers = browsers(sightings).filter(browser => pages_seen(own, browser) > 1)
+  followed = travelers.count(browser => pages_seen(sightings, browser) == pages_seen(own, browser))
+  rare_on = all_pages.filter(page => not @is_many(on(page, sightings), on(page, own)))
+  strays = sightings.filter(report => rare_on.has(report.page))
+  counted = sightings.filter(
+    report => browsers(strays).size * 4 >= browsers(sightings).size or not strays.has(report)
+  )
+  followed * 2 > travelers.size
+    and not @is_many(sightings, own.filter(report => not on(report.page, counted).is_empty()))
+}
+
+fn Owner.is_needed(self, sightings: [Sent], own: [Sent], page: Str) -> Bool {
+  here = on(page, sightings)
+  browsers(here).size >= @browsers
+    and @is_many(here, on(page, own))
+    and not @follows_a_few(sightings, own)
+}
+
+fn Owner.has_permit(self, kind: Str, entry: Str) -> Bool {
+  @permits.any(permit => permit.0 == kind and permit.1 == entry)
+}
+
+fn Owner.wildcard_for(self, kind: Str, source: Str) -> Text? {
+  if name_of(source) == "'self'" { return none }
+  wildcards.first_where(wildcard => @has_permit(kind, wildcard) and allows(wildcard, source))
+}
+
+fn Owner.sightings(self, own: [Sent], kind: Str, entry: Str) -> List<Sent> {
+  own.filter(report => {
+    if report.kind != kind { return false }
+    if @wildcard_for(kind, report.source) != entry { return name_of(report.source) == entry }
+    not @is_needed(reports_of(kind, report.source, own), own, report.page)
+  })
+}
+
+// Each vote is written as in EVIDENCE.
+fn Owner.votes(self, sent: [Sent], kind: Str, entry: Str, page: Str) -> List<Text> {
+  all_fronts.filter_map(front => {
+    own = sent.filter(report => report.front == front)
+    sightings = @sightings(own, kind, entry)
+    if not @is_needed(sightings, own, page) { return none }
+    "{front}={browsers(on(page, sightings)).size}/{browsers(on(page, own)).size}"
+  })
+}
+
+// ## The answers
+
+data Tally { kind: Text, entry: Text, page: Text, votes: List<Text> }
+
+// What's known about some of the page types.
+pub type Model { sent: List<Sent>, owner: Owner, pages: List<Text>, tallies: List<Tally> }
+
+pub fn Model.new(take sent: List<Sent>, take owner: Owner, take pages: List<Text>) -> Model {
+  entries = all_sources.map(((_, name)) => name) + wildcards
+  var tallies = List<Tally>()
+  for kind in all_kinds {
+    for entry in entries.sorted() {
+      for page in pages {
+        tallies.push(Tally { kind, entry, page, votes: owner.votes(sent, kind, entry, page) })
+      }
+    }
+  }
+
+  Model { sent, owner, pages, tallies }
+}
+
+fn Model.elected(self) -> List<Tally> {
+  @tallies.filter(tally => {
+    is_one_origin = tally.entry.starts_with("https://") and not tally.entry.has('*')
+    tally.votes.size >= @owner.fronts
+      and (is_one_origin or @owner.has_permit(tally.kind, tally.entry))
+  })
+}
+
+fn Model.proposed_lists(self) -> Map<Text, List<Text>> {
+  Map.of(all_kinds, kind => {
+    var list: List<Text> = ["'self'"]
+    for tally in @elected() {
+      if tally.kind == kind { list.push_unique(tally.entry) }
+    }
+
+    (kind, list)
+  })
+}
+
+pub fn Model.propose(self) -> List<Text> {
+  [script, font, image] = @proposed_lists().map((_, list) => list.join(" ")) else panic("3 kinds")
+  ["script-src {script}; font-src {font}; img-src {image}"]
+}
+
+pub fn Model.evidence(self) -> List<Text> {
+  @elected()
+    .map(tally => "{tally.kind} {tally.entry} {tally.page} {tally.votes.join(" ")}")
+    .sorted()
+}
+
+pub fn Model.blocked(self) -> List<Text> { @blocked_by(@proposed_lists()) }
+
+fn Model.blocked_by(self, lists: Map<Text, List<Text>>) -> List<Text> {
+  in_scope = @sent.filter(one => @pages.has(one.page))
+  blocked = in_scope.filter(one => not lists[one.kind].any(entry => allows(entry, one.source)))
+
+  // The most browsers come first. Ties go by kind, and then by source.
+  var lines: List<Text> = ["allowed={in_scope.size - blocked.size} blocked={blocked.size}"]
+  for count in reverse 1..=browsers(blocked).size {
+    for kind in all_kinds {
+      for (source, _) in all_sources.sorted() {
+        reports = reports_of(kind, source, blocked)
+        if browsers(reports).size != count { continue }
+        pages = all_pages.count(page => not on(page, reports).is_empty())
+        numbers = "reports={reports.size} browsers={count} pages={pages}"
+        lines.push("{kind} {source} {@verdict(kind, source)} {numbers}")
+      }
+    }
+  }
+
+  lines
+}
+
+fn Model.verdict(self, kind: Str, source: Str) -> Text {
+  if source == "moz-extension" { return "add-on" }
+  wildcard = @owner.wildcard_for(kind, source)
+  votes = @tallies
+    .filter(it => it.kind == kind and (it.entry == name_of(source) or wildcard == it.entry))
+    .map(it => it.votes.size)
+  if votes.any(count => count >= @owner.fronts) { return "not-permitted" }
+  if votes.any(count => count > 0) { return "few-fronts" }
+
+  is_add_on = @sent
+    .group_by(report => report.front)
+    .any((_, own) => @owner.follows_a_few(reports_of(kind, source, own), own))
+  if is_add_on { "add-on" } else { "few-browsers" }
+}
