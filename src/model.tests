@@ -4,6 +4,7 @@
 pub const all_fronts: List<Text> = ["east", "north", "west"]
 pub const all_pages: List<Text> = ["booking", "home", "map"]
 pub const all_kinds: List<Text> = ["script", "font", "image"]
+pub const kind_directives: List<Text> = ["script-src", "font-src", "img-src"]
 
 // Each source, and how a policy would name it.
 pub const all_sources: List<(Text, Text)> = [
@@ -31,6 +32,18 @@ pub const wildcards: List<Text> = [
   "https://*.example",
 ]
 
+// Entries that only a developer's policy has, each with all the sources that it allows.
+pub const other_entries: List<(Text, Text)> = [
+  ("'none'", ""),
+  ("blob:", ""),
+  ("cdn.example/", "https://cdn.example"),
+  ("a.cdn.example:*", "https://a.cdn.example https://a.cdn.example:8443"),
+  ("*:8443", "https://a.cdn.example:8443"),
+  ("http://*.a.cdn.example:80", "https://x.a.cdn.example https://y.a.cdn.example"),
+]
+
+pub data Directive { name: Text, entries: List<Text> }
+
 pub data Sent { front: Text, browser: Int, page: Text, kind: Text, source: Text }
 
 // Each permit is a kind and an entry.
@@ -41,6 +54,12 @@ fn name_of(source: Str) -> Text {
 }
 
 fn allows(entry: Str, source: Str) -> Bool {
+  for (other, allowed) in other_entries {
+    if entry == other { return allowed.words().has(source) }
+  }
+
+  if entry == "*" { return source.starts_with("http") }
+  if entry == "https:" { return source.starts_with("https:") }
   if entry.strip_prefix("https://*") is some(suffix) {
     return source.starts_with("https://") and source.ends_with(suffix)
   }
@@ -167,9 +186,24 @@ pub fn Model.evidence(self) -> List<Text> {
 
 pub fn Model.blocked(self) -> List<Text> { @blocked_by(@proposed_lists()) }
 
+pub fn Model.tested(self, policy: [Directive]) -> List<Text> {
+  var lists = Map<Text, List<Text>>()
+  for i, kind in all_kinds {
+    applicable = policy.filter(directive => directive.name == kind_directives[i])
+      + policy.filter(directive => directive.name == "default-src")
+    if applicable.first() is some(directive) { lists[kind] = directive.entries }
+  }
+
+  @blocked_by(lists)
+}
+
+fn is_allowed(lists: Map<Text, List<Text>>, kind: Str, source: Str) -> Bool {
+  not lists.has(kind) or lists[kind].any(entry => allows(entry, source))
+}
+
 fn Model.blocked_by(self, lists: Map<Text, List<Text>>) -> List<Text> {
   in_scope = @sent.filter(one => @pages.has(one.page))
-  blocked = in_scope.filter(one => not lists[one.kind].any(entry => allows(entry, one.source)))
+  blocked = in_scope.filter(one => not is_allowed(lists, one.kind, one.source))
 
   // The most browsers come first. Ties go by kind, and then by source.
   var lines: List<Text> = ["allowed={in_scope.size - blocked.size} blocked={blocked.size}"]
@@ -189,6 +223,7 @@ fn Model.blocked_by(self, lists: Map<Text, List<Text>>) -> List<Text> {
 }
 
 fn Model.verdict(self, kind: Str, source: Str) -> Text {
+  if is_allowed(@proposed_lists(), kind, source) { return "needed" }
   if source == "moz-extension" { return "add-on" }
   wildcard = @owner.wildcard_for(kind, source)
   votes = @tallies

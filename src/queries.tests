@@ -2,7 +2,9 @@
 import json
 import random
 import time
-import ./model { Model, Owner, Sent, all_fronts, all_kinds, all_pages, all_sources, wildcards }
+import ./model {
+  Directive, Model, Owner, Sent, all_fronts, all_kinds, all_pages, all_sources, wildcards,
+}
 import ./site { Retention }
 
 // ## Drawing
@@ -46,6 +48,30 @@ fn draw_traffic(edit rng: random.Rng) -> List<Sent> {
   }
 
   sent + sent.filter(_ => rng.below(4) == 0)
+}
+
+// A directive may be missing, empty, repeated or about something else.
+fn draw_policy(edit rng: random.Rng) -> List<Directive> {
+  names = model.kind_directives + ["default-src", "style-src"]
+  entries = all_sources.map(((_, name)) => name)
+    + wildcards
+    + model.other_entries.map(((entry, _)) => entry)
+    + ["*", "https:"]
+  List.filled_by(1 + rng.below(5), _ => Directive {
+    name: pick(edit rng, names),
+    entries: List.filled_by(rng.below(6), _ => pick(edit rng, entries)),
+  })
+}
+
+// Writes a policy as a header, with any spacing and either case of letters.
+fn spell(edit rng: random.Rng, policy: [Directive]) -> Text {
+  directives = policy.map(directive => {
+    ([directive.name] + directive.entries)
+      .map(word => if rng.below(4) == 0 { word.upper_ascii() } else { word })
+      .join(pick(edit rng, [" ", "  ", "\t"]))
+  })
+
+  directives.join(pick(edit rng, ["; ", ";", " ; ;"])) + pick(edit rng, ["", ";"])
 }
 
 // ## Asking
@@ -94,10 +120,12 @@ fn compare_with_model(seed: u64) -> List<Text> {
   scopes: List<(Text, List<Text>)> = [("", all_pages), ("page={page}", [page])]
   for (scope, pages) in scopes {
     plain = Model(sent, owner, pages)
+    policy = draw_policy(edit rng)
     answers: List<(Text, List<Text>)> = [
       ("PROPOSE {scope}", plain.propose()),
       ("EVIDENCE {scope}", plain.evidence()),
       ("BLOCKED {scope}", plain.blocked()),
+      ("TEST {scope} {spell(edit rng, policy)}", plain.tested(policy)),
     ]
     for (query, lines) in answers {
       expect ask(state, owner, query) == lines
@@ -113,10 +141,34 @@ test "every line of each answer matches the model" (seed: u64) { _ = compare_wit
 test "the draws reach every verdict, and every kind of entry" {
   set_time_limit(120s)
   lines = List.filled_by(100, seed => compare_with_model(u64(seed))).join([])
-  verdicts: List<Text> = ["add-on", "few-browsers", "few-fronts", "not-permitted"]
+  verdicts: List<Text> = ["add-on", "few-browsers", "few-fronts", "not-permitted", "needed"]
   entries = wildcards + ["https://cdn.example", "http://a.cdn.example", "data:", "'unsafe-eval'"]
   for verdict in verdicts { expect lines.any(line => line.words().has(verdict)) }
   for entry in entries {
     expect lines.any(line => line.starts_with("script-src") and line.contains(" {entry}"))
   }
+}
+
+// ## Rules that hold whatever the model says
+
+test "the printed proposal, given to TEST, gets BLOCKED's answer" (seed: u64) {
+  var rng = random.new(seed), state = State.new()
+  (owner, sent) = (draw_owner(edit rng), draw_traffic(edit rng))
+  send(edit state, edit rng, sent)
+
+  for scope in all_pages.map(page => "page={page}") + [""] {
+    header = ask(state, owner, "PROPOSE {scope}")[0]
+    expect ask(state, owner, "TEST {scope} {header}") == ask(state, owner, "BLOCKED {scope}")
+  }
+}
+
+test "repeats on any day change neither the proposal nor its evidence" (seed: u64) {
+  var rng = random.new(seed), state = State.new()
+  (owner, sent) = (draw_owner(edit rng), draw_traffic(edit rng))
+  send(edit state, edit rng, sent)
+  before = (ask(state, owner, "PROPOSE"), ask(state, owner, "EVIDENCE"))
+
+  repeated = sent.filter(_ => rng.below(3) == 0)
+  for _ in 0..5 { send(edit state, edit rng, repeated) }
+  expect (ask(state, owner, "PROPOSE"), ask(state, owner, "EVIDENCE")) == before
 }
