@@ -1,31 +1,80 @@
 // Tells a page's needs from add-on noise, by comparing the browsers that reported a source with
 // all the browsers that reported anything. Only different browsers are counted, and never repeats.
+import ./counting
 import ./reports { Browser, Page, Retained }
+import ./rule
 import ./site { Bar }
 
 pub type Audience {
   pages_of: Map<Browser, Int>,            // How many page types each browser was seen on.
   browsers_on: Map<Page, List<Browser>>,  // The browsers seen on each page type, once each.
+  pub readonly rows: ProofOnly<List<Retained>>,
+}
+  claim counts_pages(@pages_of, @rows)
+  claim counts_browsers(@browsers_on, @rows)
+  claim lists_browsers(@browsers_on, @rows)
+
+spec fn counts_pages(pages_of: Map<Browser, Int>, rows: [Retained]) -> Bool {
+  every browser: Browser {
+    pages_of.has(browser) == rule.browsers(rows).has(browser)
+      and (pages_of.get(browser) else 0) == rule.pages_of(rows, browser).size()
+  }
+}
+
+spec fn counts_browsers(browsers_on: Map<Page, List<Browser>>, rows: [Retained]) -> Bool {
+  every page: Page {
+    browsers_on.has(page) == (rule.browsers_on(rows, page).size() > 0)
+      and (browsers_on.get(page)?.size else 0) == rule.browsers_on(rows, page).size()
+  }
+}
+
+spec fn lists_browsers(browsers_on: Map<Page, List<Browser>>, rows: [Retained]) -> Bool {
+  every browser: Browser, page: Page {
+    rule.saw(rows, browser, page) == (browsers_on.get(page) is some(list) and list.has(browser))
+  }
 }
 
 pub fn Audience.of(rows: [Retained]) -> Audience {
+  claim identical(result.rows, rows)
+
   var visits = Set<(Browser, Page)>()
   var pages_of = Map<Browser, Int>(), browsers_on = Map<Page, List<Browser>>()
-  for row in rows {
+  for at, row in rows {
+    invariant every browser: Browser, page: Page {
+      visits.has((browser, page)) == rule.saw(rows[..at], browser, page)
+    }
+
+    invariant every _, pages in pages_of { pages <= at }
+    invariant counts_pages(pages_of, rows[..at])
+    invariant counts_browsers(browsers_on, rows[..at])
+    invariant lists_browsers(browsers_on, rows[..at])
+
+    proof rule.one_more_row(rows[..at], row, rows[..at + 1])
     if visits.add((row.report.browser, row.report.page)) {
       pages_of.increment(row.report.browser)
       browsers_on.get_or_insert(row.report.page, []).push(row.report.browser)
     }
   }
 
-  Audience { pages_of, browsers_on }
+  Audience { pages_of, browsers_on, rows: proof_only(rows) }
 }
 
 // The browsers that reported a source on a page, and the number that reported anything there.
 pub data Support { browsers: Set<Browser>, out_of: Int }
 
+pub spec fn Support.is_exact(self, sightings: [Retained], rows: [Retained], page: Page) -> Bool {
+  @browsers.size == rule.browsers_on(sightings, page).size()
+    and @out_of == rule.browsers_on(rows, page).size()
+}
+
 // Returns the pages that need a source. `sightings` are this audience's reports of that source.
 pub fn Audience.pages_in_need(self, sightings: [Retained], bar: Bar) -> Map<Page, Support> {
+  proved require rule.is_within(sightings, @rows)
+  claim every page: Page {
+    result.has(page) == rule.is_needed(sightings, @rows, page, bar)
+  }
+
+  claim every page, support in result { support.is_exact(sightings, @rows, page) }
   claim every page, support in result {
     support.browsers.size >= bar.browsers and every browser in support.browsers {
       any row in sightings { row.report.browser == browser and row.report.page == page }
@@ -34,8 +83,24 @@ pub fn Audience.pages_in_need(self, sightings: [Retained], bar: Bar) -> Map<Page
 
   var pages = Map<Page, Support>()
   if @is_followed(sightings, bar) { return pages }
-  for page, rows in sightings.group_by(row => row.report.page) {
+  by_page = sightings.group_by(row => row.report.page)
+  prove every page: Page {
+    by_page.has(page) or rule.browsers_on(sightings, page).size() == 0
+  }
+
+  for page, rows in by_page {
+    invariant every done: Page {
+      pages.has(done) == (not _rest.has(done) and rule.is_needed(sightings, @rows, done, bar))
+    }
+
+    invariant every done, support in pages { support.is_exact(sightings, @rows, done) }
+    invariant every done, support in pages {
+      every browser in support.browsers { rule.saw(sightings, browser, done) }
+    }
+
     browsers = Set.of(rows.map(row => row.report.browser))
+    prove every browser: Browser { browsers.has(browser) == rule.saw(sightings, browser, page) }
+    proof counting.set_size(browsers, rule.browsers_on(sightings, page))
     out_of = @browsers_on[page].size
     if browsers.size >= bar.browsers and has_share(browsers.size, out_of, bar) {
       pages[page] = Support { browsers, out_of }
@@ -48,41 +113,137 @@ pub fn Audience.pages_in_need(self, sightings: [Retained], bar: Bar) -> Map<Page
 // Whether a source follows a few browsers everywhere, as an add-on does. A page's own need either
 // stays behind when the visitor moves on, or is common among the visitors of its pages.
 pub fn Audience.is_followed(self, sightings: [Retained], bar: Bar) -> Bool {
+  proved require rule.is_within(sightings, @rows)
+  claim result == rule.is_add_on(sightings, @rows, bar)
+
   reach = Audience.of(sightings)
 
   // A browser that was seen on just one page tells nothing either way.
   followed = reach.pages_of.count((browser, pages) => pages >= 2 and pages == @pages_of[browser])
   left_behind = reach.pages_of.count((browser, pages) => pages < @pages_of[browser])
+  proof count_travelers(self, reach)
+  prove followed == rule.followed(sightings, @rows).size()
+  prove left_behind == rule.left_behind(sightings, @rows).size()
 
-  followed > left_behind and @are_few(reach.pages_of.size, @pages_reached(reach, bar), bar)
+  followed > left_behind and @are_few(reach, bar)
 }
 
 // The pages that a source was reported on. Those where it's rare count only if a quarter of its
 // browsers reported it on them, or one stray report on a busy page could drown out a quiet one.
 fn Audience.pages_reached(self, reach: Audience, bar: Bar) -> List<Page> {
+  claim every page: Page {
+    result.has(page) == rule.is_reached(reach.rows, @rows, page, bar)
+  }
+
+  prove every row in reach.rows { rule.saw(reach.rows, row.report.browser, row.report.page) }
   var common_on = List<Page>(), strays = Set<Browser>()
   for page, browsers in reach.browsers_on {
+    invariant every done: Page {
+      common_on.has(done)
+        == (reach.browsers_on.has(done)
+          and not _rest.has(done)
+          and rule.is_common(reach.rows, @rows, done, bar))
+    }
+
+    invariant every browser in strays { rule.strays(reach.rows, @rows, bar).has(browser) }
+    invariant every row in reach.rows {
+      _rest.has(row.report.page)
+        or rule.is_common(reach.rows, @rows, row.report.page, bar)
+        or strays.has(row.report.browser)
+    }
+
     if has_share(browsers.size, @browsers_on[page].size, bar) {
       common_on.push(page)
     } else {
+      prove every browser in browsers { rule.saw(reach.rows, browser, page) }
+      prove not rule.is_common(reach.rows, @rows, page, bar)
+      prove every browser in browsers { rule.strays(reach.rows, @rows, bar).has(browser) } by {
+        unfold rule.saw(reach.rows, browser, page)
+      }
+
       strays.extend(browsers)
     }
   }
 
+  proof counting.set_size(strays, rule.strays(reach.rows, @rows, bar))
+  proof count_browsers(reach)
   if strays.size * 4 >= reach.pages_of.size { reach.browsers_on.keys() } else { common_on }
 }
 
-// Whether that many browsers are under the bar's share of all those that were seen on `pages`.
-fn Audience.are_few(self, browsers: Int, pages: [Page], bar: Bar) -> Bool {
+// Whether a source's browsers are under the bar's share of all those that were seen on its pages.
+fn Audience.are_few(self, reach: Audience, bar: Bar) -> Bool {
+  spec all = rule.visitors(reach.rows, @rows, bar)
+  claim result == (rule.browsers(reach.rows).size() * 100 < all.size() * bar.percent)
+
+  browsers = reach.pages_of.size
+  proof count_browsers(reach)
+  pages = @pages_reached(reach, bar)
   var visitors = Set<Browser>()
-  for page in pages {
-    for visitor in @browsers_on[page] {
+  for at, page in pages {
+    invariant covers(visitors, @rows, pages[..at]) and every seen in visitors { all.has(seen) }
+    invariant browsers * 100 >= visitors.size * bar.percent
+
+    for i, visitor in @browsers_on[page] {
+      invariant covers(visitors, @rows, pages[..at]) and every seen in visitors { all.has(seen) }
+      invariant every seen in @browsers_on[page][..i] { visitors.has(seen) }
+      invariant browsers * 100 >= visitors.size * bar.percent
+
+      prove rule.saw(@rows, visitor, page)
+      prove all.has(visitor)
+
       // Stopping early keeps each of many rare sources from costing a pass over a busy page.
-      if visitors.add(visitor) and not has_share(browsers, visitors.size, bar) { return true }
+      if visitors.add(visitor) and not has_share(browsers, visitors.size, bar) {
+        proof pigeonhole(visitors.items(), item => item.key, all.keys())
+        return true
+      }
     }
   }
 
+  proof counting.set_size(visitors, all)
   false
 }
 
 fn has_share(part: Int, whole: Int, bar: Bar) -> Bool { part * 100 >= whole * bar.percent }
+
+// ## Proofs
+
+spec fn covers(visitors: Set<Browser>, rows: [Retained], pages: [Page]) -> Bool {
+  every row in rows {
+    if pages.has(row.report.page) { visitors.has(row.report.browser) }
+  }
+}
+
+proof fn count_browsers(audience: Audience) {
+  claim audience.pages_of.size == rule.browsers(audience.rows).size()
+
+  counting.key_count(audience.pages_of, (_, _) => true, rule.browsers(audience.rows))
+}
+
+// A browser reported the source on all of its pages if it did so on as many as it was seen on.
+proof fn count_travelers(all: Audience, reach: Audience) {
+  require rule.is_within(reach.rows, all.rows)
+  claim every browser, _ in reach.pages_of { all.pages_of.has(browser) }
+  claim rule.followed(reach.rows, all.rows).size() == reach.pages_of.entry_list()
+    .count(it => it.value >= 2 and it.value == (all.pages_of.get(it.key) else 0))
+  claim rule.left_behind(reach.rows, all.rows).size()
+    == reach.pages_of.entry_list().count(it => it.value < (all.pages_of.get(it.key) else 0))
+
+  prove every browser, pages in reach.pages_of {
+    pages <= rule.pages_of(all.rows, browser).size()
+      and (pages == rule.pages_of(all.rows, browser).size())
+        == rule.always_reports(reach.rows, all.rows, browser)
+  } by {
+    counting.subset_size(rule.pages_of(reach.rows, browser), rule.pages_of(all.rows, browser))
+  }
+
+  counting.key_count(
+    reach.pages_of,
+    (browser, pages) => pages >= 2 and pages == (all.pages_of.get(browser) else 0),
+    rule.followed(reach.rows, all.rows),
+  )
+  counting.key_count(
+    reach.pages_of,
+    (browser, pages) => pages < (all.pages_of.get(browser) else 0),
+    rule.left_behind(reach.rows, all.rows),
+  )
+}

@@ -1,0 +1,147 @@
+// README.md's rule for what a page needs, in the terms that claims use. None of this is built, and
+// it shares no code with src/audience.stet, which is proved to follow it.
+//
+// Throughout, `rows` are one front's reports, and `sightings` are those of them that name a source.
+import ./reports { Browser, Page, Retained }
+import ./site { Bar }
+import ./counting
+
+pub spec fn is_needed(sightings: [Retained], rows: [Retained], page: Page, bar: Bar) -> Bool {
+  browsers_on(sightings, page).size() >= bar.browsers
+    and is_common(sightings, rows, page, bar)
+    and not is_add_on(sightings, rows, bar)
+}
+
+pub spec fn is_common(sightings: [Retained], rows: [Retained], page: Page, bar: Bar) -> Bool {
+  browsers_on(sightings, page).size() * 100 >= browsers_on(rows, page).size() * bar.percent
+}
+
+// The source follows its browsers, and they're few.
+pub spec fn is_add_on(sightings: [Retained], rows: [Retained], bar: Bar) -> Bool {
+  opaque
+  followed(sightings, rows).size() > left_behind(sightings, rows).size()
+    and browsers(sightings).size() * 100 < visitors(sightings, rows, bar).size() * bar.percent
+}
+
+// The browsers that were seen on two or more page types, and reported the source on every one.
+pub spec fn followed(sightings: [Retained], rows: [Retained]) -> SpecSet<Browser> {
+  browsers(sightings).filter(browser => {
+    pages_of(rows, browser).size() >= 2 and always_reports(sightings, rows, browser)
+  })
+}
+
+// The browsers that reported the source on one page type, and were seen without it on another.
+pub spec fn left_behind(sightings: [Retained], rows: [Retained]) -> SpecSet<Browser> {
+  browsers(sightings).filter(browser => not always_reports(sightings, rows, browser))
+}
+
+pub spec fn always_reports(sightings: [Retained], rows: [Retained], browser: Browser) -> Bool {
+  pages_of(sightings, browser).has_all(pages_of(rows, browser))
+}
+
+// All the browsers that were seen on the source's page types.
+pub spec fn visitors(sightings: [Retained], rows: [Retained], bar: Bar) -> SpecSet<Browser> {
+  opaque
+
+  claim every browser: Browser {
+    result.has(browser) == any row in rows {
+      row.report.browser == browser and is_reached(sightings, rows, row.report.page, bar)
+    }
+  }
+
+  browsers(rows.filter(row => is_reached(sightings, rows, row.report.page, bar)))
+}
+
+// Page types where the source is rare count only if a quarter of its browsers reported it on them.
+pub spec fn is_reached(sightings: [Retained], rows: [Retained], page: Page, bar: Bar) -> Bool {
+  opaque
+  browsers_on(sightings, page).size() > 0
+    and (is_common(sightings, rows, page, bar)
+      or strays(sightings, rows, bar).size() * 4 >= browsers(sightings).size())
+}
+
+// The browsers that reported the source on a page type where it's rare.
+pub spec fn strays(sightings: [Retained], rows: [Retained], bar: Bar) -> SpecSet<Browser> {
+  opaque
+
+  claim every browser: Browser {
+    result.has(browser) == any row in sightings {
+      row.report.browser == browser and not is_common(sightings, rows, row.report.page, bar)
+    }
+  }
+
+  browsers(sightings.filter(row => not is_common(sightings, rows, row.report.page, bar)))
+}
+
+// ## Who was seen where
+
+pub spec fn saw(rows: [Retained], browser: Browser, page: Page) -> Bool {
+  opaque
+  any row in rows { row.report.browser == browser and row.report.page == page }
+}
+
+// Each visit that `part` shows, `whole` shows too.
+pub spec fn is_within(part: [Retained], whole: [Retained]) -> Bool {
+  every row in part { saw(whole, row.report.browser, row.report.page) }
+}
+
+pub spec fn browsers(rows: [Retained]) -> SpecSet<Browser> {
+  opaque
+
+  claim every browser: Browser {
+    result.has(browser) == any row in rows { row.report.browser == browser }
+  }
+
+  SpecSet.of(rows.map(row => row.report.browser))
+}
+
+pub spec fn browsers_on(rows: [Retained], page: Page) -> SpecSet<Browser> {
+  opaque
+
+  claim every browser: Browser { result.has(browser) == saw(rows, browser, page) }
+
+  browsers(rows.filter(row => row.report.page == page))
+}
+
+pub spec fn pages_of(rows: [Retained], browser: Browser) -> SpecSet<Page> {
+  opaque
+
+  claim every page: Page { result.has(page) == saw(rows, browser, page) }
+
+  SpecSet.of(rows.filter(row => row.report.browser == browser).map(row => row.report.page))
+}
+
+// ## Lemmas
+
+// A row adds to the counts only if it shows a new visit.
+pub proof fn one_more_row(before: [Retained], row: Retained, after: [Retained]) {
+  require after == before + [row]
+  claim every browser: Browser, page: Page {
+    saw(after, browser, page)
+      == (saw(before, browser, page) or (browser == row.report.browser and page == row.report.page))
+  }
+
+  claim every browser: Browser {
+    pages_of(after, browser).size()
+      == pages_of(before, browser).size()
+        + Int(browser == row.report.browser and not saw(before, browser, row.report.page))
+  } by {
+    pages = pages_of(before, browser)
+    counting.same_size(
+      pages_of(after, browser),
+      if browser == row.report.browser { pages.with_key(row.report.page) } else { pages },
+    )
+  }
+
+  claim every page: Page {
+    browsers_on(after, page).size()
+      == browsers_on(before, page).size()
+        + Int(page == row.report.page and not saw(before, row.report.browser, page))
+  } by {
+    seen = browsers_on(before, page)
+    counting.same_size(
+      browsers_on(after, page),
+      if page == row.report.page { seen.with_key(row.report.browser) } else { seen },
+    )
+  }
+}
