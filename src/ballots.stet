@@ -3,13 +3,65 @@
 import ./audience { Audience, Support }
 import ./patterns { Pattern }
 import ./reports { Page, Report, Retained }
+import ./rule
 import ./site { Site }
-import ./sources { Kind }
+import ./sources { Kind, Source }
 
 // A page needs to load this kind of resource from the sources that the pattern allows.
 pub data Need { kind: Kind, pattern: Pattern, page: Page }
 
 pub type Ballot = Map<Need, Support>
+
+// Whether a front whose reports are `rows` vouches for a need.
+pub spec fn vouches(rows: [Retained], need: Need, site: Site) -> Bool {
+  rule.is_needed(evidence(rows, need.kind, need.pattern, site), rows, need.page, site.bar)
+}
+
+// The reports that count toward a pattern. Each counts toward its own source's, and if its page
+// doesn't need that source by itself, toward the narrowest permitted wildcard.
+pub spec fn evidence(rows: [Retained], kind: Kind, pattern: Pattern, site: Site) -> [Retained] {
+  opaque
+
+  claim every row in result {
+    rows.has(row) and counts_toward(row.report, kind, pattern, rows, site)
+  }
+
+  claim every row in rows {
+    if counts_toward(row.report, kind, pattern, rows, site) { result.has(row) }
+  }
+
+  rows.filter(row => counts_toward(row.report, kind, pattern, rows, site))
+}
+
+pub spec fn counts_toward(
+  report: Report,
+  kind: Kind,
+  pattern: Pattern,
+  rows: [Retained],
+  site: Site,
+) -> Bool {
+  if report.kind != kind or not is_candidate(report.source, site) { return false }
+  if not is_wildcard(pattern) { return pattern == patterns.narrowest_for(report.source) }
+  site.permits.wildcard_for(kind, report.source, site.origin) == pattern
+    and not rule.is_needed(reports_of(rows, kind, report.source), rows, report.page, site.bar)
+}
+
+pub spec fn is_candidate(source: Source, site: Site) -> Bool {
+  source != :origin(site.origin) and not source.is_add_on()
+}
+
+pub spec fn is_wildcard(pattern: Pattern) -> Bool {
+  pattern is :origins(patterns.Origins { hosts: :subdomains_of(_), .. })
+}
+
+pub spec fn reports_of(rows: [Retained], kind: Kind, source: Source) -> [Retained] {
+  rows.filter(row => row.report.kind == kind and row.report.source == source)
+}
+
+// The numbers that EVIDENCE shows are right.
+pub spec fn is_exact(need: Need, support: Support, rows: [Retained], site: Site) -> Bool {
+  support.is_exact(evidence(rows, need.kind, need.pattern, site), rows, need.page)
+}
 
 // Whether a report is evidence for a need.
 pub spec fn backs(report: Report, need: Need, site: Site) -> Bool {
@@ -29,6 +81,11 @@ pub spec fn is_backed(need: Need, support: Support, rows: [Retained], site: Site
 
 // `rows` are one front's reports.
 pub fn cast(rows: [Retained], site: Site) -> Ballot {
+  claim every need: Need { result.has(need) == vouches(rows, need, site) } by {
+    has_evidence(rows, need, site)
+  }
+
+  claim every need, support in result { is_exact(need, support, rows, site) }
   claim every need, support in result { is_backed(need, support, rows, site) }
 
   audience = Audience.of(rows)
@@ -37,48 +94,155 @@ pub fn cast(rows: [Retained], site: Site) -> Ballot {
   // A wildcard is judged only on the reports that no single origin accounts for, so it's used for
   // a service that spreads over many hosts, and not where a list of them would do.
   var scattered = Map<(Kind, Pattern), List<Retained>>()
-  for (kind, source), sightings in rows.group_by(row => (row.report.kind, row.report.source)) {
-    invariant every need, support in ballot { is_backed(need, support, rows, site) }
-    invariant every key, pool in scattered { are_sightings(pool, key.0, key.1, rows, site) }
+  groups = rows.group_by(row => (row.report.kind, row.report.source))
+  for (kind, source), sightings in groups {
+    invariant is_sound(ballot, rows, site)
+    invariant every row in rows {
+      if not _rest.has((row.report.kind, row.report.source))
+          and is_candidate(row.report.source, site) {
+        is_judged(ballot, row.report.kind, patterns.narrowest_for(row.report.source), rows, site)
+      }
+    }
 
-    prove are_sightings(sightings, kind, patterns.narrowest_for(source), rows, site)
+    invariant every key, pool in scattered {
+      is_wildcard(key.1) and every row in pool { evidence(rows, key.0, key.1, site).has(row) }
+    }
+
+    invariant every row in rows {
+      _rest.has((row.report.kind, row.report.source)) or is_pooled(row, scattered, rows, site)
+    }
 
     // The site's own origin is always allowed, and an add-on's own files never are.
     if source == :origin(site.origin) or source.is_add_on() { continue }
-    pages = audience.pages_in_need(sightings, site.bar)
-    vouch(edit ballot, kind, patterns.narrowest_for(source), pages)
+    prove same_rows(sightings, reports_of(rows, kind, source))
+    prove same_rows(sightings, evidence(rows, kind, patterns.narrowest_for(source), site))
+    proof rule.only_visits_matter(sightings, rows, reports_of(rows, kind, source), rows, site.bar)
+    pages = vouch(edit ballot, kind, patterns.narrowest_for(source), sightings, audience, site)
 
     wildcard = site.permits.wildcard_for(kind, source, site.origin) else continue
     unexplained = sightings.filter(row => not pages.has(row.report.page))
+    prove every row in unexplained { evidence(rows, kind, wildcard, site).has(row) }
     scattered.get_or_insert((kind, wildcard), []).append(unexplained)
   }
 
   for (kind, wildcard), sightings in scattered {
-    vouch(edit ballot, kind, wildcard, audience.pages_in_need(sightings, site.bar))
+    invariant is_sound(ballot, rows, site)
+    invariant every row in rows {
+      if is_candidate(row.report.source, site) {
+        is_judged(ballot, row.report.kind, patterns.narrowest_for(row.report.source), rows, site)
+      }
+    }
+
+    invariant every key, _ in scattered {
+      _rest.has(key) or is_judged(ballot, key.0, key.1, rows, site)
+    }
+
+    _ = vouch(edit ballot, kind, wildcard, sightings, audience, site)
   }
 
   ballot
 }
 
-spec fn are_sightings(
+// Adds a vote for each page that needs the pattern, and returns those pages.
+fn vouch(
+  edit ballot: Ballot,
+  kind: Kind,
+  pattern: Pattern,
   sightings: [Retained],
+  audience: Audience,
+  site: Site,
+) -> Map<Page, Support> {
+  spec rows = audience.rows
+  proved require is_sound(ballot, rows, site),
+    same_rows(sightings, evidence(rows, kind, pattern, site))
+  claim is_sound(ballot, rows, site) and is_judged(ballot, kind, pattern, rows, site)
+  claim every need: Need {
+    if (old ballot).has(need) { ballot.has(need) }
+  }
+
+  claim every page: Page {
+    result.has(page) == rule.is_needed(sightings, rows, page, site.bar)
+  }
+
+  pages = audience.pages_in_need(sightings, site.bar)
+  proof rule.only_visits_matter(
+    sightings,
+    rows,
+    evidence(rows, kind, pattern, site),
+    rows,
+    site.bar,
+  )
+  proof rule.same_counts(sightings, evidence(rows, kind, pattern, site))
+  for page, support in pages {
+    invariant is_sound(ballot, rows, site)
+    invariant every need: Need {
+      if (old ballot).has(need) { ballot.has(need) }
+    }
+
+    invariant every done, _ in pages {
+      _rest.has(done) or ballot.has(Need { kind, pattern, page: done })
+    }
+
+    prove is_backed(Need { kind, pattern, page }, support, rows, site)
+    ballot[Need { kind, pattern, page }] = support
+  }
+
+  pages
+}
+
+// ## Proofs
+
+spec fn same_rows(a: [Retained], b: [Retained]) -> Bool {
+  (every row in a { b.has(row) }) and every row in b { a.has(row) }
+}
+
+// The ballot has no wrong vote.
+spec fn is_sound(ballot: Ballot, rows: [Retained], site: Site) -> Bool {
+  opaque
+  every need, support in ballot {
+    vouches(rows, need, site)
+      and is_exact(need, support, rows, site)
+      and is_backed(need, support, rows, site)
+  }
+}
+
+// The ballot lacks no vote for this pattern.
+spec fn is_judged(
+  ballot: Ballot,
   kind: Kind,
   pattern: Pattern,
   rows: [Retained],
   site: Site,
 ) -> Bool {
-  every row in sightings {
-    rows.has(row) and row.report.kind == kind and pattern.allows(row.report.source, site.origin)
+  every need: Need {
+    if need.kind == kind and need.pattern == pattern and vouches(rows, need, site) {
+      ballot.has(need)
+    }
   }
 }
 
-fn vouch(edit ballot: Ballot, kind: Kind, pattern: Pattern, pages: Map<Page, Support>) {
-  claim every need, support in ballot {
-    identical((old ballot).get(need), support)
-      or (need.kind == kind
-        and need.pattern == pattern
-        and identical(pages.get(need.page), support))
+// If the row counts toward a wildcard, it's in that wildcard's pool.
+spec fn is_pooled(
+  row: Retained,
+  pools: Map<(Kind, Pattern), List<Retained>>,
+  rows: [Retained],
+  site: Site,
+) -> Bool {
+  kind = row.report.kind
+  wildcard = site.permits.wildcard_for(kind, row.report.source, site.origin) else return true
+  not counts_toward(row.report, kind, wildcard, rows, site)
+    or (pools.get((kind, wildcard)) is some(pool) and pool.has(row))
+}
+
+proof fn has_evidence(rows: [Retained], need: Need, site: Site) {
+  claim if vouches(rows, need, site) {
+    any row in rows {
+      counts_toward(row.report, need.kind, need.pattern, rows, site)
+    }
   }
 
-  for page, support in pages { ballot[Need { kind, pattern, page }] = support }
+  found = evidence(rows, need.kind, need.pattern, site)
+  if vouches(rows, need, site) {
+    prove rule.saw(found, rule.browsers_on(found, need.page).keys()[0], need.page)
+  }
 }

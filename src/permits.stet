@@ -41,9 +41,23 @@ pub fn Permits.let_in(self, kind: Kind, pattern: Pattern) -> Bool {
 // The narrowest permitted wildcard that covers a source.
 pub fn Permits.wildcard_for(self, kind: Kind, source: Source, site: Origin) -> Pattern? {
   claim if result is some(wildcard) { wildcard.allows(source, site) }
+  claim if result is some(wildcard) {
+    domain_size(wildcard) > 0 and any permit in @for_kind(kind) { permit == wildcard }
+  }
+
+  claim every permit in @for_kind(kind) {
+    if domain_size(permit) > 0 and permit.allows(source, site) {
+      result is some(wildcard) and domain_size(wildcard) >= domain_size(permit)
+    }
+  }
 
   var narrowest: Pattern? = none, longest_domain = 0
-  for permit in @for_kind(kind) {
+  for at, permit in @for_kind(kind) {
+    invariant longest_domain == if narrowest is some(wildcard) { domain_size(wildcard) } else { 0 }
+    invariant every done in @for_kind(kind)[..at] {
+      if done.allows(source, site) { domain_size(done) <= longest_domain }
+    }
+
     if permit is :origins(Origins { hosts: :subdomains_of(domain), .. })
         and domain.size > longest_domain
         and permit.allows(source, site) {
@@ -53,4 +67,9 @@ pub fn Permits.wildcard_for(self, kind: Kind, source: Source, site: Origin) -> P
   }
 
   narrowest
+}
+
+// This is 0 for anything but a wildcard.
+spec fn domain_size(pattern: Pattern) -> Int {
+  if pattern is :origins(Origins { hosts: :subdomains_of(domain), .. }) { domain.size } else { 0 }
 }
