@@ -28,6 +28,22 @@ pub fn propose(retained: [Retained], page: Page?, fronts: Set<Front>, site: Site
   claim every kind, list in result.policy.lists { is_elected(kind, list, result.votes, site) }
   claim every need, voters in result.votes { are_backed(need, voters, retained, fronts, site) }
 
+  // **Needs.** Besides 'self', the policy has all that has earned a place, and nothing else.
+  claim every kind: Kind, pattern: Pattern {
+    has_entry(result.policy, kind, pattern)
+      == (pattern is :site or any need: Need {
+        is_for(need, kind, pattern, page) and is_earned(need, retained, fronts, site)
+      })
+  }
+
+  // **Votes.** A front's vote, and the numbers that are shown for it, come from its own reports.
+  claim every need: Need, front: Front {
+    has_vote(result.votes, need, front)
+      == (fronts.has(front) and vouches(front, need, retained, site))
+  }
+
+  claim are_exact(result.votes, retained, site)
+
   // **Wildcards.** No kind is left open, and whatever is broader than one HTTPS origin is something
   // that the owner listed for that kind.
   claim result.policy.lists.get(:script) is some(list) and is_narrow(list, site.permits.script)
@@ -35,20 +51,82 @@ pub fn propose(retained: [Retained], page: Page?, fronts: Set<Front>, site: Site
   claim result.policy.lists.get(:image) is some(list) and is_narrow(list, site.permits.image)
 
   votes = count_votes(retained, fronts, site)
+  prove every need: Need {
+    is_accepted(need, votes, site) == is_earned(need, retained, fronts, site)
+  } by {
+    count_voters(need, votes, retained, fronts, site)
+  }
+
   Proposal { policy: policy_for(votes, page, site), votes }
+}
+
+// Enough fronts vouch for the need, and it's one HTTPS origin or the owner permits it.
+spec fn is_earned(need: Need, retained: [Retained], fronts: Set<Front>, site: Site) -> Bool {
+  opaque
+  fronts.items().count(front => vouches(front.key, need, retained, site)) >= site.bar.fronts
+    and is_permitted(need, site)
+}
+
+spec fn is_permitted(need: Need, site: Site) -> Bool {
+  need.pattern is :origins(Origins { protocol: :https, hosts: :one(_), port: some(_) })
+    or any permit in site.permits.for_kind(need.kind) { permit == need.pattern }
+}
+
+spec fn vouches(front: Front, need: Need, retained: [Retained], site: Site) -> Bool {
+  opaque
+  ballots.vouches(retained.filter(row => row.front == front), need, site)
+}
+
+spec fn is_for(need: Need, kind: Kind, pattern: Pattern, page: Page?) -> Bool {
+  need.kind == kind and need.pattern == pattern and (page is none or page == need.page)
+}
+
+spec fn has_entry(policy: Policy, kind: Kind, pattern: Pattern) -> Bool {
+  policy.lists.get(kind) is some(list) and list.has(pattern)
+}
+
+spec fn has_vote(votes: Map<Need, Votes>, need: Need, front: Front) -> Bool {
+  votes.get(need) is some(voters) and voters.has(front)
+}
+
+spec fn are_exact(votes: Map<Need, Votes>, retained: [Retained], site: Site) -> Bool {
+  every need, voters in votes {
+    every front, support in voters {
+      ballots.is_exact(need, support, retained.filter(row => row.front == front), site)
+    }
+  }
 }
 
 // Only `fronts` vote. Otherwise a front that was renamed would vote twice, and one that was removed
 // for lying would still be believed.
 fn count_votes(retained: [Retained], fronts: Set<Front>, site: Site) -> Map<Need, Votes> {
   claim every need, voters in result { are_backed(need, voters, retained, fronts, site) }
+  claim are_exact(result, retained, site)
+  claim every need: Need, front: Front {
+    has_vote(result, need, front) == (fronts.has(front) and vouches(front, need, retained, site))
+  }
 
   var votes = Map<Need, Votes>()
   for front in fronts {
+    invariant are_exact(votes, retained, site)
+    invariant every need: Need, done: Front {
+      has_vote(votes, need, done)
+        == (fronts.has(done) and not _rest.has(done) and vouches(done, need, retained, site))
+    }
+
     invariant every need, voters in votes { are_backed(need, voters, retained, fronts, site) }
 
-    for need, support in ballots.cast(retained.filter(row => row.front == front), site) {
+    ballot = ballots.cast(retained.filter(row => row.front == front), site)
+    prove every need: Need { ballot.has(need) == vouches(front, need, retained, site) }
+    spec earlier = votes
+    for need, support in ballot {
       invariant every other, voters in votes { are_backed(other, voters, retained, fronts, site) }
+      invariant are_exact(votes, retained, site)
+      invariant every done: Need, voter: Front {
+        has_vote(votes, done, voter)
+          == (has_vote(earlier, done, voter)
+            or (voter == front and ballot.has(done) and not _rest.has(done)))
+      }
 
       votes.get_or_insert(need, Votes()).set(front, support)
     }
@@ -86,14 +164,26 @@ fn policy_for(votes: Map<Need, Votes>, page: Page?, site: Site) -> Policy {
 
   claim every kind, list in result.lists { is_elected(kind, list, votes, site) }
 
+  claim every kind: Kind, pattern: Pattern {
+    has_entry(result, kind, pattern)
+      == (pattern is :site or any need: Need {
+        is_for(need, kind, pattern, page) and is_accepted(need, votes, site)
+      })
+  }
+
   needs = accepted(votes, site).keys().filter(need => reports.is_in_scope(need.page, page))
   prove every need in needs { site.permits.let_in(need.kind, need.pattern) }
+  prove every need: Need {
+    needs.has(need) == (is_accepted(need, votes, site) and (page is none or page == need.page))
+  }
 
   var lists = Map<Kind, List<Pattern>>()
   for kind in Kind.all {
     invariant every done, list in lists { is_narrow(list, site.permits.for_kind(done)) }
 
     invariant every done, list in lists { is_elected(done, list, votes, site) }
+
+    invariant every done, list in lists { is_list_of(list, done, needs) }
 
     lists[kind] = list_for(kind, needs)
   }
@@ -121,8 +211,43 @@ fn list_for(kind: Kind, needs: [Need]) -> List<Pattern> {
     pattern is :site or any need in needs { need.kind == kind and need.pattern == pattern }
   }
 
+  claim is_list_of(result, kind, needs)
+
   wanted = Set.of(needs.filter(need => need.kind == kind).map(need => need.pattern))
   [Pattern.site] + wanted.keys().sorted_by(pattern => "{pattern}")
+}
+
+// ## Proofs
+
+spec fn is_accepted(need: Need, votes: Map<Need, Votes>, site: Site) -> Bool {
+  votes.get(need) is some(voters) and voters.size >= site.bar.fronts and is_permitted(need, site)
+}
+
+spec fn is_list_of(list: [Pattern], kind: Kind, needs: [Need]) -> Bool {
+  every pattern: Pattern {
+    list.has(pattern)
+      == (pattern is :site or any need in needs { need.kind == kind and need.pattern == pattern })
+  }
+}
+
+proof fn count_voters(
+  need: Need,
+  votes: Map<Need, Votes>,
+  retained: [Retained],
+  fronts: Set<Front>,
+  site: Site,
+) {
+  require every front: Front {
+    has_vote(votes, need, front) == (fronts.has(front) and vouches(front, need, retained, site))
+  }
+
+  claim is_accepted(need, votes, site) == is_earned(need, retained, fronts, site)
+
+  vouching = fronts.items().filter(front => vouches(front.key, need, retained, site))
+  if votes.get(need) is some(voters) {
+    pigeonhole(vouching, front => front.key, voters.entry_list().map(vote => vote.key))
+    pigeonhole(voters.entry_list(), vote => vote.key, vouching.map(front => front.key))
+  }
 }
 
 // ## Why one sender is never enough
