@@ -1,5 +1,7 @@
 // Tells a page's needs from add-on noise, by comparing the browsers that reported a source with
 // all the browsers that reported anything. Only different browsers are counted, and never repeats.
+part lemmas/audience
+
 import ./counting
 import ./reports { Browser, Page, Retained }
 import ./rule
@@ -204,46 +206,3 @@ fn Audience.are_few(self, reach: Audience, bar: Bar) -> Bool {
 }
 
 fn has_share(part: Int, whole: Int, bar: Bar) -> Bool { part * 100 >= whole * bar.percent }
-
-// ## Proofs
-
-spec fn covers(visitors: Set<Browser>, rows: [Retained], pages: [Page]) -> Bool {
-  every row in rows {
-    if pages.has(row.report.page) { visitors.has(row.report.browser) }
-  }
-}
-
-proof fn count_browsers(audience: Audience) {
-  claim audience.pages_of.size == rule.browsers(audience.rows).size()
-
-  counting.key_count(audience.pages_of, (_, _) => true, rule.browsers(audience.rows))
-}
-
-// A browser reported the source on all of its pages if it did so on as many as it was seen on.
-proof fn count_travelers(all: Audience, reach: Audience) {
-  require rule.is_within(reach.rows, all.rows)
-  claim every browser, _ in reach.pages_of { all.pages_of.has(browser) }
-  claim rule.followed(reach.rows, all.rows).size() == reach.pages_of.entry_list()
-    .count(it => it.value >= 2 and it.value == (all.pages_of.get(it.key) else 0))
-  claim rule.left_behind(reach.rows, all.rows).size()
-    == reach.pages_of.entry_list().count(it => it.value < (all.pages_of.get(it.key) else 0))
-
-  prove every browser, pages in reach.pages_of {
-    pages <= rule.pages_of(all.rows, browser).size()
-      and (pages == rule.pages_of(all.rows, browser).size())
-        == rule.always_reports(reach.rows, all.rows, browser)
-  } by {
-    counting.subset_size(rule.pages_of(reach.rows, browser), rule.pages_of(all.rows, browser))
-  }
-
-  counting.key_count(
-    reach.pages_of,
-    (browser, pages) => pages >= 2 and pages == (all.pages_of.get(browser) else 0),
-    rule.followed(reach.rows, all.rows),
-  )
-  counting.key_count(
-    reach.pages_of,
-    (browser, pages) => pages < (all.pages_of.get(browser) else 0),
-    rule.left_behind(reach.rows, all.rows),
-  )
-}
