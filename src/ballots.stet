@@ -60,6 +60,16 @@ pub spec fn reports_of(rows: [Retained], kind: Kind, source: Source) -> [Retaine
   rows.filter(row => row.report.kind == kind and row.report.source == source)
 }
 
+// The lists differ only in their order and their repeats.
+pub spec fn same_reports(a: [Retained], b: [Retained]) -> Bool {
+  (every row in a {
+    any other in b { other.report == row.report }
+  })
+    and every row in b {
+      any other in a { other.report == row.report }
+    }
+}
+
 // The numbers that EVIDENCE shows are right.
 pub spec fn is_exact(need: Need, support: Support, rows: [Retained], site: Site) -> Bool {
   support.is_exact(evidence(rows, need.kind, need.pattern, site), rows, need.page)

@@ -1,5 +1,5 @@
 // Combines the front servers' ballots into a proposed policy.
-part lemmas/proposals
+part guarantees, lemmas/proposals
 
 import ./audience { Support }
 import ./ballots { Need }
@@ -7,8 +7,9 @@ import ./patterns { Origins, Pattern }
 import ./permits { Permit }
 import ./policies { Policy }
 import ./reports { Browser, Front, Page, Retained }
-import ./site { Site }
-import ./sources { Kind }
+import ./rule
+import ./site { Bar, Site }
+import ./sources { Kind, Origin, Source }
 
 // The fronts that vouch for a need, each with its evidence.
 pub type Votes = Map<Front, Support>

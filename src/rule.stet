@@ -2,6 +2,8 @@
 // it shares no code with src/audience.stet, which is proved to follow it.
 //
 // Throughout, `rows` are one front's reports, and `sightings` are those of them that name a source.
+part lemmas/rule
+
 import ./reports { Browser, Page, Retained }
 import ./site { Bar }
 import ./counting
@@ -113,97 +115,4 @@ pub spec fn pages_of(rows: [Retained], browser: Browser) -> SpecSet<Page> {
   claim every page: Page { result.has(page) == saw(rows, browser, page) }
 
   SpecSet.of(rows.filter(row => row.report.browser == browser).map(row => row.report.page))
-}
-
-// ## Lemmas
-
-// A row adds to the counts only if it shows a new visit.
-pub proof fn one_more_row(before: [Retained], row: Retained, after: [Retained]) {
-  require after == before + [row]
-  claim every browser: Browser, page: Page {
-    saw(after, browser, page)
-      == (saw(before, browser, page) or (browser == row.report.browser and page == row.report.page))
-  }
-
-  claim every browser: Browser {
-    pages_of(after, browser).size()
-      == pages_of(before, browser).size()
-        + Int(browser == row.report.browser and not saw(before, browser, row.report.page))
-  } by {
-    pages = pages_of(before, browser)
-    counting.same_size(
-      pages_of(after, browser),
-      if browser == row.report.browser { pages.with_key(row.report.page) } else { pages },
-    )
-  }
-
-  claim every page: Page {
-    browsers_on(after, page).size()
-      == browsers_on(before, page).size()
-        + Int(page == row.report.page and not saw(before, row.report.browser, page))
-  } by {
-    seen = browsers_on(before, page)
-    counting.same_size(
-      browsers_on(after, page),
-      if page == row.report.page { seen.with_key(row.report.browser) } else { seen },
-    )
-  }
-}
-
-pub spec fn same_visits(a: [Retained], b: [Retained]) -> Bool {
-  is_within(a, b) and is_within(b, a)
-}
-
-// The rule goes by who was seen where, and not by how often or in what order.
-pub proof fn only_visits_matter(
-  sightings: [Retained],
-  rows: [Retained],
-  other_sightings: [Retained],
-  other_rows: [Retained],
-  bar: Bar,
-) {
-  require same_visits(sightings, other_sightings), same_visits(rows, other_rows)
-  claim every page: Page {
-    is_needed(sightings, rows, page, bar) == is_needed(other_sightings, other_rows, page, bar)
-  }
-
-  same_counts(sightings, other_sightings)
-  same_counts(rows, other_rows)
-  prove followed(sightings, rows).size() == followed(other_sightings, other_rows).size()
-      and left_behind(sightings, rows).size()
-        == left_behind(other_sightings, other_rows).size() by {
-    prove every browser: Browser {
-      always_reports(sightings, rows, browser)
-        == always_reports(other_sightings, other_rows, browser)
-    }
-
-    counting.same_size(followed(sightings, rows), followed(other_sightings, other_rows))
-    counting.same_size(left_behind(sightings, rows), left_behind(other_sightings, other_rows))
-  }
-
-  prove every page: Page {
-    is_common(sightings, rows, page, bar) == is_common(other_sightings, other_rows, page, bar)
-  }
-
-  counting.same_size(strays(sightings, rows, bar), strays(other_sightings, other_rows, bar))
-  prove every page: Page {
-    is_reached(sightings, rows, page, bar) == is_reached(other_sightings, other_rows, page, bar)
-  }
-
-  counting.same_size(visitors(sightings, rows, bar), visitors(other_sightings, other_rows, bar))
-  prove is_add_on(sightings, rows, bar) == is_add_on(other_sightings, other_rows, bar)
-}
-
-pub proof fn same_counts(a: [Retained], b: [Retained]) {
-  require same_visits(a, b)
-  claim every browser: Browser, page: Page { saw(a, browser, page) == saw(b, browser, page) }
-  claim every browser: Browser { browsers(a).has(browser) == browsers(b).has(browser) }
-  claim browsers(a).size() == browsers(b).size() by { counting.same_size(browsers(a), browsers(b)) }
-  claim every page: Page { browsers_on(a, page).size() == browsers_on(b, page).size() } by {
-    counting.same_size(browsers_on(a, page), browsers_on(b, page))
-  }
-
-  claim every browser: Browser { pages_of(a, browser).size() == pages_of(b, browser).size() } by {
-    counting.same_size(pages_of(a, browser), pages_of(b, browser))
-  }
 }

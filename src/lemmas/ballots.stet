@@ -1,4 +1,4 @@
-// What holds of a ballot while it's being filled in.
+// What holds of a ballot while it's being filled in, and what a vote depends on.
 part of ballots
 
 spec fn same_rows(a: [Retained], b: [Retained]) -> Bool {
@@ -54,4 +54,52 @@ proof fn has_evidence(rows: [Retained], need: Need, site: Site) {
   if vouches(rows, need, site) {
     prove rule.saw(found, rule.browsers_on(found, need.page).keys()[0], need.page)
   }
+}
+
+pub proof fn only_reports_matter(a: [Retained], b: [Retained], need: Need, site: Site) {
+  require same_reports(a, b)
+  claim vouches(a, need, site) == vouches(b, need, site)
+
+  Need { kind, pattern, .. } = need
+  prove every report: Report {
+    counts_toward(report, kind, pattern, a, site) == counts_toward(report, kind, pattern, b, site)
+  } by {
+    same_needs(reports_of(a, kind, report.source), a, reports_of(b, kind, report.source), b, site)
+  }
+
+  same_needs(evidence(a, kind, pattern, site), a, evidence(b, kind, pattern, site), b, site)
+}
+
+proof fn same_needs(in_a: [Retained], a: [Retained], in_b: [Retained], b: [Retained], site: Site) {
+  require same_reports(in_a, in_b), same_reports(a, b)
+  claim every page: Page {
+    rule.is_needed(in_a, a, page, site.bar) == rule.is_needed(in_b, b, page, site.bar)
+  }
+
+  rule.only_visits_matter(in_a, a, in_b, b, site.bar)
+}
+
+pub proof fn one_page_is_enough(
+  rows: [Retained],
+  kind: Kind,
+  source: Source,
+  page: Page,
+  site: Site,
+) {
+  spec sightings = reports_of(rows, kind, source)
+
+  require is_candidate(source, site), every row in sightings { row.report.page == page }
+  require rule.browsers_on(sightings, page).size() >= site.bar.browsers
+  require rule.is_common(sightings, rows, page, site.bar)
+
+  claim vouches(rows, Need { kind, pattern: patterns.narrowest_for(source), page }, site)
+
+  rule.one_page_is_no_add_on(sightings, rows, page, site.bar)
+  same_needs(
+    sightings,
+    rows,
+    evidence(rows, kind, patterns.narrowest_for(source), site),
+    rows,
+    site,
+  )
 }

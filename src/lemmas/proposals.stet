@@ -32,6 +32,18 @@ proof fn count_voters(
   }
 }
 
+proof fn same_vote(front: Front, need: Need, a: [Retained], b: [Retained], site: Site) {
+  require sent_the_same(front, a, b)
+  claim vouches(front, need, a, site) == vouches(front, need, b, site)
+
+  ballots.only_reports_matter(
+    a.filter(row => row.front == front),
+    b.filter(row => row.front == front),
+    need,
+    site,
+  )
+}
+
 // ## Why one sender is never enough
 
 spec fn rests_on_others(

@@ -1,0 +1,156 @@
+// Harms that a proposal never does. They're stated without the rule for needs, so a mistake in that
+// rule would make them false.
+part of proposals
+
+// **Repeats.** It makes no difference how often a report was sent, on how many days or in what
+// order.
+pub proof fn repeats_change_nothing(
+  a: [Retained],
+  b: [Retained],
+  page: Page?,
+  fronts: Set<Front>,
+  site: Site,
+) {
+  require every front in fronts { sent_the_same(front, a, b) }
+  claim if propose(a, page, fronts, site) returns first
+      and propose(b, page, fronts, site) returns second {
+    every kind: Kind, pattern: Pattern {
+      has_entry(first.policy, kind, pattern) == has_entry(second.policy, kind, pattern)
+    }
+  }
+
+  prove every need: Need {
+    is_earned(need, a, fronts, site) == is_earned(need, b, fronts, site)
+  } by {
+    prove every front in fronts {
+      vouches(front, need, a, site) == vouches(front, need, b, site)
+    } by {
+      same_vote(front, need, a, b, site)
+    }
+
+    count_same(
+      fronts.items(),
+      front => vouches(front.key, need, a, site),
+      front => vouches(front.key, need, b, site),
+    )
+  }
+}
+
+// **Other fronts.** Nothing that they send gives a front a vote, or takes one away.
+pub proof fn other_fronts_change_no_vote(
+  front: Front,
+  a: [Retained],
+  b: [Retained],
+  page: Page?,
+  fronts: Set<Front>,
+  site: Site,
+) {
+  require sent_the_same(front, a, b)
+  claim if propose(a, page, fronts, site) returns first
+      and propose(b, page, fronts, site) returns second {
+    every need: Need {
+      has_vote(first.votes, need, front) == has_vote(second.votes, need, front)
+    }
+  }
+
+  prove every need: Need {
+    vouches(front, need, a, site) == vouches(front, need, b, site)
+  } by {
+    same_vote(front, need, a, b, site)
+  }
+}
+
+// **Strangers.** What the proposal lets a page load is the site's own, or is covered by a permit,
+// or is the very source that another browser reported through another front.
+pub proof fn nothing_else_can_load(
+  kind: Kind,
+  source: Source,
+  retained: [Retained],
+  page: Page?,
+  fronts: Set<Front>,
+  site: Site,
+) {
+  claim every front: Front, browser: Browser {
+    if propose(retained, page, fronts, site) returns proposal
+        and proposal.policy.allows(kind, source, site.origin) {
+      source == :origin(site.origin)
+        or (any permit in site.permits.for_kind(kind) { permit.allows(source, site.origin) })
+        or any row in retained {
+          row.front != front
+            and row.report.browser != browser
+            and row.report.kind == kind
+            and row.report.source == source
+        }
+    }
+  }
+}
+
+// **Broken pages.** An HTTPS origin isn't blocked if enough fronts see it on one page type alone,
+// and common there, whatever the other fronts send.
+pub proof fn a_plain_need_can_load(
+  kind: Kind,
+  origin: Origin,
+  page: Page,
+  retained: [Retained],
+  scope: Page?,
+  fronts: Set<Front>,
+  site: Site,
+) {
+  require origin.protocol is :https, scope is none or scope == page
+  require site.bar.fronts <= fronts.items().count(front => {
+    is_plain_need(
+      retained.filter(row => row.front == front.key),
+      kind,
+      :origin(origin),
+      page,
+      site.bar,
+    )
+  })
+
+  claim if propose(retained, scope, fronts, site) returns proposal {
+    proposal.policy.allows(kind, :origin(origin), site.origin)
+  }
+
+  need = Need { kind, pattern: patterns.narrowest_for(:origin(origin)), page }
+  if origin != site.origin {
+    prove every front in fronts {
+      if is_plain_need(
+        retained.filter(row => row.front == front),
+        kind,
+        :origin(origin),
+        page,
+        site.bar,
+      ) {
+        vouches(front, need, retained, site)
+      }
+    } by {
+      ballots.one_page_is_enough(
+        retained.filter(row => row.front == front),
+        kind,
+        :origin(origin),
+        page,
+        site,
+      )
+    }
+
+    prove is_earned(need, retained, fronts, site)
+  }
+
+  prove if propose(retained, scope, fronts, site) returns proposal {
+    has_entry(proposal.policy, kind, if origin == site.origin { :site } else { need.pattern })
+  }
+}
+
+// The front has the same different reports in both lists.
+spec fn sent_the_same(front: Front, a: [Retained], b: [Retained]) -> Bool {
+  ballots.same_reports(a.filter(row => row.front == front), b.filter(row => row.front == front))
+}
+
+spec fn is_plain_need(rows: [Retained], kind: Kind, source: Source, page: Page, bar: Bar) -> Bool {
+  opaque
+  sightings = ballots.reports_of(rows, kind, source)
+  browsers = rule.browsers_on(sightings, page).size()
+  browsers >= bar.browsers
+    and browsers * 100 >= rule.browsers_on(rows, page).size() * bar.percent
+    and every row in sightings { row.report.page == page }
+}
