@@ -2,24 +2,55 @@
 import ./policies { Policy }
 import ./proposals { Votes }
 import ./protocol { Query }
-import ./reports { Front, Page, Retained }
+import ./reports { Front, Page, Report, Retained }
 import ./site { Site }
 import ./state { State }
 import ./trial
 import ./verdicts { Findings }
 
 pub fn run(state: State, query: Query, fronts: Set<Front>, site: Site) -> Text {
-  lines: List<Text> = match query {
+  lines = answer(state, query, fronts, site)
+  var reply = "OK {lines.size}\n"
+  for line in lines { reply.add("{line}\n") }
+  reply
+}
+
+fn answer(state: State, query: Query, fronts: Set<Front>, site: Site) -> List<Text> {
+  // **Exact counts.** TEST begins with the totals of the stored reports, for its policy and its
+  // page type, and BLOCKED with those for the proposal.
+  claim if query is :test(page, policy) {
+    result.size > 0 and result[0] == totals(state, policy, page, site)
+  }
+
+  claim if query is :blocked(page)
+      and proposals.propose(state.retained(), page, fronts, site) returns proposal {
+    result.size > 0 and result[0] == totals(state, proposal.policy, page, site)
+  }
+
+  match query {
     :status => status(state)
     :propose(page) => ["{proposals.propose(state.retained(), page, fronts, site).policy}"]
     :evidence(page) => evidence(state, page, fronts, site)
     :blocked(page) => test_policy(state, none, page, fronts, site)
     :test(page, policy) => test_policy(state, policy, page, fronts, site)
   }
+}
 
-  var reply = "OK {lines.size}\n"
-  for line in lines { reply.add("{line}\n") }
-  reply
+spec fn totals(state: State, policy: Policy, page: Page?, site: Site) -> [u8] {
+  allowed = state.count_where(it => is_counted(it, page, policy, true, site))
+  blocked = state.count_where(it => is_counted(it, page, policy, false, site))
+  "allowed=" + signed_decimal(allowed) + " blocked=" + signed_decimal(blocked)
+}
+
+spec fn is_counted(
+  report: Report,
+  page: Page?,
+  policy: Policy,
+  as_allowed: Bool,
+  site: Site,
+) -> Bool {
+  (page is none or page == report.page)
+    and policy.allows(report.kind, report.source, site.origin) == as_allowed
 }
 
 fn status(state: State) -> List<Text> {
@@ -46,14 +77,31 @@ fn test_policy(
   fronts: Set<Front>,
   site: Site,
 ) -> List<Text> {
+  claim result.size > 0
+  claim if candidate is none
+      and proposals.propose(state.retained(), page, fronts, site) returns proposal {
+    result[0] == totals(state, proposal.policy, page, site)
+  }
+
+  claim if candidate is some(policy) { result[0] == totals(state, policy, page, site) }
+
   var retained = state.retained()
+  spec all = retained
   findings = Findings.of(retained, page, fronts, site)
   policy = candidate else findings.proposal
   retained.retain(row => reports.is_in_scope(row.report.page, page))
 
   counts = trial.count(policy, retained, site.origin)
+  proof state.count_by_list(all, it => is_counted(it, page, policy, true, site))
+  proof state.count_by_list(all, it => is_counted(it, page, policy, false, site))
+  prove counts.allowed
+    == all.sum(row => if is_counted(row.report, page, policy, true, site) { row.count } else { 0 })
+  prove counts.blocked
+    == all.sum(row => if is_counted(row.report, page, policy, false, site) { row.count } else { 0 })
   var lines: List<Text> = ["allowed={counts.allowed} blocked={counts.blocked}"]
   for blocked in trial.blocked_sources(policy, retained, site.origin) {
+    invariant lines.size > 0 and lines[0] == totals(state, policy, page, site)
+
     verdict = findings.verdict(blocked.kind, blocked.source, site)
     numbers = "reports={blocked.reports} browsers={blocked.browsers} pages={blocked.pages}"
     lines.push("{blocked.kind.name} {blocked.source} {verdict.word} {numbers}")

@@ -38,6 +38,20 @@ pub fn State.add(
     count_of(@reports.row(kept)) >= count_of((old @reports).row(kept))
   }
 
+  // An accepted report is counted once, in its own row, and a refused one changes nothing.
+  spec own = (today, front, report.browser, report.page, report.kind.name, "{report.source}")
+  claim every other: Key {
+    count_of(@reports.row(other))
+      == count_of((old @reports).row(other)) + Int(result and other == own)
+  }
+
+  // Only what its own front has sent that day can get a report refused.
+  claim result
+    == ((old @reports).row(own) is not none
+      or ((old @reports).count_in(:under((today, front))) < retention.rows_per_front
+        and (old @reports).count_in(:under((today, front, report.browser)))
+          < retention.rows_per_browser))
+
   key: Key = (today, front, report.browser, report.page, report.kind.name, "{report.source}")
   if @reports.update(key, repeats => { repeats.count += 1 }) { return true }
   if @reports.count_under((today, front)) >= retention.rows_per_front
@@ -51,18 +65,75 @@ pub fn State.add(
 
 spec fn count_of(row: Repeats?) -> Int { row?.count else 0 }
 
-pub fn State.retained(self) -> List<Retained> {
-  @reports.all().map(row => {
-    (_, front, browser, page, kind, source) = row.key()
-    report = Report {
-      browser,
-      page,
-      kind: Kind.from_name(kind) else panic("a stored kind is a Kind's name"),
-      source: sources.parse(source) else panic("a stored source reads back"),
-    }
+spec fn report_in(key: Key) -> Report? {
+  opaque
+  (_, _, browser, page, kind, source) = key
+  Report { browser, page, kind: try Kind.from_name(kind), source: try sources.parse(source) }
+}
 
-    Retained { front, report, count: row.value().count }
+// How many of the stored reports pass a test, including repeats.
+pub spec fn State.count_where(self, test: fn(Report) -> Bool) -> Int {
+  total(@reports.entries(), test)
+}
+
+spec fn total(entries: [(Key, Repeats)], test: fn(Report) -> Bool) -> Int {
+  entries.sum(((key, repeats)) => if report_in(key) is some(report) and test(report) {
+    repeats.count
+  } else {
+    0
   })
+}
+
+pub fn State.retained(self) -> List<Retained> {
+  claim @is_listed_by(result)
+
+  var rows = List<Retained>()
+  for (key, repeats) in take @reports.all().to_list() { rows.push(read_row(key, repeats)) }
+  rows
+}
+
+// The list has each stored row once, and nothing else.
+pub spec fn State.is_listed_by(self, rows: [Retained]) -> Bool {
+  rows.size == @reports.entries().size
+    and every i, row in rows { is_read_from(row, @reports.entries()[i]) }
+}
+
+pub proof fn State.count_by_list(self, rows: [Retained], test: fn(Report) -> Bool) {
+  require @is_listed_by(rows)
+  claim @count_where(test) == rows.sum(row => if test(row.report) { row.count } else { 0 })
+
+  same_total(rows, @reports.entries(), test)
+}
+
+proof fn same_total(rows: [Retained], entries: [(Key, Repeats)], test: fn(Report) -> Bool) {
+  require rows.size == entries.size, every i, row in rows { is_read_from(row, entries[i]) }
+  claim total(entries, test) == rows.sum(row => if test(row.report) { row.count } else { 0 })
+
+  last = rows.size - 1
+  if last >= 0 {
+    prove is_read_from(rows[last], entries[last])
+    same_total(rows[..last], entries[..last], test)
+  }
+}
+
+spec fn is_read_from(row: Retained, entry: (Key, Repeats)) -> Bool {
+  opaque
+  (key, repeats) = entry
+  row.front == key.1 and report_in(key) == row.report and row.count == repeats.count
+}
+
+fn read_row(take key: Key, repeats: Repeats) -> Retained {
+  claim is_read_from(result, (old key, repeats))
+
+  (_, front, browser, page, kind, source) = take key
+  report = Report {
+    browser,
+    page,
+    kind: Kind.from_name(kind) else panic("a stored kind is a Kind's name"),
+    source: sources.parse(source) else panic("a stored source reads back"),
+  }
+
+  Retained { front, report, count: repeats.count }
 }
 
 // The earliest day whose reports are still retained.

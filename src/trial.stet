@@ -16,6 +16,10 @@ pub fn count(policy: Policy, retained: [Retained], site: Origin) -> Counts {
     == retained
       .filter(row => policy.allows(row.report.kind, row.report.source, site))
       .sum(row => row.count)
+  claim result.blocked
+    == retained
+      .filter(row => not policy.allows(row.report.kind, row.report.source, site))
+      .sum(row => row.count)
 
   var allowed = 0, blocked = 0
   for row in retained {

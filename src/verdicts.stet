@@ -24,6 +24,8 @@ pub type Findings {
 
 // `retained` is always the whole site's reports, since an add-on shows only across pages.
 pub fn Findings.of(retained: [Retained], page: Page?, fronts: Set<Front>, site: Site) -> Findings {
+  claim identical(result.proposal, proposals.propose(retained, page, fronts, site).policy)
+
   Proposal { policy, votes } = proposals.propose(retained, page, fronts, site)
   var most_votes = Map<(Kind, Pattern), Int>()
   for need, voters in votes {
