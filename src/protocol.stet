@@ -37,6 +37,15 @@ pub fn parse_report(line: Str) -> Report {
 }
 
 pub fn parse_query(line: Str) -> Query {
+  // TEST is about the page type and the policy that its line gives.
+  spec given = line.bytes.word_list()
+  claim if succeeds and result is :test(page, policy) {
+    given.size >= 2 and given[0] == "TEST" and match page {
+      none => not given[1].starts_with("page=") and policy.is_meant_by(given[1..].join(" "))
+      some(name) => given[1] == "page={name}" and policy.is_meant_by(given[2..].join(" "))
+    }
+  }
+
   words = line.words().list()
   command = words.first() else fail Rejection.unknown
   match command {
