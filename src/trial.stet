@@ -2,6 +2,7 @@
 import ./policies { Policy }
 import ./reports { Retained }
 import ./sources { Kind, Origin, Source }
+import ./counting
 
 // Numbers of reports, including repeats.
 pub data Counts { allowed: Int, blocked: Int }
@@ -35,19 +36,57 @@ pub fn count(policy: Policy, retained: [Retained], site: Origin) -> Counts {
 
 // Those that affect the most browsers come first, so that a flood of repeats doesn't head the list.
 pub fn blocked_sources(policy: Policy, retained: [Retained], site: Origin) -> List<Blocked> {
+  // The lines add up to the blocked total, and each has its own source's numbers.
+  claim result.sum(entry => entry.reports) == retained.sum(row => blocked_in(row, policy, site))
+  claim every entry in result {
+    not policy.allows(entry.kind, entry.source, site) and entry.is_exact(retained)
+  }
+
   groups = retained.group_by(row => (row.report.kind, row.report.source))
+  proof sum_by_groups(
+    retained,
+    row => (row.report.kind, row.report.source),
+    groups,
+    row => blocked_in(row, policy, site),
+  )
   var list = List<Blocked>()
   for (kind, source), rows in groups {
+    invariant every entry in list {
+      not policy.allows(entry.kind, entry.source, site) and entry.is_exact(retained)
+    }
+
+    invariant list.sum(entry => entry.reports)
+        + _rest.entry_list().sum(group => group.value.sum(row => blocked_in(row, policy, site)))
+      == retained.sum(row => blocked_in(row, policy, site))
+
+    prove rows.sum(row => blocked_in(row, policy, site))
+      == if policy.allows(kind, source, site) { 0 } else { rows.sum(row => row.count) }
     if policy.allows(kind, source, site) { continue }
+    browsers = Set.of(rows.map(row => row.report.browser))
+    pages = Set.of(rows.map(row => row.report.page))
+    proof counting.set_size(browsers, SpecSet.of(rows.map(row => row.report.browser)))
+    proof counting.set_size(pages, SpecSet.of(rows.map(row => row.report.page)))
     list.push(Blocked {
       kind,
       source,
       reports: rows.sum(row => row.count),
-      browsers: Set.of(rows.map(row => row.report.browser)).size,
-      pages: Set.of(rows.map(row => row.report.page)).size,
+      browsers: browsers.size,
+      pages: pages.size,
     })
   }
 
   list.sort_by(entry => (-entry.browsers, Int(entry.kind), "{entry.source}"))
   list
+}
+
+spec fn blocked_in(row: Retained, policy: Policy, site: Origin) -> Int {
+  if policy.allows(row.report.kind, row.report.source, site) { 0 } else { row.count }
+}
+
+spec fn Blocked.is_exact(self, retained: [Retained]) -> Bool {
+  opaque
+  rows = retained.filter(row => (row.report.kind, row.report.source) == (@kind, @source))
+  @reports == rows.sum(row => row.count)
+    and @browsers == SpecSet.of(rows.map(row => row.report.browser)).size()
+    and @pages == SpecSet.of(rows.map(row => row.report.page)).size()
 }
