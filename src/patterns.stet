@@ -1,5 +1,7 @@
 // One entry in a policy's list of allowed sources, which Content Security Policy Level 3 calls a
 // source expression. The site is always on HTTPS.
+part lemmas/patterns
+
 import ./sources { Host, Origin, Port, Protocol, Scheme, Source }
 
 pub type Hosts = one(Host) | subdomains_of(Host) | all
@@ -105,6 +107,12 @@ pub fn parse(text: Str) -> Pattern? {
 }
 
 fn parse_origins(text: Str) -> Origins? {
+  claim every origins: Origins {
+    if text == origins.spelling() { result == origins }
+  } by {
+    plain_address(origins)
+  }
+
   (protocol, address) = match text.cut_text("://") {
     (name, some(rest)) => (try Protocol.from_name(name), rest)
     (_, none) => (Protocol.https, text)
@@ -123,6 +131,10 @@ fn parse_origins(text: Str) -> Origins? {
 }
 
 fn parse_hosts(text: Str) -> Hosts? {
+  claim every hosts: Hosts {
+    if text == hosts.spelling() { result == hosts }
+  }
+
   if text == "*" { return :all }
   if text.strip_prefix("*.") is some(domain) { return :subdomains_of(try Host.of(domain)) }
   :one(try Host.of(text))
@@ -136,6 +148,8 @@ pub Pattern is FromText {
 
 pub Pattern is Shown {
   fn text(self) -> Text {
+    claim if self is :origins(origins) { result == origins.spelling() }
+
     match self {
       :site => "'self'"
       :anywhere => "*"
@@ -149,6 +163,8 @@ pub Pattern is Shown {
 }
 
 fn origins_text(origins: Origins) -> Text {
+  claim result == origins.spelling()
+
   hosts: Text = match origins.hosts {
     :one(host) => host
     :subdomains_of(domain) => "*.{domain}"

@@ -1,4 +1,5 @@
 // What a page tried to load, and from where.
+part lemmas/sources
 
 pub table Kind | directive: Str {
   script       | "script-src"
@@ -56,6 +57,8 @@ pub fn parse_port(text: Str) -> Port? { Port.of(try text.parse_digits(10)) }
 // Reads a source, in either case of letters. The path, query and fragment of a URL are dropped,
 // since they could identify a patient.
 pub fn parse(text: Str) -> Source? {
+  claim if result is some(source) { source.is_reportable() }
+
   lowered = text.lower_ascii()
   (name, rest) = lowered.cut(':')
   if Protocol.from_name(name) is some(protocol) {
@@ -73,6 +76,16 @@ pub fn parse(text: Str) -> Source? {
 }
 
 fn parse_origin(protocol: Protocol, address: Str) -> Origin? {
+  claim every origin: Origin, rest: Text {
+    if origin.protocol == protocol
+        and address == origin.host + origin.port_suffix() + rest
+        and (rest.is_empty() or rest[0] is '/' | '?' | '#') {
+      result == origin
+    }
+  } by {
+    split_address(origin, rest, address)
+  }
+
   (host, port) = address[..address.find_in(path_start) else address.size].cut(':')
   Origin {
     protocol,
@@ -83,6 +96,8 @@ fn parse_origin(protocol: Protocol, address: Str) -> Origin? {
 
 pub Origin is Shown {
   fn text(self) -> Text {
+    claim result == @spelling()
+
     if @port == @protocol.default_port { return "{@protocol.name}://{@host}" }
     "{@protocol.name}://{@host}:{@port}"
   }
@@ -99,6 +114,8 @@ pub Origin is FromText {
 // Each source has one spelling, which `parse` reads back.
 pub Source is Shown {
   fn text(self) -> Text {
+    claim result == @spelling()
+
     match self {
       :origin(origin) => "{origin}"
       :scheme(scheme) => scheme
