@@ -30,6 +30,16 @@ pub fn Access.front_names(self) -> Set<Front> {
 
 // Checks the first line of a connection.
 pub fn Access.sign_in(self, socket: net.Conn, line: Str) -> Client {
+  // A token has to be valid for the role, and it decides a front's name.
+  claim if succeeds {
+    any auth_throttle.verify_token_text(_, _, tokens) returned verdict {
+      verdict is :valid(name) and match result {
+        :front(front) => identical(tokens, @fronts) and front == name
+        :developer => identical(tokens, @developers)
+      }
+    }
+  }
+
   match line.words().list()[..] {
     ["FRONT", token] => :front(front_named(owner_of(token, @fronts, socket)))
     ["DEVELOPER", token] => {

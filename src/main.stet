@@ -16,6 +16,12 @@ import ./site { Site }
 import ./state { database }
 import ./talk
 
+// Reports are saved and removed in no other way, and nothing else reads them.
+claim never uses saved_state.Database.change except [talk.save, expiry.remove_expired]
+claim never uses saved_state.Database.state except [talk.answer, expiry.remove_expired]
+claim never uses saved_state.Database.read
+claim never uses saved_state.Database.write
+
 data Options is cli.Cli {
   listen: net.Address,  // where front servers and developers connect
   config: cli.File,     // the owner's settings, in JSON

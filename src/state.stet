@@ -138,6 +138,10 @@ fn read_row(take key: Key, repeats: Repeats) -> Retained {
 
 // The earliest day whose reports are still retained.
 fn first_day(today: time.Date, retention: Retention) -> time.Date {
+  claim every day: time.Date {
+    (day < result) == (time.epoch_day(day) + retention.days <= time.epoch_day(today))
+  }
+
   // A retention that reaches back past the start of the calendar keeps everything.
   today.plus_days(1 - retention.days) else time.Date { year: 0, month: 1, day: 1 }
 }

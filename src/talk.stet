@@ -25,6 +25,14 @@ pub const options: listener.Options = listener.Options {
 }
 
 pub fn handle_connection(edit connection: listener.Connection, access: Access, site: Site) {
+  // Reports are saved only under the name of the front that signed in, and only a developer's
+  // queries are answered.
+  claim before save(_, front, _) {
+    any Access.sign_in(_, _, _) returned client { client == :front(front) }
+  }
+
+  claim before answer(_, _, _) { Access.sign_in returned :developer }
+
   first_line = next_line(edit connection)
   client = access.sign_in(connection.socket, first_line) catch rejection {
     return connection.send(rejection.reply())
