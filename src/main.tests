@@ -252,6 +252,61 @@ test "whatever fails, a confirmed report is counted exactly once" {
   })
 }
 
+test "whatever fails, fronts that send batches at once keep all that was confirmed" {
+  with_server(() => {
+    batch = "REPORT b1 home image data\nREPORT b1 home image data\nREPORT b2 home image data"
+    replies = simulate(() => tasks.map(fronts, front => send(front, batch)))
+
+    power_loss()
+    start([])
+    reconnect()
+    status = ask("STATUS")
+    for i, front in fronts {
+      kept = status.filter(line => line.contains(front))
+      expect kept == ["2027-03-01 {front} reports=3 rows=2"]
+        or (kept.is_empty() and not replies[i].contains("OK"))
+    }
+  })
+}
+
+test "whatever fails while one day expires, the next day's reports are kept" {
+  with_config(`"retention": {"days": 2}`, () => {
+    expect send("east", "REPORT b1 home image data") == "OK"
+    move_clock(24h)
+    expect send("east", "REPORT b1 home image data") == "OK"
+    simulate(() => {
+      move_clock(24h)
+      wait(70s)
+    })
+
+    power_loss()
+    start([])
+    wait(70s)
+    reconnect()
+    expect ask("STATUS") == ["2027-03-02 east reports=1 rows=1"]
+  })
+}
+
+test "an answer that's given while reports arrive agrees with itself" {
+  with_server(() => {
+    replies = simulate(only: [], () => tasks.map(fronts + ["developer"], client => {
+      send(
+        client,
+        if client == "developer" { "BLOCKED" } else { "REPORT {client} home image data" },
+      )
+    }))
+
+    answers = List.filled_by(4, n => if n == 0 {
+      "OK 1\nallowed=0 blocked={n}"
+    } else {
+      "OK 2\nallowed=0 blocked={n}\nimage data few-browsers reports={n} browsers={n} pages=1"
+    })
+
+    expect replies[..3] == ["OK", "OK", "OK"] and answers.has(replies[3])
+    expect send("developer", "BLOCKED") == answers[3]
+  })
+}
+
 test "a policy is tested against every retained report, including repeats" {
   with_server(() => {
     for (front, report) in [
