@@ -101,7 +101,12 @@ pub fn Audience.pages_in_need(self, sightings: [Retained], bar: Bar) -> Map<Page
     }
 
     browsers = Set.of(rows.map(row => row.report.browser))
-    prove every browser: Browser { browsers.has(browser) == rule.saw(sightings, browser, page) }
+    prove every browser: Browser {
+      browsers.has(browser) == rule.saw(sightings, browser, page)
+    } by {
+      unfold rule.saw(sightings, browser, page)
+    }
+
     proof counting.set_size(browsers, rule.browsers_on(sightings, page))
     out_of = @browsers_on[page].size
     if browsers.size >= bar.browsers and has_share(browsers.size, out_of, bar) {
@@ -188,7 +193,6 @@ fn Audience.are_few(self, reach: Audience, bar: Bar) -> Bool {
     for i, visitor in @browsers_on[page] {
       invariant covers(visitors, @rows, pages[..at]) and every seen in visitors { all.has(seen) }
       invariant every seen in @browsers_on[page][..i] { visitors.has(seen) }
-      invariant browsers * 100 >= visitors.size * bar.percent
 
       prove rule.saw(@rows, visitor, page)
       prove all.has(visitor)

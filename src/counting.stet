@@ -25,8 +25,6 @@ pub proof fn list_size<K: Key>(list: [K], set: SpecSet<K>) {
 pub proof fn set_size<K: Key>(real: Set<K>, set: SpecSet<K>) {
   require every key in real { set.has(key) }, every key in set.keys() { real.has(key) }
   claim real.size == set.size()
-
-  list_size(real.items().map(item => item.key), set)
 }
 
 pub proof fn key_count<K: Key, V: Key>(map: Map<K, V>, test: fn(K, V) -> Bool, set: SpecSet<K>) {

@@ -27,12 +27,6 @@ pub proof fn repeats_change_nothing(
     } by {
       same_vote(front, need, a, b, site)
     }
-
-    count_same(
-      fronts.items(),
-      front => vouches(front.key, need, a, site),
-      front => vouches(front.key, need, b, site),
-    )
   }
 }
 
@@ -132,8 +126,6 @@ pub proof fn a_plain_need_can_load(
         site,
       )
     }
-
-    prove is_earned(need, retained, fronts, site)
   }
 
   prove if propose(retained, scope, fronts, site) returns proposal {

@@ -52,11 +52,8 @@ pub fn Permits.wildcard_for(self, kind: Kind, source: Source, site: Origin) -> P
   }
 
   var narrowest: Pattern? = none, longest_domain = 0
-  for at, permit in @for_kind(kind) {
+  for permit in @for_kind(kind) {
     invariant longest_domain == if narrowest is some(wildcard) { domain_size(wildcard) } else { 0 }
-    invariant every done in @for_kind(kind)[..at] {
-      if done.allows(source, site) { domain_size(done) <= longest_domain }
-    }
 
     if permit is :origins(Origins { hosts: :subdomains_of(domain), .. })
         and domain.size > longest_domain

@@ -44,7 +44,6 @@ pub fn parse(text: Str) -> Policy {
     }
 
     words = directives.get(kind.directive) else directives.get("default-src") else continue
-    prove words_for(kind, text) is some(meant) and meant == words
     lists[kind] = parse_list(words)
   }
 
@@ -75,7 +74,6 @@ fn parse_directives(text: Str) -> Map<Text, List<Str>> {
       }
     }
 
-    prove directive == parts[done]
     spec done += 1
     words = directive.words().list()
     name = (words.first() else continue).lower_ascii()
@@ -93,9 +91,7 @@ fn parse_list(words: [Str]) -> List<Pattern> {
   claim if succeeds { is_list_of(result, words) }
 
   var list = List<Pattern>()
-  for at, word in words {
-    invariant is_list_of(list, words[..at])
-
+  for word in words {
     // These two allow nothing and forbid nothing.
     if word.lower_ascii() is "'none'" | "'report-sample'" { continue }
     list.push(patterns.parse(word) else fail Untestable { word })

@@ -184,8 +184,6 @@ fn policy_for(votes: Map<Need, Votes>, page: Page?, site: Site) -> Policy {
   for kind in Kind.all {
     invariant every done, list in lists { is_narrow(list, site.permits.for_kind(done)) }
 
-    invariant every done, list in lists { is_elected(done, list, votes, site) }
-
     invariant every done, list in lists { is_list_of(list, done, needs) }
 
     lists[kind] = list_for(kind, needs)

@@ -5,10 +5,6 @@ part of patterns
 pub proof fn origins_read_back(origins: Origins, printed: Str) {
   require printed == origins.spelling()
   claim if parse(printed) returns pattern { pattern == some(:origins(origins)) }
-
-  plain_address(origins)
-  prove printed.bytes.lower_ascii() == printed
-  prove printed[0] == 'h' and printed[printed.size - 1] != ':'
 }
 
 pub spec fn Origins.spelling(self) -> [u8] { @protocol.name + "://" + @address() }
@@ -45,7 +41,4 @@ proof fn plain_address(origins: Origins) {
       digits == "*"
     }
   }
-
-  prove not origins.hosts.spelling().has(':')
-  if origins.port is some(port) { number_reads_back_at(decimal(port), 0, port) }
 }

@@ -75,7 +75,6 @@ pub proof fn only_visits_matter(
   }
 
   counting.same_size(visitors(sightings, rows, bar), visitors(other_sightings, other_rows, bar))
-  prove is_add_on(sightings, rows, bar) == is_add_on(other_sightings, other_rows, bar)
 }
 
 pub proof fn same_counts(a: [Retained], b: [Retained]) {

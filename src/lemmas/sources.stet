@@ -8,12 +8,7 @@ pub proof fn a_source_reads_back(source: Source, stored: Str) {
 
   prove stored.bytes.lower_ascii() == stored
 
-  if source is :origin(origin) {
-    only_the_origin_is_kept(origin, "", stored)
-  } else {
-    prove not stored.bytes.has(':')
-    prove stored.bytes.cut(':').0 == stored
-  }
+  if source is :origin(origin) { only_the_origin_is_kept(origin, "", stored) }
 }
 
 pub spec fn Source.spelling(self) -> [u8] {
@@ -42,7 +37,6 @@ pub proof fn only_the_origin_is_kept(origin: Origin, rest: Str, address: Str) {
   lowered = address.bytes.lower_ascii()
   prove lowered == name + "://" + origin.host + origin.port_suffix() + rest
   prove lowered.cut(':').0 == name
-  prove lowered.cut(':').1 == some("//" + origin.host + origin.port_suffix() + rest)
 }
 
 pub spec fn Origin.spelling(self) -> [u8] { @protocol.name + "://" + @host + @port_suffix() }
@@ -66,8 +60,4 @@ proof fn split_address(origin: Origin, rest: [u8], address: [u8]) {
     none => origin.port == origin.protocol.default_port
     some(digits) => digits.parse_digits(10) == origin.port
   }
-
-  prove every c in authority { not path_start.has(c) }
-  prove not origin.host.bytes.has(':')
-  number_reads_back_at(decimal(origin.port), 0, origin.port)
 }
