@@ -101,13 +101,7 @@ pub fn Audience.pages_in_need(self, sightings: [Retained], bar: Bar) -> Map<Page
     }
 
     browsers = Set.of(rows.map(row => row.report.browser))
-    prove every browser: Browser {
-      browsers.has(browser) == rule.saw(sightings, browser, page)
-    } by {
-      unfold rule.saw(sightings, browser, page)
-    }
-
-    proof counting.set_size(browsers, rule.browsers_on(sightings, page))
+    proof count_on_page(browsers, sightings, page)
     out_of = @browsers_on[page].size
     if browsers.size >= bar.browsers and has_share(browsers.size, out_of, bar) {
       pages[page] = Support { browsers, out_of }

@@ -14,83 +14,6 @@ pub data Need { kind: Kind, pattern: Pattern, page: Page }
 
 pub type Ballot = Map<Need, Support>
 
-// Whether a front whose reports are `rows` vouches for a need.
-pub spec fn vouches(rows: [Retained], need: Need, site: Site) -> Bool {
-  rule.is_needed(evidence(rows, need.kind, need.pattern, site), rows, need.page, site.bar)
-}
-
-// The reports that count toward a pattern. Each counts toward its own source's, and if its page
-// doesn't need that source by itself, toward the narrowest permitted wildcard.
-pub spec fn evidence(rows: [Retained], kind: Kind, pattern: Pattern, site: Site) -> [Retained] {
-  opaque
-
-  claim every row in result {
-    rows.has(row) and counts_toward(row.report, kind, pattern, rows, site)
-  }
-
-  claim every row in rows {
-    if counts_toward(row.report, kind, pattern, rows, site) { result.has(row) }
-  }
-
-  rows.filter(row => counts_toward(row.report, kind, pattern, rows, site))
-}
-
-pub spec fn counts_toward(
-  report: Report,
-  kind: Kind,
-  pattern: Pattern,
-  rows: [Retained],
-  site: Site,
-) -> Bool {
-  if report.kind != kind or not is_candidate(report.source, site) { return false }
-  if not is_wildcard(pattern) { return pattern == patterns.narrowest_for(report.source) }
-  site.permits.wildcard_for(kind, report.source, site.origin) == pattern
-    and not rule.is_needed(reports_of(rows, kind, report.source), rows, report.page, site.bar)
-}
-
-pub spec fn is_candidate(source: Source, site: Site) -> Bool {
-  source != :origin(site.origin) and not source.is_add_on()
-}
-
-pub spec fn is_wildcard(pattern: Pattern) -> Bool {
-  pattern is :origins(patterns.Origins { hosts: :subdomains_of(_), .. })
-}
-
-pub spec fn reports_of(rows: [Retained], kind: Kind, source: Source) -> [Retained] {
-  rows.filter(row => row.report.kind == kind and row.report.source == source)
-}
-
-// The lists differ only in their order and their repeats.
-pub spec fn same_reports(a: [Retained], b: [Retained]) -> Bool {
-  (every row in a {
-    any other in b { other.report == row.report }
-  })
-    and every row in b {
-      any other in a { other.report == row.report }
-    }
-}
-
-// The numbers that EVIDENCE shows are right.
-pub spec fn is_exact(need: Need, support: Support, rows: [Retained], site: Site) -> Bool {
-  support.is_exact(evidence(rows, need.kind, need.pattern, site), rows, need.page)
-}
-
-// Whether a report is evidence for a need.
-pub spec fn backs(report: Report, need: Need, site: Site) -> Bool {
-  report.page == need.page
-    and report.kind == need.kind
-    and need.pattern.allows(report.source, site.origin)
-}
-
-// The support has enough different browsers, and each of them did report the need.
-pub spec fn is_backed(need: Need, support: Support, rows: [Retained], site: Site) -> Bool {
-  support.browsers.size >= site.bar.browsers and every browser in support.browsers {
-    any row in rows {
-      row.report.browser == browser and backs(row.report, need, site)
-    }
-  }
-}
-
 // `rows` are one front's reports.
 pub fn cast(rows: [Retained], site: Site) -> Ballot {
   claim every need: Need { result.has(need) == vouches(rows, need, site) } by {
@@ -200,4 +123,83 @@ fn vouch(
   }
 
   pages
+}
+
+// ## What a vote means
+
+// Whether a front whose reports are `rows` vouches for a need.
+pub spec fn vouches(rows: [Retained], need: Need, site: Site) -> Bool {
+  rule.is_needed(evidence(rows, need.kind, need.pattern, site), rows, need.page, site.bar)
+}
+
+// The reports that count toward a pattern. Each counts toward its own source's, and if its page
+// doesn't need that source by itself, toward the narrowest permitted wildcard.
+pub spec fn evidence(rows: [Retained], kind: Kind, pattern: Pattern, site: Site) -> [Retained] {
+  opaque
+
+  claim every row in result {
+    rows.has(row) and counts_toward(row.report, kind, pattern, rows, site)
+  }
+
+  claim every row in rows {
+    if counts_toward(row.report, kind, pattern, rows, site) { result.has(row) }
+  }
+
+  rows.filter(row => counts_toward(row.report, kind, pattern, rows, site))
+}
+
+pub spec fn counts_toward(
+  report: Report,
+  kind: Kind,
+  pattern: Pattern,
+  rows: [Retained],
+  site: Site,
+) -> Bool {
+  if report.kind != kind or not is_candidate(report.source, site) { return false }
+  if not is_wildcard(pattern) { return pattern == patterns.narrowest_for(report.source) }
+  site.permits.wildcard_for(kind, report.source, site.origin) == pattern
+    and not rule.is_needed(reports_of(rows, kind, report.source), rows, report.page, site.bar)
+}
+
+pub spec fn is_candidate(source: Source, site: Site) -> Bool {
+  source != :origin(site.origin) and not source.is_add_on()
+}
+
+pub spec fn is_wildcard(pattern: Pattern) -> Bool {
+  pattern is :origins(patterns.Origins { hosts: :subdomains_of(_), .. })
+}
+
+pub spec fn reports_of(rows: [Retained], kind: Kind, source: Source) -> [Retained] {
+  rows.filter(row => row.report.kind == kind and row.report.source == source)
+}
+
+// The lists differ only in their order and their repeats.
+pub spec fn same_reports(a: [Retained], b: [Retained]) -> Bool {
+  (every row in a {
+    any other in b { other.report == row.report }
+  })
+    and every row in b {
+      any other in a { other.report == row.report }
+    }
+}
+
+// The numbers that EVIDENCE shows are right.
+pub spec fn is_exact(need: Need, support: Support, rows: [Retained], site: Site) -> Bool {
+  support.is_exact(evidence(rows, need.kind, need.pattern, site), rows, need.page)
+}
+
+// Whether a report is evidence for a need.
+pub spec fn backs(report: Report, need: Need, site: Site) -> Bool {
+  report.page == need.page
+    and report.kind == need.kind
+    and need.pattern.allows(report.source, site.origin)
+}
+
+// The support has enough different browsers, and each of them did report the need.
+pub spec fn is_backed(need: Need, support: Support, rows: [Retained], site: Site) -> Bool {
+  support.browsers.size >= site.bar.browsers and every browser in support.browsers {
+    any row in rows {
+      row.report.browser == browser and backs(row.report, need, site)
+    }
+  }
 }

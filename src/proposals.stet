@@ -63,43 +63,6 @@ pub fn propose(retained: [Retained], page: Page?, fronts: Set<Front>, site: Site
   Proposal { policy: policy_for(votes, page, site), votes }
 }
 
-// Enough fronts vouch for the need, and it's one HTTPS origin or the owner permits it.
-spec fn is_earned(need: Need, retained: [Retained], fronts: Set<Front>, site: Site) -> Bool {
-  opaque
-  fronts.items().count(front => vouches(front.key, need, retained, site)) >= site.bar.fronts
-    and is_permitted(need, site)
-}
-
-spec fn is_permitted(need: Need, site: Site) -> Bool {
-  need.pattern is :origins(Origins { protocol: :https, hosts: :one(_), port: some(_) })
-    or any permit in site.permits.for_kind(need.kind) { permit == need.pattern }
-}
-
-spec fn vouches(front: Front, need: Need, retained: [Retained], site: Site) -> Bool {
-  opaque
-  ballots.vouches(retained.filter(row => row.front == front), need, site)
-}
-
-spec fn is_for(need: Need, kind: Kind, pattern: Pattern, page: Page?) -> Bool {
-  need.kind == kind and need.pattern == pattern and (page is none or page == need.page)
-}
-
-spec fn has_entry(policy: Policy, kind: Kind, pattern: Pattern) -> Bool {
-  policy.lists.get(kind) is some(list) and list.has(pattern)
-}
-
-spec fn has_vote(votes: Map<Need, Votes>, need: Need, front: Front) -> Bool {
-  votes.get(need) is some(voters) and voters.has(front)
-}
-
-spec fn are_exact(votes: Map<Need, Votes>, retained: [Retained], site: Site) -> Bool {
-  every need, voters in votes {
-    every front, support in voters {
-      ballots.is_exact(need, support, retained.filter(row => row.front == front), site)
-    }
-  }
-}
-
 // Only `fronts` vote. Otherwise a front that was renamed would vote twice, and one that was removed
 // for lying would still be believed.
 fn count_votes(retained: [Retained], fronts: Set<Front>, site: Site) -> Map<Need, Votes> {
@@ -216,4 +179,43 @@ fn list_for(kind: Kind, needs: [Need]) -> List<Pattern> {
 
   wanted = Set.of(needs.filter(need => need.kind == kind).map(need => need.pattern))
   [Pattern.site] + wanted.keys().sorted_by(pattern => "{pattern}")
+}
+
+// ## What earns a place
+
+// Enough fronts vouch for the need, and it's one HTTPS origin or the owner permits it.
+spec fn is_earned(need: Need, retained: [Retained], fronts: Set<Front>, site: Site) -> Bool {
+  opaque
+  fronts.items().count(front => vouches(front.key, need, retained, site)) >= site.bar.fronts
+    and is_permitted(need, site)
+}
+
+spec fn is_permitted(need: Need, site: Site) -> Bool {
+  need.pattern is :origins(Origins { protocol: :https, hosts: :one(_), port: some(_) })
+    or any permit in site.permits.for_kind(need.kind) { permit == need.pattern }
+}
+
+spec fn vouches(front: Front, need: Need, retained: [Retained], site: Site) -> Bool {
+  opaque
+  ballots.vouches(retained.filter(row => row.front == front), need, site)
+}
+
+spec fn is_for(need: Need, kind: Kind, pattern: Pattern, page: Page?) -> Bool {
+  need.kind == kind and need.pattern == pattern and (page is none or page == need.page)
+}
+
+spec fn has_entry(policy: Policy, kind: Kind, pattern: Pattern) -> Bool {
+  policy.lists.get(kind) is some(list) and list.has(pattern)
+}
+
+spec fn has_vote(votes: Map<Need, Votes>, need: Need, front: Front) -> Bool {
+  votes.get(need) is some(voters) and voters.has(front)
+}
+
+spec fn are_exact(votes: Map<Need, Votes>, retained: [Retained], site: Site) -> Bool {
+  every need, voters in votes {
+    every front, support in voters {
+      ballots.is_exact(need, support, retained.filter(row => row.front == front), site)
+    }
+  }
 }

@@ -1,4 +1,6 @@
 // The retained reports.
+part lemmas/state
+
 import time
 import server/saved_state
 import server/store
@@ -65,61 +67,12 @@ pub fn State.add(
 
 spec fn count_of(row: Repeats?) -> Int { row?.count else 0 }
 
-spec fn report_in(key: Key) -> Report? {
-  opaque
-  (_, _, browser, page, kind, source) = key
-  Report { browser, page, kind: try Kind.from_name(kind), source: try sources.parse(source) }
-}
-
-// How many of the stored reports pass a test, including repeats.
-pub spec fn State.count_where(self, test: fn(Report) -> Bool) -> Int {
-  total(@reports.entries(), test)
-}
-
-spec fn total(entries: [(Key, Repeats)], test: fn(Report) -> Bool) -> Int {
-  entries.sum(((key, repeats)) => if report_in(key) is some(report) and test(report) {
-    repeats.count
-  } else {
-    0
-  })
-}
-
 pub fn State.retained(self) -> List<Retained> {
   claim @is_listed_by(result)
 
   var rows = List<Retained>()
   for (key, repeats) in take @reports.all().to_list() { rows.push(read_row(key, repeats)) }
   rows
-}
-
-// The list has each stored row once, and nothing else.
-pub spec fn State.is_listed_by(self, rows: [Retained]) -> Bool {
-  rows.size == @reports.entries().size
-    and every i, row in rows { is_read_from(row, @reports.entries()[i]) }
-}
-
-pub proof fn State.count_by_list(self, rows: [Retained], test: fn(Report) -> Bool) {
-  require @is_listed_by(rows)
-  claim @count_where(test) == rows.sum(row => if test(row.report) { row.count } else { 0 })
-
-  same_total(rows, @reports.entries(), test)
-}
-
-proof fn same_total(rows: [Retained], entries: [(Key, Repeats)], test: fn(Report) -> Bool) {
-  require rows.size == entries.size, every i, row in rows { is_read_from(row, entries[i]) }
-  claim total(entries, test) == rows.sum(row => if test(row.report) { row.count } else { 0 })
-
-  last = rows.size - 1
-  if last >= 0 {
-    prove is_read_from(rows[last], entries[last])
-    same_total(rows[..last], entries[..last], test)
-  }
-}
-
-spec fn is_read_from(row: Retained, entry: (Key, Repeats)) -> Bool {
-  opaque
-  (key, repeats) = entry
-  row.front == key.1 and report_in(key) == row.report and row.count == repeats.count
 }
 
 fn read_row(take key: Key, repeats: Repeats) -> Retained {
@@ -168,4 +121,37 @@ pub fn State.usage(self) -> List<Usage> {
   }
 
   usages.values()
+}
+
+// ## What the rows mean
+
+spec fn report_in(key: Key) -> Report? {
+  opaque
+  (_, _, browser, page, kind, source) = key
+  Report { browser, page, kind: try Kind.from_name(kind), source: try sources.parse(source) }
+}
+
+// How many of the stored reports pass a test, including repeats.
+pub spec fn State.count_where(self, test: fn(Report) -> Bool) -> Int {
+  total(@reports.entries(), test)
+}
+
+spec fn total(entries: [(Key, Repeats)], test: fn(Report) -> Bool) -> Int {
+  entries.sum(((key, repeats)) => if report_in(key) is some(report) and test(report) {
+    repeats.count
+  } else {
+    0
+  })
+}
+
+// The list has each stored row once, and nothing else.
+pub spec fn State.is_listed_by(self, rows: [Retained]) -> Bool {
+  rows.size == @reports.entries().size
+    and every i, row in rows { is_read_from(row, @reports.entries()[i]) }
+}
+
+spec fn is_read_from(row: Retained, entry: (Key, Repeats)) -> Bool {
+  opaque
+  (key, repeats) = entry
+  row.front == key.1 and report_in(key) == row.report and row.count == repeats.count
 }

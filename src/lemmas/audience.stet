@@ -41,3 +41,14 @@ proof fn count_travelers(all: Audience, reach: Audience) {
     rule.left_behind(reach.rows, all.rows),
   )
 }
+
+proof fn count_on_page(browsers: Set<Browser>, sightings: [Retained], page: Page) {
+  spec tags = sightings.filter(row => row.report.page == page).map(row => row.report.browser)
+
+  require every browser: Browser { browsers.has(browser) == tags.has(browser) }
+
+  claim every browser: Browser { browsers.has(browser) == rule.saw(sightings, browser, page) }
+  claim browsers.size == rule.browsers_on(sightings, page).size() by {
+    counting.set_size(browsers, rule.browsers_on(sightings, page))
+  }
+}
