@@ -24,6 +24,21 @@ pub fn Pattern.allows(self, source: Source, site: Origin) -> Bool {
     result == (source is :origin(origin) and origins.has(origin))
   }
 
+  // 'self' is the site alone, `*` is only addresses, and `data:` and `blob:` are only themselves.
+  claim if self is :site { result == (source == :origin(site)) }
+  claim if self is :anywhere { result == (source is :origin(_)) }
+  claim if self is :scheme(name) and (name == "data" or name == "blob") {
+    result == (source == :scheme(name))
+  }
+
+  // Inline code and eval take their own keywords, which let in no address.
+  claim if source is :inline { result == (self is :unsafe_inline) }
+  claim if source is :eval { result == (self is :unsafe_eval) }
+  claim if source is :wasm_eval { result == (self is :unsafe_eval | :wasm_unsafe_eval) }
+  claim if result and self is :unsafe_inline | :unsafe_eval | :wasm_unsafe_eval {
+    source is :inline | :eval | :wasm_eval
+  }
+
   match (self, source) {
     (:site, :origin(origin)) => origin == site
     (:anywhere, :origin(_)) => true
@@ -54,6 +69,11 @@ pub fn Origins.has(self, origin: Origin) -> Bool {
     origin.host.size > domain.size
       and origin.host.ends_with(domain)
       and origin.host[origin.host.size - domain.size - 1] == '.'
+  }
+
+  // An HTTPS pattern lets in no HTTP address, and no port but its own.
+  claim if result and @protocol is :https {
+    origin.protocol is :https and (@port is none or @port == origin.port)
   }
 
   if not protocol_allows(@protocol, origin.protocol) or not @hosts.has(origin.host) { return false }

@@ -39,6 +39,10 @@ pub fn parse_report(line: Str) -> Report {
 pub fn parse_query(line: Str) -> Query {
   // TEST is about the page type and the policy that its line gives.
   spec given = line.bytes.word_list()
+  claim if succeeds {
+    given.size > 0 and (result is :test(_, _)) == (given[0] == "TEST")
+  }
+
   claim if succeeds and result is :test(page, policy) {
     given.size >= 2 and given[0] == "TEST" and match page {
       none => not given[1].starts_with("page=") and policy.is_meant_by(given[1..].join(" "))
