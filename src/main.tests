@@ -190,6 +190,27 @@ test "reports are removed when their retention ends, and not before" {
   })
 }
 
+test "thousands of lines that are sent at once are each answered" {
+  with_server(() => {
+    lines = "REPORT\n".repeat(5_000) + "REPORT b1 home image data"
+    expect send("east", lines) == "ERR args\n".repeat(5_000) + "OK"
+    expect ask("STATUS") == ["2027-03-01 east reports=1 rows=1"]
+  })
+}
+
+test "a day that takes several removals is still gone within a minute" {
+  with_config(`"retention": {"days": 1}`, () => {
+    for thousand in 0..=5 {
+      report_from("east", thousand * 1_000, thousand * 1_000 + 999, "p font x")
+    }
+
+    expect ask("STATUS") == ["2027-03-01 east reports=6000 rows=6000"]
+    move_clock(24h)
+    wait(1m)
+    expect ask("STATUS").is_empty()
+  })
+}
+
 test "reports that are sent together are each answered, in order" {
   with_config(`"retention": {"rows_per_browser": 1}`, () => {
     lines: List<Text> = [

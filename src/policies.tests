@@ -22,6 +22,7 @@ test "a policy that can't be counted exactly is refused" {
     ("script-src 'self' 'nonce-abc'", "'nonce-abc'"),
     ("default-src cdn.example/lib/", "cdn.example/lib/"),
     ("script-src *; script-src-elem 'none'", "script-src-elem"),
+    ("script-src-attr 'none'", "script-src-attr"),
     ("upgrade-insecure-requests", "upgrade-insecure-requests"),
     ("sandbox", "sandbox"),
     ("image-src 'self'", "image-src"),

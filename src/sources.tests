@@ -50,3 +50,15 @@ test "whatever is read reads back the same" (start: Int, rest: Text) {
   prefix = ["", "https://", "http://a", "https://a:", "data"][start.floor_mod(5)]
   if parse("{prefix}{rest}") is some(source) { expect parse("{source}") == source }
 }
+
+fn is_add_on(sent: Str) -> Bool { (parse(sent) else panic("not a source")).is_add_on() }
+
+test is_add_on {
+  "chrome-extension://abc/a.js" => true
+  "moz-extension"               => true
+  "safari-web-extension"        => true
+  "webkit-masked-url://hidden/" => true
+  "https://chrome-extension"    => false
+  "blob"                        => false
+  "inline"                      => false
+}
