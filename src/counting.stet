@@ -1,4 +1,4 @@
-// Lemmas that get a set's size from its members.
+// Lemmas that compare lists and sets by their members.
 
 pub proof fn subset_size<K: Key>(part: SpecSet<K>, whole: SpecSet<K>) {
   require whole.has_all(part)
@@ -36,4 +36,12 @@ pub proof fn key_count<K: Key, V: Key>(map: Map<K, V>, test: fn(K, V) -> Bool, s
     map.entry_list().filter(entry => test(entry.key, entry.value)).map(entry => entry.key),
     set,
   )
+}
+
+pub proof fn same_items<K: Key>(a: [K], b: [K]) {
+  require a.size == b.size, a.all_distinct(item => item), every item in a { b.has(item) }
+  claim is_permutation(a, b)
+
+  pigeonhole(a, item => item, b)
+  prove every item in a { a.count_of(item) == 1 and b.count_of(item) == 1 }
 }

@@ -7,6 +7,7 @@ import server/store
 import ./reports { Browser, Front, Page, Report, Retained }
 import ./site { Retention }
 import ./sources { Kind }
+import ./counting
 
 const rows_per_removal = 5_000
 
@@ -71,7 +72,16 @@ pub fn State.retained(self) -> List<Retained> {
   claim @is_listed_by(result)
 
   var rows = List<Retained>()
-  for (key, repeats) in take @reports.all().to_list() { rows.push(read_row(key, repeats)) }
+  spec var taken = List<(Key, Repeats)>()
+  for row in @reports.all() {
+    invariant @is_split(taken, _rest.rows_left()) and are_read_from(rows, taken)
+
+    (key, repeats) = (row.key(), row.value())
+    spec taken = taken + [(key, repeats)]
+    rows.push(read_row(key, repeats))
+  }
+
+  proof counting.same_items(taken, @reports.entries())
   rows
 }
 
@@ -146,8 +156,13 @@ spec fn total(entries: [(Key, Repeats)], test: fn(Report) -> Bool) -> Int {
 
 // The list has each stored row once, and nothing else.
 pub spec fn State.is_listed_by(self, rows: [Retained]) -> Bool {
-  rows.size == @reports.entries().size
-    and every i, row in rows { is_read_from(row, @reports.entries()[i]) }
+  any order: List<(Key, Repeats)> {
+    is_permutation(order, @reports.entries()) and are_read_from(rows, order)
+  }
+}
+
+spec fn are_read_from(rows: [Retained], entries: [(Key, Repeats)]) -> Bool {
+  rows.size == entries.size and every i, row in rows { is_read_from(row, entries[i]) }
 }
 
 spec fn is_read_from(row: Retained, entry: (Key, Repeats)) -> Bool {
