@@ -21,6 +21,9 @@ claim never uses saved_state.Database.change except [talk.save, expiry.remove_ex
 claim never uses saved_state.Database.state except [talk.answer, expiry.remove_expired]
 claim never uses saved_state.Database.read
 claim never uses saved_state.Database.write
+claim never uses saved_state.Database.watch
+claim never uses talk.save except [talk.handle_connection]
+claim never uses talk.answer except [talk.handle_connection]
 
 data Options is cli.Cli {
   listen: net.Address,  // where front servers and developers connect
