@@ -1,5 +1,8 @@
 # Notes
 
+## Open questions about the spec
+- **May one sender be the last that a source needs?** Rule 1 is taken to mean that a sender counts once, and is never enough alone. So one browser can be the twentieth, and a lying front can add the second vote to an honest front's. An owner who wants two honest votes despite a liar needs a third front and a bar of 3.
+
 ## Rules that must always hold
 1. A flood from one sender, whether a browser or a front server, never earns a source a place in the policy.
 2. The proposal never uses a wildcard broader than its owner permits.

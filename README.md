@@ -58,7 +58,7 @@ A real need may be left out, and called an add-on, if its browsers seldom see a 
 - Under a tenth of its pages' visitors use it, such as a font for a language that few choose.
 - It's needed on quiet pages, but a quarter of its browsers also load it on a busy one where it's rare.
 
-A browser counts once however much it sends, but one can still tip a source that's right at one of these thresholds.
+A browser counts once however much it sends, but one can still tip a source that's right at one of these thresholds. Likewise a front has one vote, which can be the last that a source needs.
 
 ## Setting it up
 Serve the pages with `Content-Security-Policy-Report-Only: script-src 'none'; font-src 'none'; img-src 'none'` and a reporting address. With `'none'`, every visit is reported. A looser trial hides the visitors who have no add-ons, which makes add-ons look common.
@@ -97,9 +97,37 @@ Each blocked source has a verdict: `add-on`, `few-browsers`, `few-fronts`, `not-
 A rejected request gets `ERR word`, and src/protocol.stet explains each word. `ERR policy word` names the part of a policy that's malformed, or that can't be counted exactly from the reports, such as a path, a nonce, a hash or `'strict-dynamic'`.
 
 ## What's proved
-- **Floods.** Everything proposed, besides `'self'`, has the votes of the required number of configured fronts. Each vote rests on the required number of different browser tags in that front's own reports. So whichever browser and whichever front you suspect, each entry allows something that another browser reported through another front.
-- **Wildcards.** The proposal restricts all three kinds, and each entry is `'self'`, one HTTPS origin, or something that the owner listed for that kind.
-- **Counts.** Given the retained reports and a parsed policy, each report is counted once, as allowed or as blocked according to the matching function. One HTTPS origin matches only itself, and `*.a.example` only hosts that end in `.a.example`.
-- Adding a report never lowers the count of one that's already kept.
+These hold for any reports and any settings. They're about calls that finish, and take the store's tables and the token check at their word. `stet prove --list-claims` prints the claims.
 
-The rest is only tested: that real needs do get proposed and add-ons don't, the verdicts (on examples, on drawn traffic and against a plain model), the other matching rules, parsing and printing, reading the reports from the store and picking one page type's, the numbers in the listings, sign-in, quotas, expiry, that paths never reach the disk, and that confirmed reports survive crashes. Matching was written from the CSP Level 3 rules, and hasn't been compared with a real browser.
+**The proposal**
+- **Floods.** Whichever browser and whichever front you suspect, each entry besides `'self'` allows something that another browser reported through another front. One sender can still be the last that's needed, as above.
+- **Repeats.** The proposal has the same entries however often a front repeats a report, on however many days and in whatever order.
+- **Other fronts.** Nothing that they send gives a front a vote, or takes one away.
+- **The bar.** A front vouches for a source exactly when "How it decides" says so, with the percent, the rule for add-ons and the choice of a wildcard. Each vote's two numbers are exact. Besides `'self'`, the proposal has everything that enough configured fronts vouch for and that needs no permit or has one, and nothing else.
+- **Plain needs.** An HTTPS origin is allowed if enough fronts see it on the same one page type alone, with the bar's number and share of browsers there.
+- **Wildcards.** The proposal restricts all three kinds, and each entry is `'self'`, one HTTPS origin, or something that the owner listed for that kind. So whatever it lets load is the site's own, is covered by a permit, or was itself reported.
+
+These go as far as the proposal's entries and votes. An origin or a wildcard is proved to read back as it's printed, but joining them into PROPOSE's header and EVIDENCE's lines is only tested. So is whether the rule suits real traffic.
+
+**The counts**
+- TEST takes the page type and the policy that its line spells. Each kind goes by its first directive, or else by the first `default-src`, and no word there is skipped but `'none'` and `'report-sample'`. A header with a comma or an unknown directive is never counted.
+- The first line of TEST and of BLOCKED counts each stored report of that page type once, with its repeats, as allowed or as blocked according to the matching function.
+- Given that page type's reports, each blocked source's three numbers are exact, and the sources' reports add up to the blocked total.
+- `'self'`, `data:`, `blob:` and one HTTPS origin match only themselves, `*` every HTTP and HTTPS origin and nothing else, and `*.a.example` only hosts that end in `.a.example`. Inline code and eval take their keywords.
+
+The other matching rules are only tested, as are other spellings of an entry, which directives are ignored, that a valid policy isn't refused, and the text, verdicts and order of the blocked sources' lines. Matching was written from the CSP Level 3 rules, and hasn't been compared with a real browser.
+
+**The reports**
+- Adding a report counts it once and lowers no other count. It's refused only if it needs a new row and its own front or browser has used up that day's quota.
+- A path, query or fragment after an origin is dropped, and a stored source reads back as the same source. An address that spells out its default port, or pads its port with zeros, isn't covered.
+- Reports are saved only under the name of the front whose token was accepted, and a query is answered only after a developer's was.
+- The cutoff for expiry is the right day. Removing just the rows before it is only tested.
+
+## What's only tested
+- Every line of PROPOSE, EVIDENCE, BLOCKED and TEST is compared with a plain model, on drawn reports, bars, permits and policies. On such draws the printed proposal, given to TEST, gets BLOCKED's answer.
+- On drawn traffic with known needs and a known add-on, the needs are proposed and the add-on isn't.
+- Quotas and expiry are compared with a plain list.
+- Confirmed reports survive simulated crashes, power losses and disk faults, including during expiry and when fronts send at once.
+- Examples cover STATUS, rejections, settings, which schemes are an add-on's, and that no path reaches the disk.
+
+As a query reads a stored row, it checks that the kind and the source are well formed, and fails if they aren't.
