@@ -103,7 +103,7 @@ These hold for any reports and any settings. They're about calls that finish, an
 - **Floods.** Whichever browser and whichever front you suspect, each entry besides `'self'` allows something that another browser reported through another front. One sender can still be the last that's needed, as above.
 - **Repeats.** The proposal has the same entries however often a front repeats a report, on however many days and in whatever order.
 - **Other fronts.** Nothing that they send gives a front a vote, or takes one away.
-- **The bar.** A front vouches for a source exactly when "How it decides" says so, with the percent, the rule for add-ons and the choice of a wildcard. Each vote's two numbers are exact. Besides `'self'`, the proposal has everything that enough configured fronts vouch for and that needs no permit or has one, and nothing else.
+- **The bar.** A front vouches for a source, other than the site's own, exactly when "How it decides" says so, with the percent, the rule for add-ons and the choice of a wildcard. Each vote's two numbers are exact. Besides `'self'`, the proposal has everything that enough configured fronts vouch for and that needs no permit or has one, and nothing else.
 - **Plain needs.** An HTTPS origin is allowed if enough fronts see it on the same one page type alone, with the bar's number and share of browsers there.
 - **Wildcards.** The proposal restricts all three kinds, and each entry is `'self'`, one HTTPS origin, or something that the owner listed for that kind. So whatever it lets load is the site's own, is covered by a permit, or was itself reported.
 
