@@ -57,7 +57,14 @@ pub fn cast(rows: [Retained], site: Site) -> Ballot {
     wildcard = site.permits.wildcard_for(kind, source, site.origin) else continue
     unexplained = sightings.filter(row => not pages.has(row.report.page))
     prove every row in unexplained { evidence(rows, kind, wildcard, site).has(row) }
+    spec earlier = scattered
     scattered.get_or_insert((kind, wildcard), []).append(unexplained)
+
+    // Without these two steps, the invariant about pools takes a long search.
+    prove every row in sightings { is_pooled(row, scattered, rows, site) }
+    prove every row in rows {
+      if is_pooled(row, earlier, rows, site) { is_pooled(row, scattered, rows, site) }
+    }
   }
 
   for (kind, wildcard), sightings in scattered {

@@ -43,5 +43,4 @@ pub proof fn same_items<K: Key>(a: [K], b: [K]) {
   claim is_permutation(a, b)
 
   pigeonhole(a, item => item, b)
-  prove every item in a { a.count_of(item) == 1 and b.count_of(item) == 1 }
 }

@@ -48,7 +48,5 @@ proof fn count_on_page(browsers: Set<Browser>, sightings: [Retained], page: Page
   require every browser: Browser { browsers.has(browser) == tags.has(browser) }
 
   claim every browser: Browser { browsers.has(browser) == rule.saw(sightings, browser, page) }
-  claim browsers.size == rule.browsers_on(sightings, page).size() by {
-    counting.set_size(browsers, rule.browsers_on(sightings, page))
-  }
+  claim browsers.size == rule.browsers_on(sightings, page).size()
 }

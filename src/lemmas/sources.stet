@@ -7,8 +7,6 @@ pub proof fn a_source_reads_back(source: Source, stored: Str) {
   claim if parse(stored) returns again { again == source }
 
   prove stored.bytes.lower_ascii() == stored
-
-  if source is :origin(origin) { only_the_origin_is_kept(origin, "", stored) }
 }
 
 pub spec fn Source.spelling(self) -> [u8] {

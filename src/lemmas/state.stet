@@ -27,8 +27,5 @@ proof fn same_total(rows: [Retained], entries: [(Key, Repeats)], test: fn(Report
   claim total(entries, test) == rows.sum(row => if test(row.report) { row.count } else { 0 })
 
   last = rows.size - 1
-  if last >= 0 {
-    prove is_read_from(rows[last], entries[last])
-    same_total(rows[..last], entries[..last], test)
-  }
+  if last >= 0 { same_total(rows[..last], entries[..last], test) }
 }
