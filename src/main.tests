@@ -525,6 +525,21 @@ test "one browser's flood on every page doesn't turn that need into an add-on" {
   })
 }
 
+test "nor does its flood on many quiet pages, where one browser is a tenth" {
+  with_server(() => {
+    topics = List.filled_by(70, i => "topic{i}")
+    readers = topics.map(topic => Crowd { browsers: 8, pages: topic })
+    send_crowds("east west", video, appointments + readers)
+    for front in ["east", "west"] {
+      for topic in topics {
+        expect send(front, "REPORT flooder {topic} script {video}") == "OK"
+      }
+    }
+
+    expect ask("PROPOSE") == [policy_with(video)]
+  })
+}
+
 test "a source that stays on one page is proposed, even if a third front sees an add-on" {
   with_server(() => {
     send_crowds("east west", coupons, coupons_on_clinics)
