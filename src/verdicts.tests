@@ -87,3 +87,32 @@ test "in ordinary traffic, the needs are proposed and only the add-on is called 
   expect verdict_on(findings, coupons) == :add_on
   expect verdict_on(findings, chat) == :few_browsers
 }
+
+// Most page types are quiet, since one browser weighs the most there.
+test "wherever one browser reports it, a script that all of its pages' visitors load is needed" (
+  seed: u64,
+) {
+  var rng = random.new(seed), retained = List<Retained>()
+  patients = 20 + rng.below(20)
+  own_pages = ["call", "waiting call", "intake waiting call"][rng.below(3)]
+  retained.append(seen("east west", 1, patients, own_pages, video))
+
+  other_pages = List.filled_by(rng.below(150), i => "p{i}")
+  var first = 100
+  for page in other_pages {
+    visitors = 1 + rng.below(if rng.below(20) == 0 { 300 } else { 12 })
+    retained.append(visits("east west", first, first + visitors - 1, page))
+    first += visitors
+  }
+
+  // The flooder is a patient or a stranger.
+  flooder = [1, 99_999][rng.below(2)]
+  for script in [video, "{portal}"] {
+    share = rng.below(101)
+    pages = (other_pages + ["waiting", "call", "made-up"]).filter(_ => rng.below(100) < share)
+    retained.append(seen("east west", flooder, flooder, pages.join(" "), script))
+  }
+
+  findings = Findings.of(retained, none, Set.of<Front>(["east", "west"]), Site { origin: portal })
+  expect verdict_on(findings, video) == :needed
+}
