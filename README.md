@@ -44,7 +44,7 @@ Each front server's reports are judged apart from the others'. A front *vouches*
 
 **A source is an add-on if it follows its browsers, and they're few.**
 - *It follows them* if, of those that were seen on two or more page types, more than half reported it on every one.
-- *They're few* if they're under 10% of all the browsers seen on the page types where it was reported. Stray reports don't bring a page type into that count: those where under 10% have the source are left out, unless a quarter of its browsers reported it on them.
+- *They're few* if they're under 10% of all the browsers seen on the page types where it was reported. Stray reports don't bring a page type into that count: it takes two browsers with the source, and 10% of that page type's. But all of its page types count if a quarter of its browsers reported it where it's under 10%.
 
 A source is proposed once two fronts vouch for it on the same page type. Anything but a single HTTPS origin also takes the owner's permit. A permitted wildcard is used only if the hosts under it that don't pass by themselves do pass together, and each host but the site's own counts toward the narrowest wildcard that covers it.
 

@@ -129,8 +129,9 @@ pub fn Audience.is_followed(self, sightings: [Retained], bar: Bar) -> Bool {
   followed > left_behind and @are_few(reach, bar)
 }
 
-// The pages that a source was reported on. Those where it's rare count only if a quarter of its
-// browsers reported it on them, or one stray report on a busy page could drown out a quiet one.
+// The pages where a source is common, or all of its pages if a quarter of its browsers reported it
+// where it's rare. Otherwise one stray report on a busy page could drown out a quiet one. So could
+// one browser's reports on many pages that each have a few visitors, so a page takes two browsers.
 fn Audience.pages_reached(self, reach: Audience, bar: Bar) -> List<Page> {
   claim every page: Page {
     result.has(page) == rule.is_reached(reach.rows, @rows, page, bar)
@@ -143,6 +144,7 @@ fn Audience.pages_reached(self, reach: Audience, bar: Bar) -> List<Page> {
       common_on.has(done)
         == (reach.browsers_on.has(done)
           and not _rest.has(done)
+          and rule.browsers_on(reach.rows, done).size() >= 2
           and rule.is_common(reach.rows, @rows, done, bar))
     }
 
@@ -154,7 +156,7 @@ fn Audience.pages_reached(self, reach: Audience, bar: Bar) -> List<Page> {
     }
 
     if has_share(browsers.size, @browsers_on[page].size, bar) {
-      common_on.push(page)
+      if browsers.size >= 2 { common_on.push(page) }
     } else {
       prove every browser in browsers { rule.saw(reach.rows, browser, page) }
       prove not rule.is_common(reach.rows, @rows, page, bar)

@@ -66,6 +66,14 @@ test "a busy page counts against a source once a quarter of its browsers report 
   expect pages_in_need(others, sightings + seen(1, 15, "home")).is_empty()
 }
 
+test "quiet pages count against a source once two browsers report it on each" {
+  topics = List.filled_by(30, i => "topic{i}")
+  others = List.filled_by(30, i => visits(100 + 8 * i, 107 + 8 * i, topics[i])).join([])
+  sightings = seen(1, 20, "waiting call")
+  expect pages_in_need(others, sightings + seen(21, 21, topics.join(" "))) == ["waiting", "call"]
+  expect pages_in_need(others, sightings + seen(21, 22, topics.join(" "))).is_empty()
+}
+
 test "a source that most leave behind is needed, even if it's also rare on a busy page" {
   sightings = seen(1, 30, "map") + seen(31, 60, "home")
   others = visits(101, 1_000, "home")

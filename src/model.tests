@@ -92,9 +92,11 @@ fn Owner.follows_a_few(self, sightings: [Sent], own: [Sent]) -> Bool {
   followed = travelers.count(browser => pages_seen(sightings, browser) == pages_seen(own, browser))
   rare_on = all_pages.filter(page => not @is_many(on(page, sightings), on(page, own)))
   strays = sightings.filter(report => rare_on.has(report.page))
-  counted = sightings.filter(
-    report => browsers(strays).size * 4 >= browsers(sightings).size or not strays.has(report)
-  )
+  counted = sightings.filter(report => {
+    is_alone = browsers(on(report.page, sightings)).size == 1
+    browsers(strays).size * 4 >= browsers(sightings).size or not (strays.has(report) or is_alone)
+  })
+
   followed * 2 > travelers.size
     and not @is_many(sightings, own.filter(report => not on(report.page, counted).is_empty()))
 }

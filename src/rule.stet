@@ -58,12 +58,15 @@ pub spec fn visitors(sightings: [Retained], rows: [Retained], bar: Bar) -> SpecS
   browsers(rows.filter(row => is_reached(sightings, rows, row.report.page, bar)))
 }
 
-// Page types where the source is rare count only if a quarter of its browsers reported it on them.
+// A page type counts if the source is common there, in two browsers or more. All of its page types
+// count if a quarter of its browsers reported it where it's rare.
 pub spec fn is_reached(sightings: [Retained], rows: [Retained], page: Page, bar: Bar) -> Bool {
   opaque
-  browsers_on(sightings, page).size() > 0
-    and (is_common(sightings, rows, page, bar)
-      or strays(sightings, rows, bar).size() * 4 >= browsers(sightings).size())
+  if strays(sightings, rows, bar).size() * 4 >= browsers(sightings).size() {
+    browsers_on(sightings, page).size() > 0
+  } else {
+    browsers_on(sightings, page).size() >= 2 and is_common(sightings, rows, page, bar)
+  }
 }
 
 // The browsers that reported the source on a page type where it's rare.
