@@ -249,6 +249,14 @@ test "connections that report at once lose no count, and share their front's quo
   })
 }
 
+test "a sign-in is answered while the first report still waits for the disk" {
+  with_server(() => {
+    set_disk_fault(:slow(2s))
+    lines = "FRONT {token_of("east")}\nREPORT b1 home image data\n"
+    expect write_bytes("east-2", lines, 1s).bytes() == "OK\n"
+  })
+}
+
 test "a report that can't be saved isn't confirmed or counted" {
   with_server(() => {
     set_disk_fault(:full)
