@@ -33,6 +33,10 @@ pub fn handle_connection(edit connection: listener.Connection, access: Access, s
 
   claim before answer(_, _, _) { Access.sign_in returned :developer }
 
+  // No reply waits behind the next request's work.
+  claim before save(_, _, _) { are_replies_flushed() }
+  claim before answer(_, _, _) { are_replies_flushed() }
+
   first_line = next_line(edit connection)
   client = access.sign_in(connection.socket, first_line) catch rejection {
     return connection.send(rejection.reply())
@@ -43,6 +47,10 @@ pub fn handle_connection(edit connection: listener.Connection, access: Access, s
     :front(front) => serve_front(edit connection, front, site)
     :developer => serve_developer(edit connection, access.front_names(), site)
   }
+}
+
+spec fn are_replies_flushed() -> Bool {
+  after listener.Connection.send(_, _) returned _ { listener.Connection.flush returned _ }
 }
 
 fn next_line(edit connection: listener.Connection) -> Text {
