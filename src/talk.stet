@@ -42,15 +42,17 @@ pub fn handle_connection(edit connection: listener.Connection, access: Access, s
     return connection.send(rejection.reply())
   }
 
-  connection.send("OK\n")
+  send_now(edit connection, "OK\n")
   match client {
     :front(front) => serve_front(edit connection, front, site)
     :developer => serve_developer(edit connection, access.front_names(), site)
   }
 }
 
-spec fn are_replies_flushed() -> Bool {
-  after listener.Connection.send(_, _) returned _ { listener.Connection.flush returned _ }
+// `send` alone holds a reply back if the next request has already arrived.
+fn send_now(edit connection: listener.Connection, reply: Str) {
+  connection.send(reply)
+  connection.flush()
 }
 
 fn next_line(edit connection: listener.Connection) -> Text {
@@ -84,7 +86,7 @@ fn serve_front(edit connection: listener.Connection, front: Front, site: Site) {
     }
 
     replies = handled.map(entry => if entry is :rejected(why) { why.reply() } else { "OK\n" })
-    connection.send(replies.join(""))
+    send_now(edit connection, replies.join(""))
     if handled.any(entry => entry.closes_connection()) { return }
   }
 }
@@ -131,7 +133,7 @@ fn serve_developer(edit connection: listener.Connection, fronts: Set<Front>, sit
       }
     }
 
-    connection.send(reply)
+    send_now(edit connection, reply)
   }
 }
 
@@ -144,4 +146,10 @@ fn answer(query: Query, fronts: Set<Front>, site: Site) -> Text {
   })
 
   reply else fail Rejection.busy
+}
+
+// ## Terms for claims
+
+spec fn are_replies_flushed() -> Bool {
+  after listener.Connection.send(_, _) returned _ { listener.Connection.flush returned _ }
 }
