@@ -1,6 +1,7 @@
 // Asks queries about drawn reports, under drawn settings.
 import json
 import random
+import tasks
 import time
 import ./model {
   Directive, Model, Owner, Sent, all_fronts, all_kinds, all_pages, all_sources, wildcards,
@@ -171,4 +172,33 @@ test "repeats on any day change neither the proposal nor its evidence" (seed: u6
   repeated = sent.filter(_ => rng.below(3) == 0)
   for _ in 0..5 { send(edit state, edit rng, repeated) }
   expect (ask(state, owner, "PROPOSE"), ask(state, owner, "EVIDENCE")) == before
+}
+
+// ## Cost
+
+const plain_owner = Owner { browsers: 2, percent: 10, fronts: 2, permits: [] }
+
+fn State.add_line(edit self, front: Front, line: Str) {
+  day = time.Date { year: 2027, month: 3, day: 1 }
+  expect @add(day, front, protocol.parse_report(line), Retention {})
+}
+
+// Many browsers, which all report the same source.
+fn crowd() -> State {
+  var state = State.new()
+  for browser in 0..20_000 {
+    state.add_line("east", "REPORT b{browser} home script inline")
+  }
+
+  state
+}
+
+// A test measures this limit in steps, so it's the same on any machine.
+fn ask_quickly(state: State, owner: Owner, line: Str) -> List<Text> {
+  tasks.isolated(limits: tasks.Limits { cpu: :total(500ms) }, () => ask(state, owner, line))
+}
+
+test "the longest policy that fits a line is tested quickly" {
+  line = "TEST default-src" + " a".repeat(8_000)
+  expect ask_quickly(crowd(), plain_owner, line)[0] == "allowed=0 blocked=20000"
 }
