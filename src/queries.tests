@@ -202,3 +202,26 @@ test "the longest policy that fits a line is tested quickly" {
   line = "TEST default-src" + " a".repeat(8_000)
   expect ask_quickly(crowd(), plain_owner, line)[0] == "allowed=0 blocked=20000"
 }
+
+test "no query costs the rows times the entries of a policy, a proposal or the permits" {
+  var state = crowd()
+  for host in 0..2_000 {
+    for front in Set.of<Front>(["east", "west"]) {
+      for browser in ["a{host / 400}", "b{host / 400}"] {
+        state.add_line(front, "REPORT {browser} map script https://h{host}")
+      }
+    }
+  }
+
+  permits = List.filled_by<(Text, Text)>(2_000, i => ("script", "https://*.p{i}"))
+  owner = Owner { ..plain_owner, permits: permits }
+  policy = "script-src " + List.filled_by(2_000, host => "h{host}").join(" ")
+  (query, lines) = each(
+    ("PROPOSE", 1),
+    ("EVIDENCE", 2_000),
+    ("BLOCKED", 2),
+    ("BLOCKED page=map", 1),
+    ("TEST {policy}", 2),
+  )
+  expect ask_quickly(state, owner, query).size == lines
+}
