@@ -91,15 +91,17 @@ fn test_policy(
   policy = candidate else findings.proposal
   retained.retain(row => reports.is_in_scope(row.report.page, page))
 
-  counts = trial.count(policy, retained, site.origin)
+  blocked_sources = trial.blocked_sources(policy, retained, site.origin)
+  blocked_count = blocked_sources.sum(source => source.reports)
+  allowed_count = retained.sum(row => row.count) - blocked_count
   proof state.count_by_list(all, it => is_counted(it, page, policy, true, site))
   proof state.count_by_list(all, it => is_counted(it, page, policy, false, site))
-  prove counts.allowed
+  prove allowed_count
     == all.sum(row => if is_counted(row.report, page, policy, true, site) { row.count } else { 0 })
-  prove counts.blocked
+  prove blocked_count
     == all.sum(row => if is_counted(row.report, page, policy, false, site) { row.count } else { 0 })
-  var lines: List<Text> = ["allowed={counts.allowed} blocked={counts.blocked}"]
-  for blocked in trial.blocked_sources(policy, retained, site.origin) {
+  var lines: List<Text> = ["allowed={allowed_count} blocked={blocked_count}"]
+  for blocked in blocked_sources {
     invariant lines.size > 0 and lines[0] == totals(state, policy, page, site)
 
     verdict = findings.verdict(blocked.kind, blocked.source, site)

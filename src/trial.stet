@@ -4,37 +4,11 @@ import ./reports { Retained }
 import ./sources { Kind, Origin, Source }
 import ./counting
 
-// Numbers of reports, including repeats.
-pub data Counts { allowed: Int, blocked: Int }
-
 // A source that a policy blocks, with the numbers of reports, browsers and page types that had it.
 pub data Blocked { kind: Kind, source: Source, reports: Int, browsers: Int, pages: Int }
 
-pub fn count(policy: Policy, retained: [Retained], site: Origin) -> Counts {
-  // **Exact counts.** Every report is counted once, on the side that the policy puts it.
-  claim result.allowed + result.blocked == retained.sum(row => row.count)
-  claim result.allowed
-    == retained
-      .filter(row => policy.allows(row.report.kind, row.report.source, site))
-      .sum(row => row.count)
-  claim result.blocked
-    == retained
-      .filter(row => not policy.allows(row.report.kind, row.report.source, site))
-      .sum(row => row.count)
-
-  var allowed = 0, blocked = 0
-  for row in retained {
-    if policy.allows(row.report.kind, row.report.source, site) {
-      allowed += row.count
-    } else {
-      blocked += row.count
-    }
-  }
-
-  Counts { allowed, blocked }
-}
-
 // Those that affect the most browsers come first, so that a flood of repeats doesn't head the list.
+// A policy can have thousands of entries, so it's asked once about each source, and not each row.
 pub fn blocked_sources(policy: Policy, retained: [Retained], site: Origin) -> List<Blocked> {
   // The lines add up to the blocked total, and each has its own source's numbers.
   claim result.sum(entry => entry.reports) == retained.sum(row => blocked_in(row, policy, site))
@@ -79,7 +53,7 @@ pub fn blocked_sources(policy: Policy, retained: [Retained], site: Origin) -> Li
   list
 }
 
-spec fn blocked_in(row: Retained, policy: Policy, site: Origin) -> Int {
+pub spec fn blocked_in(row: Retained, policy: Policy, site: Origin) -> Int {
   if policy.allows(row.report.kind, row.report.source, site) { 0 } else { row.count }
 }
 
