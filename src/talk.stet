@@ -11,7 +11,7 @@ import ./protocol { Query, Rejection }
 import ./queries
 import ./reports { Front, Report }
 import ./site { Site }
-import ./state { database }
+import ./state { State, database }
 
 // Enough for a long policy.
 const max_line_size = 16_384
@@ -110,6 +110,8 @@ fn has_whole_line(connection: listener.Connection) -> Bool {
 }
 
 fn save(batch: [Entry], front: Front, site: Site) -> List<Entry> {
+  claim before State.add(_, _, sender, _, _) { sender == front }
+
   database.change(rules.no_caller(), (state, tx) => {
     today = time.date(tx.now)
     batch.map(entry => match entry {
