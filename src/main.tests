@@ -192,7 +192,9 @@ test "reports are removed when their retention ends, and not before" {
 
 test "thousands of lines that are sent at once are each answered" {
   with_server(() => {
-    lines = "REPORT\n".repeat(5_000) + "REPORT b1 home image data"
+    // A long first line grows the read buffer, and only then can a batch fill up.
+    padding = " ".repeat(each(0, 5_000, 9_000, 16_000))
+    lines = padding + "REPORT\n".repeat(5_000) + "REPORT b1 home image data"
     expect send("east", lines) == "ERR args\n".repeat(5_000) + "OK"
     expect ask("STATUS") == ["2027-03-01 east reports=1 rows=1"]
   })
