@@ -1,8 +1,8 @@
 // These tests run the real main on a simulated network, disk and clock.
 import tasks
 import server/scenarios {
-  close, count_writes_containing, move_clock, power_loss, set_disk_fault, start, stored_rows, wait,
-  write_bytes,
+  close, count_files_containing, count_writes_containing, move_clock, power_loss, set_disk_fault,
+  start, stored_rows, wait, write_bytes,
 }
 
 with scenarios
@@ -187,6 +187,17 @@ test "reports are removed when their retention ends, and not before" {
     wait(2m)
     expect ask("STATUS") == ["2027-03-02 east reports=1 rows=1"]
     expect stored_rows("reports").size == 1
+  })
+}
+
+test "an expired report leaves the store's files within a day" {
+  with_config(`"retention": {"days": 1}`, () => {
+    expect send("east", "REPORT b1 home image https://lab.example") == "OK"
+    expect count_files_containing("lab.example") > 0
+    move_clock(24h)
+    wait(1m)
+    wait(24h)
+    expect count_files_containing("lab.example") == 0
   })
 }
 
