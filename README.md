@@ -63,7 +63,7 @@ A browser counts once however much it sends, but one can still tip a source that
 ## Setting it up
 Serve the pages with `Content-Security-Policy-Report-Only: script-src 'none'; font-src 'none'; img-src 'none'` and a reporting address. With `'none'`, every visit is reported. A looser trial hides the visitors who have no add-ons, which makes add-ons look common.
 
-A portal needs at least two front servers, since neither one browser nor one front is believed alone. Each needs its own name and a token made from 16 random bytes, in FRONT_TOKENS. A front should send all of a page view's reports itself, and tag each browser with something that a visitor can't choose, such as a keyed hash of their address. To send fewer reports, sample whole browsers. There's no TLS, so keep the collector on a private network.
+A portal needs at least two front servers, since neither one browser nor one front is believed alone. Each needs its own name and a token made from 16 random bytes, in FRONT_TOKENS. A front should send all of a page view's reports itself, and tag each browser with something that a visitor can't choose, such as a keyed hash of their IPv4 address, or of the first 48 bits of an IPv6 one. A visitor can choose the rest of an IPv6 address, and whoever has 20 tags can get a source proposed for a page type with 200 browsers or fewer. To send fewer reports, sample whole browsers. There's no TLS, so keep the collector on a private network.
 
 In the file that `--config` names, only `origin` is required. There are no permits by default, and these numbers are the defaults:
 
