@@ -58,7 +58,11 @@ A real need may be left out, and called an add-on, if its browsers seldom see a 
 - Under a tenth of its pages' visitors use it, such as a font for a language that few choose.
 - It's needed on quiet pages, but a quarter of its browsers also load it on a busy one where it's rare.
 
-A browser counts once however much it sends, but one can still tip a source that's right at one of these thresholds. Likewise a front has one vote, which can be the last that a source needs.
+A real need may also be left out with no such verdict:
+- A busy front can vouch for a service's hosts while a quiet one vouches for their wildcard. Those votes don't add up, so BLOCKED says `few-fronts`.
+- **A report that was refused is in no answer, so BLOCKED can say `blocked=0` for a page that would break.** Have the fronts log every `ERR`. A host with an underscore gets `ERR source`, and a front that has used up its quota gets `ERR quota` for anything new that day.
+
+A browser counts once however much it sends, but one can still tip a source that's right at one of these thresholds, and can do so on many quiet page types at once. Likewise a front has one vote, which can be the last that a source needs.
 
 ## Setting it up
 Serve the pages with `Content-Security-Policy-Report-Only: script-src 'none'; font-src 'none'; img-src 'none'` and a reporting address. With `'none'`, every visit is reported. A looser trial hides the visitors who have no add-ons, which makes add-ons look common.
@@ -75,12 +79,12 @@ In the file that `--config` names, only `origin` is required. There are no permi
   "retention": {"days": 7, "rows_per_front": 50000, "rows_per_browser": 500}
 }
 ```
-A permit is `https://*.DOMAIN`, an HTTP origin, `data:`, `blob:`, `'unsafe-inline'`, `'unsafe-eval'` or `'wasm-unsafe-eval'`. `browsers` and `fronts` can't be under 2. The two quotas are for a day in UTC, and a row holds all of that day's repeats of one report. A million rows, a third of them as long as is allowed, took 1.5 GB of memory at the peak, 3 s for PROPOSE and 4 s for BLOCKED.
+A permit is `https://*.DOMAIN`, an HTTP origin, `data:`, `blob:`, `'unsafe-inline'`, `'unsafe-eval'` or `'wasm-unsafe-eval'`. `browsers` and `fronts` can't be under 2. The two quotas are for a day in UTC, and a row holds all of that day's repeats of one report. A million rows, a third of them as long as is allowed, took 1.5 GB of memory at the peak, 3 s for PROPOSE and 4 s for BLOCKED. A query that reaches the limit in STET_MEMORY has its connection reset.
 
 ## The protocol
 A request is one line of words, of up to 16 KB. The first is `FRONT token` or `DEVELOPER token`, and gets `OK`.
 
-A front then sends `REPORT browser page kind source`, and gets `OK` once that's on disk. It needn't wait before it sends the next. The browser tag and the page type are 1 to 64 letters, digits or `-_.`, and the kind is `script`, `font` or `image`. The source is the report's `blocked-uri`: a URL, of which only the origin is kept, a scheme such as `data`, or `inline`, `eval` or `wasm-eval`.
+A front then sends `REPORT browser page kind source`, and gets `OK` once that's on disk. It needn't wait before it sends the next, as long as it keeps reading the replies. The browser tag and the page type are 1 to 64 letters, digits or `-_.`, and the kind is `script`, `font` or `image`. The source is the report's `blocked-uri`: a URL, of which only the origin is kept, a scheme such as `data`, or `inline`, `eval` or `wasm-eval`.
 
 A developer's query gets `OK n` and then n lines. To ask about one page type, put `page=NAME` right after any command but STATUS.
 
@@ -121,13 +125,16 @@ The other matching rules are only tested, as are other spellings of an entry, wh
 - Adding a report counts it once and lowers no other count. It's refused only if it needs a new row and its own front or browser has used up that day's quota.
 - A path, query or fragment after an origin is dropped, and a stored source reads back as the same source. An address that spells out its default port, or pads its port with zeros, isn't covered.
 - Reports are saved only under the name of the front whose token was accepted, and a query is answered only after a developer's was.
+- A reply is flushed before the next save or query begins.
 - The cutoff for expiry is the right day. Removing just the rows before it is only tested.
 
 ## What's only tested
 - Every line of PROPOSE, EVIDENCE, BLOCKED and TEST is compared with a plain model, on drawn reports, bars, permits and policies. On such draws the printed proposal, given to TEST, gets BLOCKED's answer.
 - On drawn traffic with known needs and a known add-on, the needs are proposed and the add-on isn't.
+- A script that all of its pages' visitors load stays in the proposal under one browser's drawn floods.
+- Queries stay within a limit on work, given 20,000 rows and a policy with thousands of entries.
 - Quotas and expiry are compared with a plain list.
 - Confirmed reports survive simulated crashes, power losses and disk faults, including during expiry and when fronts send at once.
-- Examples cover STATUS, rejections, settings, which schemes are an add-on's, and that no path reaches the disk.
+- Examples cover STATUS, rejections, settings, which schemes are an add-on's, that no path reaches the disk, and that an expired report leaves it.
 
 As a query reads a stored row, it checks that the kind and the source are well formed, and fails if they aren't.
