@@ -304,9 +304,15 @@ test "whatever fails, fronts that send batches at once keep all that was confirm
     reconnect()
     status = ask("STATUS")
     for i, front in fronts {
-      kept = status.filter(line => line.contains(front))
-      expect kept == ["2027-03-01 {front} reports=3 rows=2"]
-        or (kept.is_empty() and not replies[i].contains("OK"))
+      // A read may end at any line, so what's kept is the batch's first reports, from none to all.
+      outcomes: List<List<Text>> = [
+        [],
+        ["2027-03-01 {front} reports=1 rows=1"],
+        ["2027-03-01 {front} reports=2 rows=1"],
+        ["2027-03-01 {front} reports=3 rows=2"],
+      ]
+      confirmed = replies[i].count("OK")
+      expect outcomes[confirmed..].has(status.filter(line => line.contains(front)))
     }
   })
 }
