@@ -588,3 +588,30 @@ test "another front's reports don't hide why an add-on was left out" {
       == "script https://coupons.example add-on reports=220 browsers=190 pages=2"
   })
 }
+
+// ## A wildcard's hosts
+
+const tiles_permit = `"permits": {"image": ["https://*.tiles.example"]}`
+const both_tiles = "{only_self} https://a.tiles.example https://b.tiles.example"
+
+// Each host is reported by that many browsers, which report nothing else.
+fn send_tiles(front: Str, hosts: [(Str, Int)], page: Str = "clinics") {
+  var first = 10_000 * (fronts.find("{front}") else panic("not a front"))
+  for (host, browsers) in hosts {
+    report_from(front, first, first + browsers - 1, "{page} image https://{host}.tiles.example")
+    first += browsers
+  }
+}
+
+test "hosts are proposed when one front vouches for them, and another for their wildcard" {
+  with_config(tiles_permit, () => {
+    send_tiles("east", [("a", 21), ("b", 21)])
+    send_tiles("west", [("a", 19), ("b", 19)])
+    expect ask("PROPOSE") == [both_tiles]
+    expect ask("BLOCKED") == ["allowed=80 blocked=0"]
+    expect ask("EVIDENCE") == [
+      "image https://a.tiles.example clinics east=21/42 west=19/38",
+      "image https://b.tiles.example clinics east=21/42 west=19/38",
+    ]
+  })
+}
