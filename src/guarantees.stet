@@ -133,6 +133,26 @@ pub proof fn a_plain_need_can_load(
   }
 }
 
+// **Split votes.** An HTTPS origin isn't blocked if enough fronts want it, whichever of them ask
+// for it by name and whichever by its wildcard.
+pub proof fn a_split_vote_blocks_nothing(
+  kind: Kind,
+  origin: Origin,
+  page: Page,
+  retained: [Retained],
+  scope: Page?,
+  fronts: Set<Front>,
+  site: Site,
+) {
+  require origin.protocol is :https, scope is none or scope == page
+  require site.bar.fronts
+    <= fronts.items().count(front => wants(front.key, kind, :origin(origin), page, retained, site))
+
+  claim if propose(retained, scope, fronts, site) returns proposal {
+    proposal.policy.allows(kind, :origin(origin), site.origin)
+  }
+}
+
 // The front has the same different reports in both lists.
 spec fn sent_the_same(front: Front, a: [Retained], b: [Retained]) -> Bool {
   ballots.same_reports(a.filter(row => row.front == front), b.filter(row => row.front == front))
@@ -145,4 +165,21 @@ spec fn is_plain_need(rows: [Retained], kind: Kind, source: Source, page: Page, 
   browsers >= bar.browsers
     and browsers * 100 >= rule.browsers_on(rows, page).size() * bar.percent
     and every row in sightings { row.report.page == page }
+}
+
+// The front vouches for the source, or for its wildcard with two browsers that reported the source.
+spec fn wants(
+  front: Front,
+  kind: Kind,
+  source: Source,
+  page: Page,
+  retained: [Retained],
+  site: Site,
+) -> Bool {
+  opaque
+  sightings = ballots.reports_of(retained.filter(row => row.front == front), kind, source)
+  vouches(front, Need { kind, pattern: patterns.narrowest_for(source), page }, retained, site)
+    or (site.permits.wildcard_for(kind, source, site.origin) is some(pattern)
+      and vouches(front, Need { kind, pattern, page }, retained, site)
+      and rule.browsers_on(sightings, page).size() >= 2)
 }

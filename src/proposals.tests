@@ -1,3 +1,4 @@
+import random
 import ./permits { Permit, Permits }
 import ./reports { Report }
 import ./site { Bar }
@@ -108,4 +109,21 @@ test "a flood can't widen a needed origin into a permitted wildcard" {
 test "nor can a front that drowns out the origin in its own reports" {
   need = seen("west", 1, 20, "home", "https://a.cdn.example")
   expect script_list(need + scattered("east", "cdn.example"), "*.cdn.example") == ""
+}
+
+// Nothing here depends on whether the hosts or their wildcard are proposed.
+test "a service that each front sees enough of can load, however busy each front is" (seed: u64) {
+  var rng = random.new(seed), retained = List<Retained>()
+  hosts = List.filled_by(2 + rng.below(7), i => "https://h{i}.cdn.example")
+  fronts = ["east", "west", "north"].first_items(2 + rng.below(2))
+  for front in fronts {
+    per_host = 20.ceil_div(hosts.size) + rng.below(30)
+    for i, host in hosts {
+      retained.append(seen(front, i * per_host + 1, (i + 1) * per_host, "map", host))
+    }
+  }
+
+  owner = Site { ..permitting("*.cdn.example"), bar: Bar { fronts: fronts.size } }
+  policy = propose(retained, none, Set.of<Front>(["east", "west", "north"]), owner).policy
+  expect retained.all(row => policy.allows(:script, row.report.source, portal))
 }
