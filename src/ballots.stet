@@ -21,7 +21,7 @@ pub fn cast(rows: [Retained], site: Site) -> Ballot {
   }
 
   claim every need, support in result { is_exact(need, support, rows, site) }
-  claim every need, support in result { is_backed(need, support, rows, site) }
+  claim every need, support in result { is_witnessed(need, support, rows, site) }
 
   audience = Audience.of(rows)
   var ballot = Ballot()
@@ -125,7 +125,7 @@ fn vouch(
       _rest.has(done) or ballot.has(Need { kind, pattern, page: done })
     }
 
-    prove is_backed(Need { kind, pattern, page }, support, rows, site)
+    prove is_witnessed(Need { kind, pattern, page }, support, rows, site)
     ballot[Need { kind, pattern, page }] = support
   }
 
@@ -196,17 +196,17 @@ pub spec fn is_exact(need: Need, support: Support, rows: [Retained], site: Site)
 }
 
 // Whether a report is evidence for a need.
-pub spec fn backs(report: Report, need: Need, site: Site) -> Bool {
+pub spec fn shows(report: Report, need: Need, site: Site) -> Bool {
   report.page == need.page
     and report.kind == need.kind
     and need.pattern.allows(report.source, site.origin)
 }
 
 // The support has enough different browsers, and each of them did report the need.
-pub spec fn is_backed(need: Need, support: Support, rows: [Retained], site: Site) -> Bool {
+pub spec fn is_witnessed(need: Need, support: Support, rows: [Retained], site: Site) -> Bool {
   support.browsers.size >= site.bar.browsers and every browser in support.browsers {
     any row in rows {
-      row.report.browser == browser and backs(row.report, need, site)
+      row.report.browser == browser and shows(row.report, need, site)
     }
   }
 }

@@ -29,7 +29,7 @@ pub fn propose(retained: [Retained], page: Page?, fronts: Set<Front>, site: Site
 
   // **The bar.** Each entry has the votes of enough fronts, and each vote has enough browsers.
   claim every kind, list in result.policy.lists { is_elected(kind, list, result.votes, site) }
-  claim every need, voters in result.votes { are_backed(need, voters, retained, fronts, site) }
+  claim every need, voters in result.votes { are_witnessed(need, voters, retained, fronts, site) }
 
   // **Needs.** Besides 'self', the policy has all that has earned a place, and nothing else.
   claim every kind: Kind, pattern: Pattern {
@@ -66,7 +66,7 @@ pub fn propose(retained: [Retained], page: Page?, fronts: Set<Front>, site: Site
 // Only `fronts` vote. Otherwise a front that was renamed would vote twice, and one that was removed
 // for lying would still be believed.
 fn count_votes(retained: [Retained], fronts: Set<Front>, site: Site) -> Map<Need, Votes> {
-  claim every need, voters in result { are_backed(need, voters, retained, fronts, site) }
+  claim every need, voters in result { are_witnessed(need, voters, retained, fronts, site) }
   claim are_exact(result, retained, site)
   claim every need: Need, front: Front {
     has_vote(result, need, front) == (fronts.has(front) and vouches(front, need, retained, site))
@@ -80,13 +80,16 @@ fn count_votes(retained: [Retained], fronts: Set<Front>, site: Site) -> Map<Need
         == (fronts.has(done) and not _rest.has(done) and vouches(done, need, retained, site))
     }
 
-    invariant every need, voters in votes { are_backed(need, voters, retained, fronts, site) }
+    invariant every need, voters in votes { are_witnessed(need, voters, retained, fronts, site) }
 
     ballot = ballots.cast(retained.filter(row => row.front == front), site)
     prove every need: Need { ballot.has(need) == vouches(front, need, retained, site) }
     spec earlier = votes
     for need, support in ballot {
-      invariant every other, voters in votes { are_backed(other, voters, retained, fronts, site) }
+      invariant every other, voters in votes {
+        are_witnessed(other, voters, retained, fronts, site)
+      }
+
       invariant are_exact(votes, retained, site)
       invariant every done: Need, voter: Front {
         has_vote(votes, done, voter)
@@ -102,7 +105,7 @@ fn count_votes(retained: [Retained], fronts: Set<Front>, site: Site) -> Map<Need
 }
 
 // Each vote is by a configured front, and rests on that front's own reports.
-spec fn are_backed(
+spec fn are_witnessed(
   need: Need,
   voters: Votes,
   retained: [Retained],
@@ -111,7 +114,7 @@ spec fn are_backed(
 ) -> Bool {
   every front, support in voters {
     fronts.has(front)
-      and ballots.is_backed(need, support, retained.filter(row => row.front == front), site)
+      and ballots.is_witnessed(need, support, retained.filter(row => row.front == front), site)
   }
 }
 

@@ -11,7 +11,7 @@ spec fn is_sound(ballot: Ballot, rows: [Retained], site: Site) -> Bool {
   every need, support in ballot {
     vouches(rows, need, site)
       and is_exact(need, support, rows, site)
-      and is_backed(need, support, rows, site)
+      and is_witnessed(need, support, rows, site)
   }
 }
 

@@ -74,7 +74,7 @@ proof fn find_other_senders(
   front: Front,
   browser: Browser,
 ) {
-  require every need, voters in votes { are_backed(need, voters, retained, fronts, site) }
+  require every need, voters in votes { are_witnessed(need, voters, retained, fronts, site) }
   require every kind, list in policy.lists { is_elected(kind, list, votes, site) }
   claim rests_on_others(policy, retained, site, front, browser)
 
@@ -95,7 +95,7 @@ spec fn has_other_sender(
   browser: Browser,
 ) -> Bool {
   any row in retained {
-    row.front != front and row.report.browser != browser and ballots.backs(row.report, need, site)
+    row.front != front and row.report.browser != browser and ballots.shows(row.report, need, site)
   }
 }
 
@@ -110,7 +110,7 @@ proof fn find_other_sender(
   front: Front,
   browser: Browser,
 ) {
-  require voters.size >= 2, are_backed(need, voters, retained, fronts, site)
+  require voters.size >= 2, are_witnessed(need, voters, retained, fronts, site)
   claim has_other_sender(need, retained, site, front, browser)
 
   other_front = voters.key_at(if voters.key_at(0) == front { 1 } else { 0 })
