@@ -4,7 +4,7 @@
 - **May one sender be the last that a source needs?** Rule 1 is taken to mean that a sender counts once, and is never enough alone. So one browser can be the twentieth, and a lying front can add the second vote to an honest front's. An owner who wants two honest votes despite a liar needs a third front and a bar of 3. One browser can also get an add-on proposed, if hardly any of the add-on's browsers were seen on a second page type, or if it's just under 10% on several quiet ones. Any threshold can be tipped, so the alternative is to have a person approve close calls.
 - **Should a host that a policy can't spell be retained?** One with an underscore, a final dot or an IPv6 address is refused, so BLOCKED doesn't show that the proposal would block it. The alternative is to keep and count it, and let only a permitted wildcard allow it. An older build couldn't read those rows.
 - **Should developers be told of refused reports?** A hundred browser tags, or a busy morning, can use up a front's quota for the day, and later page types then look as if they need nothing. The only sign is that STATUS's rows equal the quota. The alternative is to count refusals, and add them to STATUS and BLOCKED.
-- **Should a vote for a wildcard count toward the hosts under it?** It doesn't. If two hosts have 21 browsers each at one front and 19 each at the other, nothing is proposed, though 19 at both would earn the wildcard. The alternative is to propose the hosts, on less than the bar at one front.
+- **Should a front back a host that it finds to be an add-on?** It does, since backing asks only for two browsers. So one front that vouches for an add-on under a permitted wildcard, by chance or by lying, can get it proposed. Rule 4 is taken to allow that, since the fronts disagree: a host that all of them find to be an add-on is never proposed. The alternative is to withhold that backing, but one of many tile hosts can look like an add-on too, and would be blocked.
 - **Is 16 KB enough for a line?** A proposal of more than some 500 origins can't be given back to TEST. BLOCKED still counts it.
 - **May a lying front slow the queries?** A week's quota of crafted reports from one front makes PROPOSE take about 15 s and BLOCKED 33 s. Removing the front restores PROPOSE at once, but BLOCKED and TEST stay slow until its reports expire. The alternative is to limit a front's page types, which a large site might exceed.
 

@@ -48,18 +48,21 @@ Each front server's reports are judged apart from the others'. A front *vouches*
 
 A source is proposed once two fronts vouch for it on the same page type. Anything but a single HTTPS origin also takes the owner's permit. A permitted wildcard is used only if the hosts under it that don't pass by themselves do pass together, and each host but the site's own counts toward the narrowest wildcard that covers it.
 
+A busy front can vouch for a service's hosts while a quiet one vouches for their wildcard. So a front *backs* a host on a page type if it vouches there for that host's wildcard, and at least two of its browsers reported the host there, for that kind. A host is also proposed once two fronts vouch for it or back it on the same page type, and each front counts once. Backing counts for nothing on a page type where the wildcard is itself proposed, and a vote for a host never counts toward a wildcard.
+
 ### Where it can be wrong
 Reports can't always settle what a source is, so read the evidence before you enforce a policy. An add-on may be proposed if:
 - A tenth of all visitors have it, which looks like a need of the whole site. Two fronts can also see a tenth by chance, if it's a little rarer or they see few browsers.
 - Its browsers mostly keep to page types where a tenth have it, such as staff who see only staff pages.
 - It isn't seen to follow them, because it runs on only some pages, or because a front sees hardly any of them on a second page type.
+- It's under a permitted wildcard, one front takes it for a need, and another backs it. Backing takes just two browsers, even if it follows them.
 
 A real need may be left out, and called an add-on, if its browsers seldom see a page without it and:
 - Under a tenth of its pages' visitors use it, such as a font for a language that few choose.
 - It's needed on quiet pages, but a quarter of its browsers also load it on a busy one where it's rare.
 
 A real need may also be left out with no such verdict:
-- A busy front can vouch for a service's hosts while a quiet one vouches for their wildcard. Those votes don't add up, so BLOCKED says `few-fronts`.
+- A host that no front vouches for can be left out beside its neighbours. If one front has 21 browsers for one host and 19 for another, and a second front has 19 for each, only the first host is proposed.
 - **A report that was refused is in no answer, so BLOCKED can say `blocked=0` for a page that would break.** Have the fronts log every `ERR`. A host with an underscore gets `ERR source`, and a front that has used up its quota gets `ERR quota` for anything new that day.
 
 A browser counts once however much it sends, but one can still tip a source that's right at one of these thresholds, and can do so on many quiet page types at once. Likewise a front has one vote, which can be the last that a source needs.
@@ -106,8 +109,9 @@ These hold for any reports and any settings. They're about calls that finish, an
 **The proposal**
 - **Floods.** Whichever browser and whichever front you suspect, each entry besides `'self'` allows something that another browser reported through another front. One sender can still be the last that's needed, as above.
 - **Repeats.** The proposal has the same entries however often a front repeats a report, on however many days and in whatever order.
-- **Other fronts.** Nothing that they send gives a front a vote, or takes one away.
-- **The bar.** A front vouches for a source, other than the site's own, exactly when "How it decides" says so, with the percent, the rule for add-ons and the choice of a wildcard. Each vote's two numbers are exact. Besides `'self'`, the proposal has everything that enough configured fronts vouch for and that needs no permit or has one, and nothing else.
+- **Other fronts.** Nothing that they send changes what a front vouches for.
+- **The bar.** A front vouches for a source, other than the site's own, exactly when "How it decides" says so, with the percent, the rule for add-ons and the choice of a wildcard. The same goes for when it backs a host, and when that counts. Each front's two numbers are exact. Besides `'self'`, the proposal has everything that has enough configured fronts by that rule and that needs no permit or has one, and nothing else.
+- **Split votes.** An HTTPS origin is allowed if enough fronts vouch for it or back it on one page type, whether it or its wildcard is proposed. Backing takes no entry away, and adds no wildcard and nothing that no front vouches for.
 - **Plain needs.** An HTTPS origin is allowed if enough fronts see it on the same one page type alone, with the bar's number and share of browsers there.
 - **Wildcards.** The proposal restricts all three kinds, and each entry is `'self'`, one HTTPS origin, or something that the owner listed for that kind. So whatever it lets load is the site's own, is covered by a permit, or was itself reported.
 
@@ -131,6 +135,7 @@ The other matching rules are only tested, as are other spellings of an entry, wh
 ## What's only tested
 - Every line of PROPOSE, EVIDENCE, BLOCKED and TEST is compared with a plain model, on drawn reports, bars, permits and policies. On such draws the printed proposal, given to TEST, gets BLOCKED's answer.
 - On drawn traffic with known needs and a known add-on, the needs are proposed and the add-on isn't.
+- A service whose visitors spread evenly over its hosts can load, at drawn sizes of each front.
 - A script that all of its pages' visitors load stays in the proposal under one browser's drawn floods.
 - Queries stay within a limit on work, given 20,000 rows and a policy with thousands of entries.
 - Quotas and expiry are compared with a plain list.

@@ -3,8 +3,9 @@
 part lemmas/ballots
 
 import ./audience { Audience, Support }
+import ./counting
 import ./patterns { Pattern }
-import ./reports { Page, Report, Retained }
+import ./reports { Browser, Page, Report, Retained }
 import ./rule
 import ./site { Site }
 import ./sources { Kind, Source }
@@ -132,11 +133,59 @@ fn vouch(
   pages
 }
 
+// The hosts that a front backs by these votes of its own for wildcards.
+pub fn back_hosts(rows: [Retained], wildcards: Ballot, site: Site) -> Ballot {
+  proved require every need, support in wildcards { is_exact(need, support, rows, site) }
+  claim every need: Need { result.has(need) == is_backed(need, wildcards, rows, site) } by {
+    has_evidence(rows, need, site)
+  }
+
+  claim every need, support in result { is_exact(need, support, rows, site) }
+
+  var hosts = Ballot()
+  groups = rows.group_by(row => (row.report.kind, row.report.source, row.report.page))
+  for (kind, source, page), sightings in groups {
+    invariant every need, support in hosts {
+      is_backed(need, wildcards, rows, site) and is_exact(need, support, rows, site)
+    }
+
+    invariant every row in rows {
+      _rest.has((row.report.kind, row.report.source, row.report.page))
+        or hosts.has(need_in(row.report))
+        or not is_backed(need_in(row.report), wildcards, rows, site)
+    }
+
+    host = Need { kind, pattern: patterns.narrowest_for(source), page }
+    if source == :origin(site.origin) { continue }
+    wildcard = site.permits.wildcard_for(kind, source, site.origin) else continue
+    vote = wildcards.get(Need { kind, pattern: wildcard, page }) else continue
+    browsers = Set.of(sightings.map(row => row.report.browser))
+    proof count_backers(browsers, sightings, evidence(rows, kind, host.pattern, site), page)
+    if browsers.size >= 2 { hosts[host] = Support { browsers, out_of: vote.out_of } }
+  }
+
+  hosts
+}
+
 // ## What a vote means
 
 // Whether a front whose reports are `rows` vouches for a need.
 pub spec fn vouches(rows: [Retained], need: Need, site: Site) -> Bool {
   rule.is_needed(evidence(rows, need.kind, need.pattern, site), rows, need.page, site.bar)
+}
+
+// If the need is for one host, this is the need for the wildcard that the host counts toward.
+pub spec fn wildcard_over(need: Need, site: Site) -> Need? {
+  opaque
+  :origins(patterns.Origins { protocol, hosts: :one(host), port: some(port) }) =
+    need.pattern else return none
+  source = Source.origin(sources.Origin { protocol, host, port })
+  if not is_candidate(source, site) { return none }
+  Need { ..need, pattern: try site.permits.wildcard_for(need.kind, source, site.origin) }
+}
+
+pub spec fn has_two_browsers(rows: [Retained], need: Need, site: Site) -> Bool {
+  rule.browsers_on(evidence(rows, need.kind, need.pattern, site), need.page).size() >= 2
 }
 
 // The reports that count toward a pattern. Each counts toward its own source's, and if its page

@@ -23,9 +23,9 @@ pub proof fn repeats_change_nothing(
     is_earned(need, a, fronts, site) == is_earned(need, b, fronts, site)
   } by {
     prove every front in fronts {
-      vouches(front, need, a, site) == vouches(front, need, b, site)
+      supports(front, need, a, fronts, site) == supports(front, need, b, fronts, site)
     } by {
-      same_vote(front, need, a, b, site)
+      same_support(front, need, a, b, fronts, site)
     }
   }
 }
@@ -150,6 +150,59 @@ pub proof fn a_split_vote_blocks_nothing(
 
   claim if propose(retained, scope, fronts, site) returns proposal {
     proposal.policy.allows(kind, :origin(origin), site.origin)
+  }
+
+  host = Need { kind, pattern: patterns.narrowest_for(:origin(origin)), page }
+  prove every front in fronts {
+    if origin != site.origin and wants(front, kind, :origin(origin), page, retained, site) {
+      vouches(front, host, retained, site) or backs(front, host, retained, site)
+    }
+  } by {
+    ballots.own_evidence(retained.filter(row => row.front == front), kind, :origin(origin), site)
+  }
+
+  winner = if ballots.wildcard_over(host, site) is some(wildcard)
+      and vouchers(wildcard, retained, fronts, site) >= site.bar.fronts {
+    wildcard
+  } else {
+    host
+  }
+
+  compare_with_vouchers(winner, retained, fronts, site)
+  prove origin == site.origin or is_earned(winner, retained, fronts, site)
+  prove if propose(retained, scope, fronts, site) returns proposal {
+    has_entry(proposal.policy, kind, if origin == site.origin { :site } else { winner.pattern })
+  }
+}
+
+// **Backing.** It takes no entry away, and adds no wildcard and nothing that no front vouches for.
+pub proof fn backing_only_adds_hosts(
+  kind: Kind,
+  pattern: Pattern,
+  retained: [Retained],
+  page: Page?,
+  fronts: Set<Front>,
+  site: Site,
+) {
+  claim every need: Need {
+    if propose(retained, page, fronts, site) returns proposal
+        and is_for(need, kind, pattern, page)
+        and is_permitted(need, site)
+        and vouchers(need, retained, fronts, site) >= site.bar.fronts {
+      has_entry(proposal.policy, kind, pattern)
+    }
+  }
+
+  spec fewest = if ballots.is_wildcard(pattern) { site.bar.fronts } else { 1 }
+  claim if propose(retained, page, fronts, site) returns proposal
+      and has_entry(proposal.policy, kind, pattern) {
+    pattern is :site or any need: Need {
+      is_for(need, kind, pattern, page) and vouchers(need, retained, fronts, site) >= fewest
+    }
+  }
+
+  prove every need: Need { suits_vouchers(need, retained, fronts, site) } by {
+    compare_with_vouchers(need, retained, fronts, site)
   }
 }
 

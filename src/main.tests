@@ -615,3 +615,77 @@ test "hosts are proposed when one front vouches for them, and another for their 
     ]
   })
 }
+
+test "backing counts for nothing where the wildcard is proposed" {
+  with_config(tiles_permit, () => {
+    send_tiles("east", [("a", 21), ("b", 19), ("c", 19)])
+    send_tiles("west", [("a", 19), ("b", 19), ("c", 19)])
+    expect ask("PROPOSE") == ["{only_self} https://*.tiles.example"]
+    expect ask("EVIDENCE") == ["image https://*.tiles.example clinics east=38/59 west=57/57"]
+  })
+}
+
+test "one browser's flood doesn't get a host backed" {
+  with_config(tiles_permit, () => {
+    send_tiles("east", [("a", 21), ("b", 21), ("evil", 25)])
+    send_tiles("west", [("a", 19), ("b", 19)])
+    flood = "REPORT flooder clinics image https://evil.tiles.example\n".repeat(1_000)
+    expect send("west", flood.trim_end()) == "OK\n".repeat(1_000).trim_end()
+    expect ask("PROPOSE") == [both_tiles]
+    expect ask("BLOCKED") == [
+      "allowed=80 blocked=1025",
+      "image https://evil.tiles.example few-fronts reports=1025 browsers=26 pages=1",
+    ]
+  })
+}
+
+test "a front backs hosts only on a page type where it vouches for their wildcard" {
+  with_config(tiles_permit, () => {
+    (browsers, page) = each((9, "clinics"), (19, "home"))
+    send_tiles("east", [("a", 21), ("b", 21)])
+    send_tiles("west", [("a", browsers), ("b", browsers)], page)
+    expect ask("PROPOSE") == [only_self]
+  })
+}
+
+test "two browsers are enough to back a host" {
+  with_config(tiles_permit, () => {
+    send_tiles("east", [("a", 21), ("b", 21)])
+    send_tiles("west", [("a", 18), ("b", 2)])
+    expect ask("PROPOSE") == [both_tiles]
+    expect ask("EVIDENCE") == [
+      "image https://a.tiles.example clinics east=21/42 west=18/20",
+      "image https://b.tiles.example clinics east=21/42 west=2/20",
+    ]
+  })
+}
+
+test "a backing front is in the evidence, even if enough others vouch" {
+  with_config(tiles_permit, () => {
+    for front in ["east", "north"] { send_tiles(front, [("a", 21)]) }
+    send_tiles("west", [("a", 19), ("b", 19)])
+    expect ask("EVIDENCE")
+      == ["image https://a.tiles.example clinics east=21/21 north=21/21 west=19/38"]
+  })
+}
+
+test "a wildcard that's proposed for one page type doesn't cancel backing on another" {
+  with_config(tiles_permit, () => {
+    send_tiles("east", [("a", 21), ("b", 21)])
+    send_tiles("west", [("a", 19), ("b", 19)])
+    for front in ["east", "west"] { send_tiles(front, [("a", 19), ("b", 19)], "home") }
+    expect ask("PROPOSE page=clinics") == [both_tiles]
+    expect ask("PROPOSE page=home") == ["{only_self} https://*.tiles.example"]
+  })
+}
+
+test "a host that no front vouches for is left out beside its neighbour" {
+  with_config(tiles_permit, () => {
+    send_tiles("east", [("a", 21), ("b", 19)])
+    send_tiles("west", [("a", 19), ("b", 19)])
+    expect ask("BLOCKED") == [
+      "allowed=40 blocked=38",
+      "image https://b.tiles.example few-fronts reports=38 browsers=38 pages=1",
+    ]
+  })
+}

@@ -125,19 +125,42 @@ fn Owner.sightings(self, own: [Sent], kind: Str, entry: Str) -> List<Sent> {
   })
 }
 
-// Each vote is written as in EVIDENCE.
-fn Owner.votes(self, sent: [Sent], kind: Str, entry: Str, page: Str) -> List<Text> {
-  all_fronts.filter_map(front => {
-    own = sent.filter(report => report.front == front)
-    sightings = @sightings(own, kind, entry)
-    if not @is_needed(sightings, own, page) { return none }
-    "{front}={browsers(on(page, sightings)).size}/{browsers(on(page, own)).size}"
+fn sent_by(front: Str, sent: [Sent]) -> List<Sent> { sent.filter(report => report.front == front) }
+
+fn Owner.vouchers(self, sent: [Sent], kind: Str, entry: Str, page: Str) -> List<Text> {
+  all_fronts.filter(front => {
+    own = sent_by(front, sent)
+    @is_needed(@sightings(own, kind, entry), own, page)
   })
+}
+
+// The fronts whose backing counts.
+fn Owner.backers(self, sent: [Sent], kind: Str, host: Str, page: Str) -> List<Text> {
+  reports = on(page, reports_of(kind, host, sent))
+  if reports.is_empty() { return [] }
+  wildcard = @wildcard_for(kind, host) else return []
+  for_wildcard = @vouchers(sent, kind, wildcard, page)
+  if for_wildcard.size >= @fronts { return [] }
+  for_wildcard.filter(front => browsers(sent_by(front, reports)).size >= 2)
 }
 
 // ## The answers
 
-data Tally { kind: Text, entry: Text, page: Text, votes: List<Text> }
+// `votes` has each front that vouches or backs, written as in EVIDENCE.
+data Tally { kind: Text, entry: Text, page: Text, vouchers: Int, votes: List<Text> }
+
+fn Owner.tally(self, sent: [Sent], kind: Str, entry: Str, page: Str) -> Tally {
+  vouchers = @vouchers(sent, kind, entry, page)
+  backers = @backers(sent, kind, entry, page)
+  votes = all_fronts.filter_map(front => {
+    if not vouchers.has(front) and not backers.has(front) { return none }
+    own = sent_by(front, sent)
+    sightings = @sightings(own, kind, entry)
+    "{front}={browsers(on(page, sightings)).size}/{browsers(on(page, own)).size}"
+  })
+
+  Tally { kind, entry, page, vouchers: vouchers.size, votes }
+}
 
 // What's known about some of the page types.
 pub type Model { sent: List<Sent>, owner: Owner, pages: List<Text>, tallies: List<Tally> }
@@ -147,9 +170,7 @@ pub fn Model.new(take sent: List<Sent>, take owner: Owner, take pages: List<Text
   var tallies = List<Tally>()
   for kind in all_kinds {
     for entry in entries.sorted() {
-      for page in pages {
-        tallies.push(Tally { kind, entry, page, votes: owner.votes(sent, kind, entry, page) })
-      }
+      for page in pages { tallies.push(owner.tally(sent, kind, entry, page)) }
     }
   }
 
@@ -230,7 +251,7 @@ fn Model.verdict(self, kind: Str, source: Str) -> Text {
   wildcard = @owner.wildcard_for(kind, source)
   votes = @tallies
     .filter(it => it.kind == kind and (it.entry == name_of(source) or wildcard == it.entry))
-    .map(it => it.votes.size)
+    .map(it => it.vouchers)
   if votes.any(count => count >= @owner.fronts) { return "not-permitted" }
   if votes.any(count => count > 0) { return "few-fronts" }
 

@@ -1,8 +1,8 @@
 // Combines the front servers' ballots into a proposed policy.
-part guarantees, lemmas/proposals
+part backing, guarantees, lemmas/proposals
 
 import ./audience { Support }
-import ./ballots { Need }
+import ./ballots { Ballot, Need }
 import ./patterns { Origins, Pattern }
 import ./permits { Permit }
 import ./policies { Policy }
@@ -11,11 +11,15 @@ import ./rule
 import ./site { Bar, Site }
 import ./sources { Kind, Origin, Source }
 
-// The fronts that vouch for a need, each with its evidence.
+// The fronts that are for a need, each with its evidence.
 pub type Votes = Map<Front, Support>
 
-// `votes` are for the whole site, and include those that weren't enough.
-pub data Proposal { policy: Policy, votes: Map<Need, Votes> }
+// Both maps are for the whole site, and include the needs that had too few fronts.
+pub data Proposal {
+  policy: Policy,
+  votes: Map<Need, Votes>,  // The fronts that vouch.
+  tally: Map<Need, Votes>,  // Those, and the fronts whose backing counts.
+}
 
 // Proposes a policy for one page type, or with none for the whole site.
 pub fn propose(retained: [Retained], page: Page?, fronts: Set<Front>, site: Site) -> Proposal {
@@ -24,11 +28,11 @@ pub fn propose(retained: [Retained], page: Page?, fronts: Set<Front>, site: Site
   claim every front: Front, browser: Browser {
     rests_on_others(result.policy, retained, site, front, browser)
   } by {
-    find_other_senders(result.votes, result.policy, retained, fronts, site, front, browser)
+    find_other_senders(result.tally, result.policy, retained, fronts, site, front, browser)
   }
 
-  // **The bar.** Each entry has the votes of enough fronts, and each vote has enough browsers.
-  claim every kind, list in result.policy.lists { is_elected(kind, list, result.votes, site) }
+  // **The bar.** Each entry has enough fronts, and each front that vouches has enough browsers.
+  claim every kind, list in result.policy.lists { is_elected(kind, list, result.tally, site) }
   claim every need, voters in result.votes { are_witnessed(need, voters, retained, fronts, site) }
 
   // **Needs.** Besides 'self', the policy has all that has earned a place, and nothing else.
@@ -47,6 +51,14 @@ pub fn propose(retained: [Retained], page: Page?, fronts: Set<Front>, site: Site
 
   claim are_exact(result.votes, retained, site)
 
+  // **Backing.** The tally has each front that vouches or whose backing counts, with its numbers.
+  claim every need: Need, front: Front {
+    has_vote(result.tally, need, front)
+      == (fronts.has(front) and supports(front, need, retained, fronts, site))
+  }
+
+  claim are_exact(result.tally, retained, site)
+
   // **Wildcards.** No kind is left open, and whatever is broader than one HTTPS origin is something
   // that the owner listed for that kind.
   claim result.policy.lists.get(:script) is some(list) and is_narrow(list, site.permits.script)
@@ -54,13 +66,14 @@ pub fn propose(retained: [Retained], page: Page?, fronts: Set<Front>, site: Site
   claim result.policy.lists.get(:image) is some(list) and is_narrow(list, site.permits.image)
 
   votes = count_votes(retained, fronts, site)
+  tally = with_backing(votes, retained, fronts, site)
   prove every need: Need {
-    is_accepted(need, votes, site) == is_earned(need, retained, fronts, site)
+    is_accepted(need, tally, site) == is_earned(need, retained, fronts, site)
   } by {
-    count_voters(need, votes, retained, fronts, site)
+    count_voters(need, tally, fronts, front => supports(front, need, retained, fronts, site))
   }
 
-  Proposal { policy: policy_for(votes, page, site), votes }
+  Proposal { policy: policy_for(tally, page, site), votes, tally }
 }
 
 // Only `fronts` vote. Otherwise a front that was renamed would vote twice, and one that was removed
@@ -84,24 +97,31 @@ fn count_votes(retained: [Retained], fronts: Set<Front>, site: Site) -> Map<Need
 
     ballot = ballots.cast(retained.filter(row => row.front == front), site)
     prove every need: Need { ballot.has(need) == vouches(front, need, retained, site) }
-    spec earlier = votes
-    for need, support in ballot {
-      invariant every other, voters in votes {
-        are_witnessed(other, voters, retained, fronts, site)
-      }
-
-      invariant are_exact(votes, retained, site)
-      invariant every done: Need, voter: Front {
-        has_vote(votes, done, voter)
-          == (has_vote(earlier, done, voter)
-            or (voter == front and ballot.has(done) and not _rest.has(done)))
-      }
-
-      votes.get_or_insert(need, Votes()).set(front, support)
-    }
+    add_ballot(edit votes, front, ballot)
   }
 
   votes
+}
+
+// A front counts once for a need, however many of its ballots have it.
+fn add_ballot(edit votes: Map<Need, Votes>, front: Front, ballot: Ballot) {
+  claim every need: Need, voter: Front {
+    has_vote(votes, need, voter)
+      == (has_vote(old votes, need, voter) or (voter == front and ballot.has(need)))
+  }
+
+  claim are_taken_from(votes, old votes, front, ballot)
+
+  for need, support in ballot {
+    invariant are_taken_from(votes, old votes, front, ballot)
+    invariant every done: Need, voter: Front {
+      has_vote(votes, done, voter)
+        == (has_vote(old votes, done, voter)
+          or (voter == front and ballot.has(done) and not _rest.has(done)))
+    }
+
+    votes.get_or_insert(need, Votes()).set(front, support)
+  }
 }
 
 // Each vote is by a configured front, and rests on that front's own reports.
@@ -186,10 +206,11 @@ fn list_for(kind: Kind, needs: [Need]) -> List<Pattern> {
 
 // ## What earns a place
 
-// Enough fronts vouch for the need, and it's one HTTPS origin or the owner permits it.
+// Enough fronts vouch for the need or back it, and it's one HTTPS origin or the owner permits it.
 spec fn is_earned(need: Need, retained: [Retained], fronts: Set<Front>, site: Site) -> Bool {
   opaque
-  fronts.items().count(front => vouches(front.key, need, retained, site)) >= site.bar.fronts
+  fronts.items().count(front => supports(front.key, need, retained, fronts, site))
+      >= site.bar.fronts
     and is_permitted(need, site)
 }
 

@@ -127,3 +127,12 @@ test "a service that each front sees enough of can load, however busy each front
   policy = propose(retained, none, Set.of<Front>(["east", "west", "north"]), owner).policy
   expect retained.all(row => policy.allows(:script, row.report.source, portal))
 }
+
+test "an add-on under a wildcard is backed, but is proposed only if some front vouches for it" {
+  coupons = "https://coupons.cdn.example"
+  retained = scattered("west", "cdn.example")
+    + visits("east west", 1, 100, "home map")
+    + seen("east west", 1, 3, "home map", coupons)
+  expect script_list(retained, "*.cdn.example") == ""
+  expect script_list(retained + seen("north", 1, 20, "home", coupons), "*.cdn.example") == coupons
+}

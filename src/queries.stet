@@ -60,7 +60,7 @@ fn status(state: State) -> List<Text> {
 fn evidence(state: State, page: Page?, fronts: Set<Front>, site: Site) -> List<Text> {
   proposal = proposals.propose(state.retained(), page, fronts, site)
   var lines = List<Text>()
-  for need, votes in proposals.accepted(proposal.votes, site) {
+  for need, votes in proposals.accepted(proposal.tally, site) {
     if not reports.is_in_scope(need.page, page) { continue }
     shares = votes.map((front, support) => "{front}={support.browsers.size}/{support.out_of}")
     lines.push("{need.kind.name} {need.pattern} {need.page} {shares.sorted().join(" ")}")

@@ -51,6 +51,25 @@ fn draw_traffic(edit rng: random.Rng) -> List<Sent> {
   sent + sent.filter(_ => rng.below(4) == 0)
 }
 
+// Each front sees a few browsers for each host under the wildcards, so that their votes often
+// split.
+fn draw_hosts(edit rng: random.Rng) -> List<Sent> {
+  var sent = List<Sent>()
+  for (source, _) in all_sources.filter(((source, _)) => source.starts_with("https:")) {
+    for front in all_fronts + ["removed"] {
+      for page in all_pages[..2] {
+        kind = all_kinds[if rng.below(5) == 0 { 1 } else { 0 }]
+        first = rng.below(8)
+        for browser in first..first + rng.below(5) {
+          sent.push(Sent { front, browser, page, kind, source })
+        }
+      }
+    }
+  }
+
+  sent
+}
+
 // A directive may be missing, empty, repeated or about something else.
 fn draw_policy(edit rng: random.Rng) -> List<Directive> {
   names = model.kind_directives + ["default-src", "style-src"]
@@ -113,8 +132,13 @@ fn ask(state: State, owner: Owner, line: Str) -> List<Text> {
 
 // Returns all the lines that were compared.
 fn compare_with_model(seed: u64) -> List<Text> {
-  var rng = random.new(seed), state = State.new(), compared = List<Text>()
+  var rng = random.new(seed)
   (owner, sent) = (draw_owner(edit rng), draw_traffic(edit rng))
+  compare_answers(edit rng, owner, sent)
+}
+
+fn compare_answers(edit rng: random.Rng, owner: Owner, sent: [Sent]) -> List<Text> {
+  var state = State.new(), compared = List<Text>()
   send(edit state, edit rng, sent)
 
   page = pick(edit rng, all_pages)
@@ -138,6 +162,13 @@ fn compare_with_model(seed: u64) -> List<Text> {
 }
 
 test "every line of each answer matches the model" (seed: u64) { _ = compare_with_model(seed) }
+
+test "so it does where the fronts split their votes" (seed: u64) {
+  var rng = random.new(seed)
+  owner = Owner { ..draw_owner(edit rng), browsers: 4, percent: 25 }
+  sent = draw_hosts(edit rng)
+  _ = compare_answers(edit rng, owner, sent)
+}
 
 test "the draws reach every verdict, and every kind of entry" {
   set_time_limit(120s)

@@ -26,7 +26,7 @@ pub type Findings {
 pub fn Findings.of(retained: [Retained], page: Page?, fronts: Set<Front>, site: Site) -> Findings {
   claim identical(result.proposal, proposals.propose(retained, page, fronts, site).policy)
 
-  Proposal { policy, votes } = proposals.propose(retained, page, fronts, site)
+  Proposal { policy, votes, .. } = proposals.propose(retained, page, fronts, site)
   var most_votes = Map<(Kind, Pattern), Int>()
   for need, voters in votes {
     if not reports.is_in_scope(need.page, page) { continue }

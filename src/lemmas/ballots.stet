@@ -43,22 +43,78 @@ spec fn is_pooled(
     or (pools.get((kind, wildcard)) is some(pool) and pool.has(row))
 }
 
+spec fn is_backed(need: Need, wildcards: Ballot, rows: [Retained], site: Site) -> Bool {
+  opaque
+  wildcard_over(need, site) is some(wildcard)
+    and wildcards.has(wildcard)
+    and has_two_browsers(rows, need, site)
+}
+
+spec fn need_in(report: Report) -> Need {
+  Need { kind: report.kind, pattern: patterns.narrowest_for(report.source), page: report.page }
+}
+
+proof fn count_backers(
+  browsers: Set<Browser>,
+  sightings: [Retained],
+  found: [Retained],
+  page: Page,
+) {
+  spec tags = sightings.map(row => row.report.browser)
+
+  require every browser: Browser { browsers.has(browser) == tags.has(browser) }
+  require every row in sightings { found.has(row) and row.report.page == page }
+  require every row in found { row.report.page != page or sightings.has(row) }
+
+  claim browsers.size == rule.browsers_on(found, page).size()
+
+  prove every browser: Browser { tags.has(browser) == rule.saw(found, browser, page) }
+  counting.set_size(browsers, rule.browsers_on(found, page))
+}
+
 proof fn has_evidence(rows: [Retained], need: Need, site: Site) {
-  claim if vouches(rows, need, site) {
+  claim if vouches(rows, need, site) or has_two_browsers(rows, need, site) {
     any row in rows {
-      counts_toward(row.report, need.kind, need.pattern, rows, site)
+      row.report.page == need.page
+        and counts_toward(row.report, need.kind, need.pattern, rows, site)
     }
   }
 
   found = evidence(rows, need.kind, need.pattern, site)
-  if vouches(rows, need, site) {
+  if has_two_browsers(rows, need, site) {
     prove rule.saw(found, rule.browsers_on(found, need.page).keys()[0], need.page)
   }
+}
+
+pub proof fn own_evidence(rows: [Retained], kind: Kind, source: Source, site: Site) {
+  spec found = evidence(rows, kind, patterns.narrowest_for(source), site)
+  claim every page: Page {
+    if is_candidate(source, site) {
+      rule.browsers_on(found, page).size()
+        == rule.browsers_on(reports_of(rows, kind, source), page).size()
+    }
+  }
+
+  if is_candidate(source, site) { rule.same_counts(found, reports_of(rows, kind, source)) }
+}
+
+// Of any two browsers, one isn't the flooding one.
+pub proof fn find_other_browser(rows: [Retained], need: Need, site: Site, browser: Browser) {
+  require has_two_browsers(rows, need, site)
+  claim any row in rows {
+    row.report.browser != browser and shows(row.report, need, site)
+  }
+
+  found = evidence(rows, need.kind, need.pattern, site)
+  browsers = rule.browsers_on(found, need.page).keys()
+  other = browsers[if browsers[0] == browser { 1 } else { 0 }]
+  prove other != browser and rule.saw(found, other, need.page)
 }
 
 pub proof fn only_reports_matter(a: [Retained], b: [Retained], need: Need, site: Site) {
   require same_reports(a, b)
   claim vouches(a, need, site) == vouches(b, need, site)
+  claim has_two_browsers(a, need, site) == has_two_browsers(b, need, site)
 
   Need { kind, pattern, .. } = need
   prove every report: Report {
@@ -68,6 +124,7 @@ pub proof fn only_reports_matter(a: [Retained], b: [Retained], need: Need, site:
   }
 
   same_needs(evidence(a, kind, pattern, site), a, evidence(b, kind, pattern, site), b, site)
+  rule.same_counts(evidence(a, kind, pattern, site), evidence(b, kind, pattern, site))
 }
 
 proof fn same_needs(in_a: [Retained], a: [Retained], in_b: [Retained], b: [Retained], site: Site) {

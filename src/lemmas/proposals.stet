@@ -12,29 +12,69 @@ spec fn is_list_of(list: [Pattern], kind: Kind, needs: [Need]) -> Bool {
   }
 }
 
+spec fn is_vote(votes: Map<Need, Votes>, need: Need, front: Front, support: Support) -> Bool {
+  votes.get(need) is some(voters) and voters.get(front) is some(own) and identical(own, support)
+}
+
+spec fn is_lost_wildcard(need: Need, front: Front, votes: Map<Need, Votes>, site: Site) -> Bool {
+  ballots.is_wildcard(need.pattern)
+    and has_vote(votes, need, front)
+    and (votes.get(need)?.size else 0) < site.bar.fronts
+}
+
+// Each vote is an earlier one, or is on the front's ballot.
+spec fn are_taken_from(
+  votes: Map<Need, Votes>,
+  earlier: Map<Need, Votes>,
+  front: Front,
+  ballot: Ballot,
+) -> Bool {
+  every need, voters in votes {
+    every voter, support in voters {
+      is_vote(earlier, need, voter, support)
+        or (voter == front and ballot.get(need) is some(own) and identical(own, support))
+    }
+  }
+}
+
 proof fn count_voters(
   need: Need,
   votes: Map<Need, Votes>,
-  retained: [Retained],
   fronts: Set<Front>,
-  site: Site,
+  is_voter: fn(Front) -> Bool,
 ) {
   require every front: Front {
-    has_vote(votes, need, front) == (fronts.has(front) and vouches(front, need, retained, site))
+    has_vote(votes, need, front) == (fronts.has(front) and is_voter(front))
   }
 
-  claim is_accepted(need, votes, site) == is_earned(need, retained, fronts, site)
+  claim (votes.get(need)?.size else 0) == fronts.items().count(front => is_voter(front.key))
 
-  vouching = fronts.items().filter(front => vouches(front.key, need, retained, site))
+  voting = fronts.items().filter(front => is_voter(front.key))
   if votes.get(need) is some(voters) {
-    pigeonhole(vouching, front => front.key, voters.entry_list().map(vote => vote.key))
-    pigeonhole(voters.entry_list(), vote => vote.key, vouching.map(front => front.key))
+    pigeonhole(voting, front => front.key, voters.entry_list().map(vote => vote.key))
+    pigeonhole(voters.entry_list(), vote => vote.key, voting.map(front => front.key))
   }
+}
+
+// What the number of fronts that vouch says about whether a need has earned a place.
+spec fn suits_vouchers(need: Need, retained: [Retained], fronts: Set<Front>, site: Site) -> Bool {
+  count = vouchers(need, retained, fronts, site)
+  if is_earned(need, retained, fronts, site) {
+    count >= if ballots.is_wildcard(need.pattern) { site.bar.fronts } else { 1 }
+  } else {
+    count < site.bar.fronts or not is_permitted(need, site)
+  }
+}
+
+// If enough fronts backed a host that none vouches for, its wildcard would be proposed.
+proof fn compare_with_vouchers(need: Need, retained: [Retained], fronts: Set<Front>, site: Site) {
+  claim suits_vouchers(need, retained, fronts, site)
 }
 
 proof fn same_vote(front: Front, need: Need, a: [Retained], b: [Retained], site: Site) {
   require sent_the_same(front, a, b)
   claim vouches(front, need, a, site) == vouches(front, need, b, site)
+  claim has_two_browsers(front, need, a, site) == has_two_browsers(front, need, b, site)
 
   ballots.only_reports_matter(
     a.filter(row => row.front == front),
@@ -42,6 +82,35 @@ proof fn same_vote(front: Front, need: Need, a: [Retained], b: [Retained], site:
     need,
     site,
   )
+}
+
+proof fn same_vouchers(need: Need, a: [Retained], b: [Retained], fronts: Set<Front>, site: Site) {
+  require every front in fronts { sent_the_same(front, a, b) }
+  claim vouchers(need, a, fronts, site) == vouchers(need, b, fronts, site)
+
+  prove every front in fronts {
+    vouches(front, need, a, site) == vouches(front, need, b, site)
+  } by {
+    same_vote(front, need, a, b, site)
+  }
+}
+
+proof fn same_support(
+  front: Front,
+  need: Need,
+  a: [Retained],
+  b: [Retained],
+  fronts: Set<Front>,
+  site: Site,
+) {
+  require fronts.has(front), every other in fronts { sent_the_same(other, a, b) }
+  claim supports(front, need, a, fronts, site) == supports(front, need, b, fronts, site)
+
+  same_vote(front, need, a, b, site)
+  if ballots.wildcard_over(need, site) is some(wildcard) {
+    same_vote(front, wildcard, a, b, site)
+    same_vouchers(wildcard, a, b, fronts, site)
+  }
 }
 
 // ## Why one sender is never enough
@@ -74,7 +143,10 @@ proof fn find_other_senders(
   front: Front,
   browser: Browser,
 ) {
-  require every need, voters in votes { are_witnessed(need, voters, retained, fronts, site) }
+  require every need: Need, voter: Front {
+    if has_vote(votes, need, voter) { supports(voter, need, retained, fronts, site) }
+  }
+
   require every kind, list in policy.lists { is_elected(kind, list, votes, site) }
   claim rests_on_others(policy, retained, site, front, browser)
 
@@ -99,8 +171,7 @@ spec fn has_other_sender(
   }
 }
 
-// Of any two voters, one isn't the flooding front, and of any two of its browsers, one isn't the
-// flooding browser.
+// Of any two voters, one isn't the flooding front, and it has two browsers.
 proof fn find_other_sender(
   need: Need,
   voters: Votes,
@@ -110,12 +181,11 @@ proof fn find_other_sender(
   front: Front,
   browser: Browser,
 ) {
-  require voters.size >= 2, are_witnessed(need, voters, retained, fronts, site)
+  require voters.size >= 2
+  require every voter, _ in voters { supports(voter, need, retained, fronts, site) }
   claim has_other_sender(need, retained, site, front, browser)
 
   other_front = voters.key_at(if voters.key_at(0) == front { 1 } else { 0 })
   prove other_front != front and voters.has(other_front)
-  browsers = voters[other_front].browsers
-  other_browser = browsers.key_at(if browsers.key_at(0) == browser { 1 } else { 0 })
-  prove other_browser != browser and browsers.has(other_browser)
+  ballots.find_other_browser(retained.filter(row => row.front == other_front), need, site, browser)
 }
