@@ -689,3 +689,43 @@ test "a host that no front vouches for is left out beside its neighbour" {
     ]
   })
 }
+
+// ## Refused reports
+
+const small_quota = `"retention": {"rows_per_front": 30}`
+
+fn send_payments_over_quota() {
+  for front in ["east", "west"] {
+    report_from(front, 1, 30, "home script https://portal.example")
+    for browser in 1..=30 {
+      expect send(front, "REPORT b{browser} pay script https://pay.example") == "ERR quota"
+    }
+  }
+}
+
+fn send_underscores() {
+  for _ in 0..3 {
+    expect send("east", "REPORT b1 home image https://my_bucket.example/patient-7") == "ERR source"
+  }
+}
+
+test "a developer is told of reports that were over a quota" {
+  with_config(small_quota, () => {
+    send_payments_over_quota()
+    expect ask("BLOCKED") == ["allowed=60 blocked=0 over-quota=60"]
+    expect ask("BLOCKED page=pay") == ["allowed=0 blocked=0 over-quota=60"]
+    expect ask("STATUS") == [
+      "2027-03-01 east reports=30 rows=30 over-quota=30",
+      "2027-03-01 west reports=30 rows=30 over-quota=30",
+    ]
+  })
+}
+
+test "a developer is told of malformed reports, and no part of them is stored" {
+  with_server(() => {
+    send_underscores()
+    expect ask("STATUS") == ["2027-03-01 east reports=0 rows=0 malformed=3"]
+    expect ask("TEST default-src 'self'") == ["allowed=0 blocked=0 malformed=3"]
+    expect count_writes_containing("my_bucket") == 0 and count_writes_containing("patient-7") == 0
+  })
+}
