@@ -1,4 +1,5 @@
 // These tests run the real main on a simulated network, disk and clock.
+import random
 import tasks
 import server/scenarios {
   close, count_files_containing, count_writes_containing, move_clock, power_loss, set_disk_fault,
@@ -727,5 +728,78 @@ test "a developer is told of malformed reports, and no part of them is stored" {
     expect ask("STATUS") == ["2027-03-01 east reports=0 rows=0 malformed=3"]
     expect ask("TEST default-src 'self'") == ["allowed=0 blocked=0 malformed=3"]
     expect count_writes_containing("my_bucket") == 0 and count_writes_containing("patient-7") == 0
+  })
+}
+
+const malformed_lines: List<Text> = [
+  "REPORT",
+  "REPORT b1 home font data extra",
+  "REPORT b/1 home font data",
+  "REPORT b1 /patients/17 font data",
+  "REPORT b1 home style data",
+  "REPORT b1 home font https://a_b.example",
+]
+
+// The reply that a front got to one REPORT line, on a day in March.
+data Answered { day: Int, front: Text, reply: Text }
+
+fn refusals_in(log: [Answered]) -> Text {
+  over_quota = log.count(it => it.reply == "ERR quota")
+  malformed = log.count(it => it.reply != "OK") - over_quota
+  [("over-quota", over_quota), ("malformed", malformed)]
+    .filter(((_, count)) => count > 0)
+    .map(((name, count)) => " {name}={count}")
+    .join("")
+}
+
+// Each accepted report in the log has a row of its own.
+fn expect_account_of(log: [Answered]) {
+  status = log.group_by(it => (it.day, it.front)).map((key, own) => {
+    kept = own.count(it => it.reply == "OK")
+    "2027-03-{key.0.zero_pad(2)} {key.1} reports={kept} rows={kept}{refusals_in(own)}"
+  })
+
+  kept = log.count(it => it.reply == "OK")
+  expect ask("STATUS") == status.sorted()
+  expect ask("BLOCKED")[0] == "allowed=0 blocked={kept}{refusals_in(log)}"
+  expect ask("TEST font-src data:") == ["allowed={kept} blocked=0{refusals_in(log)}"]
+  expect ask("TEST page=pay font-src data:") == ["allowed=0 blocked=0{refusals_in(log)}"]
+}
+
+test "every REPORT line that was answered is in the counts once, until its day expires" (
+  seed: u64,
+) {
+  with_config(`"retention": {"days": 2, "rows_per_front": 3, "rows_per_browser": 2}`, () => {
+    var rng = random.new(seed), log = List<Answered>(), day = 1
+    for step in 0..12 {
+      match rng.below(6) {
+        0 => {
+          move_clock(24h)
+          wait(1m)
+          reconnect()
+          day += 1
+          log.retain(it => it.day > day - 2)
+        }
+        1 => {
+          power_loss()
+          start([])
+          reconnect()
+        }
+        else => {
+          front = fronts[rng.below(fronts.size)]
+          lines = List.filled_by(1 + rng.below(5), i => if rng.below(3) == 0 {
+            malformed_lines[rng.below(malformed_lines.size)]
+          } else {
+            "REPORT b{rng.below(2)} p{step}-{i} font data"
+          })
+
+          replies = send(front, lines.join("\n"))
+          expect replies.lines().size == lines.size
+          for reply in replies.lines() { log.push(Answered { day, front, reply }) }
+        }
+      }
+
+      expect_account_of(log)
+    }
   })
 }
