@@ -3,7 +3,6 @@
 ## Open questions about the spec
 - **May one sender be the last that a source needs?** Rule 1 is taken to mean that a sender counts once, and is never enough alone. So one browser can be the twentieth, and a lying front can add the second vote to an honest front's. An owner who wants two honest votes despite a liar needs a third front and a bar of 3. One browser can also get an add-on proposed, if hardly any of the add-on's browsers were seen on a second page type, or if it's just under 10% on several quiet ones. Any threshold can be tipped, so the alternative is to have a person approve close calls.
 - **Should a host that a policy can't spell be retained?** One with an underscore, a final dot or an IPv6 address is refused, so BLOCKED doesn't show that the proposal would block it. The alternative is to keep and count it, and let only a permitted wildcard allow it. An older build couldn't read those rows.
-- **Should developers be told of refused reports?** A hundred browser tags, or a busy morning, can use up a front's quota for the day, and later page types then look as if they need nothing. The only sign is that STATUS's rows equal the quota. The alternative is to count refusals, and add them to STATUS and BLOCKED.
 - **Should a front back a host that it finds to be an add-on?** It does, since backing asks only for two browsers. So one front that vouches for an add-on under a permitted wildcard, by chance or by lying, can get it proposed. Rule 4 is taken to allow that, since the fronts disagree: a host that all of them find to be an add-on is never proposed. The alternative is to withhold that backing, but one of many tile hosts can look like an add-on too, and would be blocked.
 - **Is 16 KB enough for a line?** A proposal of more than some 500 origins can't be given back to TEST. BLOCKED still counts it.
 - **May a lying front slow the queries?** A week's quota of crafted reports from one front makes PROPOSE take about 15 s and BLOCKED 33 s. Removing the front restores PROPOSE at once, but BLOCKED and TEST stay slow until its reports expire. The alternative is to limit a front's page types, which a large site might exceed.
@@ -15,16 +14,19 @@
 4. A source that follows a few browsers everywhere isn't proposed, and one that many browsers need on particular pages is. README.md gives the rule that tells them apart, and where it can be wrong.
 5. A report that was confirmed is kept until its retention ends, whatever crashes and whoever floods.
 6. Only front servers add reports, and only developers read what was found.
-7. The path and the query of an address, which could identify a patient, are never stored.
+7. The path and the query of an address, which could identify a patient, are never stored. Nor is any part of a refused line.
+8. Each refused report is counted exactly once, and never changes the proposal or the allowed and blocked counts.
+9. Backing takes nothing out of the proposal, and adds no wildcard to it.
 
 ## Other rules
 - Besides the spec's three fields, a report carries an opaque browser tag, which the front server makes. Browsers are told apart by that alone.
 - The proposal always allows `'self'`, whatever was reported, and the site has to be on HTTPS.
 - An add-on's own files, such as `chrome-extension`, are never proposed and can't be permitted.
-- A front that's removed from FRONT_TOKENS loses its vote at the next start. Its reports still count in BLOCKED and TEST until they expire.
+- A front that's removed from FRONT_TOKENS loses its vote at the next start. Its reports and refusals still count in BLOCKED and TEST until they expire.
 - A report over a quota gets `ERR quota`, and nothing older is dropped to make room. A repeat of one that's already kept that day is always accepted.
 - A report is dated when it's saved. A day's reports are removed within about a minute of their retention's end, and count until then. The store's files can hold them for a day longer.
-- After `ERR down` or a lost connection, an unconfirmed report may have been saved. Sending it again can add to the counts of reports, but not to those of browsers.
+- After `ERR down` or a lost connection, an unconfirmed report may have been saved, or counted as refused. Sending it again can add to the counts of reports or refusals, but not to those of browsers.
+- A refused line whose count can't be saved gets `ERR down` in place of its own `ERR`.
 - A report whose host a policy couldn't name (one with an underscore, a final dot or an IPv6 address) gets `ERR source`, and isn't retained. An IPv4 address is treated as a host name.
 - TEST ignores directives about other things, such as `style-src` and `report-uri`. It refuses one that it doesn't know, and `script-src-elem`, `script-src-attr`, `sandbox` and `upgrade-insecure-requests`, whose effect the reports don't show.
 - Queries run one at a time, and one that has waited a minute gets `ERR busy`. A connection that's silent for five minutes is closed.

@@ -63,7 +63,7 @@ A real need may be left out, and called an add-on, if its browsers seldom see a 
 
 A real need may also be left out with no such verdict:
 - A host that no front vouches for can be left out beside its neighbours. If one front has 21 browsers for one host and 19 for another, and a second front has 19 for each, only the first host is proposed.
-- **A report that was refused is in no answer, so BLOCKED can say `blocked=0` for a page that would break.** Have the fronts log every `ERR`. A host with an underscore gets `ERR source`, and a front that has used up its quota gets `ERR quota` for anything new that day.
+- **A refused report is in neither `allowed` nor `blocked`, so don't trust `blocked=0` beside `over-quota` or `malformed`.** Only their number is kept, so have the fronts log every `ERR`. A front that has used up its quota gets `ERR quota` for anything new that day.
 
 A browser counts once however much it sends, but one can still tip a source that's right at one of these thresholds, and can do so on many quiet page types at once. Likewise a front has one vote, which can be the last that a source needs.
 
@@ -97,7 +97,9 @@ A developer's query gets `OK n` and then n lines. To ask about one page type, pu
 | `EVIDENCE` | Each proposed source and page type, with each vouching front's browsers, out of all that it saw there |
 | `BLOCKED` | How many reports the proposal allows and blocks, and then each blocked source, those with the most browsers first |
 | `TEST policy` | The same for a policy of yours, such as `TEST default-src 'self' *.cdn.example` |
-| `STATUS` | How many reports and rows are retained for each day and front |
+| `STATUS` | How many reports and rows are retained for each day and front, and how many reports were refused |
+
+Each line of STATUS ends with ` over-quota=N` and then ` malformed=N`, each left out where N is 0. The first counts the REPORT lines that got `ERR quota`, and the second those that got `ERR args`, `browser`, `page`, `kind` or `source`, with their repeats. The first line of BLOCKED and of TEST ends in the same way, with the whole site's totals for all retained days and fronts, even with `page=`. A refusal is counted on disk before its `ERR` is sent, uses no quota, and expires with that day's reports. No part of its line is stored.
 
 Each blocked source has a verdict: `add-on`, `few-browsers`, `few-fronts`, `not-permitted` (it has the evidence but no permit), or `needed` (the proposal allows it, and your policy doesn't). `add-on` means that it's an add-on's own file, or that no front vouches for it and at least one finds it to be an add-on by the rule above.
 
@@ -120,6 +122,7 @@ These go as far as the proposal's entries and votes. An origin or a wildcard is 
 **The counts**
 - TEST takes the page type and the policy that its line spells. Each kind goes by its first directive, or else by the first `default-src`, and no word there is skipped but `'none'` and `'report-sample'`. A header with a comma or an unknown directive is never counted.
 - The first line of TEST and of BLOCKED counts each stored report of that page type once, with its repeats, as allowed or as blocked according to the matching function.
+- That line ends with the exact totals of the stored counts of refusals, whatever the page type.
 - Given that page type's reports, each blocked source's three numbers are exact, and the sources' reports add up to the blocked total.
 - `'self'`, `data:`, `blob:` and one HTTPS origin match only themselves, `*` every HTTP and HTTPS origin and nothing else, and `*.a.example` only hosts that end in `.a.example`. Inline code and eval take their keywords.
 
@@ -127,6 +130,7 @@ The other matching rules are only tested, as are other spellings of an entry, wh
 
 **The reports**
 - Adding a report counts it once and lowers no other count. It's refused only if it needs a new row and its own front or browser has used up that day's quota.
+- Saving a batch of lines counts each over-quota or malformed one once, for its own day and front, and counts no other as refused. A refusal changes no stored report. That the count is on disk before the `ERR` is sent is only tested.
 - A path, query or fragment after an origin is dropped, and a stored source reads back as the same source. An address that spells out its default port, or pads its port with zeros, isn't covered.
 - Reports are saved only under the name of the front whose token was accepted, and a query is answered only after a developer's was.
 - A reply is flushed before the next save or query begins.
@@ -139,7 +143,8 @@ The other matching rules are only tested, as are other spellings of an entry, wh
 - A script that all of its pages' visitors load stays in the proposal under one browser's drawn floods.
 - Queries stay within a limit on work, given 20,000 rows and a policy with thousands of entries.
 - Quotas and expiry are compared with a plain list.
-- Confirmed reports survive simulated crashes, power losses and disk faults, including during expiry and when fronts send at once.
+- Over drawn lines, power losses and days, STATUS, BLOCKED and TEST account for each report that was confirmed or refused.
+- Confirmed reports survive simulated crashes, power losses and disk faults, including during expiry and when fronts send at once. So does the count of a refusal that a front was told of.
 - Examples cover STATUS, rejections, settings, which schemes are an add-on's, that no path reaches the disk, and that an expired report leaves it.
 
 As a query reads a stored row, it checks that the kind and the source are well formed, and fails if they aren't.

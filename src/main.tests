@@ -168,7 +168,7 @@ test "a sender that has used up its quota is refused until tomorrow, and others 
     move_clock(24h)
     expect send("east", "REPORT b1 results image data") == "OK"
     expect ask("STATUS") == [
-      "2027-03-01 east reports=4 rows=3",
+      "2027-03-01 east reports=4 rows=3 over-quota=2",
       "2027-03-01 west reports=1 rows=1",
       "2027-03-02 east reports=1 rows=1",
     ]
@@ -208,7 +208,7 @@ test "thousands of lines that are sent at once are each answered" {
     padding = " ".repeat(each(0, 5_000, 9_000, 16_000))
     lines = padding + "REPORT\n".repeat(5_000) + "REPORT b1 home image data"
     expect send("east", lines) == "ERR args\n".repeat(5_000) + "OK"
-    expect ask("STATUS") == ["2027-03-01 east reports=1 rows=1"]
+    expect ask("STATUS") == ["2027-03-01 east reports=1 rows=1 malformed=5000"]
   })
 }
 
@@ -236,7 +236,7 @@ test "reports that are sent together are each answered, in order" {
       "REPORT b3 home image blob",
     ]
     expect send("east", lines.join("\n")) == "OK\nERR kind\nERR quota\nOK\nERR unknown"
-    expect ask("STATUS") == ["2027-03-01 east reports=2 rows=2"]
+    expect ask("STATUS") == ["2027-03-01 east reports=2 rows=2 over-quota=1 malformed=1"]
   })
 }
 
@@ -259,7 +259,7 @@ test "connections that report at once lose no count, and share their front's quo
       ),
     )
     expect replies.sorted() == ["OK\nOK\nERR quota", "OK\nOK\nERR quota", "OK\nOK\nOK"]
-    expect ask("STATUS") == ["2027-03-01 east reports=4 rows=2"]
+    expect ask("STATUS") == ["2027-03-01 east reports=4 rows=2 over-quota=2"]
   })
 }
 
@@ -728,6 +728,69 @@ test "a developer is told of malformed reports, and no part of them is stored" {
     expect ask("STATUS") == ["2027-03-01 east reports=0 rows=0 malformed=3"]
     expect ask("TEST default-src 'self'") == ["allowed=0 blocked=0 malformed=3"]
     expect count_writes_containing("my_bucket") == 0 and count_writes_containing("patient-7") == 0
+  })
+}
+
+test "refusals survive a kill, and expire with their day's reports" {
+  with_config(small_quota, () => {
+    send_payments_over_quota()
+    send_underscores()
+    scenarios.kill()
+    start([])
+    move_clock(24h * 6)
+    wait(1m)
+    reconnect()
+    expect ask("BLOCKED") == ["allowed=60 blocked=0 over-quota=60 malformed=3"]
+
+    move_clock(24h)
+    wait(1m)
+    expect ask("BLOCKED") == ["allowed=0 blocked=0"]
+    expect ask("STATUS").is_empty()
+  })
+}
+
+test "a day with only refusals expires too" {
+  with_server(() => {
+    send_underscores()
+    move_clock(24h * 7)
+    wait(1m)
+    expect ask("STATUS").is_empty() and stored_rows("refusals").is_empty()
+  })
+}
+
+test "no other rejection counts as a refused report" {
+  with_server(() => {
+    expect send("stranger", "REPORT b1 home font") == "ERR denied"
+    expect send("east", "HELLO\nREPORT") == "ERR unknown"
+    expect send("west", "REPORT {"a".repeat(20_000)}") == "ERR long"
+    expect send("developer", "STATUS now") == "ERR args"
+    expect send("developer", "BLOCKED page=/") == "ERR page"
+    expect ask("STATUS").is_empty()
+  })
+}
+
+test "a refusal that can't be counted gets ERR down" {
+  with_server(() => {
+    set_disk_fault(:full)
+    expect send("east", "REPORT") == "ERR down"
+    expect ask("STATUS").is_empty()
+  })
+}
+
+test "whatever fails, a refusal that a front was told of is counted exactly once" {
+  with_config(`"retention": {"rows_per_front": 1}`, () => {
+    expect send("east", "REPORT b1 home image data") == "OK"
+    requests = [("east", "REPORT b2 home image data"), ("west", "REPORT b1 home style data")]
+    replies = simulate(() => tasks.map(requests, ((front, line)) => send(front, line)))
+
+    power_loss()
+    start([])
+    reconnect()
+    status = ask("STATUS")
+    expect status[0] == "2027-03-01 east reports=1 rows=1 over-quota=1"
+      or (status[0] == "2027-03-01 east reports=1 rows=1" and replies[0] != "ERR quota")
+    expect status[1..] == ["2027-03-01 west reports=0 rows=0 malformed=1"]
+      or (status.size == 1 and replies[1] != "ERR kind")
   })
 }
 

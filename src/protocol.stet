@@ -1,6 +1,6 @@
 // Parses the lines that follow a sign-in.
 import ./policies { Policy }
-import ./reports { Browser, Page, Report }
+import ./reports { Browser, Page, Refusal, Report }
 import ./sources { Kind }
 
 // What a developer can ask. With no page, a query is about the whole site.
@@ -10,7 +10,7 @@ pub type Query = status | propose(Page?) | evidence(Page?) | blocked(Page?) | te
 pub table Rejection | closes_connection: Bool {
   denied            | true   // The first line isn't a sign-in with a valid token.
   busy              | true   // The server can't take this client now.
-  down              | true   // A report couldn't be saved.
+  down              | true   // A report, or the count of its refusal, couldn't be saved.
   long              | true   // The line is too long.
   unknown           | true   // This client has no such command, and may speak another protocol.
   args              | false  // The command has the wrong number of arguments.
@@ -22,6 +22,15 @@ pub table Rejection | closes_connection: Bool {
 }
 
 pub fn Rejection.reply(self) -> Text { "ERR {@name}\n" }
+
+// What a front's rejected line is counted as, if anything.
+pub fn Rejection.refusal(self) -> Refusal? {
+  match self {
+    :quota => :over_quota
+    :args | :browser | :page | :kind | :source => :malformed
+    :denied | :busy | :down | :long | :unknown => none
+  }
+}
 
 pub fn parse_report(line: Str) -> Report {
   match line.words().list()[..] {

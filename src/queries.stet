@@ -4,7 +4,7 @@ import ./proposals { Votes }
 import ./protocol { Query }
 import ./reports { Front, Page, Report, Retained }
 import ./site { Site }
-import ./state { State }
+import ./state { Refused, State }
 import ./trial
 import ./verdicts { Findings }
 
@@ -17,7 +17,7 @@ pub fn run(state: State, query: Query, fronts: Set<Front>, site: Site) -> Text {
 
 fn answer(state: State, query: Query, fronts: Set<Front>, site: Site) -> List<Text> {
   // **Exact counts.** TEST begins with the totals of the stored reports, for its policy and its
-  // page type, and BLOCKED with those for the proposal.
+  // page type, and BLOCKED with those for the proposal. Both add the whole site's refusals.
   claim if query is :test(page, policy) {
     result.size > 0 and result[0] == totals(state, policy, page, site)
   }
@@ -39,7 +39,20 @@ fn answer(state: State, query: Query, fronts: Set<Front>, site: Site) -> List<Te
 spec fn totals(state: State, policy: Policy, page: Page?, site: Site) -> [u8] {
   allowed = state.count_where(it => is_counted(it, page, policy, true, site))
   blocked = state.count_where(it => is_counted(it, page, policy, false, site))
-  "allowed=" + signed_decimal(allowed) + " blocked=" + signed_decimal(blocked)
+  "allowed="
+    + signed_decimal(allowed)
+    + " blocked="
+    + signed_decimal(blocked)
+    + ending(state.all_refusals(:over_quota), state.all_refusals(:malformed))
+}
+
+spec fn ending(over_quota: Int, malformed: Int) -> [u8] {
+  opaque
+  unless_zero(" over-quota=", over_quota) + unless_zero(" malformed=", malformed)
+}
+
+spec fn unless_zero(label: [u8], count: Int) -> [u8] {
+  if count == 0 { "" } else { label + signed_decimal(count) }
 }
 
 spec fn is_counted(
@@ -54,7 +67,19 @@ spec fn is_counted(
 }
 
 fn status(state: State) -> List<Text> {
-  state.usage().map(usage => "{usage.day} {usage.front} reports={usage.reports} rows={usage.rows}")
+  state.usage().map(usage => {
+    kept = "reports={usage.reports} rows={usage.rows}"
+    "{usage.day} {usage.front} {kept}{refusal_words(usage.refused)}"
+  })
+}
+
+fn refusal_words(refused: Refused) -> Text {
+  claim result == ending(refused.over_quota, refused.malformed)
+
+  var words = ""
+  if refused.over_quota != 0 { words.add(" over-quota={refused.over_quota}") }
+  if refused.malformed != 0 { words.add(" malformed={refused.malformed}") }
+  words
 }
 
 fn evidence(state: State, page: Page?, fronts: Set<Front>, site: Site) -> List<Text> {
@@ -100,7 +125,8 @@ fn test_policy(
     == all.sum(row => if is_counted(row.report, page, policy, true, site) { row.count } else { 0 })
   prove blocked_count
     == all.sum(row => if is_counted(row.report, page, policy, false, site) { row.count } else { 0 })
-  var lines: List<Text> = ["allowed={allowed_count} blocked={blocked_count}"]
+  refusals = refusal_words(state.refused())
+  var lines: List<Text> = ["allowed={allowed_count} blocked={blocked_count}{refusals}"]
   for blocked in blocked_sources {
     invariant lines.size > 0 and lines[0] == totals(state, policy, page, site)
 

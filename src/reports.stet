@@ -15,6 +15,9 @@ pub data Report { browser: Browser, page: Page, kind: Kind, source: Source }
 // A report that a front server sent `count` times on one day.
 pub data Retained { front: Front, report: Report, count: Int } where count >= 1
 
+// Why a report wasn't kept.
+pub type Refusal = over_quota | malformed
+
 // A `scope` is one page type, or none for the whole site.
 pub fn is_in_scope(page: Page, scope: Page?) -> Bool { scope is none or scope == page }
 

@@ -1,10 +1,10 @@
-// The retained reports.
+// The retained reports, and how many others were refused.
 part lemmas/state
 
 import time
 import server/saved_state
 import server/store
-import ./reports { Browser, Front, Page, Report, Retained }
+import ./reports { Browser, Front, Page, Refusal, Report, Retained }
 import ./site { Retention }
 import ./sources { Kind }
 import ./counting
@@ -17,7 +17,14 @@ type Key = (time.Date, Front, Browser, Page, Text, Text)
 // A day's identical reports share one row, so repeating a report takes no more room.
 data Repeats { count: Int } where count >= 1
 
-pub type State { reports: store.Table<Key, Repeats> = store.Table() }
+// How many reports were refused, including repeats.
+pub data Refused { over_quota: Int = 0, malformed: Int = 0 }
+
+pub type State {
+  reports: store.Table<Key, Repeats> = store.Table(),
+  refusals: store.Table<(time.Date, Front), Refused> = store.Table(),
+}
+
 pub State is store.Tables
 
 pub const database = saved_state.Database<State>.new()
@@ -55,6 +62,8 @@ pub fn State.add(
         and (old @reports).count_in(:under((today, front, report.browser)))
           < retention.rows_per_browser))
 
+  claim identical(@refusals, old @refusals)
+
   key: Key = (today, front, report.browser, report.page, report.kind.name, "{report.source}")
   if @reports.update(key, repeats => { repeats.count += 1 }) { return true }
   if @reports.count_under((today, front)) >= retention.rows_per_front
@@ -67,6 +76,37 @@ pub fn State.add(
 }
 
 spec fn count_of(row: Repeats?) -> Int { row?.count else 0 }
+
+pub fn State.count_refusal(edit self, today: time.Date, front: Front, refusal: Refusal) {
+  // A refusal is counted once, for its own day and front, and has no effect on reports or quotas.
+  claim every day: time.Date, sender: Front, why: Refusal {
+    @refusals_at(day, sender, why)
+      == (old self).refusals_at(day, sender, why)
+        + Int(day == today and sender == front and why == refusal)
+  }
+
+  claim identical(@reports, old @reports)
+
+  var refused = @refusals.get((today, front)) else Refused {}
+  match refusal {
+    :over_quota => refused.over_quota += 1
+    :malformed => refused.malformed += 1
+  }
+
+  @refusals.put((today, front), refused)
+}
+
+// The totals for all retained days and fronts.
+pub fn State.refused(self) -> Refused {
+  claim result.over_quota == @all_refusals(:over_quota)
+  claim result.malformed == @all_refusals(:malformed)
+
+  rows = @refusals.all().to_list()
+  Refused {
+    over_quota: rows.sum(((_, refused)) => refused.over_quota),
+    malformed: rows.sum(((_, refused)) => refused.malformed),
+  }
+}
 
 pub fn State.retained(self) -> List<Retained> {
   claim @is_listed_by(result)
@@ -110,15 +150,25 @@ fn first_day(today: time.Date, retention: Retention) -> time.Date {
 }
 
 pub fn State.has_expired(self, today: time.Date, retention: Retention) -> Bool {
-  @reports.all().before(first_day(today, retention)).limit(1).count() > 0
+  cutoff = first_day(today, retention)
+  @reports.all().before(cutoff).limit(1).count() > 0
+    or @refusals.all().before(cutoff).limit(1).count() > 0
 }
 
 pub fn State.remove_expired_batch(edit self, today: time.Date, retention: Retention) {
-  _ = @reports.remove_range(:before(first_day(today, retention)), rows_per_removal)
+  cutoff = first_day(today, retention)
+  _ = @reports.remove_range(:before(cutoff), rows_per_removal)
+  _ = @refusals.remove_range(:before(cutoff), rows_per_removal)
 }
 
 // What one front server sent on one day.
-pub data Usage { day: time.Date, front: Front, reports: Int = 0, rows: Int = 0 }
+pub data Usage {
+  day: time.Date,
+  front: Front,
+  reports: Int = 0,
+  rows: Int = 0,
+  refused: Refused = Refused {},
+}
 
 // In order of day, and then of front.
 pub fn State.usage(self) -> List<Usage> {
@@ -130,7 +180,11 @@ pub fn State.usage(self) -> List<Usage> {
     usage.rows += 1
   }
 
-  usages.values()
+  for ((day, front), refused) in @refusals.all().to_list() {
+    usages.get_or_insert((day, front), Usage { day, front }).refused = refused
+  }
+
+  usages.values().sorted_by(usage => (usage.day, usage.front[..]))
 }
 
 // ## What the rows mean
@@ -152,6 +206,21 @@ spec fn total(entries: [(Key, Repeats)], test: fn(Report) -> Bool) -> Int {
   } else {
     0
   })
+}
+
+pub spec fn State.refusals_at(self, day: time.Date, front: Front, why: Refusal) -> Int {
+  @refusals.row((day, front))?.count(why) else 0
+}
+
+pub spec fn State.all_refusals(self, why: Refusal) -> Int {
+  @refusals.entries().sum(((_, refused)) => refused.count(why))
+}
+
+spec fn Refused.count(self, why: Refusal) -> Int {
+  match why {
+    :over_quota => @over_quota
+    :malformed => @malformed
+  }
 }
 
 // The list has each stored row once, and nothing else.

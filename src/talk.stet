@@ -1,4 +1,5 @@
-// Handles one connection. A report is confirmed only once it's safely on disk.
+// Handles one connection. A report is answered only once it, or the count of its refusal, is safely
+// on disk.
 import cores
 import net
 import time
@@ -9,7 +10,7 @@ import ./access { Access }
 import ./policies { Untestable }
 import ./protocol { Query, Rejection }
 import ./queries
-import ./reports { Front, Report }
+import ./reports { Front, Refusal, Report }
 import ./site { Site }
 import ./state { State, database }
 
@@ -111,15 +112,41 @@ fn has_whole_line(connection: listener.Connection) -> Bool {
 
 fn save(batch: [Entry], front: Front, site: Site) -> List<Entry> {
   claim before State.add(_, _, sender, _, _) { sender == front }
+  claim before State.count_refusal(_, _, sender, _) { sender == front }
 
   database.change(rules.no_caller(), (state, tx) => {
-    today = time.date(tx.now)
-    batch.map(entry => match entry {
+    record(edit state, batch, time.date(tx.now), front, site)
+  })
+}
+
+fn record(
+  edit state: State,
+  batch: [Entry],
+  today: time.Date,
+  front: Front,
+  site: Site,
+) -> List<Entry> {
+  // The counts of refusals grow by just those that the front is to be told of.
+  claim result.size == batch.size and are_counted(result, old state, state, today, front)
+
+  var handled = List<Entry>()
+  for at, entry in batch {
+    invariant handled.size == at and are_counted(handled, old state, state, today, front)
+
+    outcome = match entry {
       :report(report) if not state.add(today, front, report, site.retention) =>
         Entry.rejected(:quota)
       else => entry
-    })
-  })
+    }
+
+    if outcome is :rejected(rejection) and rejection.refusal() is some(refusal) {
+      state.count_refusal(today, front, refusal)
+    }
+
+    handled.push(outcome)
+  }
+
+  handled
 }
 
 // ## Developers
@@ -154,4 +181,28 @@ fn answer(query: Query, fronts: Set<Front>, site: Site) -> Text {
 
 spec fn are_replies_flushed() -> Bool {
   after listener.Connection.send(_, _) returned _ { listener.Connection.flush returned _ }
+}
+
+spec fn are_counted(
+  handled: [Entry],
+  earlier: State,
+  state: State,
+  today: time.Date,
+  front: Front,
+) -> Bool {
+  every day: time.Date, sender: Front, why: Refusal {
+    state.refusals_at(day, sender, why) - earlier.refusals_at(day, sender, why)
+      == if day == today and sender == front {
+        handled.count(entry => entry.is_refused_as(why))
+      } else {
+        0
+      }
+  }
+}
+
+spec fn Entry.is_refused_as(self, why: Refusal) -> Bool {
+  match why {
+    :over_quota => self is :rejected(:quota)
+    :malformed => self is :rejected(:args | :browser | :page | :kind | :source)
+  }
 }

@@ -89,8 +89,11 @@ def forward(front):
             window = reports[at : at + 2_000]
             send(stream, window)
             assert all(stream.readline() == "OK\n" for _ in window)
-        send(stream, ["REPORT one more image data"])
-        assert stream.readline() == "ERR quota\n"
+        for _ in range(ROWS // 1_000):
+            send(stream, ["REPORT one more image data", "REPORT b p image https://a_b"] * 1_000)
+            for _ in range(1_000):
+                assert stream.readline() == "ERR quota\n"
+                assert stream.readline() == "ERR source\n"
 
 
 def check_proposal():
@@ -102,15 +105,16 @@ def check_proposal():
 
 def check_counts():
     add_on = 2 * 2 * BROWSERS // 20
+    refused = f"over-quota={3 * ROWS} malformed={3 * ROWS}"
     blocked = ask("BLOCKED")
-    assert blocked[0] == f"allowed={2 * ROWS - add_on} blocked={ROWS + add_on}"
+    assert blocked[0] == f"allowed={2 * ROWS - add_on} blocked={ROWS + add_on} {refused}"
     assert blocked[1] == (
         f"script https://coupons.example add-on reports={add_on} browsers={add_on // 2} pages=2"
     )
     assert len(blocked) == 2 + ROWS
 
     longest_policy = "default-src " + " ".join(f"*.h{number}" for number in range(2_000))
-    assert ask(f"TEST {longest_policy}")[0] == f"allowed=0 blocked={3 * ROWS}"
+    assert ask(f"TEST {longest_policy}")[0] == f"allowed=0 blocked={3 * ROWS} {refused}"
 
 
 for refused in [
@@ -133,7 +137,7 @@ try:
     began = time.monotonic()
     with ThreadPoolExecutor() as pool:
         list(pool.map(forward, FRONTS))
-    print(f"{3 * ROWS} reports in {time.monotonic() - began:.1f} s")
+    print(f"{3 * ROWS} reports and {6 * ROWS} refusals in {time.monotonic() - began:.1f} s")
     check_proposal()
 
     server.kill()
