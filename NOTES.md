@@ -1,14 +1,10 @@
 # Notes
 
 ## Open questions about the spec
-- **May one sender be the last that a source needs?** Rule 1 is taken to mean that a sender counts once, and is never enough alone. So one browser can be the twentieth, and a lying front can add the second vote to an honest front's. An owner who wants two honest votes despite a liar needs a third front and a bar of 3. One browser can also get an add-on proposed, if hardly any of the add-on's browsers were seen on a second page type, or if it's just under 10% on several quiet ones. Any threshold can be tipped, so the alternative is to have a person approve close calls.
-- **Should a host that a policy can't spell be retained?** One with an underscore, a final dot or an IPv6 address is refused, so BLOCKED doesn't show that the proposal would block it. The alternative is to keep and count it, and let only a permitted wildcard allow it. An older build couldn't read those rows.
 - **Should a front back a host that it finds to be an add-on?** It does, since backing asks only for two browsers. So one front that vouches for an add-on under a permitted wildcard, by chance or by lying, can get it proposed. Rule 4 is taken to allow that, since the fronts disagree: a host that all of them find to be an add-on is never proposed. The alternative is to withhold that backing, but one of many tile hosts can look like an add-on too, and would be blocked.
-- **Is 16 KB enough for a line?** A proposal of more than some 500 origins can't be given back to TEST. BLOCKED still counts it.
-- **May a lying front slow the queries?** A week's quota of crafted reports from one front makes PROPOSE take about 15 s and BLOCKED 33 s. Removing the front restores PROPOSE at once, but BLOCKED and TEST stay slow until its reports expire. The alternative is to limit a front's page types, which a large site might exceed.
 
 ## Rules that must always hold
-1. A flood from one sender, whether a browser or a front server, never earns a source a place in the policy.
+1. A flood from one sender, whether a browser or a front server, never earns a source a place in the policy. A sender counts once and is never enough alone, but may be the last that a source needs.
 2. The proposal never uses a wildcard broader than its owner permits.
 3. Testing a policy against the retained reports gives exact blocked and allowed counts. A policy that can't be counted exactly is refused.
 4. A source that follows a few browsers everywhere isn't proposed, and one that many browsers need on particular pages is. README.md gives the rule that tells them apart, and where it can be wrong.
@@ -27,7 +23,9 @@
 - A report is dated when it's saved. A day's reports are removed within about a minute of their retention's end, and count until then. The store's files can hold them for a day longer.
 - After `ERR down` or a lost connection, an unconfirmed report may have been saved, or counted as refused. Sending it again can add to the counts of reports or refusals, but not to those of browsers.
 - A refused line whose count can't be saved gets `ERR down` in place of its own `ERR`.
-- A report whose host a policy couldn't name (one with an underscore, a final dot or an IPv6 address) gets `ERR source`, and isn't retained. An IPv4 address is treated as a host name.
+- A report whose host a policy couldn't name (one with an underscore, a final dot or an IPv6 address) gets `ERR source`, isn't retained, and counts as `malformed`. An IPv4 address is treated as a host name.
 - TEST ignores directives about other things, such as `style-src` and `report-uri`. It refuses one that it doesn't know, and `script-src-elem`, `script-src-attr`, `sandbox` and `upgrade-insecure-requests`, whose effect the reports don't show.
+- A line is limited to 16 KB, even if the proposal is longer. BLOCKED serves for such a proposal.
+- A lying front may slow the queries, within its quota. Page types have no limit.
 - Queries run one at a time, and one that has waited a minute gets `ERR busy`. A connection that's silent for five minutes is closed.
 - The server refuses to start, with exit code 2, if it has fewer fronts than the bar asks for, or if a front and a developer share a token.

@@ -63,9 +63,9 @@ A real need may be left out, and called an add-on, if its browsers seldom see a 
 
 A real need may also be left out with no such verdict:
 - A host that no front vouches for can be left out beside its neighbours. If one front has 21 browsers for one host and 19 for another, and a second front has 19 for each, only the first host is proposed.
-- **A refused report is in neither `allowed` nor `blocked`, so don't trust `blocked=0` beside `over-quota` or `malformed`.** Only their number is kept, so have the fronts log every `ERR`. A front that has used up its quota gets `ERR quota` for anything new that day.
+- **A refused report is in neither `allowed` nor `blocked`, so don't trust `blocked=0` beside `over-quota` or `malformed`.** Only their number is kept, so have the fronts log every `ERR`. A front that has used up its quota gets `ERR quota` for anything new that day. A host that a policy can't spell (one with an underscore, a final dot or an IPv6 address) gets `ERR source`, and counts as `malformed`.
 
-A browser counts once however much it sends, but one can still tip a source that's right at one of these thresholds, and can do so on many quiet page types at once. Likewise a front has one vote, which can be the last that a source needs.
+A browser counts once however much it sends, but one can still tip a source that's right at one of these thresholds, and can do so on many quiet page types at once. Likewise a front has one vote, which can be the last that a source needs, and the other may be just a backing. For two honest votes despite a lying front, run three fronts and set the bar's `fronts` to 3.
 
 ## Setting it up
 Serve the pages with `Content-Security-Policy-Report-Only: script-src 'none'; font-src 'none'; img-src 'none'` and a reporting address. With `'none'`, every visit is reported. A looser trial hides the visitors who have no add-ons, which makes add-ons look common.
@@ -82,10 +82,12 @@ In the file that `--config` names, only `origin` is required. There are no permi
   "retention": {"days": 7, "rows_per_front": 50000, "rows_per_browser": 500}
 }
 ```
-A permit is `https://*.DOMAIN`, an HTTP origin, `data:`, `blob:`, `'unsafe-inline'`, `'unsafe-eval'` or `'wasm-unsafe-eval'`. `browsers` and `fronts` can't be under 2. The two quotas are for a day in UTC, and a row holds all of that day's repeats of one report. A million rows, a third of them as long as is allowed, took 1.5 GB of memory at the peak, 3 s for PROPOSE and 4 s for BLOCKED. A query that reaches the limit in STET_MEMORY has its connection reset.
+A permit is `https://*.DOMAIN`, an HTTP origin, `data:`, `blob:`, `'unsafe-inline'`, `'unsafe-eval'` or `'wasm-unsafe-eval'`. `browsers` and `fronts` can't be under 2. The two quotas are for a day in UTC, and a row holds all of that day's repeats of one report. A million rows, a third of them as long as is allowed, took 1.5 GB of memory at the peak, 3 s for PROPOSE and 4 s for BLOCKED. Split votes at every front add about 2 s. A query that reaches the limit in STET_MEMORY has its connection reset.
+
+A lying front can slow the queries, within its quota, since page types have no limit. A week of crafted reports made PROPOSE take about 15 s and BLOCKED 33 s. Removing the front restores PROPOSE at once, but BLOCKED and TEST stay slow until its reports expire.
 
 ## The protocol
-A request is one line of words, of up to 16 KB. The first is `FRONT token` or `DEVELOPER token`, and gets `OK`.
+A request is one line of words, of up to 16 KB. The first is `FRONT token` or `DEVELOPER token`, and gets `OK`. A longer line gets `ERR long`, and isn't counted as a refused report. So a proposal of more than some 500 origins can't be given to TEST, but BLOCKED still counts it.
 
 A front then sends `REPORT browser page kind source`, and gets `OK` once that's on disk. It needn't wait before it sends the next, as long as it keeps reading the replies. The browser tag and the page type are 1 to 64 letters, digits or `-_.`, and the kind is `script`, `font` or `image`. The source is the report's `blocked-uri`: a URL, of which only the origin is kept, a scheme such as `data`, or `inline`, `eval` or `wasm-eval`.
 
@@ -130,7 +132,7 @@ The other matching rules are only tested, as are other spellings of an entry, wh
 
 **The reports**
 - Adding a report counts it once and lowers no other count. It's refused only if it needs a new row and its own front or browser has used up that day's quota.
-- Saving a batch of lines counts each over-quota or malformed one once, for its own day and front, and counts no other as refused. A refusal changes no stored report. That the count is on disk before the `ERR` is sent is only tested.
+- Saving a batch of lines counts each over-quota or malformed one once, for its own day and front, and counts no other as refused. Counting a refusal changes no stored report. That the count is on disk before the `ERR` is sent is only tested.
 - A path, query or fragment after an origin is dropped, and a stored source reads back as the same source. An address that spells out its default port, or pads its port with zeros, isn't covered.
 - Reports are saved only under the name of the front whose token was accepted, and a query is answered only after a developer's was.
 - A reply is flushed before the next save or query begins.
