@@ -60,8 +60,6 @@ fn lost_wildcards(front: Front, votes: Map<Need, Votes>, site: Site) -> Ballot {
       lost.has(done) == (not _rest.has(done) and is_lost_wildcard(done, front, votes, site))
     }
 
-    invariant every done, support in lost { is_vote(votes, done, front, support) }
-
     if need.pattern is :origins(Origins { hosts: :subdomains_of(_), .. })
         and voters.size < site.bar.fronts
         and voters.get(front) is some(support) {

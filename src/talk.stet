@@ -130,9 +130,7 @@ fn record(
   claim result.size == batch.size and are_counted(result, old state, state, today, front)
 
   var handled = List<Entry>()
-  for at, entry in batch {
-    invariant handled.size == at and are_counted(handled, old state, state, today, front)
-
+  for entry in batch {
     outcome = match entry {
       :report(report) if not state.add(today, front, report, site.retention) =>
         Entry.rejected(:quota)

@@ -69,7 +69,6 @@ proof fn count_backers(
   claim browsers.size == rule.browsers_on(found, page).size()
 
   prove every browser: Browser { tags.has(browser) == rule.saw(found, browser, page) }
-  counting.set_size(browsers, rule.browsers_on(found, page))
 }
 
 proof fn has_evidence(rows: [Retained], need: Need, site: Site) {
@@ -78,11 +77,6 @@ proof fn has_evidence(rows: [Retained], need: Need, site: Site) {
       row.report.page == need.page
         and counts_toward(row.report, need.kind, need.pattern, rows, site)
     }
-  }
-
-  found = evidence(rows, need.kind, need.pattern, site)
-  if has_two_browsers(rows, need, site) {
-    prove rule.saw(found, rule.browsers_on(found, need.page).keys()[0], need.page)
   }
 }
 

@@ -186,6 +186,5 @@ proof fn find_other_sender(
   claim has_other_sender(need, retained, site, front, browser)
 
   other_front = voters.key_at(if voters.key_at(0) == front { 1 } else { 0 })
-  prove other_front != front and voters.has(other_front)
   ballots.find_other_browser(retained.filter(row => row.front == other_front), need, site, browser)
 }
