@@ -4,7 +4,7 @@
 - **Should a front back a host that it finds to be an add-on?** It does, since backing asks only for two browsers. So one front that vouches for an add-on under a permitted wildcard, by chance or by lying, can get it proposed. Rule 4 is taken to allow that, since the fronts disagree: a host that all of them find to be an add-on is never proposed. The alternative is to withhold that backing, but one of many tile hosts can look like an add-on too, and would be blocked.
 
 ## Rules that must always hold
-1. A flood from one sender, whether a browser or a front server, never earns a source a place in the policy. A sender counts once and is never enough alone, but may be the last that a source needs.
+1. A flood from one sender, whether a browser or a front server, never earns a source a place in the policy. A sender counts once and is never enough alone, but may be the last that a source needs. Two honest votes despite a liar take three fronts and a bar of 3.
 2. The proposal never uses a wildcard broader than its owner permits.
 3. Testing a policy against the retained reports gives exact blocked and allowed counts. A policy that can't be counted exactly is refused.
 4. A source that follows a few browsers everywhere isn't proposed, and one that many browsers need on particular pages is. README.md gives the rule that tells them apart, and where it can be wrong.

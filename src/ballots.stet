@@ -3,7 +3,6 @@
 part lemmas/ballots
 
 import ./audience { Audience, Support }
-import ./counting
 import ./patterns { Pattern }
 import ./reports { Browser, Page, Report, Retained }
 import ./rule

@@ -30,7 +30,7 @@ pub proof fn repeats_change_nothing(
   }
 }
 
-// **Other fronts.** Nothing that they send gives a front a vote, or takes one away.
+// **Other fronts.** Nothing that they send changes what a front vouches for.
 pub proof fn other_fronts_change_no_vote(
   front: Front,
   a: [Retained],
