@@ -866,3 +866,45 @@ test "every REPORT line that was answered is in the counts once, until its day e
     }
   })
 }
+
+// ## Looking into a source
+
+const captcha = "https://captcha.example"
+
+fn send_sign_ins() {
+  for front in ["east", "west"] {
+    report_from(front, 1, 100, "login script https://portal.example")
+    report_from(front, 1, 5, "login script {captcha}")
+  }
+}
+
+test "a developer sees where a source was reported, and by how many of each front's browsers" {
+  with_server(() => {
+    send_sign_ins()
+    expect ask("SEEN script {captcha}") == ["login east=5/100 west=5/100"]
+    expect ask("SEEN page=home script {captcha}").is_empty()
+    expect ask("SEEN image {captcha}").is_empty()
+
+    report_from("north", 1, 2, "booking script {captcha}")
+    report_from("north", 1, 3, "login script https://portal.example")
+    expect ask("SEEN script https://CAPTCHA.example/api.js")
+      == ["booking north=2/2", "login east=5/100 west=5/100"]
+    expect ask("SEEN page=login script https://portal.example")
+      == ["login east=100/100 north=3/3 west=100/100"]
+  })
+}
+
+test "a bad SEEN gets the first error that applies" {
+  with_server(() => {
+    for (request, reason) in [
+      ("SEEN", "args"),
+      ("SEEN page=/ script", "args"),
+      ("SEEN script data extra", "args"),
+      ("SEEN page=/ style *", "page"),
+      ("SEEN page=home style *", "kind"),
+      ("SEEN image https://*.tiles.example", "source"),
+    ] {
+      expect send("developer", request) == "ERR {reason}"
+    }
+  })
+}

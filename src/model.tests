@@ -207,6 +207,18 @@ pub fn Model.evidence(self) -> List<Text> {
     .sorted()
 }
 
+pub fn Model.seen(self, kind: Str, source: Str) -> List<Text> {
+  @pages.filter_map(page => {
+    shares = Set.of(@sent.map(report => report.front)).keys().sorted().filter_map(front => {
+      here = on(page, sent_by(front, @sent))
+      count = browsers(reports_of(kind, source, here)).size
+      if count == 0 { none } else { "{front}={count}/{browsers(here).size}" }
+    })
+
+    if shares.is_empty() { none } else { "{page} {shares.join(" ")}" }
+  })
+}
+
 pub fn Model.blocked(self) -> List<Text> { @blocked_by(@proposed_lists()) }
 
 pub fn Model.tested(self, policy: [Directive]) -> List<Text> {

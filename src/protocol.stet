@@ -1,10 +1,16 @@
 // Parses the lines that follow a sign-in.
 import ./policies { Policy }
 import ./reports { Browser, Page, Refusal, Report }
-import ./sources { Kind }
+import ./sources { Kind, Source }
 
 // What a developer can ask. With no page, a query is about the whole site.
-pub type Query = status | propose(Page?) | evidence(Page?) | blocked(Page?) | test(Page?, Policy)
+pub type Query =
+  | status
+  | propose(Page?)
+  | evidence(Page?)
+  | blocked(Page?)
+  | test(Page?, Policy)
+  | seen(Page?, Kind, Source)
 
 // Why a request was rejected. The client gets "ERR" and the case's name.
 pub table Rejection | closes_connection: Bool {
@@ -71,6 +77,10 @@ pub fn parse_query(line: Str) -> Query {
       if policy.is_empty() { fail Rejection.args }
       :test(page, policies.parse(policy.join(" ")))
     }
+    "SEEN" => {
+      (page, kind, rest) = split_page_and_kind(words[1..], 1)
+      :seen(page, kind, sources.parse(rest[0]) else fail Rejection.source)
+    }
     else => fail Rejection.unknown
   }
 }
@@ -80,6 +90,16 @@ fn only_page(words: [Str]) -> Page? {
   if not rest.is_empty() { fail Rejection.args }
   page
 }
+
+// Reads `[page=NAME] kind`, and returns the words after it, of which there have to be `count`. A
+// wrong number of words is reported before a malformed one.
+fn split_page_and_kind(words: [Str], count: Size) -> (Page?, Kind, [Str]) {
+  if words.size - Int(names_page(words)) != 1 + count { fail Rejection.args }
+  (page, rest) = split_page(words)
+  (page, Kind.from_name(rest[0]) else fail Rejection.kind, rest[1..])
+}
+
+fn names_page(words: [Str]) -> Bool { words.first() is some(word) and word.starts_with("page=") }
 
 // Takes an optional `page=NAME` off the front of a query's arguments.
 fn split_page(words: [Str]) -> (Page?, [Str]) {

@@ -3,7 +3,9 @@ import ./policies { Policy }
 import ./proposals { Votes }
 import ./protocol { Query }
 import ./reports { Front, Page, Report, Retained }
+import ./sightings
 import ./site { Site }
+import ./sources { Kind, Source }
 import ./state { Refused, State }
 import ./trial
 import ./verdicts { Findings }
@@ -33,6 +35,7 @@ fn answer(state: State, query: Query, fronts: Set<Front>, site: Site) -> List<Te
     :evidence(page) => evidence(state, page, fronts, site)
     :blocked(page) => test_policy(state, none, page, fronts, site)
     :test(page, policy) => test_policy(state, policy, page, fronts, site)
+    :seen(page, kind, source) => seen(state, page, kind, source)
   }
 }
 
@@ -87,11 +90,26 @@ fn evidence(state: State, page: Page?, fronts: Set<Front>, site: Site) -> List<T
   var lines = List<Text>()
   for need, votes in proposals.accepted(proposal.tally, site) {
     if not reports.is_in_scope(need.page, page) { continue }
-    shares = votes.map((front, support) => "{front}={support.browsers.size}/{support.out_of}")
-    lines.push("{need.kind.name} {need.pattern} {need.page} {shares.sorted().join(" ")}")
+    lines.push("{need.kind.name} {need.pattern} {need.page} {shares(votes)}")
   }
 
   lines.sorted()
+}
+
+fn seen(state: State, scope: Page?, kind: Kind, source: Source) -> List<Text> {
+  var retained = state.retained()
+  retained.retain(row => reports.is_in_scope(row.report.page, scope))
+  sightings.by_page(retained, kind, source)
+    .map((page, fronts) => "{page} {shares(fronts)}")
+    .sorted()
+}
+
+// Each front's browsers, out of all that it saw.
+fn shares(fronts: Votes) -> Text {
+  fronts
+    .map((front, support) => "{front}={support.browsers.size}/{support.out_of}")
+    .sorted()
+    .join(" ")
 }
 
 // With no `candidate`, this tests the proposal.

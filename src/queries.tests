@@ -146,11 +146,13 @@ fn compare_answers(edit rng: random.Rng, owner: Owner, sent: [Sent]) -> List<Tex
   for (scope, pages) in scopes {
     plain = Model(sent, owner, pages)
     policy = draw_policy(edit rng)
+    (kind, (source, _)) = (pick(edit rng, all_kinds), pick(edit rng, all_sources))
     answers: List<(Text, List<Text>)> = [
       ("PROPOSE {scope}", plain.propose()),
       ("EVIDENCE {scope}", plain.evidence()),
       ("BLOCKED {scope}", plain.blocked()),
       ("TEST {scope} {spell(edit rng, policy)}", plain.tested(policy)),
+      ("SEEN {scope} {kind} {source}", plain.seen(kind, source)),
     ]
     for (query, lines) in answers {
       expect ask(state, owner, query) == lines
