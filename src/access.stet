@@ -7,8 +7,8 @@ import ./reports { Front }
 
 pub type Access { fronts: config.Tokens, developers: config.Tokens }
 
-// A front server may only add reports, and a developer may only read.
-pub type Client = front(Front) | developer
+// A front server may only add reports, and a developer may only read and make rulings.
+pub type Client = front(Front) | developer(Text)
 
 pub fn from_env() -> Access {
   fronts = config.tokens_from_env("FRONT_TOKENS")
@@ -30,22 +30,19 @@ pub fn Access.front_names(self) -> Set<Front> {
 
 // Checks the first line of a connection.
 pub fn Access.sign_in(self, socket: net.Conn, line: Str) -> Client {
-  // A token has to be valid for the role, and it decides a front's name.
+  // A token has to be valid for the role, and it decides the client's name.
   claim if succeeds {
     any auth_throttle.verify_token_text(_, _, tokens) returned verdict {
       verdict is :valid(name) and match result {
         :front(front) => identical(tokens, @fronts) and front == name
-        :developer => identical(tokens, @developers)
+        :developer(developer) => identical(tokens, @developers) and developer == name
       }
     }
   }
 
   match line.words().list()[..] {
     ["FRONT", token] => :front(front_named(owner_of(token, @fronts, socket)))
-    ["DEVELOPER", token] => {
-      _ = owner_of(token, @developers, socket)
-      :developer
-    }
+    ["DEVELOPER", token] => :developer(owner_of(token, @developers, socket))
     else => fail Rejection.denied
   }
 }

@@ -16,19 +16,25 @@ import ./site { Site }
 import ./state { database }
 import ./talk
 
-// Reports are saved and removed in no other way, and nothing else reads them.
-claim never uses saved_state.Database.change except [talk.save, expiry.remove_expired]
+// Reports and rulings are saved and removed in no other way, and nothing else reads them.
+claim never uses saved_state.Database.change except [
+  talk.save,
+  talk.save_ruling,
+  expiry.remove_expired,
+]
+
 claim never uses saved_state.Database.state except [talk.answer, expiry.remove_expired]
 claim never uses saved_state.Database.read
 claim never uses saved_state.Database.write
 claim never uses saved_state.Database.watch
 claim never uses talk.save except [talk.handle_connection]
+claim never uses talk.save_ruling except [talk.handle_connection]
 claim never uses talk.answer except [talk.handle_connection]
 
 data Options is cli.Cli {
   listen: net.Address,  // where front servers and developers connect
   config: cli.File,     // the owner's settings, in JSON
-  data: cli.File?,      // the folder that holds the reports (data by default)
+  data: cli.File?,      // the folder that holds the reports and rulings (data by default)
 }
 
 fn run_listener(address: net.Address, tokens: Access, site: Site) {

@@ -16,16 +16,20 @@ fn token_of(name: Str) -> Text { "{name}-0123456789abcdef" }
 fn with_server(scenario: fn()) { with_config("", scenario) }
 
 // `fields` are added to the smallest configuration that's valid.
-fn with_config(fields: Str, scenario: fn()) {
+fn config_with(fields: Str) -> Text {
   separator = if fields.is_empty() { "" } else { ", " }
-  config = `{"origin": "https://portal.example"` + separator + fields + "}"
+  `{"origin": "https://portal.example"` + separator + fields + "}"
+}
+
+fn with_config(fields: Str, scenario: fn()) {
+  config = config_with(fields)
   settings: List<Text> = [
     "--listen",
     "127.0.0.1:8090",
     "--config",
     "site.json",
     "FRONT_TOKENS={fronts.map(front => "{front}:{token_of(front)}").join(",")}",
-    "DEVELOPER_TOKENS=dana:{token_of("dana")}",
+    "DEVELOPER_TOKENS=dana:{token_of("dana")},eli:{token_of("eli")}",
   ]
   scenarios.run(
     main,
@@ -906,5 +910,151 @@ test "a bad SEEN gets the first error that applies" {
     ] {
       expect send("developer", request) == "ERR {reason}"
     }
+  })
+}
+
+// ## Keeping rulings
+
+// Dana makes a change, which has to be confirmed.
+fn change(request: Str) { expect send("developer", request) == "OK 0" }
+
+// Sends a request on a connection of its own, and returns the reply that follows the sign-in's.
+fn send_as(developer: Str, request: Str) -> Text {
+  expect send(developer, "DEVELOPER {token_of(developer)}") == "OK"
+  reply = send(developer, request)
+  close(developer)
+  reply
+}
+
+test "a ruling replaces the one with the same kind, source and page, and no other" {
+  with_config(tiles_permit, () => {
+    change("ACCEPT page=login script https://A.example:443/api.js?k=1 first")
+    change("ACCEPT script https://a.example second")
+    change("ACCEPT image https://a.example third")
+    change("ACCEPT image *.TILES.example fourth")
+    change("REJECT script chrome-extension://abc/inject.js fifth")
+    move_clock(24h)
+    expect send_as("eli", "ACCEPT page=login script https://a.example sixth") == "OK 0"
+    expect send_as("eli", "REJECT image https://a.example seventh") == "OK 0"
+    expect ask("RULINGS") == [
+      "image https://*.tiles.example * accepted dana 2027-03-01 fourth",
+      "image https://a.example * rejected eli 2027-03-02 seventh",
+      "script chrome-extension * rejected dana 2027-03-01 fifth",
+      "script https://a.example * accepted dana 2027-03-01 second",
+      "script https://a.example login accepted eli 2027-03-02 sixth",
+    ]
+    expect count_writes_containing("api.js") == 0 and count_writes_containing("inject.js") == 0
+
+    for topic in ["script https://a.example", "image https://*.tiles.example"] {
+      change("WITHDRAW {topic}")
+      expect send("developer", "WITHDRAW {topic}") == "ERR ruling"
+    }
+
+    expect ask("RULINGS") == [
+      "image https://a.example * rejected eli 2027-03-02 seventh",
+      "script chrome-extension * rejected dana 2027-03-01 fifth",
+      "script https://a.example login accepted eli 2027-03-02 sixth",
+    ]
+  })
+}
+
+test "a bad ruling gets the first error that applies, and changes nothing" {
+  with_config(tiles_permit, () => {
+    for (request, reason) in [
+      ("ACCEPT script inline x", "permit"),
+      ("ACCEPT script chrome-extension x", "permit"),
+      ("ACCEPT script http://a.example x", "permit"),
+      ("ACCEPT script https://*.tiles.example x", "permit"),
+      ("ACCEPT image https://*.example x", "permit"),
+      ("ACCEPT image https://*.eu.tiles.example x", "permit"),
+      ("ACCEPT image https://*.tiles.example:8443 x", "permit"),
+      ("REJECT image https://*.tiles.example x", "source"),
+      ("REJECT script https://portal.example x", "source"),
+      ("ACCEPT script https://PORTAL.example/app.js a/b", "source"),
+      ("ACCEPT image * x", "source"),
+      ("ACCEPT image https://* x", "source"),
+      ("ACCEPT image http://*.tiles.example x", "source"),
+      ("ACCEPT image https://*.tiles.example:* x", "source"),
+      ("ACCEPT image a.example x", "source"),
+      ("ACCEPT script 'unsafe-eval' x", "source"),
+      ("WITHDRAW image *", "source"),
+      ("ACCEPT script https://a.example", "args"),
+      ("ACCEPT page=/ script https://a.example", "args"),
+      ("ACCEPT script https://a.example two words", "args"),
+      ("REJECT page=home script https://a.example x", "args"),
+      ("REJECT page=/ script https://a.example", "args"),
+      ("WITHDRAW script https://a.example x", "args"),
+      ("WITHDRAW", "args"),
+      ("RULINGS page=/", "args"),
+      ("ACCEPT page=* style * a/b", "page"),
+      ("ACCEPT style inline a/b", "kind"),
+      ("ACCEPT script inline a/b", "note"),
+      ("REJECT script inline {"a".repeat(65)}", "note"),
+      ("WITHDRAW script https://portal.example", "ruling"),
+      ("WITHDRAW script https://*.example", "ruling"),
+    ] {
+      expect send("developer", request) == "ERR {reason}"
+    }
+
+    expect send("east", "ACCEPT script https://a.example x") == "ERR unknown"
+    expect send("west", "RULINGS") == "ERR unknown"
+    expect send("stranger", "REJECT script https://a.example x") == "ERR denied"
+    expect ask("RULINGS").is_empty() and ask("STATUS").is_empty()
+  })
+}
+
+test "a ruling that can't be saved gets ERR down" {
+  with_server(() => {
+    set_disk_fault(:full)
+    expect send_as("eli", "REJECT script eval x") == "ERR down"
+    expect ask("RULINGS").is_empty()
+  })
+}
+
+test "whatever fails, a confirmed change of ruling is kept, and the other rulings are too" {
+  with_server(() => {
+    change("ACCEPT script https://a.example old")
+    change("REJECT script inline other")
+    other = "script inline * rejected dana 2027-03-01 other"
+    (request, wanted) = each<(Text, List<Text>)>(
+      (
+        "REJECT script https://a.example new",
+        ["script https://a.example * rejected dana 2027-03-01 new", other],
+      ),
+      ("WITHDRAW script https://a.example", [other]),
+    )
+    before = ask("RULINGS")
+    reply = simulate(() => send("developer", request))
+
+    power_loss()
+    start([])
+    reconnect()
+    after = ask("RULINGS")
+    expect after == wanted or (after == before and reply != "OK 0")
+  })
+}
+
+test "of developers who withdraw one ruling at once just one succeeds, and no other change is lost" {
+  with_server(() => {
+    change("REJECT script eval x")
+    replies = simulate(only: [], () => tasks.map_index(3, i => {
+      connection = "dana-{i}"
+      expect send(connection, "DEVELOPER {token_of("dana")}") == "OK"
+      expect send(connection, "ACCEPT page=p{i} font https://a.example x") == "OK 0"
+      send(connection, "WITHDRAW script eval")
+    }))
+
+    expect replies.sorted() == ["ERR ruling", "ERR ruling", "OK 0"]
+    expect ask("RULINGS")
+      == List.filled_by(3, i => "font https://a.example p{i} accepted dana 2027-03-01 x")
+  })
+}
+
+test "a developer's name is one word in a ruling's line" {
+  with_server(() => {
+    start(["DEVELOPER_TOKENS=Dana Côté:{token_of("dana")}"])
+    reconnect()
+    change("REJECT script eval x")
+    expect ask("RULINGS") == ["script eval * rejected Dana%20Côté 2027-03-01 x"]
   })
 }

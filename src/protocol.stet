@@ -1,6 +1,8 @@
 // Parses the lines that follow a sign-in.
 import ./policies { Policy }
 import ./reports { Browser, Page, Refusal, Report }
+import ./rulings { Change, Note, Subject, Topic }
+import ./site { Site }
 import ./sources { Kind, Source }
 
 // What a developer can ask. With no page, a query is about the whole site.
@@ -11,19 +13,26 @@ pub type Query =
   | blocked(Page?)
   | test(Page?, Policy)
   | seen(Page?, Kind, Source)
+  | rulings
+
+// A line from a developer.
+pub type Request = query(Query) | change(Topic, Change)
 
 // Why a request was rejected. The client gets "ERR" and the case's name.
 pub table Rejection | closes_connection: Bool {
   denied            | true   // The first line isn't a sign-in with a valid token.
   busy              | true   // The server can't take this client now.
-  down              | true   // A report, or the count of its refusal, couldn't be saved.
+  down              | true   // A report, the count of its refusal or a ruling couldn't be saved.
   long              | true   // The line is too long.
   unknown           | true   // This client has no such command, and may speak another protocol.
   args              | false  // The command has the wrong number of arguments.
   browser           | false  // The browser tag is malformed.
   page              | false  // The page type is malformed.
   kind              | false  // The kind isn't script, font or image.
-  source            | false  // The source is malformed.
+  source            | false  // The source is malformed, or is the site's own in a ruling.
+  note              | false  // A ruling's note is malformed.
+  permit            | false  // Accepting this would take a permit that the owner hasn't given.
+  ruling            | false  // There's no such ruling to withdraw.
   quota             | false  // The front or the browser has used up its rows for today.
 }
 
@@ -34,7 +43,7 @@ pub fn Rejection.refusal(self) -> Refusal? {
   match self {
     :quota => :over_quota
     :args | :browser | :page | :kind | :source => :malformed
-    :denied | :busy | :down | :long | :unknown => none
+    :denied | :busy | :down | :long | :unknown | :note | :permit | :ruling => none
   }
 }
 
@@ -49,6 +58,41 @@ pub fn parse_report(line: Str) -> Report {
     ["REPORT", ..] => fail Rejection.args
     else => fail Rejection.unknown
   }
+}
+
+pub fn parse_request(line: Str, site: Site) -> Request {
+  words = line.words().list()
+  match words[..] {
+    ["ACCEPT", ..] => parse_acceptance(words[1..], site)
+    ["REJECT", ..] => parse_rejection(words[1..], site)
+    ["WITHDRAW", ..] => :change(split_topic(words[1..], 0).0, :withdraw)
+    else => :query(parse_query(line))
+  }
+}
+
+fn parse_acceptance(words: [Str], site: Site) -> Request {
+  (topic, rest) = split_topic(words, 1)
+  if is_own(topic.subject, site) { fail Rejection.source }
+  note = Note.of(rest[0]) else fail Rejection.note
+  if not site.permits.let_in(topic.kind, topic.entry()) { fail Rejection.permit }
+  :change(topic, :decide(:accepted, note))
+}
+
+// A rejection is of one source, for the whole site.
+fn parse_rejection(words: [Str], site: Site) -> Request {
+  if names_page(words) { fail Rejection.args }
+  (topic, rest) = split_topic(words, 1)
+  if topic.subject is :wildcard(_) or is_own(topic.subject, site) { fail Rejection.source }
+  :change(topic, :decide(:rejected, Note.of(rest[0]) else fail Rejection.note))
+}
+
+fn is_own(subject: Subject, site: Site) -> Bool { subject == :source(:origin(site.origin)) }
+
+// Reads `[page=NAME] kind source`, and returns the `count` words after it.
+fn split_topic(words: [Str], count: Size) -> (Topic, [Str]) {
+  (page, kind, rest) = split_page_and_kind(words, 1 + count)
+  subject = rulings.parse_subject(rest[0]) else fail Rejection.source
+  (Topic { kind, subject, page }, rest[1..])
 }
 
 pub fn parse_query(line: Str) -> Query {
@@ -69,6 +113,7 @@ pub fn parse_query(line: Str) -> Query {
   command = words.first() else fail Rejection.unknown
   match command {
     "STATUS" => if words.size == 1 { :status } else { fail Rejection.args }
+    "RULINGS" => if words.size == 1 { :rulings } else { fail Rejection.args }
     "PROPOSE" => :propose(only_page(words[1..]))
     "EVIDENCE" => :evidence(only_page(words[1..]))
     "BLOCKED" => :blocked(only_page(words[1..]))

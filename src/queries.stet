@@ -3,6 +3,7 @@ import ./policies { Policy }
 import ./proposals { Votes }
 import ./protocol { Query }
 import ./reports { Front, Page, Report, Retained }
+import ./rulings { Ruling }
 import ./sightings
 import ./site { Site }
 import ./sources { Kind, Source }
@@ -36,6 +37,7 @@ fn answer(state: State, query: Query, fronts: Set<Front>, site: Site) -> List<Te
     :blocked(page) => test_policy(state, none, page, fronts, site)
     :test(page, policy) => test_policy(state, policy, page, fronts, site)
     :seen(page, kind, source) => seen(state, page, kind, source)
+    :rulings => list_rulings(state)
   }
 }
 
@@ -111,6 +113,18 @@ fn shares(fronts: Votes) -> Text {
     .sorted()
     .join(" ")
 }
+
+fn list_rulings(state: State) -> List<Text> {
+  lines = state.rulings().map(ruling => {
+    topic = "{ruling.topic.kind.name} {ruling.topic.subject} {ruling.topic.page_word()}"
+    "{topic} {ruling.decision.name} {author(ruling)} {ruling.day} {ruling.note}"
+  })
+
+  lines.sorted()
+}
+
+// A name in DEVELOPER_TOKENS may have spaces, but has to be one word in a line.
+fn author(ruling: Ruling) -> Text { ruling.developer.words().list().join("%20") }
 
 // With no `candidate`, this tests the proposal.
 fn test_policy(

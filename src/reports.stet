@@ -23,7 +23,7 @@ pub fn is_in_scope(page: Page, scope: Page?) -> Bool { scope is none or scope ==
 
 const max_label_size = 64
 
-fn is_label(text: Str) -> Bool {
+pub fn is_label(text: Str) -> Bool {
   1 <= text.size <= max_label_size
     and text.bytes.all(c => c is 'a'..='z' | 'A'..='Z' | '0'..='9' | '-' | '_' | '.')
 }

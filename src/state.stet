@@ -1,10 +1,11 @@
-// The retained reports, and how many others were refused.
+// The retained reports, how many others were refused, and the developers' rulings.
 part lemmas/state
 
 import time
 import server/saved_state
 import server/store
 import ./reports { Browser, Front, Page, Refusal, Report, Retained }
+import ./rulings { Decision, Note, Ruling, Topic }
 import ./site { Retention }
 import ./sources { Kind }
 import ./counting
@@ -20,9 +21,15 @@ data Repeats { count: Int } where count >= 1
 // How many reports were refused, including repeats.
 pub data Refused { over_quota: Int = 0, malformed: Int = 0 }
 
+// The kind's name, the source or the wildcard, and the page type or `*`.
+type TopicKey = (Text, Text, Text)
+
+data Decided { decision: Decision, developer: Text, day: time.Date, note: Note }
+
 pub type State {
   reports: store.Table<Key, Repeats> = store.Table(),
   refusals: store.Table<(time.Date, Front), Refused> = store.Table(),
+  decisions: store.Table<TopicKey, Decided> = store.Table(),
 }
 
 pub State is store.Tables
@@ -185,6 +192,40 @@ pub fn State.usage(self) -> List<Usage> {
   }
 
   usages.values().sorted_by(usage => (usage.day, usage.front[..]))
+}
+
+// ## Rulings
+
+// Replaces any ruling on the same topic.
+pub fn State.decide(edit self, ruling: Ruling) {
+  Ruling { topic, decision, developer, day, note } = ruling
+  @decisions.put(key_of(topic), Decided { decision, developer, day, note })
+}
+
+// Returns false if the topic had no ruling.
+pub fn State.withdraw(edit self, topic: Topic) -> Bool {
+  key = key_of(topic)
+  if not @decisions.has(key) { return false }
+  @decisions.remove(key)
+  true
+}
+
+pub fn State.rulings(self) -> List<Ruling> {
+  @decisions.all().to_list().map(((key, decided)) => {
+    Decided { decision, developer, day, note } = decided
+    Ruling { topic: read_topic(key), decision, developer, day, note }
+  })
+}
+
+fn key_of(topic: Topic) -> TopicKey { (topic.kind.name, "{topic.subject}", topic.page_word()) }
+
+fn read_topic(key: TopicKey) -> Topic {
+  (kind, subject, page) = key
+  Topic {
+    kind: Kind.from_name(kind) else panic("a stored kind is a Kind's name"),
+    subject: rulings.parse_subject(subject) else panic("a stored subject reads back"),
+    page: if page == "*" { none } else { Page.of(page) else panic("a stored page is a label") },
+  }
 }
 
 // ## What the rows mean

@@ -1,5 +1,5 @@
 // Handles one connection. A report is answered only once it, or the count of its refusal, is safely
-// on disk.
+// on disk, and so is a ruling.
 import cores
 import net
 import time
@@ -11,6 +11,7 @@ import ./policies { Untestable }
 import ./protocol { Query, Rejection }
 import ./queries
 import ./reports { Front, Refusal, Report }
+import ./rulings { Change, Ruling, Topic }
 import ./site { Site }
 import ./state { State, database }
 
@@ -32,11 +33,17 @@ pub fn handle_connection(edit connection: listener.Connection, access: Access, s
     any Access.sign_in(_, _, _) returned client { client == :front(front) }
   }
 
-  claim before answer(_, _, _) { Access.sign_in returned :developer }
+  claim before answer(_, _, _) { Access.sign_in returned :developer(_) }
+
+  // Only a developer changes a ruling, and under their own name.
+  claim before save_ruling(_, _, developer) {
+    any Access.sign_in(_, _, _) returned client { client == :developer(developer) }
+  }
 
   // No reply waits behind the next request's work.
   claim before save(_, _, _) { are_replies_flushed() }
   claim before answer(_, _, _) { are_replies_flushed() }
+  claim before save_ruling(_, _, _) { are_replies_flushed() }
 
   first_line = next_line(edit connection)
   client = access.sign_in(connection.socket, first_line) catch rejection {
@@ -46,7 +53,7 @@ pub fn handle_connection(edit connection: listener.Connection, access: Access, s
   send_now(edit connection, "OK\n")
   match client {
     :front(front) => serve_front(edit connection, front, site)
-    :developer => serve_developer(edit connection, access.front_names(), site)
+    :developer(name) => serve_developer(edit connection, name, access.front_names(), site)
   }
 }
 
@@ -149,10 +156,15 @@ fn record(
 
 // ## Developers
 
-fn serve_developer(edit connection: listener.Connection, fronts: Set<Front>, site: Site) {
+fn serve_developer(
+  edit connection: listener.Connection,
+  name: Text,
+  fronts: Set<Front>,
+  site: Site,
+) {
   loop {
     line = next_line(edit connection)
-    reply = answer(protocol.parse_query(line), fronts, site) catch e {
+    reply = respond(line, name, fronts, site) catch e {
       match e {
         Rejection(why) if why.closes_connection => return connection.send(why.reply())
         Rejection(why) => why.reply()
@@ -162,6 +174,31 @@ fn serve_developer(edit connection: listener.Connection, fronts: Set<Front>, sit
 
     send_now(edit connection, reply)
   }
+}
+
+fn respond(line: Str, developer: Text, fronts: Set<Front>, site: Site) -> Text {
+  match protocol.parse_request(line, site) {
+    :query(query) => answer(query, fronts, site)
+    :change(topic, change) => {
+      has_changed = save_ruling(topic, change, developer) catch failure {
+        Log.line("can't save a ruling: {failure}")
+        fail Rejection.down
+      }
+
+      if has_changed { "OK 0\n" } else { fail Rejection.ruling }
+    }
+  }
+}
+
+// Returns false if there was no ruling to withdraw.
+fn save_ruling(topic: Topic, change: Change, developer: Text) -> Bool {
+  database.change(rules.no_caller(), (state, tx) => match change {
+    :decide(decision, note) => {
+      state.decide(Ruling { topic, decision, developer, day: time.date(tx.now), note })
+      true
+    }
+    :withdraw => state.withdraw(topic)
+  })
 }
 
 // A query works on a snapshot while other clients are served. It copies every retained report, so
