@@ -68,7 +68,7 @@ pub fn propose(retained: [Retained], page: Page?, fronts: Set<Front>, site: Site
   votes = count_votes(retained, fronts, site)
   tally = with_backing(votes, retained, fronts, site)
   prove every need: Need {
-    is_accepted(need, tally, site) == is_earned(need, retained, fronts, site)
+    has_won(need, tally, site) == is_earned(need, retained, fronts, site)
   } by {
     count_voters(need, tally, fronts, front => supports(front, need, retained, fronts, site))
   }
@@ -139,7 +139,7 @@ spec fn are_witnessed(
 }
 
 // The needs that earn a place in the policy.
-pub fn accepted(votes: Map<Need, Votes>, site: Site) -> Map<Need, Votes> {
+pub fn winners(votes: Map<Need, Votes>, site: Site) -> Map<Need, Votes> {
   votes.filter(
     (need, voters) => voters.size >= site.bar.fronts
       and site.permits.let_in(need.kind, need.pattern)
@@ -156,14 +156,14 @@ fn policy_for(votes: Map<Need, Votes>, page: Page?, site: Site) -> Policy {
   claim every kind: Kind, pattern: Pattern {
     has_entry(result, kind, pattern)
       == (pattern is :site or any need: Need {
-        is_for(need, kind, pattern, page) and is_accepted(need, votes, site)
+        is_for(need, kind, pattern, page) and has_won(need, votes, site)
       })
   }
 
-  needs = accepted(votes, site).keys().filter(need => reports.is_in_scope(need.page, page))
+  needs = winners(votes, site).keys().filter(need => reports.is_in_scope(need.page, page))
   prove every need in needs { site.permits.let_in(need.kind, need.pattern) }
   prove every need: Need {
-    needs.has(need) == (is_accepted(need, votes, site) and (page is none or page == need.page))
+    needs.has(need) == (has_won(need, votes, site) and (page is none or page == need.page))
   }
 
   var lists = Map<Kind, List<Pattern>>()

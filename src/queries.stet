@@ -90,7 +90,7 @@ fn refusal_words(refused: Refused) -> Text {
 fn evidence(state: State, page: Page?, fronts: Set<Front>, site: Site) -> List<Text> {
   proposal = proposals.propose(state.retained(), page, fronts, site)
   var lines = List<Text>()
-  for need, votes in proposals.accepted(proposal.tally, site) {
+  for need, votes in proposals.winners(proposal.tally, site) {
     if not reports.is_in_scope(need.page, page) { continue }
     lines.push("{need.kind.name} {need.pattern} {need.page} {shares(votes)}")
   }

@@ -1,7 +1,7 @@
 // Why the votes give the right policy.
 part of proposals
 
-spec fn is_accepted(need: Need, votes: Map<Need, Votes>, site: Site) -> Bool {
+spec fn has_won(need: Need, votes: Map<Need, Votes>, site: Site) -> Bool {
   votes.get(need) is some(voters) and voters.size >= site.bar.fronts and is_permitted(need, site)
 }
 
