@@ -4,6 +4,7 @@ part lemmas/ballots
 
 import ./audience { Audience, Support }
 import ./patterns { Pattern }
+import ./policies { Entry }
 import ./reports { Browser, Page, Report, Retained }
 import ./rule
 import ./site { Site }
@@ -11,6 +12,8 @@ import ./sources { Kind, Source }
 
 // A page needs to load this kind of resource from the sources that the pattern allows.
 pub data Need { kind: Kind, pattern: Pattern, page: Page }
+
+pub fn Need.entry(self) -> Entry { Entry { kind: @kind, pattern: @pattern } }
 
 pub type Ballot = Map<Need, Support>
 

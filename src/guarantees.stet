@@ -7,13 +7,14 @@ part of proposals
 pub proof fn repeats_change_nothing(
   a: [Retained],
   b: [Retained],
+  rulings: [Ruling],
   page: Page?,
   fronts: Set<Front>,
   site: Site,
 ) {
   require every front in fronts { sent_the_same(front, a, b) }
-  claim if propose(a, page, fronts, site) returns first
-      and propose(b, page, fronts, site) returns second {
+  claim if propose(a, rulings, page, fronts, site) returns first
+      and propose(b, rulings, page, fronts, site) returns second {
     every kind: Kind, pattern: Pattern {
       has_entry(first.policy, kind, pattern) == has_entry(second.policy, kind, pattern)
     }
@@ -35,13 +36,14 @@ pub proof fn other_fronts_change_no_vote(
   front: Front,
   a: [Retained],
   b: [Retained],
+  rulings: [Ruling],
   page: Page?,
   fronts: Set<Front>,
   site: Site,
 ) {
   require sent_the_same(front, a, b)
-  claim if propose(a, page, fronts, site) returns first
-      and propose(b, page, fronts, site) returns second {
+  claim if propose(a, rulings, page, fronts, site) returns first
+      and propose(b, rulings, page, fronts, site) returns second {
     every need: Need {
       has_vote(first.votes, need, front) == has_vote(second.votes, need, front)
     }
@@ -55,20 +57,23 @@ pub proof fn other_fronts_change_no_vote(
 }
 
 // **Strangers.** What the proposal lets a page load is the site's own, or is covered by a permit,
-// or is the very source that another browser reported through another front.
+// or is the very source that a developer accepted, or that another browser reported through another
+// front.
 pub proof fn nothing_else_can_load(
   kind: Kind,
   source: Source,
   retained: [Retained],
+  rulings: [Ruling],
   page: Page?,
   fronts: Set<Front>,
   site: Site,
 ) {
   claim every front: Front, browser: Browser {
-    if propose(retained, page, fronts, site) returns proposal
+    if propose(retained, rulings, page, fronts, site) returns proposal
         and proposal.policy.allows(kind, source, site.origin) {
       source == :origin(site.origin)
         or (any permit in site.permits.for_kind(kind) { permit.allows(source, site.origin) })
+        or is_accepted(kind, patterns.narrowest_for(source), page, rulings)
         or any row in retained {
           row.front != front
             and row.report.browser != browser
@@ -86,6 +91,7 @@ pub proof fn a_plain_need_can_load(
   origin: Origin,
   page: Page,
   retained: [Retained],
+  rulings: [Ruling],
   scope: Page?,
   fronts: Set<Front>,
   site: Site,
@@ -101,7 +107,7 @@ pub proof fn a_plain_need_can_load(
     )
   })
 
-  claim if propose(retained, scope, fronts, site) returns proposal {
+  claim if propose(retained, rulings, scope, fronts, site) returns proposal {
     proposal.policy.allows(kind, :origin(origin), site.origin)
   }
 
@@ -128,7 +134,7 @@ pub proof fn a_plain_need_can_load(
     }
   }
 
-  prove if propose(retained, scope, fronts, site) returns proposal {
+  prove if propose(retained, rulings, scope, fronts, site) returns proposal {
     has_entry(proposal.policy, kind, if origin == site.origin { :site } else { need.pattern })
   }
 }
@@ -140,6 +146,7 @@ pub proof fn a_split_vote_blocks_nothing(
   origin: Origin,
   page: Page,
   retained: [Retained],
+  rulings: [Ruling],
   scope: Page?,
   fronts: Set<Front>,
   site: Site,
@@ -148,7 +155,7 @@ pub proof fn a_split_vote_blocks_nothing(
   require site.bar.fronts
     <= fronts.items().count(front => wants(front.key, kind, :origin(origin), page, retained, site))
 
-  claim if propose(retained, scope, fronts, site) returns proposal {
+  claim if propose(retained, rulings, scope, fronts, site) returns proposal {
     proposal.policy.allows(kind, :origin(origin), site.origin)
   }
 
@@ -170,7 +177,7 @@ pub proof fn a_split_vote_blocks_nothing(
 
   compare_with_vouchers(winner, retained, fronts, site)
   prove origin == site.origin or is_earned(winner, retained, fronts, site)
-  prove if propose(retained, scope, fronts, site) returns proposal {
+  prove if propose(retained, rulings, scope, fronts, site) returns proposal {
     has_entry(proposal.policy, kind, if origin == site.origin { :site } else { winner.pattern })
   }
 }
@@ -180,23 +187,24 @@ pub proof fn backing_only_adds_hosts(
   kind: Kind,
   pattern: Pattern,
   retained: [Retained],
+  rulings: [Ruling],
   page: Page?,
   fronts: Set<Front>,
   site: Site,
 ) {
   claim every need: Need {
-    if propose(retained, page, fronts, site) returns proposal
+    if propose(retained, rulings, page, fronts, site) returns proposal
         and is_for(need, kind, pattern, page)
-        and is_permitted(need, site)
+        and is_permitted(kind, pattern, site)
         and vouchers(need, retained, fronts, site) >= site.bar.fronts {
       has_entry(proposal.policy, kind, pattern)
     }
   }
 
   spec fewest = if ballots.is_wildcard(pattern) { site.bar.fronts } else { 1 }
-  claim if propose(retained, page, fronts, site) returns proposal
+  claim if propose(retained, rulings, page, fronts, site) returns proposal
       and has_entry(proposal.policy, kind, pattern) {
-    pattern is :site or any need: Need {
+    pattern is :site or is_accepted(kind, pattern, page, rulings) or any need: Need {
       is_for(need, kind, pattern, page) and vouchers(need, retained, fronts, site) >= fewest
     }
   }

@@ -875,11 +875,15 @@ test "every REPORT line that was answered is in the counts once, until its day e
 
 const captcha = "https://captcha.example"
 
+// East and west each have this many browsers of their own, which send the report.
+fn report_at_both(browsers: Int, report: Str) {
+  report_from("east", 1, browsers, report)
+  report_from("west", 10_001, 10_000 + browsers, report)
+}
+
 fn send_sign_ins() {
-  for front in ["east", "west"] {
-    report_from(front, 1, 100, "login script https://portal.example")
-    report_from(front, 1, 5, "login script {captcha}")
-  }
+  report_at_both(100, "login script https://portal.example")
+  report_at_both(5, "login script {captcha}")
 }
 
 test "a developer sees where a source was reported, and by how many of each front's browsers" {
@@ -1056,5 +1060,70 @@ test "a developer's name is one word in a ruling's line" {
     reconnect()
     change("REJECT script eval x")
     expect ask("RULINGS") == ["script eval * rejected Dana%20Côté 2027-03-01 x"]
+  })
+}
+
+// ## Accepting
+
+test "an acceptance adds its source to the proposals for its page type and the whole site" {
+  with_server(() => {
+    send_sign_ins()
+    change("ACCEPT page=login script https://CAPTCHA.example/api.js?k=1 WEB-412")
+    expect ask("PROPOSE") == [policy_with(captcha)]
+    expect ask("PROPOSE page=login") == [policy_with(captcha)]
+    expect ask("PROPOSE page=home") == [only_self]
+    expect ask("BLOCKED") == ["allowed=210 blocked=0"]
+    expect ask("EVIDENCE") == ["script https://captcha.example login accepted-by=dana"]
+    expect ask("EVIDENCE page=home").is_empty()
+    expect ask("RULINGS")
+      == ["script https://captcha.example login accepted dana 2027-03-01 WEB-412"]
+    expect ask("TEST script-src 'self'") == [
+      "allowed=200 blocked=10",
+      "script https://captcha.example needed reports=10 browsers=10 pages=1",
+    ]
+    expect count_files_containing("api.js") == 0
+
+    expect send("developer", "WITHDRAW script {captcha}") == "ERR ruling"
+    change("WITHDRAW page=login script {captcha}")
+    expect ask("PROPOSE") == [only_self]
+  })
+}
+
+test "an acceptance outlasts a kill, its permit, the reports' retention and its developer's token" {
+  data_permit = `"permits": {"font": ["data:"]}`
+  with_config(data_permit, () => {
+    header = "script-src 'self'; font-src 'self' data:; img-src 'self'"
+    ruling = "font data * accepted dana 2027-03-01 icons"
+    change("ACCEPT font data icons")
+    scenarios.kill()
+    start([])
+    reconnect()
+    expect ask("PROPOSE") == [header]
+    expect ask("EVIDENCE") == ["font data: * accepted-by=dana"]
+    expect ask("RULINGS") == [ruling]
+
+    scenarios.write_file("site.json", config_with(""))
+    start([])
+    reconnect()
+    expect ask("PROPOSE") == [only_self] and ask("EVIDENCE").is_empty()
+    expect ask("RULINGS") == ["{ruling} idle"]
+
+    scenarios.write_file("site.json", config_with(data_permit))
+    move_clock(24h * 30)
+    start(["DEVELOPER_TOKENS=eli:{token_of("eli")}"])
+    wait(1m)
+    expect send_as("eli", "PROPOSE") == "OK 1\n{header}"
+    expect send_as("eli", "EVIDENCE") == "OK 1\nfont data: * accepted-by=dana"
+    expect send_as("eli", "RULINGS") == "OK 1\n{ruling}"
+  })
+}
+
+test "an accepted wildcard doesn't cancel backing" {
+  with_config(tiles_permit, () => {
+    send_tiles("east", [("a", 21), ("b", 21)])
+    send_tiles("west", [("a", 19), ("b", 19)])
+    change("ACCEPT image https://*.tiles.example maps")
+    expect ask("PROPOSE")
+      == ["{only_self} https://*.tiles.example https://a.tiles.example https://b.tiles.example"]
   })
 }

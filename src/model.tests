@@ -46,6 +46,9 @@ pub data Directive { name: Text, entries: List<Text> }
 
 pub data Sent { front: Text, browser: Int, page: Text, kind: Text, source: Text }
 
+// A ruling. Its source may be a wildcard, and its page `*`.
+pub data Ruled { kind: Text, source: Text, page: Text, is_accepted: Bool, developer: Text }
+
 // Each permit is a kind and an entry.
 pub data Owner { browsers: Int, percent: Int, fronts: Int, permits: List<(Text, Text)> }
 
@@ -112,6 +115,10 @@ fn Owner.has_permit(self, kind: Str, entry: Str) -> Bool {
   @permits.any(permit => permit.0 == kind and permit.1 == entry)
 }
 
+fn Owner.lets_in(self, kind: Str, entry: Str) -> Bool {
+  (entry.starts_with("https://") and not entry.has('*')) or @has_permit(kind, entry)
+}
+
 fn Owner.wildcard_for(self, kind: Str, source: Str) -> Text? {
   if name_of(source) == "'self'" { return none }
   wildcards.first_where(wildcard => @has_permit(kind, wildcard) and allows(wildcard, source))
@@ -163,9 +170,20 @@ fn Owner.tally(self, sent: [Sent], kind: Str, entry: Str, page: Str) -> Tally {
 }
 
 // What's known about some of the page types.
-pub type Model { sent: List<Sent>, owner: Owner, pages: List<Text>, tallies: List<Tally> }
+pub type Model {
+  sent: List<Sent>,
+  rulings: List<Ruled>,
+  owner: Owner,
+  pages: List<Text>,
+  tallies: List<Tally>,
+}
 
-pub fn Model.new(take sent: List<Sent>, take owner: Owner, take pages: List<Text>) -> Model {
+pub fn Model.new(
+  take sent: List<Sent>,
+  take rulings: List<Ruled>,
+  take owner: Owner,
+  take pages: List<Text>,
+) -> Model {
   entries = all_sources.map(((_, name)) => name) + wildcards
   var tallies = List<Tally>()
   for kind in all_kinds {
@@ -174,23 +192,33 @@ pub fn Model.new(take sent: List<Sent>, take owner: Owner, take pages: List<Text
     }
   }
 
-  Model { sent, owner, pages, tallies }
+  Model { sent, rulings, owner, pages, tallies }
 }
 
 fn Model.elected(self) -> List<Tally> {
-  @tallies.filter(tally => {
-    is_one_origin = tally.entry.starts_with("https://") and not tally.entry.has('*')
-    tally.votes.size >= @owner.fronts
-      and (is_one_origin or @owner.has_permit(tally.kind, tally.entry))
-  })
+  @tallies.filter(it => it.votes.size >= @owner.fronts and @owner.lets_in(it.kind, it.entry))
+}
+
+fn Ruled.entry(self) -> Text {
+  if @source.has('*') { @source } else { name_of(@source) }
+}
+
+fn Model.is_idle(self, ruled: Ruled) -> Bool {
+  ruled.is_accepted and not @owner.lets_in(ruled.kind, ruled.entry())
+}
+
+fn Model.acceptances(self) -> List<Ruled> {
+  @rulings.filter(
+    it => it.is_accepted and not @is_idle(it) and (it.page == "*" or @pages.has(it.page))
+  )
 }
 
 fn Model.proposed_lists(self) -> Map<Text, List<Text>> {
   Map.of(all_kinds, kind => {
+    earned = @elected().filter(it => it.kind == kind).map(it => it.entry)
+    accepted = @acceptances().filter(it => it.kind == kind).map(it => it.entry())
     var list: List<Text> = ["'self'"]
-    for tally in @elected() {
-      if tally.kind == kind { list.push_unique(tally.entry) }
-    }
+    for entry in (earned + accepted).sorted() { list.push_unique(entry) }
 
     (kind, list)
   })
@@ -202,9 +230,20 @@ pub fn Model.propose(self) -> List<Text> {
 }
 
 pub fn Model.evidence(self) -> List<Text> {
-  @elected()
-    .map(tally => "{tally.kind} {tally.entry} {tally.page} {tally.votes.join(" ")}")
-    .sorted()
+  earned = @elected().map(it => "{it.kind} {it.entry} {it.page} {it.votes.join(" ")}")
+  accepted = @acceptances().map(it => "{it.kind} {it.entry()} {it.page} accepted-by={it.developer}")
+  (earned + accepted).sorted()
+}
+
+// Every ruling was made on one day, with the note `x`.
+pub fn Model.listed_rulings(self) -> List<Text> {
+  lines = @rulings.map(it => {
+    decision = if it.is_accepted { "accepted" } else { "rejected" }
+    idle = if @is_idle(it) { " idle" } else { "" }
+    "{it.kind} {it.source} {it.page} {decision} {it.developer} 2027-03-01 x{idle}"
+  })
+
+  lines.sorted()
 }
 
 pub fn Model.seen(self, kind: Str, source: Str) -> List<Text> {

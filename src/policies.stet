@@ -5,6 +5,9 @@ import ./sources { Kind, Origin, Source }
 // A kind that has no list may be loaded from anywhere.
 pub data Policy { lists: Map<Kind, List<Pattern>> }
 
+// One item of a kind's list.
+pub data Entry { kind: Kind, pattern: Pattern }
+
 // A word of a policy that's malformed, or whose effect can't be told from the reports.
 pub data Untestable { word: Text }
 

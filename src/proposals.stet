@@ -1,13 +1,14 @@
-// Combines the front servers' ballots into a proposed policy.
+// Combines the front servers' ballots and the developers' rulings into a proposed policy.
 part backing, guarantees, lemmas/proposals
 
 import ./audience { Support }
 import ./ballots { Ballot, Need }
 import ./patterns { Origins, Pattern }
 import ./permits { Permit }
-import ./policies { Policy }
+import ./policies { Entry, Policy }
 import ./reports { Browser, Front, Page, Retained }
 import ./rule
+import ./rulings { Ruling, is_accepted }
 import ./site { Bar, Site }
 import ./sources { Kind, Origin, Source }
 
@@ -22,23 +23,39 @@ pub data Proposal {
 }
 
 // Proposes a policy for one page type, or with none for the whole site.
-pub fn propose(retained: [Retained], page: Page?, fronts: Set<Front>, site: Site) -> Proposal {
+pub fn propose(
+  retained: [Retained],
+  rulings: [Ruling],
+  page: Page?,
+  fronts: Set<Front>,
+  site: Site,
+) -> Proposal {
   // **Floods.** Whichever front and whichever browser are flooding, and whatever the settings, each
-  // entry but 'self' allows something that another browser reported through another front.
+  // entry but 'self' was accepted by a developer, or allows something that another browser
+  // reported through another front.
   claim every front: Front, browser: Browser {
-    rests_on_others(result.policy, retained, site, front, browser)
+    rests_on_others(result.policy, retained, rulings, page, site, front, browser)
   } by {
-    find_other_senders(result.tally, result.policy, retained, fronts, site, front, browser)
+    find_other_senders(result.tally, retained, fronts, site, front, browser)
   }
 
-  // **The bar.** Each entry has enough fronts, and each front that vouches has enough browsers.
-  claim every kind, list in result.policy.lists { is_elected(kind, list, result.tally, site) }
+  // **The bar.** Each entry was accepted or has enough fronts, and each front that vouches has
+  // enough browsers.
+  claim every kind, list in result.policy.lists {
+    every pattern in list {
+      pattern is :site
+        or is_accepted(kind, pattern, page, rulings)
+        or is_elected(kind, pattern, result.tally, site)
+    }
+  }
+
   claim every need, voters in result.votes { are_witnessed(need, voters, retained, fronts, site) }
 
-  // **Needs.** Besides 'self', the policy has all that has earned a place, and nothing else.
+  // **Needs.** Besides 'self', the policy has all that has earned a place or was accepted within
+  // the permits, and nothing else.
   claim every kind: Kind, pattern: Pattern {
     has_entry(result.policy, kind, pattern)
-      == (pattern is :site or any need: Need {
+      == (pattern is :site or is_granted(kind, pattern, rulings, page, site) or any need: Need {
         is_for(need, kind, pattern, page) and is_earned(need, retained, fronts, site)
       })
   }
@@ -73,7 +90,7 @@ pub fn propose(retained: [Retained], page: Page?, fronts: Set<Front>, site: Site
     count_voters(need, tally, fronts, front => supports(front, need, retained, fronts, site))
   }
 
-  Proposal { policy: policy_for(tally, page, site), votes, tally }
+  Proposal { policy: policy_of(wanted_entries(tally, rulings, page, site)), votes, tally }
 }
 
 // Only `fronts` vote. Otherwise a front that was renamed would vote twice, and one that was removed
@@ -146,36 +163,51 @@ pub fn winners(votes: Map<Need, Votes>, site: Site) -> Map<Need, Votes> {
   )
 }
 
-fn policy_for(votes: Map<Need, Votes>, page: Page?, site: Site) -> Policy {
-  claim every kind: Kind {
-    result.lists.get(kind) is some(list) and is_narrow(list, site.permits.for_kind(kind))
-  }
-
-  claim every kind, list in result.lists { is_elected(kind, list, votes, site) }
-
+// The entries that have won the vote, and those that a developer has accepted.
+fn wanted_entries(
+  tally: Map<Need, Votes>,
+  rulings: [Ruling],
+  page: Page?,
+  site: Site,
+) -> List<Entry> {
   claim every kind: Kind, pattern: Pattern {
-    has_entry(result, kind, pattern)
-      == (pattern is :site or any need: Need {
-        is_for(need, kind, pattern, page) and has_won(need, votes, site)
+    result.has(Entry { kind, pattern })
+      == (is_granted(kind, pattern, rulings, page, site) or any need: Need {
+        is_for(need, kind, pattern, page) and has_won(need, tally, site)
       })
   }
 
-  needs = winners(votes, site).keys().filter(need => reports.is_in_scope(need.page, page))
-  prove every need in needs { site.permits.let_in(need.kind, need.pattern) }
+  needs = winners(tally, site).keys().filter(need => reports.is_in_scope(need.page, page))
   prove every need: Need {
-    needs.has(need) == (has_won(need, votes, site) and (page is none or page == need.page))
+    needs.has(need) == (has_won(need, tally, site) and (page is none or page == need.page))
+  }
+
+  accepted = rulings.filter(ruling => ruling.accepts_for(page)).map(ruling => ruling.entry())
+  needs.map(need => need.entry())
+    + accepted.filter(entry => site.permits.let_in(entry.kind, entry.pattern))
+}
+
+fn policy_of(entries: [Entry]) -> Policy {
+  claim every kind: Kind { result.lists.has(kind) }
+  claim every kind: Kind, pattern: Pattern {
+    has_entry(result, kind, pattern) == (pattern is :site or entries.has(Entry { kind, pattern }))
   }
 
   var lists = Map<Kind, List<Pattern>>()
   for kind in Kind.all {
-    invariant every done, list in lists { is_narrow(list, site.permits.for_kind(done)) }
+    invariant every done, list in lists { is_list_of(list, done, entries) }
 
-    invariant every done, list in lists { is_list_of(list, done, needs) }
-
-    lists[kind] = list_for(kind, needs)
+    lists[kind] = list_for(kind, entries)
   }
 
   Policy { lists }
+}
+
+fn list_for(kind: Kind, entries: [Entry]) -> List<Pattern> {
+  claim is_list_of(result, kind, entries)
+
+  wanted = Set.of(entries.filter(entry => entry.kind == kind).map(entry => entry.pattern))
+  [Pattern.site] + wanted.keys().sorted_by(pattern => "{pattern}")
 }
 
 spec fn is_narrow(list: [Pattern], permitted: [Permit]) -> Bool {
@@ -185,23 +217,10 @@ spec fn is_narrow(list: [Pattern], permitted: [Permit]) -> Bool {
   }
 }
 
-spec fn is_elected(kind: Kind, list: [Pattern], votes: Map<Need, Votes>, site: Site) -> Bool {
-  every pattern in list {
-    pattern is :site or any need, voters in votes {
-      need.kind == kind and need.pattern == pattern and voters.size >= site.bar.fronts
-    }
+spec fn is_elected(kind: Kind, pattern: Pattern, votes: Map<Need, Votes>, site: Site) -> Bool {
+  any need, voters in votes {
+    need.kind == kind and need.pattern == pattern and voters.size >= site.bar.fronts
   }
-}
-
-fn list_for(kind: Kind, needs: [Need]) -> List<Pattern> {
-  claim every pattern in result {
-    pattern is :site or any need in needs { need.kind == kind and need.pattern == pattern }
-  }
-
-  claim is_list_of(result, kind, needs)
-
-  wanted = Set.of(needs.filter(need => need.kind == kind).map(need => need.pattern))
-  [Pattern.site] + wanted.keys().sorted_by(pattern => "{pattern}")
 }
 
 // ## What earns a place
@@ -211,12 +230,23 @@ spec fn is_earned(need: Need, retained: [Retained], fronts: Set<Front>, site: Si
   opaque
   fronts.items().count(front => supports(front.key, need, retained, fronts, site))
       >= site.bar.fronts
-    and is_permitted(need, site)
+    and is_permitted(need.kind, need.pattern, site)
 }
 
-spec fn is_permitted(need: Need, site: Site) -> Bool {
-  need.pattern is :origins(Origins { protocol: :https, hosts: :one(_), port: some(_) })
-    or any permit in site.permits.for_kind(need.kind) { permit == need.pattern }
+// A developer has accepted the entry, and it's one HTTPS origin or the owner permits it.
+spec fn is_granted(
+  kind: Kind,
+  pattern: Pattern,
+  rulings: [Ruling],
+  page: Page?,
+  site: Site,
+) -> Bool {
+  is_accepted(kind, pattern, page, rulings) and is_permitted(kind, pattern, site)
+}
+
+spec fn is_permitted(kind: Kind, pattern: Pattern, site: Site) -> Bool {
+  pattern is :origins(Origins { protocol: :https, hosts: :one(_), port: some(_) })
+    or any permit in site.permits.for_kind(kind) { permit == pattern }
 }
 
 spec fn vouches(front: Front, need: Need, retained: [Retained], site: Site) -> Bool {

@@ -9,7 +9,7 @@ const only_self = "script-src 'self'; font-src 'self'; img-src 'self'"
 
 fn proposed(retained: [Retained], page: Page? = none, owner: Site = defaults) -> Text {
   fronts = Set.of<Front>(["east", "west", "north"])
-  "{propose(retained, page, fronts, owner).policy}"
+  "{propose(retained, [], page, fronts, owner).policy}"
 }
 
 expect proposed([]) == only_self
@@ -124,7 +124,7 @@ test "a service that each front sees enough of can load, however busy each front
   }
 
   owner = Site { ..permitting("*.cdn.example"), bar: Bar { fronts: fronts.size } }
-  policy = propose(retained, none, Set.of<Front>(["east", "west", "north"]), owner).policy
+  policy = propose(retained, [], none, Set.of<Front>(["east", "west", "north"]), owner).policy
   expect retained.all(row => policy.allows(:script, row.report.source, portal))
 }
 

@@ -74,7 +74,7 @@ fn parse_acceptance(words: [Str], site: Site) -> Request {
   (topic, rest) = split_topic(words, 1)
   if is_own(topic.subject, site) { fail Rejection.source }
   note = Note.of(rest[0]) else fail Rejection.note
-  if not site.permits.let_in(topic.kind, topic.entry()) { fail Rejection.permit }
+  if not site.permits.let_in(topic.kind, topic.subject.pattern()) { fail Rejection.permit }
   :change(topic, :decide(:accepted, note))
 }
 

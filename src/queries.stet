@@ -1,5 +1,5 @@
 // Answers a developer's queries. Every answer is "OK n" and then n lines.
-import ./policies { Policy }
+import ./policies { Entry, Policy }
 import ./proposals { Votes }
 import ./protocol { Query }
 import ./reports { Front, Page, Report, Retained }
@@ -26,18 +26,27 @@ fn answer(state: State, query: Query, fronts: Set<Front>, site: Site) -> List<Te
   }
 
   claim if query is :blocked(page)
-      and proposals.propose(state.retained(), page, fronts, site) returns proposal {
+      and proposals.propose(
+        state.retained(),
+        state.rulings(),
+        page,
+        fronts,
+        site,
+      ) returns proposal {
     result.size > 0 and result[0] == totals(state, proposal.policy, page, site)
   }
 
   match query {
     :status => status(state)
-    :propose(page) => ["{proposals.propose(state.retained(), page, fronts, site).policy}"]
+    :propose(page) => {
+      proposal = proposals.propose(state.retained(), state.rulings(), page, fronts, site)
+      ["{proposal.policy}"]
+    }
     :evidence(page) => evidence(state, page, fronts, site)
     :blocked(page) => test_policy(state, none, page, fronts, site)
     :test(page, policy) => test_policy(state, policy, page, fronts, site)
     :seen(page, kind, source) => seen(state, page, kind, source)
-    :rulings => list_rulings(state)
+    :rulings => list_rulings(state, site)
   }
 }
 
@@ -88,11 +97,18 @@ fn refusal_words(refused: Refused) -> Text {
 }
 
 fn evidence(state: State, page: Page?, fronts: Set<Front>, site: Site) -> List<Text> {
-  proposal = proposals.propose(state.retained(), page, fronts, site)
+  rulings = state.rulings()
+  proposal = proposals.propose(state.retained(), rulings, page, fronts, site)
   var lines = List<Text>()
   for need, votes in proposals.winners(proposal.tally, site) {
     if not reports.is_in_scope(need.page, page) { continue }
     lines.push("{need.kind.name} {need.pattern} {need.page} {shares(votes)}")
+  }
+
+  for ruling in rulings {
+    if not ruling.accepts_for(page) or ruling.is_idle(site) { continue }
+    Entry { kind, pattern } = ruling.entry()
+    lines.push("{kind.name} {pattern} {ruling.topic.page_word()} accepted-by={author(ruling)}")
   }
 
   lines.sorted()
@@ -114,10 +130,11 @@ fn shares(fronts: Votes) -> Text {
     .join(" ")
 }
 
-fn list_rulings(state: State) -> List<Text> {
+fn list_rulings(state: State, site: Site) -> List<Text> {
   lines = state.rulings().map(ruling => {
     topic = "{ruling.topic.kind.name} {ruling.topic.subject} {ruling.topic.page_word()}"
-    "{topic} {ruling.decision.name} {author(ruling)} {ruling.day} {ruling.note}"
+    idle = if ruling.is_idle(site) { " idle" } else { "" }
+    "{topic} {ruling.decision.name} {author(ruling)} {ruling.day} {ruling.note}{idle}"
   })
 
   lines.sorted()
@@ -136,7 +153,13 @@ fn test_policy(
 ) -> List<Text> {
   claim result.size > 0
   claim if candidate is none
-      and proposals.propose(state.retained(), page, fronts, site) returns proposal {
+      and proposals.propose(
+        state.retained(),
+        state.rulings(),
+        page,
+        fronts,
+        site,
+      ) returns proposal {
     result[0] == totals(state, proposal.policy, page, site)
   }
 
@@ -144,7 +167,7 @@ fn test_policy(
 
   var retained = state.retained()
   spec all = retained
-  findings = Findings.of(retained, page, fronts, site)
+  findings = Findings.of(retained, state.rulings(), page, fronts, site)
   policy = candidate else findings.proposal
   retained.retain(row => reports.is_in_scope(row.report.page, page))
 

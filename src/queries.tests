@@ -4,8 +4,9 @@ import random
 import tasks
 import time
 import ./model {
-  Directive, Model, Owner, Sent, all_fronts, all_kinds, all_pages, all_sources, wildcards,
+  Directive, Model, Owner, Ruled, Sent, all_fronts, all_kinds, all_pages, all_sources, wildcards,
 }
+import ./rulings { Topic }
 import ./site { Retention }
 
 // ## Drawing
@@ -70,6 +71,18 @@ fn draw_hosts(edit rng: random.Rng) -> List<Sent> {
   sent
 }
 
+// Rulings that often share a topic. An acceptance may lack its permit, as if that had been removed.
+fn draw_rulings(edit rng: random.Rng) -> List<Ruled> {
+  sources = all_sources.map(((source, _)) => source).filter(it => it != "https://portal.example")
+  List.filled_by(rng.below(10), _ => Ruled {
+    kind: if rng.below(4) == 0 { pick(edit rng, all_kinds) } else { all_kinds[0] },
+    source: pick(edit rng, sources + wildcards),
+    page: pick(edit rng, all_pages + ["*"]),
+    is_accepted: true,
+    developer: pick<Text>(edit rng, ["dana", "eli"]),
+  })
+}
+
 // A directive may be missing, empty, repeated or about something else.
 fn draw_policy(edit rng: random.Rng) -> List<Directive> {
   names = model.kind_directives + ["default-src", "style-src"]
@@ -105,6 +118,36 @@ fn send(edit state: State, edit rng: random.Rng, sent: [Sent]) {
   }
 }
 
+fn topic_of(ruled: Ruled) -> Topic {
+  Topic {
+    kind: Kind.from_name(ruled.kind) else panic("not a kind"),
+    subject: rulings.parse_subject(ruled.source) else panic("not a subject"),
+    page: Page.of(ruled.page),
+  }
+}
+
+fn State.add_ruling(edit self, ruled: Ruled) {
+  @decide(Ruling {
+    topic: topic_of(ruled),
+    decision: if ruled.is_accepted { :accepted } else { :rejected },
+    developer: ruled.developer,
+    day: time.Date { year: 2027, month: 3, day: 1 },
+    note: "x",
+  })
+}
+
+// Makes drawn rulings, and withdraws some. Returns those that should be left.
+fn rule(edit state: State, edit rng: random.Rng) -> List<Ruled> {
+  var left = List<Ruled>()
+  for ruled in draw_rulings(edit rng) {
+    left.retain(it => (it.kind, it.source, it.page) != (ruled.kind, ruled.source, ruled.page))
+    state.add_ruling(ruled)
+    if rng.below(6) == 0 { expect state.withdraw(topic_of(ruled)) } else { left.push(ruled) }
+  }
+
+  left
+}
+
 fn site_of(owner: Owner) -> Site {
   permits = Map.of(all_kinds, kind => {
     (kind, owner.permits.filter(permit => permit.0 == kind).map(permit => permit.1))
@@ -131,20 +174,26 @@ fn ask(state: State, owner: Owner, line: Str) -> List<Text> {
 // ## The model
 
 // Returns all the lines that were compared.
-fn compare_with_model(seed: u64) -> List<Text> {
+fn compare_with_model(seed: u64, has_rulings: Bool) -> List<Text> {
   var rng = random.new(seed)
   (owner, sent) = (draw_owner(edit rng), draw_traffic(edit rng))
-  compare_answers(edit rng, owner, sent)
+  compare_answers(edit rng, owner, sent, has_rulings)
 }
 
-fn compare_answers(edit rng: random.Rng, owner: Owner, sent: [Sent]) -> List<Text> {
+fn compare_answers(
+  edit rng: random.Rng,
+  owner: Owner,
+  sent: [Sent],
+  has_rulings: Bool,
+) -> List<Text> {
   var state = State.new(), compared = List<Text>()
   send(edit state, edit rng, sent)
+  ruled = if has_rulings { rule(edit state, edit rng) } else { [] }
 
   page = pick(edit rng, all_pages)
   scopes: List<(Text, List<Text>)> = [("", all_pages), ("page={page}", [page])]
   for (scope, pages) in scopes {
-    plain = Model(sent, owner, pages)
+    plain = Model(sent, ruled, owner, pages)
     policy = draw_policy(edit rng)
     (kind, (source, _)) = (pick(edit rng, all_kinds), pick(edit rng, all_sources))
     answers: List<(Text, List<Text>)> = [
@@ -153,6 +202,7 @@ fn compare_answers(edit rng: random.Rng, owner: Owner, sent: [Sent]) -> List<Tex
       ("BLOCKED {scope}", plain.blocked()),
       ("TEST {scope} {spell(edit rng, policy)}", plain.tested(policy)),
       ("SEEN {scope} {kind} {source}", plain.seen(kind, source)),
+      ("RULINGS", plain.listed_rulings()),
     ]
     for (query, lines) in answers {
       expect ask(state, owner, query) == lines
@@ -163,18 +213,20 @@ fn compare_answers(edit rng: random.Rng, owner: Owner, sent: [Sent]) -> List<Tex
   compared
 }
 
-test "every line of each answer matches the model" (seed: u64) { _ = compare_with_model(seed) }
+test "every line of each answer matches the model" (seed: u64) {
+  _ = compare_with_model(seed, has_rulings: each(false, true))
+}
 
 test "so it does where the fronts split their votes" (seed: u64) {
   var rng = random.new(seed)
   owner = Owner { ..draw_owner(edit rng), browsers: 4, percent: 25 }
   sent = draw_hosts(edit rng)
-  _ = compare_answers(edit rng, owner, sent)
+  _ = compare_answers(edit rng, owner, sent, has_rulings: each(false, true))
 }
 
 test "the draws reach every verdict, and every kind of entry" {
   set_time_limit(120s)
-  lines = List.filled_by(100, seed => compare_with_model(u64(seed))).join([])
+  lines = List.filled_by(100, seed => compare_with_model(u64(seed), has_rulings: false)).join([])
   verdicts: List<Text> = ["add-on", "few-browsers", "few-fronts", "not-permitted", "needed"]
   entries = wildcards + ["https://cdn.example", "http://a.cdn.example", "data:", "'unsafe-eval'"]
   for verdict in verdicts { expect lines.any(line => line.words().has(verdict)) }
@@ -189,6 +241,7 @@ test "the printed proposal, given to TEST, gets BLOCKED's answer" (seed: u64) {
   var rng = random.new(seed), state = State.new()
   (owner, sent) = (draw_owner(edit rng), draw_traffic(edit rng))
   send(edit state, edit rng, sent)
+  if each(false, true) { _ = rule(edit state, edit rng) }
 
   for scope in all_pages.map(page => "page={page}") + [""] {
     header = ask(state, owner, "PROPOSE {scope}")[0]

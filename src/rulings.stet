@@ -1,7 +1,9 @@
 // What developers have decided about a source, whatever the evidence says.
 import time
 import ./patterns { Origins, Pattern }
+import ./policies { Entry }
 import ./reports { Page }
+import ./site { Site }
 import ./sources { Kind, Source }
 
 // A developer's reason, such as a ticket number.
@@ -40,9 +42,8 @@ pub Subject is Shown {
   }
 }
 
-// What an acceptance puts in a policy.
-pub fn Topic.entry(self) -> Pattern {
-  match @subject {
+pub fn Subject.pattern(self) -> Pattern {
+  match self {
     :source(source) => patterns.narrowest_for(source)
     :wildcard(origins) => :origins(origins)
   }
@@ -51,4 +52,34 @@ pub fn Topic.entry(self) -> Pattern {
 // No page type is spelled `*`.
 pub fn Topic.page_word(self) -> Text {
   if @page is some(page) { page } else { "*" }
+}
+
+// What an acceptance puts in a policy.
+pub fn Ruling.entry(self) -> Entry {
+  Entry { kind: @topic.kind, pattern: @topic.subject.pattern() }
+}
+
+// Whether this is an acceptance for the proposal of one page type, or with none of the whole site.
+pub fn Ruling.accepts_for(self, scope: Page?) -> Bool {
+  @decision is :accepted and (@topic.page is none or scope is none or @topic.page == scope)
+}
+
+// Whether this is an acceptance that adds nothing for now.
+pub fn Ruling.is_idle(self, site: Site) -> Bool {
+  @decision is :accepted and not site.permits.let_in(@topic.kind, @topic.subject.pattern())
+}
+
+// ## What rulings mean
+
+// A developer has accepted this entry, for the whole site or for a page type in the scope.
+pub spec fn is_accepted(kind: Kind, pattern: Pattern, scope: Page?, rulings: [Ruling]) -> Bool {
+  any ruling in rulings {
+    ruling.decision is :accepted
+      and ruling.topic.kind == kind
+      and (scope is none or ruling.topic.page is none or ruling.topic.page == scope)
+      and match ruling.topic.subject {
+        :source(source) => pattern == patterns.narrowest_for(source)
+        :wildcard(origins) => pattern == :origins(origins)
+      }
+  }
 }

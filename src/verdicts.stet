@@ -4,6 +4,7 @@ import ./patterns { Pattern }
 import ./policies { Policy }
 import ./proposals { Proposal }
 import ./reports { Front, Page, Retained }
+import ./rulings { Ruling }
 import ./site { Site }
 import ./sources { Kind, Source }
 
@@ -23,10 +24,16 @@ pub type Findings {
 }
 
 // `retained` is always the whole site's reports, since an add-on shows only across pages.
-pub fn Findings.of(retained: [Retained], page: Page?, fronts: Set<Front>, site: Site) -> Findings {
-  claim identical(result.proposal, proposals.propose(retained, page, fronts, site).policy)
+pub fn Findings.of(
+  retained: [Retained],
+  rulings: [Ruling],
+  page: Page?,
+  fronts: Set<Front>,
+  site: Site,
+) -> Findings {
+  claim identical(result.proposal, proposals.propose(retained, rulings, page, fronts, site).policy)
 
-  Proposal { policy, votes, .. } = proposals.propose(retained, page, fronts, site)
+  Proposal { policy, votes, .. } = proposals.propose(retained, rulings, page, fronts, site)
   var most_votes = Map<(Kind, Pattern), Int>()
   for need, voters in votes {
     if not reports.is_in_scope(need.page, page) { continue }

@@ -81,7 +81,7 @@ test "in ordinary traffic, the needs are proposed and only the add-on is called 
   var retained = draw(habits, seed)
   if seed % 2 == 1 { retained.append(flood(fronts.join(" "), seed)) }
 
-  findings = Findings.of(retained, none, Set.of(fronts), Site { origin: portal })
+  findings = Findings.of(retained, [], none, Set.of(fronts), Site { origin: portal })
   expect "{findings.proposal}"
     == "script-src 'self' {maps} {video}; font-src 'self'; img-src 'self'"
   expect verdict_on(findings, coupons) == :add_on
@@ -113,6 +113,7 @@ test "wherever one browser reports it, a script that all of its pages' visitors 
     retained.append(seen("east west", flooder, flooder, pages.join(" "), script))
   }
 
-  findings = Findings.of(retained, none, Set.of<Front>(["east", "west"]), Site { origin: portal })
+  findings =
+    Findings.of(retained, [], none, Set.of<Front>(["east", "west"]), Site { origin: portal })
   expect verdict_on(findings, video) == :needed
 }

@@ -2,13 +2,14 @@
 part of proposals
 
 spec fn has_won(need: Need, votes: Map<Need, Votes>, site: Site) -> Bool {
-  votes.get(need) is some(voters) and voters.size >= site.bar.fronts and is_permitted(need, site)
+  votes.get(need) is some(voters)
+    and voters.size >= site.bar.fronts
+    and is_permitted(need.kind, need.pattern, site)
 }
 
-spec fn is_list_of(list: [Pattern], kind: Kind, needs: [Need]) -> Bool {
+spec fn is_list_of(list: [Pattern], kind: Kind, entries: [Entry]) -> Bool {
   every pattern: Pattern {
-    list.has(pattern)
-      == (pattern is :site or any need in needs { need.kind == kind and need.pattern == pattern })
+    list.has(pattern) == (pattern is :site or entries.has(Entry { kind, pattern }))
   }
 }
 
@@ -62,7 +63,7 @@ spec fn suits_vouchers(need: Need, retained: [Retained], fronts: Set<Front>, sit
   if is_earned(need, retained, fronts, site) {
     count >= if ballots.is_wildcard(need.pattern) { site.bar.fronts } else { 1 }
   } else {
-    count < site.bar.fronts or not is_permitted(need, site)
+    count < site.bar.fronts or not is_permitted(need.kind, need.pattern, site)
   }
 }
 
@@ -118,13 +119,15 @@ proof fn same_support(
 spec fn rests_on_others(
   policy: Policy,
   retained: [Retained],
+  rulings: [Ruling],
+  page: Page?,
   site: Site,
   front: Front,
   browser: Browser,
 ) -> Bool {
   every kind, list in policy.lists {
     every pattern in list {
-      pattern is :site or any row in retained {
+      pattern is :site or is_accepted(kind, pattern, page, rulings) or any row in retained {
         row.front != front
           and row.report.browser != browser
           and row.report.kind == kind
@@ -136,7 +139,6 @@ spec fn rests_on_others(
 
 proof fn find_other_senders(
   votes: Map<Need, Votes>,
-  policy: Policy,
   retained: [Retained],
   fronts: Set<Front>,
   site: Site,
@@ -147,10 +149,7 @@ proof fn find_other_senders(
     if has_vote(votes, need, voter) { supports(voter, need, retained, fronts, site) }
   }
 
-  require every kind, list in policy.lists { is_elected(kind, list, votes, site) }
-  claim rests_on_others(policy, retained, site, front, browser)
-
-  prove every need, voters in votes {
+  claim every need, voters in votes {
     if voters.size >= 2 { has_other_sender(need, retained, site, front, browser) }
   } by {
     if voters.size >= 2 {
