@@ -5,11 +5,13 @@ part of proposals
 // Adds the fronts whose backing counts to those that vouch.
 fn with_backing(
   votes: Map<Need, Votes>,
+  withheld: Set<Entry>,
   retained: [Retained],
+  rulings: ProofOnly<List<Ruling>>,
   fronts: Set<Front>,
   site: Site,
 ) -> Map<Need, Votes> {
-  proved require are_exact(votes, retained, site)
+  proved require are_exact(votes, retained, site), lists_withheld(withheld, rulings, site)
   proved require every need: Need, front: Front {
     has_vote(votes, need, front) == (fronts.has(front) and vouches(front, need, retained, site))
   }
@@ -17,7 +19,7 @@ fn with_backing(
   claim are_exact(result, retained, site)
   claim every need: Need, front: Front {
     has_vote(result, need, front)
-      == (fronts.has(front) and supports(front, need, retained, fronts, site))
+      == (fronts.has(front) and supports(front, need, retained, rulings, fronts, site))
   }
 
   prove every need: Need {
@@ -34,10 +36,10 @@ fn with_backing(
         == (has_vote(votes, need, done)
           or (fronts.has(done)
             and not _rest.has(done)
-            and supports(done, need, retained, fronts, site)))
+            and supports(done, need, retained, rulings, fronts, site)))
     }
 
-    lost = lost_wildcards(front, votes, site)
+    lost = lost_wildcards(front, votes, withheld, site)
     if lost.is_empty() { continue }
     hosts = ballots.back_hosts(retained.filter(row => row.front == front), lost, site)
     add_ballot(edit tally, front, hosts)
@@ -46,10 +48,15 @@ fn with_backing(
   tally
 }
 
-// A front's votes for wildcards that too few others vouch for.
-fn lost_wildcards(front: Front, votes: Map<Need, Votes>, site: Site) -> Ballot {
+// A front's votes for wildcards that too few others vouch for, or that are withheld.
+fn lost_wildcards(
+  front: Front,
+  votes: Map<Need, Votes>,
+  withheld: Set<Entry>,
+  site: Site,
+) -> Ballot {
   claim every need: Need {
-    result.has(need) == is_lost_wildcard(need, front, votes, site)
+    result.has(need) == is_lost_wildcard(need, front, votes, withheld, site)
   }
 
   claim every need, support in result { is_vote(votes, need, front, support) }
@@ -57,11 +64,12 @@ fn lost_wildcards(front: Front, votes: Map<Need, Votes>, site: Site) -> Ballot {
   var lost = Ballot()
   for need, voters in votes {
     invariant every done: Need {
-      lost.has(done) == (not _rest.has(done) and is_lost_wildcard(done, front, votes, site))
+      lost.has(done)
+        == (not _rest.has(done) and is_lost_wildcard(done, front, votes, withheld, site))
     }
 
     if need.pattern is :origins(Origins { hosts: :subdomains_of(_), .. })
-        and voters.size < site.bar.fronts
+        and (voters.size < site.bar.fronts or withheld.has(need.entry()))
         and voters.get(front) is some(support) {
       lost[need] = support
     }
@@ -72,11 +80,12 @@ fn lost_wildcards(front: Front, votes: Map<Need, Votes>, site: Site) -> Ballot {
 
 // ## When backing counts
 
-// The front vouches for the need, or backs it where its wildcard isn't proposed.
+// The front vouches for the need, or backs it where its wildcard has too few votes or is withheld.
 spec fn supports(
   front: Front,
   need: Need,
   retained: [Retained],
+  rulings: [Ruling],
   fronts: Set<Front>,
   site: Site,
 ) -> Bool {
@@ -84,7 +93,8 @@ spec fn supports(
   vouches(front, need, retained, site)
     or (backs(front, need, retained, site)
       and ballots.wildcard_over(need, site) is some(wildcard)
-      and vouchers(wildcard, retained, fronts, site) < site.bar.fronts)
+      and (vouchers(wildcard, retained, fronts, site) < site.bar.fronts
+        or is_withheld(wildcard.kind, wildcard.pattern, rulings, site)))
 }
 
 spec fn backs(front: Front, need: Need, retained: [Retained], site: Site) -> Bool {

@@ -21,12 +21,13 @@ pub proof fn repeats_change_nothing(
   }
 
   prove every need: Need {
-    is_earned(need, a, fronts, site) == is_earned(need, b, fronts, site)
+    is_earned(need, a, rulings, fronts, site) == is_earned(need, b, rulings, fronts, site)
   } by {
     prove every front in fronts {
-      supports(front, need, a, fronts, site) == supports(front, need, b, fronts, site)
+      supports(front, need, a, rulings, fronts, site)
+        == supports(front, need, b, rulings, fronts, site)
     } by {
-      same_support(front, need, a, b, fronts, site)
+      same_support(front, need, a, b, rulings, fronts, site)
     }
   }
 }
@@ -85,7 +86,7 @@ pub proof fn nothing_else_can_load(
 }
 
 // **Broken pages.** An HTTPS origin isn't blocked if enough fronts see it on one page type alone,
-// and common there, whatever the other fronts send.
+// and common there, whatever the other fronts send, unless it's rejected.
 pub proof fn a_plain_need_can_load(
   kind: Kind,
   origin: Origin,
@@ -97,6 +98,7 @@ pub proof fn a_plain_need_can_load(
   site: Site,
 ) {
   require origin.protocol is :https, scope is none or scope == page
+  require not is_rejected(kind, :origin(origin), rulings)
   require site.bar.fronts <= fronts.items().count(front => {
     is_plain_need(
       retained.filter(row => row.front == front.key),
@@ -140,7 +142,7 @@ pub proof fn a_plain_need_can_load(
 }
 
 // **Split votes.** An HTTPS origin isn't blocked if enough fronts want it, whichever of them ask
-// for it by name and whichever by its wildcard.
+// for it by name and whichever by its wildcard. Rejecting any other source doesn't block it.
 pub proof fn a_split_vote_blocks_nothing(
   kind: Kind,
   origin: Origin,
@@ -152,6 +154,7 @@ pub proof fn a_split_vote_blocks_nothing(
   site: Site,
 ) {
   require origin.protocol is :https, scope is none or scope == page
+  require not is_rejected(kind, :origin(origin), rulings)
   require site.bar.fronts
     <= fronts.items().count(front => wants(front.key, kind, :origin(origin), page, retained, site))
 
@@ -169,20 +172,22 @@ pub proof fn a_split_vote_blocks_nothing(
   }
 
   winner = if ballots.wildcard_over(host, site) is some(wildcard)
-      and vouchers(wildcard, retained, fronts, site) >= site.bar.fronts {
+      and vouchers(wildcard, retained, fronts, site) >= site.bar.fronts
+      and not is_withheld(kind, wildcard.pattern, rulings, site) {
     wildcard
   } else {
     host
   }
 
-  compare_with_vouchers(winner, retained, fronts, site)
-  prove origin == site.origin or is_earned(winner, retained, fronts, site)
+  compare_with_vouchers(winner, retained, rulings, fronts, site)
+  prove origin == site.origin or is_earned(winner, retained, rulings, fronts, site)
   prove if propose(retained, rulings, scope, fronts, site) returns proposal {
     has_entry(proposal.policy, kind, if origin == site.origin { :site } else { winner.pattern })
   }
 }
 
-// **Backing.** It takes no entry away, and adds no wildcard and nothing that no front vouches for.
+// **Backing.** It takes no entry away, and adds no wildcard. It adds nothing that no front vouches
+// for, but for the hosts of a withheld wildcard.
 pub proof fn backing_only_adds_hosts(
   kind: Kind,
   pattern: Pattern,
@@ -196,6 +201,7 @@ pub proof fn backing_only_adds_hosts(
     if propose(retained, rulings, page, fronts, site) returns proposal
         and is_for(need, kind, pattern, page)
         and is_permitted(kind, pattern, site)
+        and not is_withheld(kind, pattern, rulings, site)
         and vouchers(need, retained, fronts, site) >= site.bar.fronts {
       has_entry(proposal.policy, kind, pattern)
     }
@@ -205,13 +211,28 @@ pub proof fn backing_only_adds_hosts(
   claim if propose(retained, rulings, page, fronts, site) returns proposal
       and has_entry(proposal.policy, kind, pattern) {
     pattern is :site or is_accepted(kind, pattern, page, rulings) or any need: Need {
-      is_for(need, kind, pattern, page) and vouchers(need, retained, fronts, site) >= fewest
+      is_for(need, kind, pattern, page)
+        and (vouchers(need, retained, fronts, site) >= fewest
+          or replaces_wildcard(need, retained, rulings, fronts, site))
     }
   }
 
-  prove every need: Need { suits_vouchers(need, retained, fronts, site) } by {
-    compare_with_vouchers(need, retained, fronts, site)
+  prove every need: Need { suits_vouchers(need, retained, rulings, fronts, site) } by {
+    compare_with_vouchers(need, retained, rulings, fronts, site)
   }
+}
+
+// The need is for a host whose wildcard has enough votes, and is withheld.
+spec fn replaces_wildcard(
+  need: Need,
+  retained: [Retained],
+  rulings: [Ruling],
+  fronts: Set<Front>,
+  site: Site,
+) -> Bool {
+  ballots.wildcard_over(need, site) is some(wildcard)
+    and vouchers(wildcard, retained, fronts, site) >= site.bar.fronts
+    and is_withheld(wildcard.kind, wildcard.pattern, rulings, site)
 }
 
 // The front has the same different reports in both lists.

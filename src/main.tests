@@ -1127,3 +1127,131 @@ test "an accepted wildcard doesn't cancel backing" {
       == ["{only_self} https://*.tiles.example https://a.tiles.example https://b.tiles.example"]
   })
 }
+
+// ## Rejecting
+
+test "a rejection outranks the evidence and a page's acceptance, until it's replaced" {
+  with_server(() => {
+    report_at_both(30, "home font https://grammar.example")
+    expect ask("PROPOSE")[0].contains("https://grammar.example")
+
+    change("REJECT font https://grammar.example addon")
+    expect ask("PROPOSE") == [only_self] and ask("EVIDENCE").is_empty()
+    expect ask("BLOCKED") == [
+      "allowed=0 blocked=60",
+      "font https://grammar.example rejected reports=60 browsers=60 pages=1",
+    ]
+    expect ask("TEST font-src *") == ["allowed=60 blocked=0"]
+
+    expect send_as("eli", "ACCEPT page=home font https://grammar.example mine") == "OK 0"
+    expect ask("PROPOSE") == [only_self]
+    expect ask("RULINGS") == [
+      "font https://grammar.example * rejected dana 2027-03-01 addon",
+      "font https://grammar.example home accepted eli 2027-03-01 mine idle",
+    ]
+
+    expect send_as("eli", "ACCEPT font https://grammar.example ours") == "OK 0"
+    expect ask("EVIDENCE") == [
+      "font https://grammar.example * accepted-by=eli",
+      "font https://grammar.example home accepted-by=eli",
+      "font https://grammar.example home east=30/30 west=30/30",
+    ]
+  })
+}
+
+const any_tile = "{only_self} https://*.tiles.example"
+
+fn send_tiles_with_ads() {
+  for front in ["east", "west"] {
+    send_tiles(front, [("a", 15), ("b", 15), ("c", 1), ("ads", 5)])
+  }
+
+  expect ask("PROPOSE") == [any_tile]
+}
+
+test "a wildcard over a rejected host gives way to its other hosts, even if it's accepted" {
+  with_config(tiles_permit, () => {
+    send_tiles_with_ads()
+    for request in [
+      "REJECT image https://ads.tiles.example tracker",
+      "ACCEPT image https://*.tiles.example maps",
+    ] {
+      change(request)
+      expect ask("PROPOSE") == [both_tiles]
+      expect ask("EVIDENCE") == [
+        "image https://a.tiles.example clinics east=15/36 west=15/36",
+        "image https://b.tiles.example clinics east=15/36 west=15/36",
+      ]
+      expect ask("BLOCKED") == [
+        "allowed=60 blocked=12",
+        "image https://ads.tiles.example rejected reports=10 browsers=10 pages=1",
+        "image https://c.tiles.example withheld reports=2 browsers=2 pages=1",
+      ]
+    }
+
+    expect ask("RULINGS")[0] == "image https://*.tiles.example * accepted dana 2027-03-01 maps idle"
+    change("WITHDRAW image https://ads.tiles.example")
+    expect ask("PROPOSE") == [any_tile] and ask("PROPOSE page=home") == [any_tile]
+  })
+}
+
+test "a wildcard is withheld just if it covers a rejected source of its kind, reported or not" {
+  with_config(tiles_permit, () => {
+    send_tiles_with_ads()
+    change("REJECT script https://ads.tiles.example x")
+    change("REJECT image https://tiles.example x")
+    expect ask("PROPOSE") == [any_tile]
+
+    change("REJECT image https://never.tiles.example x")
+    expect ask("PROPOSE")
+      == ["{only_self} https://a.tiles.example https://ads.tiles.example https://b.tiles.example"]
+  })
+}
+
+test "a rejection withholds a source's HTTP twin, and 'unsafe-eval' over wasm-eval" {
+  with_config(`"permits": {"script": ["http://old.example", "'unsafe-eval'"]}`, () => {
+    report_at_both(20, "home script http://old.example")
+    report_at_both(20, "home script eval")
+    expect ask("PROPOSE") == [policy_with("'unsafe-eval' http://old.example")]
+
+    change("REJECT script https://old.example x")
+    change("REJECT script wasm-eval x")
+    expect ask("PROPOSE") == [only_self]
+    expect ask("BLOCKED") == [
+      "allowed=0 blocked=80",
+      "script eval withheld reports=40 browsers=40 pages=1",
+      "script http://old.example withheld reports=40 browsers=40 pages=1",
+    ]
+  })
+}
+
+test "one browser's flood earns no host a withheld wildcard's place" {
+  with_config(tiles_permit, () => {
+    send_tiles_with_ads()
+    change("REJECT image https://ads.tiles.example x")
+    flood = "REPORT flooder clinics image https://evil.tiles.example\n".repeat(1_000)
+    for front in fronts {
+      expect send(front, flood.trim_end()) == "OK\n".repeat(1_000).trim_end()
+    }
+
+    expect ask("PROPOSE") == [both_tiles]
+  })
+}
+
+test "a rejected source that has become the site's own loads, and can be withdrawn" {
+  with_config(tiles_permit, () => {
+    change("ACCEPT image https://*.tiles.example x")
+    change("REJECT image https://www.tiles.example x")
+    report_at_both(1, "home image https://www.tiles.example")
+    scenarios.write_file("site.json", config_with(tiles_permit).replace("portal", "www.tiles"))
+    start([])
+    reconnect()
+    expect ask("PROPOSE") == [only_self]
+    expect ask("BLOCKED") == ["allowed=2 blocked=0"]
+    expect ask("TEST img-src 'none'")[1]
+      == "image https://www.tiles.example needed reports=2 browsers=2 pages=1"
+
+    change("WITHDRAW image https://www.tiles.example")
+    expect ask("PROPOSE") == [any_tile]
+  })
+}

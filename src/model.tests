@@ -72,6 +72,10 @@ fn allows(entry: Str, source: Str) -> Bool {
     or (entry == "'unsafe-eval'" and source == "wasm-eval")
 }
 
+fn is_withheld(kind: Str, entry: Str, rulings: [Ruled]) -> Bool {
+  rulings.any(it => not it.is_accepted and it.kind == kind and allows(entry, it.source))
+}
+
 // ## One front's vote
 
 fn browsers(sent: [Sent]) -> Set<Int> { Set.of(sent.map(report => report.browser)) }
@@ -142,12 +146,19 @@ fn Owner.vouchers(self, sent: [Sent], kind: Str, entry: Str, page: Str) -> List<
 }
 
 // The fronts whose backing counts.
-fn Owner.backers(self, sent: [Sent], kind: Str, host: Str, page: Str) -> List<Text> {
+fn Owner.backers(
+  self,
+  sent: [Sent],
+  rulings: [Ruled],
+  kind: Str,
+  host: Str,
+  page: Str,
+) -> List<Text> {
   reports = on(page, reports_of(kind, host, sent))
   if reports.is_empty() { return [] }
   wildcard = @wildcard_for(kind, host) else return []
   for_wildcard = @vouchers(sent, kind, wildcard, page)
-  if for_wildcard.size >= @fronts { return [] }
+  if for_wildcard.size >= @fronts and not is_withheld(kind, wildcard, rulings) { return [] }
   for_wildcard.filter(front => browsers(sent_by(front, reports)).size >= 2)
 }
 
@@ -156,9 +167,9 @@ fn Owner.backers(self, sent: [Sent], kind: Str, host: Str, page: Str) -> List<Te
 // `votes` has each front that vouches or backs, written as in EVIDENCE.
 data Tally { kind: Text, entry: Text, page: Text, vouchers: Int, votes: List<Text> }
 
-fn Owner.tally(self, sent: [Sent], kind: Str, entry: Str, page: Str) -> Tally {
+fn Owner.tally(self, sent: [Sent], rulings: [Ruled], kind: Str, entry: Str, page: Str) -> Tally {
   vouchers = @vouchers(sent, kind, entry, page)
-  backers = @backers(sent, kind, entry, page)
+  backers = @backers(sent, rulings, kind, entry, page)
   votes = all_fronts.filter_map(front => {
     if not vouchers.has(front) and not backers.has(front) { return none }
     own = sent_by(front, sent)
@@ -188,15 +199,19 @@ pub fn Model.new(
   var tallies = List<Tally>()
   for kind in all_kinds {
     for entry in entries.sorted() {
-      for page in pages { tallies.push(owner.tally(sent, kind, entry, page)) }
+      for page in pages { tallies.push(owner.tally(sent, rulings, kind, entry, page)) }
     }
   }
 
   Model { sent, rulings, owner, pages, tallies }
 }
 
+fn Model.may_have(self, kind: Str, entry: Str) -> Bool {
+  @owner.lets_in(kind, entry) and not is_withheld(kind, entry, @rulings)
+}
+
 fn Model.elected(self) -> List<Tally> {
-  @tallies.filter(it => it.votes.size >= @owner.fronts and @owner.lets_in(it.kind, it.entry))
+  @tallies.filter(it => it.votes.size >= @owner.fronts and @may_have(it.kind, it.entry))
 }
 
 fn Ruled.entry(self) -> Text {
@@ -204,7 +219,7 @@ fn Ruled.entry(self) -> Text {
 }
 
 fn Model.is_idle(self, ruled: Ruled) -> Bool {
-  ruled.is_accepted and not @owner.lets_in(ruled.kind, ruled.entry())
+  ruled.is_accepted and not @may_have(ruled.kind, ruled.entry())
 }
 
 fn Model.acceptances(self) -> List<Ruled> {
@@ -279,6 +294,13 @@ fn Model.blocked_by(self, lists: Map<Text, List<Text>>) -> List<Text> {
   in_scope = @sent.filter(one => @pages.has(one.page))
   blocked = in_scope.filter(one => not is_allowed(lists, one.kind, one.source))
 
+  acceptances = @rulings.filter(it => it.is_accepted)
+  unrejected = if acceptances == @rulings {
+    @proposed_lists()
+  } else {
+    Model(@sent, acceptances, @owner, @pages).proposed_lists()
+  }
+
   // The most browsers come first. Ties go by kind, and then by source.
   var lines: List<Text> = ["allowed={in_scope.size - blocked.size} blocked={blocked.size}"]
   for count in reverse 1..=browsers(blocked).size {
@@ -288,7 +310,7 @@ fn Model.blocked_by(self, lists: Map<Text, List<Text>>) -> List<Text> {
         if browsers(reports).size != count { continue }
         pages = all_pages.count(page => not on(page, reports).is_empty())
         numbers = "reports={reports.size} browsers={count} pages={pages}"
-        lines.push("{kind} {source} {@verdict(kind, source)} {numbers}")
+        lines.push("{kind} {source} {@verdict(kind, source, unrejected)} {numbers}")
       }
     }
   }
@@ -296,8 +318,13 @@ fn Model.blocked_by(self, lists: Map<Text, List<Text>>) -> List<Text> {
   lines
 }
 
-fn Model.verdict(self, kind: Str, source: Str) -> Text {
+fn Model.verdict(self, kind: Str, source: Str, unrejected: Map<Text, List<Text>>) -> Text {
   if is_allowed(@proposed_lists(), kind, source) { return "needed" }
+  if @rulings.any(it => not it.is_accepted and it.kind == kind and it.source == source) {
+    return "rejected"
+  }
+
+  if is_allowed(unrejected, kind, source) { return "withheld" }
   if source == "moz-extension" { return "add-on" }
   wildcard = @owner.wildcard_for(kind, source)
   votes = @tallies

@@ -8,7 +8,7 @@ import ./permits { Permit }
 import ./policies { Entry, Policy }
 import ./reports { Browser, Front, Page, Retained }
 import ./rule
-import ./rulings { Ruling, is_accepted }
+import ./rulings { Ruling, is_accepted, is_rejected, is_withheld, lists_withheld, withheld_entries }
 import ./site { Bar, Site }
 import ./sources { Kind, Origin, Source }
 
@@ -18,6 +18,8 @@ pub type Votes = Map<Front, Support>
 // Both maps are for the whole site, and include the needs that had too few fronts.
 pub data Proposal {
   policy: Policy,
+  unrejected: Policy,  // This allows just what the policy would if nothing were rejected.
+  withheld: Set<Entry>,
   votes: Map<Need, Votes>,  // The fronts that vouch.
   tally: Map<Need, Votes>,  // Those, and the fronts whose backing counts.
 }
@@ -36,7 +38,7 @@ pub fn propose(
   claim every front: Front, browser: Browser {
     rests_on_others(result.policy, retained, rulings, page, site, front, browser)
   } by {
-    find_other_senders(result.tally, retained, fronts, site, front, browser)
+    find_other_senders(result.tally, retained, rulings, fronts, site, front, browser)
   }
 
   // **The bar.** Each entry was accepted or has enough fronts, and each front that vouches has
@@ -52,12 +54,14 @@ pub fn propose(
   claim every need, voters in result.votes { are_witnessed(need, voters, retained, fronts, site) }
 
   // **Needs.** Besides 'self', the policy has all that has earned a place or was accepted within
-  // the permits, and nothing else.
+  // the permits, unless it's withheld, and nothing else.
   claim every kind: Kind, pattern: Pattern {
     has_entry(result.policy, kind, pattern)
-      == (pattern is :site or is_granted(kind, pattern, rulings, page, site) or any need: Need {
-        is_for(need, kind, pattern, page) and is_earned(need, retained, fronts, site)
-      })
+      == (pattern is :site
+        or (not is_withheld(kind, pattern, rulings, site)
+          and (is_granted(kind, pattern, rulings, page, site) or any need: Need {
+            is_for(need, kind, pattern, page) and is_earned(need, retained, rulings, fronts, site)
+          })))
   }
 
   // **Votes.** A front's vote, and the numbers that are shown for it, come from its own reports.
@@ -71,7 +75,7 @@ pub fn propose(
   // **Backing.** The tally has each front that vouches or whose backing counts, with its numbers.
   claim every need: Need, front: Front {
     has_vote(result.tally, need, front)
-      == (fronts.has(front) and supports(front, need, retained, fronts, site))
+      == (fronts.has(front) and supports(front, need, retained, rulings, fronts, site))
   }
 
   claim are_exact(result.tally, retained, site)
@@ -82,15 +86,26 @@ pub fn propose(
   claim result.policy.lists.get(:font) is some(list) and is_narrow(list, site.permits.font)
   claim result.policy.lists.get(:image) is some(list) and is_narrow(list, site.permits.image)
 
+  withheld = withheld_entries(rulings, site)
   votes = count_votes(retained, fronts, site)
-  tally = with_backing(votes, retained, fronts, site)
+  tally = with_backing(votes, withheld, retained, proof_only(rulings), fronts, site)
   prove every need: Need {
-    has_won(need, tally, site) == is_earned(need, retained, fronts, site)
+    has_won(need, tally, site) == is_earned(need, retained, rulings, fronts, site)
   } by {
-    count_voters(need, tally, fronts, front => supports(front, need, retained, fronts, site))
+    count_voters(
+      need,
+      tally,
+      fronts,
+      front => supports(front, need, retained, rulings, fronts, site),
+    )
   }
 
-  Proposal { policy: policy_of(wanted_entries(tally, rulings, page, site)), votes, tally }
+  wanted = wanted_entries(tally, rulings, page, site)
+  policy = policy_of(wanted.filter(entry => not withheld.has(entry)))
+
+  // The tally may have more hosts than it would with nothing rejected, but their wildcards are
+  // wanted too.
+  Proposal { policy, unrejected: policy_of(wanted), withheld, votes, tally }
 }
 
 // Only `fronts` vote. Otherwise a front that was renamed would vote twice, and one that was removed
@@ -155,7 +170,7 @@ spec fn are_witnessed(
   }
 }
 
-// The needs that earn a place in the policy.
+// The needs that earn a place in the policy, unless they're withheld.
 pub fn winners(votes: Map<Need, Votes>, site: Site) -> Map<Need, Votes> {
   votes.filter(
     (need, voters) => voters.size >= site.bar.fronts
@@ -226,9 +241,15 @@ spec fn is_elected(kind: Kind, pattern: Pattern, votes: Map<Need, Votes>, site: 
 // ## What earns a place
 
 // Enough fronts vouch for the need or back it, and it's one HTTPS origin or the owner permits it.
-spec fn is_earned(need: Need, retained: [Retained], fronts: Set<Front>, site: Site) -> Bool {
+spec fn is_earned(
+  need: Need,
+  retained: [Retained],
+  rulings: [Ruling],
+  fronts: Set<Front>,
+  site: Site,
+) -> Bool {
   opaque
-  fronts.items().count(front => supports(front.key, need, retained, fronts, site))
+  fronts.items().count(front => supports(front.key, need, retained, rulings, fronts, site))
       >= site.bar.fronts
     and is_permitted(need.kind, need.pattern, site)
 }

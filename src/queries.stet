@@ -3,7 +3,7 @@ import ./policies { Entry, Policy }
 import ./proposals { Votes }
 import ./protocol { Query }
 import ./reports { Front, Page, Report, Retained }
-import ./rulings { Ruling }
+import ./rulings { Ruling, withheld_entries }
 import ./sightings
 import ./site { Site }
 import ./sources { Kind, Source }
@@ -101,12 +101,12 @@ fn evidence(state: State, page: Page?, fronts: Set<Front>, site: Site) -> List<T
   proposal = proposals.propose(state.retained(), rulings, page, fronts, site)
   var lines = List<Text>()
   for need, votes in proposals.winners(proposal.tally, site) {
-    if not reports.is_in_scope(need.page, page) { continue }
+    if not reports.is_in_scope(need.page, page) or proposal.withheld.has(need.entry()) { continue }
     lines.push("{need.kind.name} {need.pattern} {need.page} {shares(votes)}")
   }
 
   for ruling in rulings {
-    if not ruling.accepts_for(page) or ruling.is_idle(site) { continue }
+    if not ruling.accepts_for(page) or ruling.is_idle(proposal.withheld, site) { continue }
     Entry { kind, pattern } = ruling.entry()
     lines.push("{kind.name} {pattern} {ruling.topic.page_word()} accepted-by={author(ruling)}")
   }
@@ -131,9 +131,11 @@ fn shares(fronts: Votes) -> Text {
 }
 
 fn list_rulings(state: State, site: Site) -> List<Text> {
-  lines = state.rulings().map(ruling => {
+  rulings = state.rulings()
+  withheld = withheld_entries(rulings, site)
+  lines = rulings.map(ruling => {
     topic = "{ruling.topic.kind.name} {ruling.topic.subject} {ruling.topic.page_word()}"
-    idle = if ruling.is_idle(site) { " idle" } else { "" }
+    idle = if ruling.is_idle(withheld, site) { " idle" } else { "" }
     "{topic} {ruling.decision.name} {author(ruling)} {ruling.day} {ruling.note}{idle}"
   })
 

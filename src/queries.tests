@@ -74,12 +74,21 @@ fn draw_hosts(edit rng: random.Rng) -> List<Sent> {
 // Rulings that often share a topic. An acceptance may lack its permit, as if that had been removed.
 fn draw_rulings(edit rng: random.Rng) -> List<Ruled> {
   sources = all_sources.map(((source, _)) => source).filter(it => it != "https://portal.example")
-  List.filled_by(rng.below(10), _ => Ruled {
-    kind: if rng.below(4) == 0 { pick(edit rng, all_kinds) } else { all_kinds[0] },
-    source: pick(edit rng, sources + wildcards),
-    page: pick(edit rng, all_pages + ["*"]),
-    is_accepted: true,
-    developer: pick<Text>(edit rng, ["dana", "eli"]),
+  List.filled_by(rng.below(12), _ => {
+    kind = if rng.below(4) == 0 { pick(edit rng, all_kinds) } else { all_kinds[0] }
+    developer = pick<Text>(edit rng, ["dana", "eli"])
+    if rng.below(2) == 0 {
+      return Ruled {
+        kind,
+        source: pick(edit rng, sources),
+        page: "*",
+        is_accepted: false,
+        developer,
+      }
+    }
+
+    (source, page) = (pick(edit rng, sources + wildcards), pick(edit rng, all_pages + ["*"]))
+    Ruled { kind, source, page, is_accepted: true, developer }
   })
 }
 
@@ -232,6 +241,14 @@ test "the draws reach every verdict, and every kind of entry" {
   for verdict in verdicts { expect lines.any(line => line.words().has(verdict)) }
   for entry in entries {
     expect lines.any(line => line.starts_with("script-src") and line.contains(" {entry}"))
+  }
+}
+
+test "the draws with rulings reach their verdicts, and acceptances that are idle or not" {
+  set_time_limit(120s)
+  lines = List.filled_by(50, seed => compare_with_model(u64(seed), has_rulings: true)).join([])
+  for words in [" rejected reports=", " withheld reports=", " idle", " accepted-by="] {
+    expect lines.any(line => line.contains(words))
   }
 }
 

@@ -1,4 +1,6 @@
 // What developers have decided about a source, whatever the evidence says.
+part withholding
+
 import time
 import ./patterns { Origins, Pattern }
 import ./policies { Entry }
@@ -65,8 +67,10 @@ pub fn Ruling.accepts_for(self, scope: Page?) -> Bool {
 }
 
 // Whether this is an acceptance that adds nothing for now.
-pub fn Ruling.is_idle(self, site: Site) -> Bool {
-  @decision is :accepted and not site.permits.let_in(@topic.kind, @topic.subject.pattern())
+pub fn Ruling.is_idle(self, withheld: Set<Entry>, site: Site) -> Bool {
+  entry = @entry()
+  @decision is :accepted
+    and (withheld.has(entry) or not site.permits.let_in(entry.kind, entry.pattern))
 }
 
 // ## What rulings mean

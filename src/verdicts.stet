@@ -4,12 +4,14 @@ import ./patterns { Pattern }
 import ./policies { Policy }
 import ./proposals { Proposal }
 import ./reports { Front, Page, Retained }
-import ./rulings { Ruling }
+import ./rulings { Ruling, Subject }
 import ./site { Site }
 import ./sources { Kind, Source }
 
 pub table Verdict | word: Str {
   needed          | "needed"         // The proposal allows it, so blocking it would break a page.
+  rejected        | "rejected"       // A developer has rejected it.
+  withheld        | "withheld"       // The proposal would allow it if nothing were rejected.
   not_permitted   | "not-permitted"  // It has the evidence, but would take the owner's permit.
   few_fronts      | "few-fronts"     // Some fronts vouch for it, but not enough.
   add_on          | "add-on"         // It's an add-on's file, or follows a few browsers everywhere.
@@ -19,6 +21,8 @@ pub table Verdict | word: Str {
 // What the reports show about one page type, or about the whole site.
 pub type Findings {
   pub readonly proposal: Policy,
+  unrejected: Policy,
+  rejected: Set<(Kind, Subject)>,
   most_votes: Map<(Kind, Pattern), Int>,  // For each pattern, on its best page.
   followers: Set<(Kind, Source)>,
 }
@@ -33,7 +37,8 @@ pub fn Findings.of(
 ) -> Findings {
   claim identical(result.proposal, proposals.propose(retained, rulings, page, fronts, site).policy)
 
-  Proposal { policy, votes, .. } = proposals.propose(retained, rulings, page, fronts, site)
+  Proposal { policy, unrejected, votes, .. } =
+    proposals.propose(retained, rulings, page, fronts, site)
   var most_votes = Map<(Kind, Pattern), Int>()
   for need, voters in votes {
     if not reports.is_in_scope(need.page, page) { continue }
@@ -51,11 +56,15 @@ pub fn Findings.of(
     }
   }
 
-  Findings { proposal: policy, most_votes, followers }
+  rejections = rulings.filter(ruling => ruling.decision is :rejected)
+  rejected = Set.of(rejections.map(ruling => (ruling.topic.kind, ruling.topic.subject)))
+  Findings { proposal: policy, unrejected, rejected, most_votes, followers }
 }
 
 pub fn Findings.verdict(self, kind: Kind, source: Source, site: Site) -> Verdict {
   if @proposal.allows(kind, source, site.origin) { return :needed }
+  if @rejected.has((kind, :source(source))) { return :rejected }
+  if @unrejected.allows(kind, source, site.origin) { return :withheld }
   if source.is_add_on() { return :add_on }
 
   votes = @most_votes.get((kind, patterns.narrowest_for(source))) else 0

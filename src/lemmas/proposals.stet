@@ -17,10 +17,16 @@ spec fn is_vote(votes: Map<Need, Votes>, need: Need, front: Front, support: Supp
   votes.get(need) is some(voters) and voters.get(front) is some(own) and identical(own, support)
 }
 
-spec fn is_lost_wildcard(need: Need, front: Front, votes: Map<Need, Votes>, site: Site) -> Bool {
+spec fn is_lost_wildcard(
+  need: Need,
+  front: Front,
+  votes: Map<Need, Votes>,
+  withheld: Set<Entry>,
+  site: Site,
+) -> Bool {
   ballots.is_wildcard(need.pattern)
     and has_vote(votes, need, front)
-    and (votes.get(need)?.size else 0) < site.bar.fronts
+    and ((votes.get(need)?.size else 0) < site.bar.fronts or withheld.has(need.entry()))
 }
 
 // Each vote is an earlier one, or is on the front's ballot.
@@ -58,18 +64,31 @@ proof fn count_voters(
 }
 
 // What the number of fronts that vouch says about whether a need has earned a place.
-spec fn suits_vouchers(need: Need, retained: [Retained], fronts: Set<Front>, site: Site) -> Bool {
+spec fn suits_vouchers(
+  need: Need,
+  retained: [Retained],
+  rulings: [Ruling],
+  fronts: Set<Front>,
+  site: Site,
+) -> Bool {
   count = vouchers(need, retained, fronts, site)
-  if is_earned(need, retained, fronts, site) {
-    count >= if ballots.is_wildcard(need.pattern) { site.bar.fronts } else { 1 }
+  if is_earned(need, retained, rulings, fronts, site) {
+    count >= (if ballots.is_wildcard(need.pattern) { site.bar.fronts } else { 1 })
+      or replaces_wildcard(need, retained, rulings, fronts, site)
   } else {
     count < site.bar.fronts or not is_permitted(need.kind, need.pattern, site)
   }
 }
 
-// If enough fronts backed a host that none vouches for, its wildcard would be proposed.
-proof fn compare_with_vouchers(need: Need, retained: [Retained], fronts: Set<Front>, site: Site) {
-  claim suits_vouchers(need, retained, fronts, site)
+// If enough fronts backed a host that none vouches for, its wildcard has enough votes.
+proof fn compare_with_vouchers(
+  need: Need,
+  retained: [Retained],
+  rulings: [Ruling],
+  fronts: Set<Front>,
+  site: Site,
+) {
+  claim suits_vouchers(need, retained, rulings, fronts, site)
 }
 
 proof fn same_vote(front: Front, need: Need, a: [Retained], b: [Retained], site: Site) {
@@ -101,11 +120,13 @@ proof fn same_support(
   need: Need,
   a: [Retained],
   b: [Retained],
+  rulings: [Ruling],
   fronts: Set<Front>,
   site: Site,
 ) {
   require fronts.has(front), every other in fronts { sent_the_same(other, a, b) }
-  claim supports(front, need, a, fronts, site) == supports(front, need, b, fronts, site)
+  claim supports(front, need, a, rulings, fronts, site)
+    == supports(front, need, b, rulings, fronts, site)
 
   same_vote(front, need, a, b, site)
   if ballots.wildcard_over(need, site) is some(wildcard) {
@@ -140,20 +161,21 @@ spec fn rests_on_others(
 proof fn find_other_senders(
   votes: Map<Need, Votes>,
   retained: [Retained],
+  rulings: [Ruling],
   fronts: Set<Front>,
   site: Site,
   front: Front,
   browser: Browser,
 ) {
   require every need: Need, voter: Front {
-    if has_vote(votes, need, voter) { supports(voter, need, retained, fronts, site) }
+    if has_vote(votes, need, voter) { supports(voter, need, retained, rulings, fronts, site) }
   }
 
   claim every need, voters in votes {
     if voters.size >= 2 { has_other_sender(need, retained, site, front, browser) }
   } by {
     if voters.size >= 2 {
-      find_other_sender(need, voters, retained, fronts, site, front, browser)
+      find_other_sender(need, voters, retained, rulings, fronts, site, front, browser)
     }
   }
 }
@@ -175,13 +197,14 @@ proof fn find_other_sender(
   need: Need,
   voters: Votes,
   retained: [Retained],
+  rulings: [Ruling],
   fronts: Set<Front>,
   site: Site,
   front: Front,
   browser: Browser,
 ) {
   require voters.size >= 2
-  require every voter, _ in voters { supports(voter, need, retained, fronts, site) }
+  require every voter, _ in voters { supports(voter, need, retained, rulings, fronts, site) }
   claim has_other_sender(need, retained, site, front, browser)
 
   other_front = voters.key_at(if voters.key_at(0) == front { 1 } else { 0 })
