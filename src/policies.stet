@@ -1,4 +1,6 @@
 // A Content Security Policy, as far as it concerns scripts, fonts and images.
+part matching
+
 import ./patterns { Pattern }
 import ./sources { Kind, Origin, Source }
 

@@ -328,3 +328,42 @@ test "no query costs the rows times the entries of a policy, a proposal or the p
   )
   expect ask_quickly(state, owner, query).size == lines
 }
+
+test "no query costs the sources or the page types times the rulings" {
+  var state = State.new()
+  for number in 0..10_000 {
+    state.add_line("east", "REPORT b{number} home script https://s{number}")
+  }
+
+  for page in 0..2_000 {
+    for front in Set.of<Front>(["east", "west"]) {
+      for browser in ["a{page}", "b{page}"] {
+        state.add_line(front, "REPORT {browser} p{page} script inline")
+      }
+    }
+  }
+
+  for number in 0..2_000 {
+    accepted = Ruled {
+      kind: "script",
+      source: "https://a{number}",
+      page: "*",
+      is_accepted: true,
+      developer: "dana",
+    }
+
+    state.add_ruling(accepted)
+    state.add_ruling(Ruled { ..accepted, source: "https://r{number}", is_accepted: false })
+  }
+
+  owner = Owner { ..plain_owner, permits: [("script", "'unsafe-inline'")] }
+  (query, lines) = each(
+    ("PROPOSE", 1),
+    ("EVIDENCE", 4_000),
+    ("BLOCKED", 10_001),
+    ("TEST script-src 'self'", 10_002),
+    ("SEEN script inline", 2_000),
+    ("RULINGS", 4_000),
+  )
+  expect ask_quickly(state, owner, query).size == lines
+}

@@ -1,5 +1,5 @@
 // Tests a policy against retained reports.
-import ./policies { Policy }
+import ./policies { Matcher, Policy }
 import ./reports { Retained }
 import ./sources { Kind, Origin, Source }
 import ./counting
@@ -16,6 +16,7 @@ pub fn blocked_sources(policy: Policy, retained: [Retained], site: Origin) -> Li
     not policy.allows(entry.kind, entry.source, site) and entry.is_exact(retained)
   }
 
+  matcher = Matcher.of(policy)
   groups = retained.group_by(row => (row.report.kind, row.report.source))
   proof sum_by_groups(
     retained,
@@ -35,7 +36,7 @@ pub fn blocked_sources(policy: Policy, retained: [Retained], site: Origin) -> Li
 
     prove rows.sum(row => blocked_in(row, policy, site))
       == if policy.allows(kind, source, site) { 0 } else { rows.sum(row => row.count) }
-    if policy.allows(kind, source, site) { continue }
+    if matcher.allows(kind, source, site) { continue }
     browsers = Set.of(rows.map(row => row.report.browser))
     pages = Set.of(rows.map(row => row.report.page))
     proof counting.set_size(browsers, SpecSet.of(rows.map(row => row.report.browser)))

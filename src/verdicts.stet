@@ -1,7 +1,7 @@
 // Explains a blocked source to a developer. Verdicts have no effect on the proposal.
 import ./audience { Audience }
 import ./patterns { Pattern }
-import ./policies { Policy }
+import ./policies { Matcher, Policy }
 import ./proposals { Proposal }
 import ./reports { Front, Page, Retained }
 import ./rulings { Ruling, Subject }
@@ -21,7 +21,8 @@ pub table Verdict | word: Str {
 // What the reports show about one page type, or about the whole site.
 pub type Findings {
   pub readonly proposal: Policy,
-  unrejected: Policy,
+  proposed: Matcher,
+  unrejected: Matcher,
   rejected: Set<(Kind, Subject)>,
   most_votes: Map<(Kind, Pattern), Int>,  // For each pattern, on its best page.
   followers: Set<(Kind, Source)>,
@@ -58,11 +59,18 @@ pub fn Findings.of(
 
   rejections = rulings.filter(ruling => ruling.decision is :rejected)
   rejected = Set.of(rejections.map(ruling => (ruling.topic.kind, ruling.topic.subject)))
-  Findings { proposal: policy, unrejected, rejected, most_votes, followers }
+  Findings {
+    proposal: policy,
+    proposed: Matcher.of(policy),
+    unrejected: Matcher.of(unrejected),
+    rejected,
+    most_votes,
+    followers,
+  }
 }
 
 pub fn Findings.verdict(self, kind: Kind, source: Source, site: Site) -> Verdict {
-  if @proposal.allows(kind, source, site.origin) { return :needed }
+  if @proposed.allows(kind, source, site.origin) { return :needed }
   if @rejected.has((kind, :source(source))) { return :rejected }
   if @unrejected.allows(kind, source, site.origin) { return :withheld }
   if source.is_add_on() { return :add_on }

@@ -2,8 +2,8 @@
 """Runs the built collector at the size of a day's default quota for each of three fronts.
 
 Two fronts send realistic traffic while the third floods with the longest reports allowed. The
-answers have to be exact, and the same after a kill. The test runner sets PROGRAM and PORT, and
-slow/week.sh sets DAYS for the full size.
+answers have to be exact, and the same after a kill and with a thousand rulings. The test runner sets
+PROGRAM and PORT, and slow/week.sh sets DAYS for the full size.
 """
 import json
 import os
@@ -103,6 +103,22 @@ def check_proposal():
     ]
 
 
+def add_rulings():
+    """A thousand rulings on sources that nobody reported, each as long as is allowed."""
+    with sign_in("DEVELOPER", "dana") as stream:
+        for number in range(ROWS, ROWS + 1_000):
+            command = "REJECT" if number % 10 == 0 else f"ACCEPT page={number:064}"
+            send(stream, [f"{command} script https://{number:0245}.example {number:064}"])
+            assert stream.readline() == "OK 0\n"
+
+
+def check_rulings():
+    assert len(ask("RULINGS")) == 1_000
+    assert sum(line.endswith("accepted-by=dana") for line in ask("EVIDENCE")) == 900
+    shares = f"east={BROWSERS}/{BROWSERS} west={BROWSERS}/{BROWSERS}"
+    assert ask("SEEN font https://fonts.example") == [f"home {shares}", f"map {shares}"]
+
+
 def check_counts():
     add_on = 2 * 2 * BROWSERS // 20
     refused = f"over-quota={3 * ROWS} malformed={3 * ROWS}"
@@ -145,6 +161,14 @@ try:
     server = start_for_load()
     assert server.stdout.readline()
     check_proposal()
+    check_counts()
+
+    add_rulings()
+    server.kill()
+    server.wait()
+    server = start_for_load()
+    assert server.stdout.readline()
+    check_rulings()
     check_counts()
 
     server.terminate()
