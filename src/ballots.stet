@@ -179,6 +179,11 @@ pub spec fn vouches(rows: [Retained], need: Need, site: Site) -> Bool {
 // If the need is for one host, this is the need for the wildcard that the host counts toward.
 pub spec fn wildcard_over(need: Need, site: Site) -> Need? {
   opaque
+
+  claim if result is some(wildcard) {
+    is_wildcard(wildcard.pattern) and site.permits.let_in(wildcard.kind, wildcard.pattern)
+  }
+
   :origins(patterns.Origins { protocol, hosts: :one(host), port: some(port) }) =
     need.pattern else return none
   source = Source.origin(sources.Origin { protocol, host, port })

@@ -11,6 +11,24 @@ pub fn Matcher.of(policy: Policy) -> Matcher {
 
   var origins = Set<Entry>(), others = Map<Kind, List<Pattern>>()
   for kind, list in policy.lists {
+    invariant every entry: Entry {
+      origins.has(entry)
+        == (not _rest.has(entry.kind)
+          and policy.has(entry)
+          and entry.pattern.is_one_secure_origin())
+    }
+
+    invariant every done: Kind {
+      others.has(done) == (policy.lists.has(done) and not _rest.has(done))
+    }
+
+    invariant every done, rest in others {
+      every pattern: Pattern {
+        rest.has(pattern)
+          == (policy.has(Entry { kind: done, pattern }) and not pattern.is_one_secure_origin())
+      }
+    }
+
     origins.extend(list
       .filter(it => it.is_one_secure_origin())
       .map(pattern => Entry { kind, pattern }))
@@ -23,4 +41,8 @@ pub fn Matcher.of(policy: Policy) -> Matcher {
 pub fn Matcher.allows(self, kind: Kind, source: Source, site: Origin) -> Bool {
   @origins.has(Entry { kind, pattern: patterns.narrowest_for(source) })
     or @others.allows(kind, source, site)
+}
+
+spec fn Policy.has(self, entry: Entry) -> Bool {
+  @lists.get(entry.kind) is some(list) and list.has(entry.pattern)
 }

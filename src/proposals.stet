@@ -197,9 +197,18 @@ fn wanted_entries(
     needs.has(need) == (has_won(need, tally, site) and (page is none or page == need.page))
   }
 
-  accepted = rulings.filter(ruling => ruling.accepts_for(page)).map(ruling => ruling.entry())
-  needs.map(need => need.entry())
-    + accepted.filter(entry => site.permits.let_in(entry.kind, entry.pattern))
+  needs.map(need => need.entry()) + granted_entries(rulings, page, site)
+}
+
+fn granted_entries(rulings: [Ruling], page: Page?, site: Site) -> List<Entry> {
+  claim every entry: Entry {
+    result.has(entry) == is_granted(entry.kind, entry.pattern, rulings, page, site)
+  }
+
+  rulings
+    .filter(ruling => ruling.accepts_for(page))
+    .map(ruling => ruling.entry())
+    .filter(entry => site.permits.let_in(entry.kind, entry.pattern))
 }
 
 fn policy_of(entries: [Entry]) -> Policy {
@@ -262,6 +271,7 @@ spec fn is_granted(
   page: Page?,
   site: Site,
 ) -> Bool {
+  opaque
   is_accepted(kind, pattern, page, rulings) and is_permitted(kind, pattern, site)
 }
 
