@@ -32,19 +32,20 @@ pub proof fn repeats_change_nothing(
   }
 }
 
-// **Other fronts.** Nothing that they send changes what a front vouches for.
+// **Other fronts.** Nothing that they send changes what a front vouches for, and no ruling does.
 pub proof fn other_fronts_change_no_vote(
   front: Front,
   a: [Retained],
   b: [Retained],
   rulings: [Ruling],
+  other_rulings: [Ruling],
   page: Page?,
   fronts: Set<Front>,
   site: Site,
 ) {
   require sent_the_same(front, a, b)
   claim if propose(a, rulings, page, fronts, site) returns first
-      and propose(b, rulings, page, fronts, site) returns second {
+      and propose(b, other_rulings, page, fronts, site) returns second {
     every need: Need {
       has_vote(first.votes, need, front) == has_vote(second.votes, need, front)
     }
@@ -219,6 +220,102 @@ pub proof fn backing_only_adds_hosts(
 
   prove every need: Need { suits_vouchers(need, retained, rulings, fronts, site) } by {
     compare_with_vouchers(need, retained, rulings, fronts, site)
+  }
+}
+
+// **Rejected sources.** Whatever was reported, accepted or permitted, they can't load.
+pub proof fn a_rejected_source_never_loads(
+  kind: Kind,
+  source: Source,
+  retained: [Retained],
+  rulings: [Ruling],
+  page: Page?,
+  fronts: Set<Front>,
+  site: Site,
+) {
+  require is_rejected(kind, source, rulings), source != :origin(site.origin)
+  claim if propose(retained, rulings, page, fronts, site) returns proposal {
+    not proposal.policy.allows(kind, source, site.origin)
+  }
+}
+
+// **Rejecting.** It lets nothing new load, though it can add entries, and can replace an
+// acceptance.
+pub proof fn a_rejection_lets_nothing_new_load(
+  kind: Kind,
+  source: Source,
+  retained: [Retained],
+  before: [Ruling],
+  after: [Ruling],
+  page: Page?,
+  fronts: Set<Front>,
+  site: Site,
+) {
+  require keeps(:rejected, before, after), keeps(:accepted, after, before)
+  claim if propose(retained, before, page, fronts, site) returns first
+      and propose(retained, after, page, fronts, site) returns second
+      and second.policy.allows(kind, source, site.origin) {
+    first.policy.allows(kind, source, site.origin)
+  }
+
+  prove every pattern: Pattern {
+    if has_place(kind, pattern, retained, after, page, fronts, site)
+        and pattern.allows(source, site.origin) {
+      has_place_for(kind, source, retained, before, page, fronts, site)
+    }
+  } by {
+    find_earlier_entry(kind, pattern, source, retained, before, after, page, fronts, site)
+  }
+
+  prove every pattern: Pattern {
+    if propose(retained, before, page, fronts, site) returns first {
+      has_entry(first.policy, kind, pattern)
+        == has_place(kind, pattern, retained, before, page, fronts, site)
+    }
+  }
+
+  prove every pattern: Pattern {
+    if propose(retained, after, page, fronts, site) returns second {
+      has_entry(second.policy, kind, pattern)
+        == has_place(kind, pattern, retained, after, page, fronts, site)
+    }
+  }
+}
+
+// **Accepting.** Whether the proposal has an entry doesn't depend on which others are accepted.
+pub proof fn an_acceptance_changes_no_other_entry(
+  kind: Kind,
+  pattern: Pattern,
+  retained: [Retained],
+  before: [Ruling],
+  after: [Ruling],
+  page: Page?,
+  fronts: Set<Front>,
+  site: Site,
+) {
+  require keeps(:rejected, before, after), keeps(:rejected, after, before)
+  require is_accepted(kind, pattern, page, before) == is_accepted(kind, pattern, page, after)
+  claim if propose(retained, before, page, fronts, site) returns first
+      and propose(retained, after, page, fronts, site) returns second {
+    has_entry(first.policy, kind, pattern) == has_entry(second.policy, kind, pattern)
+  }
+
+  prove every need: Need {
+    is_earned(need, retained, before, fronts, site)
+      == is_earned(need, retained, after, fronts, site)
+  } by {
+    prove every front in fronts {
+      supports(front, need, retained, before, fronts, site)
+        == supports(front, need, retained, after, fronts, site)
+    }
+  }
+}
+
+// Each topic with this decision in the first list has it in the second, whoever made it and when.
+spec fn keeps(decision: Decision, first: [Ruling], second: [Ruling]) -> Bool {
+  every ruling in first {
+    ruling.decision != decision
+      or any other in second { other.decision == decision and other.topic == ruling.topic }
   }
 }
 

@@ -8,7 +8,9 @@ import ./permits { Permit }
 import ./policies { Entry, Policy }
 import ./reports { Browser, Front, Page, Retained }
 import ./rule
-import ./rulings { Ruling, is_accepted, is_rejected, is_withheld, lists_withheld, withheld_entries }
+import ./rulings {
+  Decision, Ruling, is_accepted, is_rejected, is_withheld, lists_withheld, withheld_entries,
+}
 import ./site { Bar, Site }
 import ./sources { Kind, Origin, Source }
 

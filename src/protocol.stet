@@ -61,6 +61,8 @@ pub fn parse_report(line: Str) -> Report {
 }
 
 pub fn parse_request(line: Str, site: Site) -> Request {
+  claim if succeeds and result is :query(query) { identical(query, parse_query(line)) }
+
   words = line.words().list()
   match words[..] {
     ["ACCEPT", ..] => parse_acceptance(words[1..], site)

@@ -69,7 +69,7 @@ pub fn State.add(
         and (old @reports).count_in(:under((today, front, report.browser)))
           < retention.rows_per_browser))
 
-  claim identical(@refusals, old @refusals)
+  claim identical(@refusals, old @refusals) and identical(@decisions, old @decisions)
 
   key: Key = (today, front, report.browser, report.page, report.kind.name, "{report.source}")
   if @reports.update(key, repeats => { repeats.count += 1 }) { return true }
@@ -92,7 +92,7 @@ pub fn State.count_refusal(edit self, today: time.Date, front: Front, refusal: R
         + Int(day == today and sender == front and why == refusal)
   }
 
-  claim identical(@reports, old @reports)
+  claim identical(@reports, old @reports) and identical(@decisions, old @decisions)
 
   var refused = @refusals.get((today, front)) else Refused {}
   match refusal {
@@ -163,6 +163,8 @@ pub fn State.has_expired(self, today: time.Date, retention: Retention) -> Bool {
 }
 
 pub fn State.remove_expired_batch(edit self, today: time.Date, retention: Retention) {
+  claim identical(@decisions, old @decisions)
+
   cutoff = first_day(today, retention)
   _ = @reports.remove_range(:before(cutoff), rows_per_removal)
   _ = @refusals.remove_range(:before(cutoff), rows_per_removal)
@@ -198,12 +200,18 @@ pub fn State.usage(self) -> List<Usage> {
 
 // Replaces any ruling on the same topic.
 pub fn State.decide(edit self, ruling: Ruling) {
+  claim @differs_only_on(ruling.topic, old self)
+  claim @decisions.row(key_of(ruling.topic)) is some(row) and row.decision == ruling.decision
+
   Ruling { topic, decision, developer, day, note } = ruling
   @decisions.put(key_of(topic), Decided { decision, developer, day, note })
 }
 
 // Returns false if the topic had no ruling.
 pub fn State.withdraw(edit self, topic: Topic) -> Bool {
+  claim @differs_only_on(topic, old self) and @decisions.row(key_of(topic)) is none
+  claim result == ((old @decisions).row(key_of(topic)) is not none)
+
   key = key_of(topic)
   if not @decisions.has(key) { return false }
   @decisions.remove(key)
@@ -229,6 +237,13 @@ fn read_topic(key: TopicKey) -> Topic {
 }
 
 // ## What the rows mean
+
+// No report, no count of refusals and no other topic's row has changed.
+spec fn State.differs_only_on(self, topic: Topic, earlier: State) -> Bool {
+  identical(self, State { ..earlier, decisions: @decisions }) and every key: TopicKey {
+    key == key_of(topic) or @decisions.row(key) == earlier.decisions.row(key)
+  }
+}
 
 spec fn report_in(key: Key) -> Report? {
   opaque

@@ -135,6 +135,131 @@ proof fn same_support(
   }
 }
 
+// ## Why a rejection lets nothing new load
+
+// The proposal has this entry.
+spec fn has_place(
+  kind: Kind,
+  pattern: Pattern,
+  retained: [Retained],
+  rulings: [Ruling],
+  page: Page?,
+  fronts: Set<Front>,
+  site: Site,
+) -> Bool {
+  opaque
+  pattern is :site
+    or (not is_withheld(kind, pattern, rulings, site)
+      and (is_granted(kind, pattern, rulings, page, site) or any need: Need {
+        is_for(need, kind, pattern, page) and is_earned(need, retained, rulings, fronts, site)
+      }))
+}
+
+spec fn has_place_for(
+  kind: Kind,
+  source: Source,
+  retained: [Retained],
+  rulings: [Ruling],
+  page: Page?,
+  fronts: Set<Front>,
+  site: Site,
+) -> Bool {
+  any pattern: Pattern {
+    has_place(kind, pattern, retained, rulings, page, fronts, site)
+      and pattern.allows(source, site.origin)
+  }
+}
+
+proof fn find_earlier_entry(
+  kind: Kind,
+  pattern: Pattern,
+  source: Source,
+  retained: [Retained],
+  before: [Ruling],
+  after: [Ruling],
+  page: Page?,
+  fronts: Set<Front>,
+  site: Site,
+) {
+  require keeps(:rejected, before, after), keeps(:accepted, after, before)
+  claim if has_place(kind, pattern, retained, after, page, fronts, site)
+      and pattern.allows(source, site.origin) {
+    has_place_for(kind, source, retained, before, page, fronts, site)
+  }
+
+  prove if is_withheld(kind, pattern, before, site) { is_withheld(kind, pattern, after, site) }
+  prove if is_granted(kind, pattern, after, page, site) {
+    is_granted(kind, pattern, before, page, site)
+  }
+
+  prove every need: Need {
+    if is_for(need, kind, pattern, page) and is_earned(need, retained, after, fronts, site) {
+      is_earned(need, retained, before, fronts, site)
+        or (is_covered(need, retained, before, fronts, site)
+          and ballots.wildcard_over(need, site) is some(wildcard)
+          and has_place(kind, wildcard.pattern, retained, before, page, fronts, site))
+    }
+  } by {
+    earned_or_covered(need, retained, before, after, fronts, site)
+  }
+
+  if not has_place(kind, pattern, retained, before, page, fronts, site) {
+    prove if has_place(kind, pattern, retained, after, page, fronts, site) {
+      any need: Need {
+        is_for(need, kind, pattern, page)
+          and is_earned(need, retained, after, fronts, site)
+          and not is_earned(need, retained, before, fronts, site)
+      }
+    }
+  }
+}
+
+// The need is for a host whose wildcard is proposed on the same page type.
+spec fn is_covered(
+  need: Need,
+  retained: [Retained],
+  rulings: [Ruling],
+  fronts: Set<Front>,
+  site: Site,
+) -> Bool {
+  ballots.wildcard_over(need, site) is some(wildcard)
+    and wildcard.kind == need.kind
+    and wildcard.page == need.page
+    and is_earned(wildcard, retained, rulings, fronts, site)
+    and not is_withheld(wildcard.kind, wildcard.pattern, rulings, site)
+    and every source: Source {
+      if need.pattern.allows(source, site.origin) { wildcard.pattern.allows(source, site.origin) }
+    }
+}
+
+// Backing starts to count only for the hosts of a wildcard that was proposed.
+proof fn earned_or_covered(
+  need: Need,
+  retained: [Retained],
+  before: [Ruling],
+  after: [Ruling],
+  fronts: Set<Front>,
+  site: Site,
+) {
+  claim if is_earned(need, retained, after, fronts, site) {
+    is_earned(need, retained, before, fronts, site)
+      or is_covered(need, retained, before, fronts, site)
+  }
+
+  if ballots.wildcard_over(need, site) is some(wildcard)
+      and vouchers(wildcard, retained, fronts, site) >= site.bar.fronts
+      and not is_withheld(wildcard.kind, wildcard.pattern, before, site) {
+    compare_with_vouchers(wildcard, retained, before, fronts, site)
+    prove is_covered(need, retained, before, fronts, site)
+  } else {
+    prove every front in fronts {
+      if supports(front, need, retained, after, fronts, site) {
+        supports(front, need, retained, before, fronts, site)
+      }
+    }
+  }
+}
+
 // ## Why one sender is never enough
 
 spec fn rests_on_others(
