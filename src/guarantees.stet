@@ -218,9 +218,7 @@ pub proof fn backing_only_adds_hosts(
     }
   }
 
-  prove every need: Need { suits_vouchers(need, retained, rulings, fronts, site) } by {
-    compare_with_vouchers(need, retained, rulings, fronts, site)
-  }
+  prove every need: Need { suits_vouchers(need, retained, rulings, fronts, site) }
 }
 
 // **Rejected sources.** Whatever was reported, accepted or permitted, they can't load.

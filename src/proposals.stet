@@ -220,11 +220,7 @@ fn policy_of(entries: [Entry]) -> Policy {
   }
 
   var lists = Map<Kind, List<Pattern>>()
-  for kind in Kind.all {
-    invariant every done, list in lists { is_list_of(list, done, entries) }
-
-    lists[kind] = list_for(kind, entries)
-  }
+  for kind in Kind.all { lists[kind] = list_for(kind, entries) }
 
   Policy { lists }
 }

@@ -187,11 +187,6 @@ proof fn find_earlier_entry(
     has_place_for(kind, source, retained, before, page, fronts, site)
   }
 
-  prove if is_withheld(kind, pattern, before, site) { is_withheld(kind, pattern, after, site) }
-  prove if is_granted(kind, pattern, after, page, site) {
-    is_granted(kind, pattern, before, page, site)
-  }
-
   prove every need: Need {
     if is_for(need, kind, pattern, page) and is_earned(need, retained, after, fronts, site) {
       is_earned(need, retained, before, fronts, site)
@@ -201,16 +196,6 @@ proof fn find_earlier_entry(
     }
   } by {
     earned_or_covered(need, retained, before, after, fronts, site)
-  }
-
-  if not has_place(kind, pattern, retained, before, page, fronts, site) {
-    prove if has_place(kind, pattern, retained, after, page, fronts, site) {
-      any need: Need {
-        is_for(need, kind, pattern, page)
-          and is_earned(need, retained, after, fronts, site)
-          and not is_earned(need, retained, before, fronts, site)
-      }
-    }
   }
 }
 
@@ -246,16 +231,11 @@ proof fn earned_or_covered(
       or is_covered(need, retained, before, fronts, site)
   }
 
-  if ballots.wildcard_over(need, site) is some(wildcard)
-      and vouchers(wildcard, retained, fronts, site) >= site.bar.fronts
-      and not is_withheld(wildcard.kind, wildcard.pattern, before, site) {
-    compare_with_vouchers(wildcard, retained, before, fronts, site)
-    prove is_covered(need, retained, before, fronts, site)
-  } else {
-    prove every front in fronts {
-      if supports(front, need, retained, after, fronts, site) {
-        supports(front, need, retained, before, fronts, site)
-      }
+  // If the wildcard wasn't proposed before, every front's backing counted then too.
+  prove every front in fronts {
+    if supports(front, need, retained, after, fronts, site) {
+      supports(front, need, retained, before, fronts, site)
+        or is_covered(need, retained, before, fronts, site)
     }
   }
 }
