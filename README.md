@@ -1,6 +1,6 @@
 # What the Page Policy Blocks
 
-A TCP server that collects a site's Content Security Policy violation reports, tells what its pages need from what browser add-ons inject, and proposes a narrow policy for scripts, fonts and images. Developers can read the evidence, see what the proposal would still block, and test policies of their own.
+A TCP server that collects a site's Content Security Policy violation reports, tells what its pages need from what browser add-ons inject, and proposes a narrow policy for scripts, fonts and images. Developers can read the evidence, see what the proposal would still block, test policies of their own, and look into a source and accept or reject it.
 
 ## Try it
 Build it with `stet build`, and then run this in bash:
@@ -50,12 +50,21 @@ A source is proposed once two fronts vouch for it on the same page type. Anythin
 
 A busy front can vouch for a service's hosts while a quiet one vouches for their wildcard. So a front *backs* a host on a page type if it vouches there for that host's wildcard, and at least two of its browsers reported the host there, for that kind. A host is also proposed once two fronts vouch for it or back it on the same page type, and each front counts once. Backing counts for nothing on a page type where the wildcard is itself proposed, and a vote for a host never counts toward a wildcard.
 
+### Rulings
+A developer's *ruling* outranks the bar and the rule for add-ons and needs, but not the owner's permits. It needs no reports and never expires, and it doesn't change what a front vouches for.
+
+**An acceptance** is for one page type or for every one. It adds the source's own entry to their proposals and the whole site's, and changes nothing else. Anything but one HTTPS origin needs that very entry among the kind's permits.
+
+**A rejection** is for the whole site. A policy can't name exceptions, so every entry but `'self'` that would let the source load is *withheld*, whether earned or accepted. That includes a wildcard over it, its `http://` twin, and `'unsafe-eval'` over `wasm-eval`. A withheld wildcard isn't proposed, so backing counts, and its other hosts are proposed where enough fronts vouch for them or back them, even if all only back them. **Its rarer hosts are blocked, so read BLOCKED after a rejection,** and accept those that you need.
+
+An acceptance is *idle*, and adds nothing, while its entry is withheld or its permit is gone.
+
 ### Where it can be wrong
-Reports can't always settle what a source is, so read the evidence before you enforce a policy. An add-on may be proposed if:
+Reports can't always settle what a source is, so read the evidence before you enforce a policy, and correct it with rulings. An add-on may be proposed if:
 - A tenth of all visitors have it, which looks like a need of the whole site. Two fronts can also see a tenth by chance, if it's a little rarer or they see few browsers.
 - Its browsers mostly keep to page types where a tenth have it, such as staff who see only staff pages.
 - It isn't seen to follow them, because it runs on only some pages, or because a front sees hardly any of them on a second page type.
-- It's under a permitted wildcard, one front takes it for a need, and another backs it. Backing takes just two browsers, even if it follows them.
+- It's under a permitted wildcard, one front takes it for a need, and another backs it. Backing takes just two browsers, even if it follows them. If a rejection withholds that wildcard, backing alone is enough.
 
 A real need may be left out, and called an add-on, if its browsers seldom see a page without it and:
 - Under a tenth of its pages' visitors use it, such as a font for a language that few choose.
@@ -82,7 +91,7 @@ In the file that `--config` names, only `origin` is required. There are no permi
   "retention": {"days": 7, "rows_per_front": 50000, "rows_per_browser": 500}
 }
 ```
-A permit is `https://*.DOMAIN`, an HTTP origin, `data:`, `blob:`, `'unsafe-inline'`, `'unsafe-eval'` or `'wasm-unsafe-eval'`. `browsers` and `fronts` can't be under 2. The two quotas are for a day in UTC, and a row holds all of that day's repeats of one report. A million rows, a third of them as long as is allowed, took 1.5 GB of memory at the peak, 3 s for PROPOSE and 4 s for BLOCKED. Split votes at every front add about 2 s. A query that reaches the limit in STET_MEMORY has its connection reset.
+A permit is `https://*.DOMAIN`, an HTTP origin, `data:`, `blob:`, `'unsafe-inline'`, `'unsafe-eval'` or `'wasm-unsafe-eval'`. `browsers` and `fronts` can't be under 2. The two quotas are for a day in UTC, and a row holds all of that day's repeats of one report. A million rows, a third of them as long as is allowed, took 1.5 GB of memory at the peak, 3 s for PROPOSE and 4 s for BLOCKED. Split votes at every front add about 2 s, and so does withholding a wildcard that they vouch for. A thousand other rulings made no difference that showed. A query that reaches the limit in STET_MEMORY has its connection reset.
 
 A lying front can slow the queries, within its quota, since page types have no limit. A week of crafted reports made PROPOSE take about 15 s and BLOCKED 33 s. Removing the front restores PROPOSE at once, but BLOCKED and TEST stay slow until its reports expire.
 
@@ -91,35 +100,49 @@ A request is one line of words, of up to 16 KB. The first is `FRONT token` or `D
 
 A front then sends `REPORT browser page kind source`, and gets `OK` once that's on disk. It needn't wait before it sends the next, as long as it keeps reading the replies. The browser tag and the page type are 1 to 64 letters, digits or `-_.`, and the kind is `script`, `font` or `image`. The source is the report's `blocked-uri`: a URL, of which only the origin is kept, a scheme such as `data`, or `inline`, `eval` or `wasm-eval`.
 
-A developer's query gets `OK n` and then n lines. To ask about one page type, put `page=NAME` right after any command but STATUS.
+A developer's query gets `OK n` and then n lines. To ask about one page type, put `page=NAME` right after any command but STATUS and RULINGS.
 
 | Query | Its lines |
 |-|-|
 | `PROPOSE` | The proposed policy, as a header's value |
-| `EVIDENCE` | Each proposed source and page type, with each vouching front's browsers, out of all that it saw there |
+| `EVIDENCE` | Each proposed source and page type, with each vouching front's browsers, out of all that it saw there. An acceptance that isn't idle has the line `kind entry page accepted-by=developer`, and a withheld entry has none |
 | `BLOCKED` | How many reports the proposal allows and blocks, and then each blocked source, those with the most browsers first |
 | `TEST policy` | The same for a policy of yours, such as `TEST default-src 'self' *.cdn.example` |
 | `STATUS` | How many reports and rows are retained for each day and front, and how many reports were refused |
+| `SEEN kind source` | Each page type where the source was reported, as in `login east=3/60 west=2/41`. Each front that saw it there, even a removed one, has its browsers for it, out of all that it saw there |
+| `RULINGS` | Each ruling, as `kind source page accepted\|rejected developer day note`, and then ` idle` if it is. The page is `*` for the whole site |
+
+A developer's change gets `OK 0` once it's on disk, or else `ERR down`.
+
+| Change | What it does |
+|-|-|
+| `ACCEPT [page=NAME] kind source note` | Accepts the source for that page type, or else for every one |
+| `REJECT kind source note` | Rejects it for the whole site |
+| `WITHDRAW [page=NAME] kind source` | Removes just that ruling, or gets `ERR ruling` if there's none |
+
+A ruling replaces any with the same kind, source and page. A source is read as in REPORT, and ACCEPT and WITHDRAW also take `https://*.DOMAIN`, spelled as a permit is. The site's own origin can't be accepted or rejected. A note, such as a ticket number, is spelled like a page type. A bad change or SEEN gets the first error that applies, of `args`, `page`, `kind`, `source`, `note` and `permit`.
 
 Each line of STATUS ends with ` over-quota=N` and then ` malformed=N`, each left out where N is 0. The first counts the REPORT lines that got `ERR quota`, and the second those that got `ERR args`, `browser`, `page`, `kind` or `source`, with their repeats. The first line of BLOCKED and of TEST ends in the same way, with the whole site's totals for all retained days and fronts, even with `page=`. A refusal is counted on disk before its `ERR` is sent, uses no quota, and expires with that day's reports. No part of its line is stored.
 
-Each blocked source has a verdict: `add-on`, `few-browsers`, `few-fronts`, `not-permitted` (it has the evidence but no permit), or `needed` (the proposal allows it, and your policy doesn't). `add-on` means that it's an add-on's own file, or that no front vouches for it and at least one finds it to be an add-on by the rule above.
+Each blocked source has a verdict: `rejected`, `withheld` (the proposal would allow it if nothing were rejected), `add-on`, `few-browsers`, `few-fronts`, `not-permitted` (it has the evidence but no permit), or `needed` (the proposal allows it, and your policy doesn't). `needed` comes before all the others, and then `rejected` and `withheld`. `add-on` means that it's an add-on's own file, or that no front vouches for it and at least one finds it to be an add-on by the rule above.
 
-A rejected request gets `ERR word`, and src/protocol.stet explains each word. `ERR policy word` names the part of a policy that's malformed, or that can't be counted exactly from the reports, such as a path, a nonce, a hash or `'strict-dynamic'`.
+A bad request gets `ERR word`, and src/protocol.stet explains each word. `ERR policy word` names the part of a policy that's malformed, or that can't be counted exactly from the reports, such as a path, a nonce, a hash or `'strict-dynamic'`.
 
 ## What's proved
-These hold for any reports and any settings. They're about calls that finish, and take the store's tables and the token check at their word. `stet prove --list-claims` prints the claims.
+These hold for any reports, rulings and settings. They're about calls that finish, and take the store's tables and the token check at their word. `stet prove --list-claims` prints the claims.
 
 **The proposal**
-- **Floods.** Whichever browser and whichever front you suspect, each entry besides `'self'` allows something that another browser reported through another front. One sender can still be the last that's needed, as above.
+- **Floods.** Whichever browser and whichever front you suspect, each entry besides `'self'` was accepted by a developer, or allows something that another browser reported through another front. One sender can still be the last that's needed, as above.
 - **Repeats.** The proposal has the same entries however often a front repeats a report, on however many days and in whatever order.
-- **Other fronts.** Nothing that they send changes what a front vouches for.
-- **The bar.** A front vouches for a source, other than the site's own, exactly when "How it decides" says so, with the percent, the rule for add-ons and the choice of a wildcard. The same goes for when it backs a host, and when that counts. Each front's two numbers are exact. Besides `'self'`, the proposal has everything that has enough configured fronts by that rule and that needs no permit or has one, and nothing else.
-- **Split votes.** An HTTPS origin is allowed if enough fronts vouch for it or back it on one page type, whether it or its wildcard is proposed. Backing takes no entry away, and adds no wildcard and nothing that no front vouches for.
-- **Plain needs.** An HTTPS origin is allowed if enough fronts see it on the same one page type alone, with the bar's number and share of browsers there.
-- **Wildcards.** The proposal restricts all three kinds, and each entry is `'self'`, one HTTPS origin, or something that the owner listed for that kind. So whatever it lets load is the site's own, is covered by a permit, or was itself reported.
+- **Other fronts.** Nothing that they send changes what a front vouches for, and no ruling does.
+- **The bar.** A front vouches for a source, other than the site's own, exactly when "How it decides" says so, with the percent, the rule for add-ons and the choice of a wildcard. The same goes for when it backs a host, and when that counts. Each front's two numbers are exact. Besides `'self'`, the proposal has everything that has enough configured fronts by that rule or was accepted for its page type, that needs no permit or has one, and that isn't withheld. It has nothing else.
+- **Split votes.** An HTTPS origin that isn't rejected is allowed if enough fronts vouch for it or back it on one page type, whether it or its wildcard is proposed. Backing takes no entry away, and adds no wildcard. It adds nothing that no front vouches for, but for the hosts of a withheld wildcard.
+- **Plain needs.** An HTTPS origin that isn't rejected is allowed if enough fronts see it on the same one page type alone, with the bar's number and share of browsers there.
+- **Wildcards.** The proposal restricts all three kinds, and each entry is `'self'`, one HTTPS origin, or something that the owner listed for that kind. So whatever it lets load is the site's own, is covered by a permit, or was itself reported or accepted.
+- **Rejections.** A rejected source can't load, unless it's the site's own. A rejection lets nothing new load.
+- **Acceptances.** Accepting one entry neither adds nor removes any other.
 
-These go as far as the proposal's entries and votes. An origin or a wildcard is proved to read back as it's printed, but joining them into PROPOSE's header and EVIDENCE's lines is only tested. So is whether the rule suits real traffic.
+These go from the list of rulings as far as the proposal's entries and votes. Reading a ruling from its line, and back from the store, is only tested. An origin or a wildcard is proved to read back as it's printed, but joining them into PROPOSE's header and EVIDENCE's lines is only tested. So is whether the rule suits real traffic.
 
 **The counts**
 - TEST takes the page type and the policy that its line spells. Each kind goes by its first directive, or else by the first `default-src`, and no word there is skipped but `'none'` and `'report-sample'`. A header with a comma or an unknown directive is never counted.
@@ -130,23 +153,24 @@ These go as far as the proposal's entries and votes. An origin or a wildcard is 
 
 The other matching rules are only tested, as are other spellings of an entry, which directives are ignored, that a valid policy isn't refused, and the text, verdicts and order of the blocked sources' lines. Matching was written from the CSP Level 3 rules, and hasn't been compared with a real browser.
 
-**The reports**
+**The reports and rulings**
 - Adding a report counts it once and lowers no other count. It's refused only if it needs a new row and its own front or browser has used up that day's quota.
 - Saving a batch of lines counts each over-quota or malformed one once, for its own day and front, and counts no other as refused. Counting a refusal changes no stored report. That the count is on disk before the `ERR` is sent is only tested.
 - A path, query or fragment after an origin is dropped, and a stored source reads back as the same source. An address that spells out its default port, or pads its port with zeros, isn't covered.
-- Reports are saved only under the name of the front whose token was accepted, and a query is answered only after a developer's was.
+- Reports are saved only under the name of the front whose token was accepted, and a query is answered only after a developer's was. A ruling is changed only by a developer who has signed in.
+- Making or withdrawing a ruling changes no other stored row. Adding a report, counting a refusal and expiry change no ruling.
 - A reply is flushed before the next save or query begins.
 - The cutoff for expiry is the right day. Removing just the rows before it is only tested.
 
 ## What's only tested
-- Every line of PROPOSE, EVIDENCE, BLOCKED and TEST is compared with a plain model, on drawn reports, bars, permits and policies. On such draws the printed proposal, given to TEST, gets BLOCKED's answer.
+- Every line of PROPOSE, EVIDENCE, BLOCKED, TEST, SEEN and RULINGS is compared with a plain model, on drawn reports, rulings, bars, permits and policies. On such draws the printed proposal, given to TEST, gets BLOCKED's answer.
 - On drawn traffic with known needs and a known add-on, the needs are proposed and the add-on isn't.
 - A service whose visitors spread evenly over its hosts can load, at drawn sizes of each front.
 - A script that all of its pages' visitors load stays in the proposal under one browser's drawn floods.
-- Queries stay within a limit on work, given 20,000 rows and a policy with thousands of entries.
+- Queries stay within a limit on work, given 20,000 rows and a policy with thousands of entries, or thousands of rulings.
 - Quotas and expiry are compared with a plain list.
 - Over drawn lines, power losses and days, STATUS, BLOCKED and TEST account for each report that was confirmed or refused.
-- Confirmed reports survive simulated crashes, power losses and disk faults, including during expiry and when fronts send at once. So does the count of a refusal that a front was told of.
-- Examples cover STATUS, rejections, settings, which schemes are an add-on's, that no path reaches the disk, and that an expired report leaves it.
+- Confirmed reports survive simulated crashes, power losses and disk faults, including during expiry and when fronts send at once. So does the count of a refusal that a front was told of, and a confirmed change of ruling.
+- Examples cover STATUS, errors and their order, a ruling's developer and day, developers who act at once, settings, which schemes are an add-on's, that no path reaches the disk, and that an expired report leaves it.
 
-As a query reads a stored row, it checks that the kind and the source are well formed, and fails if they aren't.
+As a query reads a stored row, it checks that the kind and the source, and a ruling's page, are well formed, and fails if they aren't.

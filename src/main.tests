@@ -1038,7 +1038,7 @@ test "whatever fails, a confirmed change of ruling is kept, and the other ruling
   })
 }
 
-test "of developers who withdraw one ruling at once just one succeeds, and no other change is lost" {
+test "developers who act at once lose no ruling, and just one can withdraw the same one" {
   with_server(() => {
     change("REJECT script eval x")
     replies = simulate(only: [], () => tasks.map_index(3, i => {

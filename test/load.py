@@ -2,8 +2,8 @@
 """Runs the built collector at the size of a day's default quota for each of three fronts.
 
 Two fronts send realistic traffic while the third floods with the longest reports allowed. The
-answers have to be exact, and the same after a kill and with a thousand rulings. The test runner sets
-PROGRAM and PORT, and slow/week.sh sets DAYS for the full size.
+answers have to be exact, and the same after a kill and with a thousand rulings. The test runner
+sets PROGRAM and PORT, and slow/week.sh sets DAYS for the full size.
 """
 import json
 import os
