@@ -14,7 +14,7 @@ None.
 8. Each refused report is counted exactly once, and never changes the proposal or the allowed and blocked counts.
 9. Backing takes nothing out of the proposal, and adds no wildcard to it.
 10. No proposal lets a rejected source load, unless it has become the site's own. A rejection never lets anything new load.
-11. Only evidence or a developer's acceptance puts a source in the proposal, and no ruling gets past the owner's permits. An acceptance adds its own entry, and changes nothing else.
+11. Only evidence or a developer's acceptance puts a source in the proposal, and no ruling gets past the owner's permits. An acceptance adds its own entry, and changes nothing else unless it replaces a rejection.
 12. A confirmed ruling survives any crash, until it's replaced or withdrawn. It never expires, and outlasts its developer's token.
 13. Rulings never change what a front vouches for, or the counts for a policy given to TEST.
 

@@ -48,7 +48,7 @@ Each front server's reports are judged apart from the others'. A front *vouches*
 
 A source is proposed once two fronts vouch for it on the same page type. Anything but a single HTTPS origin also takes the owner's permit. A permitted wildcard is used only if the hosts under it that don't pass by themselves do pass together, and each host but the site's own counts toward the narrowest wildcard that covers it.
 
-A busy front can vouch for a service's hosts while a quiet one vouches for their wildcard. So a front *backs* a host on a page type if it vouches there for that host's wildcard, and at least two of its browsers reported the host there, for that kind. A host is also proposed once two fronts vouch for it or back it on the same page type, and each front counts once. Backing counts for nothing on a page type where the wildcard is itself proposed, and a vote for a host never counts toward a wildcard.
+A busy front can vouch for a service's hosts while a quiet one vouches for their wildcard. So a front *backs* a host on a page type if it vouches there for that host's wildcard, and at least two of its browsers reported the host there, for that kind. A host is also proposed once two fronts vouch for it or back it on the same page type, and each front counts once. Backing counts for nothing on a page type where the wildcard is itself proposed by their votes, and a vote for a host never counts toward a wildcard.
 
 ### Rulings
 A developer's *ruling* outranks the bar and the rule for add-ons and needs, but not the owner's permits. It needs no reports and never expires, and it doesn't change what a front vouches for.
@@ -140,7 +140,7 @@ These hold for any reports, rulings and settings. They're about calls that finis
 - **Plain needs.** An HTTPS origin that isn't rejected is allowed if enough fronts see it on the same one page type alone, with the bar's number and share of browsers there.
 - **Wildcards.** The proposal restricts all three kinds, and each entry is `'self'`, one HTTPS origin, or something that the owner listed for that kind. So whatever it lets load is the site's own, is covered by a permit, or was itself reported or accepted.
 - **Rejections.** A rejected source can't load, unless it's the site's own. A rejection lets nothing new load.
-- **Acceptances.** Accepting one entry neither adds nor removes any other.
+- **Acceptances.** Accepting one entry neither adds nor removes any other, unless it replaces a rejection.
 
 These go from the list of rulings as far as the proposal's entries and votes. Reading a ruling from its line, and back from the store, is only tested. An origin or a wildcard is proved to read back as it's printed, but joining them into PROPOSE's header and EVIDENCE's lines is only tested. So is whether the rule suits real traffic.
 
