@@ -12,6 +12,7 @@ import server/listener
 import server/saved_state
 import ./access { Access }
 import ./expiry
+import ./renaming
 import ./site { Site }
 import ./state { database }
 import ./talk
@@ -59,6 +60,10 @@ fn main() {
   tokens = access.from_env()
   if tokens.front_names().size < site.bar.fronts {
     fail config.exit_error(2, "FRONT_TOKENS has to name at least {site.bar.fronts} fronts")
+  }
+
+  renaming.check(site.formerly, tokens.front_names()) catch invalid {
+    fail config.exit_error(2, invalid.text())
   }
 
   data: Path = options.data?.path() else "data"

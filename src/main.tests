@@ -12,6 +12,10 @@ const fronts: List<Text> = ["east", "west", "north"]
 
 fn token_of(name: Str) -> Text { "{name}-0123456789abcdef" }
 
+fn front_tokens(names: [Text]) -> Text {
+  "FRONT_TOKENS={names.map(front => "{front}:{token_of(front)}").join(",")}"
+}
+
 // Starts the server, and signs in a connection for each front and one called "developer".
 fn with_server(scenario: fn()) { with_config("", scenario) }
 
@@ -28,7 +32,7 @@ fn with_config(fields: Str, scenario: fn()) {
     "127.0.0.1:8090",
     "--config",
     "site.json",
-    "FRONT_TOKENS={fronts.map(front => "{front}:{token_of(front)}").join(",")}",
+    front_tokens(fronts),
     "DEVELOPER_TOKENS=dana:{token_of("dana")},eli:{token_of("eli")}",
   ]
   scenarios.run(
@@ -1253,5 +1257,74 @@ test "a rejected source that has become the site's own loads, and can be withdra
 
     change("WITHDRAW image https://www.tiles.example")
     expect ask("PROPOSE") == [any_tile]
+  })
+}
+
+// ## Renamed fronts
+
+// Restarts the server with just these fronts. None of them has signed in yet.
+fn restart_with(names: [Text], fields: Str) {
+  scenarios.write_file("site.json", config_with(fields))
+  start([front_tokens(names)])
+  close("developer")
+  expect send("developer", "DEVELOPER {token_of("dana")}") == "OK"
+}
+
+// Returns the message of a server that won't start with the fronts coast and west.
+fn refusal_of(formerly: Str) -> Text {
+  scenarios.write_file("site.json", config_with(`"formerly": ` + formerly))
+  tokens = front_tokens(["coast", "west"])
+  ended = scenarios.run_command("{tokens} --listen 127.0.0.1:8090 --config site.json")
+  expect ended.exit_code == 2
+  ended.stderr
+}
+
+test "a list of former names may be empty, or have a name with no reports" {
+  with_server(() => {
+    for formerly in [`{}`, `{"coast": []}`, `{"coast": ["never"]}`] {
+      restart_with(["coast", "west"], `"formerly": ` + formerly)
+      expect ask("PROPOSE") == [only_self]
+    }
+  })
+}
+
+test "a list may repeat a name, or have its own front's" {
+  with_server(() => {
+    restart_with(["coast", "west"], `"formerly": {"coast": ["east", "coast", "east"]}`)
+    expect ask("PROPOSE") == [only_self]
+  })
+}
+
+test "malformed former names, or a key that isn't a front, stop the start" {
+  with_server(() => {
+    scenarios.send_sigterm()
+    for (formerly, word) in [
+      (`{"coast": "east"}`, "must be a list"),
+      (`{"coast": ["a b"]}`, "isn't valid"),
+      (`{"coast": [""]}`, "isn't valid"),
+      (`{"coast": null}`, "null"),
+      (`["east"]`, "formerly"),
+      (`{"coast": ["east"], "coast": ["shore"]}`, "twice"),
+      (`{"cost": ["east"]}`, "cost"),
+      (`{"cost": []}`, "cost"),
+      (`{"co st": ["east"]}`, "co st"),
+      (`{"dana": ["east"]}`, "dana"),
+    ] {
+      expect refusal_of(formerly).contains(word)
+    }
+  })
+}
+
+test "a name that two fronts would share stops the start" {
+  with_server(() => {
+    scenarios.send_sigterm()
+    for (formerly, name) in [
+      (`{"coast": ["east"], "west": ["north", "east"]}`, "east"),
+      (`{"coast": ["west"]}`, "west"),
+      (`{"coast": ["west"], "west": ["coast"]}`, "west"),
+      (`{"west": ["west"], "coast": ["west"]}`, "west"),
+    ] {
+      expect refusal_of(formerly).contains("makes {name} a name of two")
+    }
   })
 }

@@ -1,6 +1,7 @@
 // The owner's settings, which are read from a JSON file at startup.
 import json { Json }
 import ./permits { Permits }
+import ./renaming { Formerly }
 import ./sources { Origin }
 
 type Positive = Int where it >= 1
@@ -27,4 +28,5 @@ pub data Site is Json {
   permits: Permits = Permits {},
   bar: Bar = Bar {},
   retention: Retention = Retention {},
+  formerly: Formerly = Formerly(),
 } where origin.protocol is :https, "the origin must be on HTTPS"
