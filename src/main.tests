@@ -1328,3 +1328,138 @@ test "a name that two fronts would share stops the start" {
     }
   })
 }
+
+const map = "image https://maps.example"
+const coast_was_east = `"formerly": {"coast": ["east"]}`
+
+// Starts with just the fronts east and west.
+fn before_renaming(fields: Str, scenario: fn()) {
+  with_config(fields, () => {
+    restart_with(["east", "west"], fields)
+    scenario()
+  })
+}
+
+// As `report_from`, but on a connection of its own.
+fn report_as(front: Str, first: Int, last: Int, report: Str) {
+  expect send("renamed", "FRONT {token_of(front)}") == "OK"
+  report_from("renamed", first, last, report)
+  close("renamed")
+}
+
+test "a renamed front keeps its evidence, until the setting is taken out" {
+  before_renaming("", () => {
+    report_as("east", 1, 30, "clinics {map}")
+    report_as("west", 101, 130, "clinics {map}")
+    stored = stored_rows("reports")
+
+    restart_with(["coast", "west"], coast_was_east)
+    expect ask("PROPOSE") == ["{only_self} https://maps.example"]
+    expect ask("EVIDENCE") == ["{map} clinics coast=30/30 west=30/30"]
+    expect ask("SEEN {map}") == ["clinics coast=30/30 west=30/30"]
+    expect ask("BLOCKED") == ["allowed=60 blocked=0"]
+    expect ask("STATUS")
+      == ["2027-03-01 east reports=30 rows=30", "2027-03-01 west reports=30 rows=30"]
+    expect stored_rows("reports") == stored
+
+    restart_with(["coast", "west"], "")
+    expect ask("PROPOSE") == [only_self]
+    expect ask("SEEN {map}") == ["clinics east=30/30 west=30/30"]
+    expect ask("BLOCKED")
+      == ["allowed=0 blocked=60", "{map} few-fronts reports=60 browsers=60 pages=1"]
+  })
+}
+
+test "a browser that's seen under both of a front's names counts once" {
+  before_renaming("", () => {
+    report_as("east", 1, 12, "clinics {map}")
+    report_as("west", 101, 130, "clinics {map}")
+    restart_with(["coast", "west"], coast_was_east)
+    report_as("coast", 6, 19, "clinics {map}")
+    expect ask("PROPOSE") == [only_self]
+    expect ask("SEEN {map}") == ["clinics coast=19/19 west=30/30"]
+
+    report_as("coast", 20, 20, "clinics {map}")
+    expect ask("EVIDENCE") == ["{map} clinics coast=20/20 west=30/30"]
+    expect ask("STATUS") == [
+      "2027-03-01 coast reports=15 rows=15",
+      "2027-03-01 east reports=12 rows=12",
+      "2027-03-01 west reports=30 rows=30",
+    ]
+  })
+}
+
+test "the percent is of the browsers seen under all of a front's names" {
+  before_renaming("", () => {
+    report_as("east", 1, 25, "clinics {map}")
+    report_as("west", 101, 130, "clinics {map}")
+    restart_with(["coast", "west"], coast_was_east)
+    report_as("coast", 201, 425, "clinics script https://portal.example")
+    expect ask("EVIDENCE") == ["{map} clinics coast=25/250 west=30/30"]
+
+    report_as("coast", 426, 426, "clinics script https://portal.example")
+    expect ask("PROPOSE") == [only_self]
+  })
+}
+
+test "a front may have had several names, and only those that are listed count" {
+  before_renaming("", () => {
+    report_as("east", 1, 10, "clinics {map}")
+    report_as("west", 101, 120, "clinics {map}")
+    restart_with(["coast", "west"], coast_was_east)
+    report_as("coast", 11, 20, "clinics {map}")
+
+    both = `"formerly": {"shore": ["east", "coast"], "inland": ["west"]}`
+    restart_with(["shore", "inland"], both)
+    expect ask("EVIDENCE") == ["{map} clinics inland=20/20 shore=20/20"]
+
+    restart_with(["shore", "inland"], `"formerly": {"shore": ["east"], "inland": ["west"]}`)
+    expect ask("PROPOSE") == [only_self]
+    expect ask("SEEN {map}") == ["clinics coast=10/10 inland=20/20 shore=10/10"]
+  })
+}
+
+test "an add-on is seen to follow its browsers across a renaming" {
+  before_renaming("", () => {
+    report_as("east", 1, 100, "home script https://portal.example")
+    report_as("east", 1, 5, "home script {coupons}")
+    restart_with(["coast", "west"], coast_was_east)
+    report_as("coast", 1, 100, "results script https://portal.example")
+    report_as("coast", 1, 5, "results script {coupons}")
+    numbers = "reports=10 browsers=5 pages=2"
+    expect ask("BLOCKED") == ["allowed=200 blocked=10", "script {coupons} add-on {numbers}"]
+
+    restart_with(["coast", "west"], "")
+    expect ask("BLOCKED") == ["allowed=200 blocked=10", "script {coupons} few-browsers {numbers}"]
+  })
+}
+
+test "a quota goes by the name that a report is saved under" {
+  quota = `"retention": {"rows_per_front": 30}`
+  before_renaming(quota, () => {
+    report_as("east", 1, 30, "clinics {map}")
+    report_as("west", 101, 130, "clinics {map}")
+    expect send("full", "FRONT {token_of("east")}") == "OK"
+    expect send("full", "REPORT b31 clinics {map}") == "ERR quota"
+
+    restart_with(["coast", "west"], "{quota}, {coast_was_east}")
+    report_as("coast", 31, 31, "clinics {map}")
+    expect ask("BLOCKED") == ["allowed=61 blocked=0 over-quota=1"]
+    expect ask("STATUS") == [
+      "2027-03-01 coast reports=1 rows=1",
+      "2027-03-01 east reports=30 rows=30 over-quota=1",
+      "2027-03-01 west reports=30 rows=30",
+    ]
+  })
+}
+
+test "one front's flood earns nothing, under however many of its names" {
+  before_renaming("", () => {
+    report_as("east", 1, 100, "clinics {map}")
+    restart_with(["coast", "west"], `"formerly": {"coast": ["east", "coast", "east"]}`)
+    report_as("coast", 101, 200, "clinics {map}")
+    expect ask("SEEN {map}") == ["clinics coast=200/200"]
+    expect ask("BLOCKED")
+      == ["allowed=0 blocked=200", "{map} few-fronts reports=200 browsers=200 pages=1"]
+  })
+}

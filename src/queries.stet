@@ -2,6 +2,7 @@
 import ./policies { Entry, Policy }
 import ./proposals { Votes }
 import ./protocol { Query }
+import ./renaming
 import ./reports { Front, Page, Report, Retained }
 import ./rulings { Ruling, withheld_entries }
 import ./sightings
@@ -27,7 +28,7 @@ fn answer(state: State, query: Query, fronts: Set<Front>, site: Site) -> List<Te
 
   claim if query is :blocked(page)
       and proposals.propose(
-        state.retained(),
+        read_reports(state, fronts, site),
         state.rulings(),
         page,
         fronts,
@@ -39,15 +40,21 @@ fn answer(state: State, query: Query, fronts: Set<Front>, site: Site) -> List<Te
   match query {
     :status => status(state)
     :propose(page) => {
-      proposal = proposals.propose(state.retained(), state.rulings(), page, fronts, site)
+      proposal =
+        proposals.propose(read_reports(state, fronts, site), state.rulings(), page, fronts, site)
       ["{proposal.policy}"]
     }
     :evidence(page) => evidence(state, page, fronts, site)
     :blocked(page) => test_policy(state, none, page, fronts, site)
     :test(page, policy) => test_policy(state, policy, page, fronts, site)
-    :seen(page, kind, source) => seen(state, page, kind, source)
+    :seen(page, kind, source) => seen(state, page, kind, source, fronts, site)
     :rulings => list_rulings(state, site)
   }
+}
+
+// The retained reports, each under its front's present name. Only STATUS goes by the saved one.
+fn read_reports(state: State, fronts: Set<Front>, site: Site) -> List<Retained> {
+  renaming.apply(state.retained(), site.formerly, fronts)
 }
 
 spec fn totals(state: State, policy: Policy, page: Page?, site: Site) -> [u8] {
@@ -98,7 +105,7 @@ fn refusal_words(refused: Refused) -> Text {
 
 fn evidence(state: State, page: Page?, fronts: Set<Front>, site: Site) -> List<Text> {
   rulings = state.rulings()
-  proposal = proposals.propose(state.retained(), rulings, page, fronts, site)
+  proposal = proposals.propose(read_reports(state, fronts, site), rulings, page, fronts, site)
   var lines = List<Text>()
   for need, votes in proposals.winners(proposal.tally, site) {
     if not reports.is_in_scope(need.page, page) or proposal.withheld.has(need.entry()) { continue }
@@ -114,11 +121,18 @@ fn evidence(state: State, page: Page?, fronts: Set<Front>, site: Site) -> List<T
   lines.sorted()
 }
 
-fn seen(state: State, scope: Page?, kind: Kind, source: Source) -> List<Text> {
-  var retained = state.retained()
+fn seen(
+  state: State,
+  scope: Page?,
+  kind: Kind,
+  source: Source,
+  fronts: Set<Front>,
+  site: Site,
+) -> List<Text> {
+  var retained = read_reports(state, fronts, site)
   retained.retain(row => reports.is_in_scope(row.report.page, scope))
   sightings.by_page(retained, kind, source)
-    .map((page, fronts) => "{page} {shares(fronts)}")
+    .map((page, seen_by) => "{page} {shares(seen_by)}")
     .sorted()
 }
 
@@ -156,7 +170,7 @@ fn test_policy(
   claim result.size > 0
   claim if candidate is none
       and proposals.propose(
-        state.retained(),
+        read_reports(state, fronts, site),
         state.rulings(),
         page,
         fronts,
@@ -167,7 +181,7 @@ fn test_policy(
 
   claim if candidate is some(policy) { result[0] == totals(state, policy, page, site) }
 
-  var retained = state.retained()
+  var retained = read_reports(state, fronts, site)
   spec all = retained
   findings = Findings.of(retained, state.rulings(), page, fronts, site)
   policy = candidate else findings.proposal

@@ -1,6 +1,6 @@
 // A report stays stored under the name that its front had then. The owner's `formerly` setting says
 // which front each old name belongs to now.
-import ./reports { Front }
+import ./reports { Front, Retained }
 
 // For a front's present name, the names that it had before. Any key is read, so that `check` can
 // name a misspelled one.
@@ -29,4 +29,24 @@ pub fn check(formerly: Formerly, fronts: Set<Front>) {
       if owner != front { fail Invalid.shared_name(name) }
     }
   }
+}
+
+// Puts each report that was saved under a former name under its front's present one.
+pub fn apply(take rows: List<Retained>, formerly: Formerly, fronts: Set<Front>) -> List<Retained> {
+  owners = owners_of_former_names(formerly, fronts)
+  for edit row in rows {
+    if owners.get(row.front) is some(front) { row.front = front }
+  }
+
+  rows
+}
+
+fn owners_of_former_names(formerly: Formerly, fronts: Set<Front>) -> Map<Front, Front> {
+  var owners = Map<Front, Front>()
+  for front in fronts {
+    names = formerly.get(front) else continue
+    for name in names { owners[name] = front }
+  }
+
+  owners
 }
