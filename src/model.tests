@@ -49,8 +49,14 @@ pub data Sent { front: Text, browser: Int, page: Text, kind: Text, source: Text 
 // A ruling. Its source may be a wildcard, and its page `*`.
 pub data Ruled { kind: Text, source: Text, page: Text, is_accepted: Bool, developer: Text }
 
-// Each permit is a kind and an entry.
-pub data Owner { browsers: Int, percent: Int, fronts: Int, permits: List<(Text, Text)> }
+// Each permit is a kind and an entry. Each of `formerly` is a front and a name that it had before.
+pub data Owner {
+  browsers: Int,
+  percent: Int,
+  fronts: Int,
+  permits: List<(Text, Text)>,
+  formerly: List<(Text, Text)> = [],
+}
 
 fn name_of(source: Str) -> Text {
   (all_sources.first_where(((known, _)) => known == source) else panic("not a source")).1
@@ -136,11 +142,20 @@ fn Owner.sightings(self, own: [Sent], kind: Str, entry: Str) -> List<Sent> {
   })
 }
 
-fn sent_by(front: Str, sent: [Sent]) -> List<Sent> { sent.filter(report => report.front == front) }
+// A front's own reports are those that were saved under its present name or a former one.
+fn Owner.sent_by(self, front: Text, sent: [Sent]) -> List<Sent> {
+  sent.filter(report => report.front == front or @formerly.has((front, report.front)))
+}
+
+// The configured fronts, and the removed ones that aren't listed.
+fn Owner.senders(self, sent: [Sent]) -> List<Text> {
+  unlisted = sent.filter(report => not @formerly.any(((_, name)) => name == report.front))
+  Set.of(all_fronts + unlisted.map(report => report.front)).keys().sorted()
+}
 
 fn Owner.vouchers(self, sent: [Sent], kind: Str, entry: Str, page: Str) -> List<Text> {
   all_fronts.filter(front => {
-    own = sent_by(front, sent)
+    own = @sent_by(front, sent)
     @is_needed(@sightings(own, kind, entry), own, page)
   })
 }
@@ -159,7 +174,7 @@ fn Owner.backers(
   wildcard = @wildcard_for(kind, host) else return []
   for_wildcard = @vouchers(sent, kind, wildcard, page)
   if for_wildcard.size >= @fronts and not is_withheld(kind, wildcard, rulings) { return [] }
-  for_wildcard.filter(front => browsers(sent_by(front, reports)).size >= 2)
+  for_wildcard.filter(front => browsers(@sent_by(front, reports)).size >= 2)
 }
 
 // ## The answers
@@ -172,7 +187,7 @@ fn Owner.tally(self, sent: [Sent], rulings: [Ruled], kind: Str, entry: Str, page
   backers = @backers(sent, rulings, kind, entry, page)
   votes = all_fronts.filter_map(front => {
     if not vouchers.has(front) and not backers.has(front) { return none }
-    own = sent_by(front, sent)
+    own = @sent_by(front, sent)
     sightings = @sightings(own, kind, entry)
     "{front}={browsers(on(page, sightings)).size}/{browsers(on(page, own)).size}"
   })
@@ -263,8 +278,8 @@ pub fn Model.listed_rulings(self) -> List<Text> {
 
 pub fn Model.seen(self, kind: Str, source: Str) -> List<Text> {
   @pages.filter_map(page => {
-    shares = Set.of(@sent.map(report => report.front)).keys().sorted().filter_map(front => {
-      here = on(page, sent_by(front, @sent))
+    shares = @owner.senders(@sent).filter_map(front => {
+      here = on(page, @owner.sent_by(front, @sent))
       count = browsers(reports_of(kind, source, here)).size
       if count == 0 { none } else { "{front}={count}/{browsers(here).size}" }
     })
@@ -333,8 +348,8 @@ fn Model.verdict(self, kind: Str, source: Str, unrejected: Map<Text, List<Text>>
   if votes.any(count => count >= @owner.fronts) { return "not-permitted" }
   if votes.any(count => count > 0) { return "few-fronts" }
 
-  is_add_on = @sent
-    .group_by(report => report.front)
-    .any((_, own) => @owner.follows_a_few(reports_of(kind, source, own), own))
+  is_add_on = @owner.senders(@sent)
+    .map(front => @owner.sent_by(front, @sent))
+    .any(own => @owner.follows_a_few(reports_of(kind, source, own), own))
   if is_add_on { "add-on" } else { "few-browsers" }
 }

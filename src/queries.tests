@@ -71,6 +71,26 @@ fn draw_hosts(edit rng: random.Rng) -> List<Sent> {
   sent
 }
 
+// Moves some of each front's reports to two former names.
+fn scatter_names(edit rng: random.Rng, sent: [Sent]) -> List<Sent> {
+  sent.map(one => Sent { ..one, front: pick<Text>(edit rng, ["", "old-", "older-"]) + one.front })
+}
+
+// Most of those names are listed, and now and then a removed front's, or a front's own.
+fn draw_formerly(edit rng: random.Rng) -> List<(Text, Text)> {
+  var formerly = List<(Text, Text)>()
+  for front in all_fronts {
+    for name in ["old-{front}", "older-{front}"] {
+      if rng.below(5) != 0 { formerly.push((front, name)) }
+    }
+
+    if rng.below(5) == 0 { formerly.push((front, front)) }
+  }
+
+  if rng.below(2) == 0 { formerly.push((pick(edit rng, all_fronts), "removed")) }
+  formerly
+}
+
 // Rulings that often share a topic. An acceptance may lack its permit, as if that had been removed.
 fn draw_rulings(edit rng: random.Rng) -> List<Ruled> {
   sources = all_sources.map(((source, _)) => source).filter(it => it != "https://portal.example")
@@ -162,10 +182,15 @@ fn site_of(owner: Owner) -> Site {
     (kind, owner.permits.filter(permit => permit.0 == kind).map(permit => permit.1))
   })
 
+  formerly = Map.of(all_fronts, front => {
+    (front, owner.formerly.filter(pair => pair.0 == front).map(pair => pair.1))
+  })
+
   json.decode<Site>("""
     \{
       "origin": "https://portal.example",
       "permits": {json.encode(permits)},
+      "formerly": {json.encode(formerly)},
       "bar": \{"browsers": {owner.browsers}, "percent": {owner.percent}, "fronts": {owner.fronts}}
     }
     """)
@@ -233,6 +258,19 @@ test "so it does where the fronts split their votes" (seed: u64) {
   _ = compare_answers(edit rng, owner, sent, has_rulings: each(false, true))
 }
 
+test "so it does where the fronts were renamed" (seed: u64) {
+  var rng = random.new(seed)
+  owner = Owner { ..draw_owner(edit rng), formerly: draw_formerly(edit rng) }
+  (drawn, settings) = if each(false, true) {
+    (draw_hosts(edit rng), Owner { ..owner, browsers: 4, percent: 25 })
+  } else {
+    (draw_traffic(edit rng), owner)
+  }
+
+  sent = scatter_names(edit rng, drawn)
+  _ = compare_answers(edit rng, settings, sent, has_rulings: rng.below(2) == 0)
+}
+
 test "the draws reach every verdict, and every kind of entry" {
   set_time_limit(120s)
   lines = List.filled_by(100, seed => compare_with_model(u64(seed), has_rulings: false)).join([])
@@ -275,6 +313,36 @@ test "repeats on any day change neither the proposal nor its evidence" (seed: u6
   repeated = sent.filter(_ => rng.below(3) == 0)
   for _ in 0..5 { send(edit state, edit rng, repeated) }
   expect (ask(state, owner, "PROPOSE"), ask(state, owner, "EVIDENCE")) == before
+}
+
+test "renamed fronts get the answers of fronts that always had their present names" (seed: u64) {
+  var rng = random.new(seed), never_renamed = State.new(), renamed = State.new()
+  (owner, sent) = (draw_owner(edit rng), draw_traffic(edit rng))
+  scattered = scatter_names(edit rng, sent)
+  send(edit never_renamed, edit rng, sent)
+  send(edit renamed, edit rng, scattered)
+
+  formerly = all_fronts.flat_map(front => [(front, "old-{front}"), (front, "older-{front}")])
+  for query in ["PROPOSE", "EVIDENCE", "PROPOSE page=home"] {
+    expect ask(renamed, Owner { ..owner, formerly }, query) == ask(never_renamed, owner, query)
+  }
+}
+
+test "former names change neither STATUS nor any number in TEST's answer" (seed: u64) {
+  var rng = random.new(seed), state = State.new()
+  (owner, sent) = (draw_owner(edit rng), draw_traffic(edit rng))
+  scattered = scatter_names(edit rng, sent)
+  send(edit state, edit rng, scattered)
+  renaming_owner = Owner { ..owner, formerly: draw_formerly(edit rng) }
+  expect ask(state, renaming_owner, "STATUS") == ask(state, owner, "STATUS")
+
+  policy = draw_policy(edit rng)
+  query = "TEST {spell(edit rng, policy)}"
+  expect numbers_in(ask(state, renaming_owner, query)) == numbers_in(ask(state, owner, query))
+}
+
+fn numbers_in(lines: [Text]) -> List<Text> {
+  lines.map(line => line.words().filter(word => word.has('=')).join(" "))
 }
 
 // ## Cost
@@ -327,6 +395,12 @@ test "no query costs the rows times the entries of a policy, a proposal or the p
     ("TEST {policy}", 2),
   )
   expect ask_quickly(state, owner, query).size == lines
+}
+
+test "no query costs the rows times the former names" {
+  formerly = List.filled_by<(Text, Text)>(5_000, i => ("west", "old{i}"))
+  expect ask_quickly(crowd(), Owner { ..plain_owner, formerly }, "SEEN script inline")
+    == ["home east=20000/20000"]
 }
 
 test "no query costs the sources or the page types times the rulings" {

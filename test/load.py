@@ -2,8 +2,8 @@
 """Runs the built collector at the size of a day's default quota for each of three fronts.
 
 Two fronts send realistic traffic while the third floods with the longest reports allowed. The
-answers have to be exact, and the same after a kill and with a thousand rulings. The test runner
-sets PROGRAM and PORT, and slow/week.sh sets DAYS for the full size.
+answers have to be exact, and the same after a kill, with a thousand rulings and with every front
+renamed. The test runner sets PROGRAM and PORT, and slow/week.sh sets DAYS for the full size.
 """
 import json
 import os
@@ -36,10 +36,11 @@ def start(fronts=FRONTS, **config):
     )
 
 
-def start_for_load():
+def start_for_load(**settings):
     return start(
         permits={"image": ["https://*.tiles.example"]},
         retention={"rows_per_front": ROWS},
+        **settings,
     )
 
 
@@ -112,10 +113,10 @@ def add_rulings():
             assert stream.readline() == "OK 0\n"
 
 
-def check_rulings():
+def check_rulings(east="east", west="west"):
     assert len(ask("RULINGS")) == 1_000
     assert sum(line.endswith("accepted-by=dana") for line in ask("EVIDENCE")) == 900
-    shares = f"east={BROWSERS}/{BROWSERS} west={BROWSERS}/{BROWSERS}"
+    shares = f"{east}={BROWSERS}/{BROWSERS} {west}={BROWSERS}/{BROWSERS}"
     assert ask("SEEN font https://fonts.example") == [f"home {shares}", f"map {shares}"]
 
 
@@ -140,6 +141,8 @@ for refused in [
     {"bar": {"browsers": 1}},
     {"bar": {"fronts": 1}},
     {"permits": {"script": ["*"]}},
+    {"formerly": {"cost": ["coast"]}},
+    {"formerly": {"east": ["west"]}},
 ]:
     server = start(**refused)
     try:
@@ -169,6 +172,15 @@ try:
     server = start_for_load()
     assert server.stdout.readline()
     check_rulings()
+    check_counts()
+
+    server.kill()
+    server.wait()
+    unused = range(1_000)
+    formerly = {f"new-{front}": [f"{front}{n}" for n in unused] + [front] for front in FRONTS}
+    server = start_for_load(fronts=list(formerly), formerly=formerly)
+    assert server.stdout.readline()
+    check_rulings("new-east", "new-west")
     check_counts()
 
     server.terminate()
