@@ -54,7 +54,36 @@ fn answer(state: State, query: Query, fronts: Set<Front>, site: Site) -> List<Te
 
 // The retained reports, each under its front's present name. Only STATUS goes by the saved one.
 fn read_reports(state: State, fronts: Set<Front>, site: Site) -> List<Retained> {
+  claim are_reports_of(result, state, fronts, site)
+
   renaming.apply(state.retained(), site.formerly, fronts)
+}
+
+spec fn are_reports_of(rows: [Retained], state: State, fronts: Set<Front>, site: Site) -> Bool {
+  opaque
+  any saved: List<Retained> {
+    state.is_listed_by(saved) and renaming.is_renaming(rows, saved, site.formerly, fronts)
+  }
+}
+
+proof fn count_by_list(
+  rows: [Retained],
+  state: State,
+  fronts: Set<Front>,
+  site: Site,
+  test: fn(Report) -> Bool,
+) {
+  require are_reports_of(rows, state, fronts, site)
+  claim state.count_where(test) == rows.sum(row => if test(row.report) { row.count } else { 0 })
+
+  prove every saved: List<Retained> {
+    if state.is_listed_by(saved) and renaming.is_renaming(rows, saved, site.formerly, fronts) {
+      state.count_where(test) == rows.sum(row => if test(row.report) { row.count } else { 0 })
+    }
+  } by {
+    state.count_by_list(saved, test)
+    renaming.same_total(rows, saved, site.formerly, fronts, test)
+  }
 }
 
 spec fn totals(state: State, policy: Policy, page: Page?, site: Site) -> [u8] {
@@ -190,8 +219,8 @@ fn test_policy(
   blocked_sources = trial.blocked_sources(policy, retained, site.origin)
   blocked_count = blocked_sources.sum(source => source.reports)
   allowed_count = retained.sum(row => row.count) - blocked_count
-  proof state.count_by_list(all, it => is_counted(it, page, policy, true, site))
-  proof state.count_by_list(all, it => is_counted(it, page, policy, false, site))
+  proof count_by_list(all, state, fronts, site, it => is_counted(it, page, policy, true, site))
+  proof count_by_list(all, state, fronts, site, it => is_counted(it, page, policy, false, site))
   prove allowed_count
     == all.sum(row => if is_counted(row.report, page, policy, true, site) { row.count } else { 0 })
   prove blocked_count
