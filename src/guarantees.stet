@@ -309,6 +309,76 @@ pub proof fn an_acceptance_changes_no_other_entry(
   }
 }
 
+// **Renamed fronts.** The proposal is what it would be if each front's reports had all been saved
+// under its present name, as they are in `as_if`.
+pub proof fn a_renaming_loses_no_evidence(
+  saved: List<Retained>,
+  as_if: [Retained],
+  rulings: [Ruling],
+  page: Page?,
+  fronts: Set<Front>,
+  site: Site,
+) {
+  require renaming.shares_no_name(site.formerly, fronts)
+  require every front in fronts {
+    ballots.same_reports(
+      saved.filter(row => renaming.is_name_of(row.front, front, site.formerly)),
+      as_if.filter(row => row.front == front),
+    )
+  }
+
+  claim if renaming.apply(saved, site.formerly, fronts) returns renamed
+      and propose(renamed, rulings, page, fronts, site) returns first
+      and propose(as_if, rulings, page, fronts, site) returns second {
+    every kind: Kind, pattern: Pattern {
+      has_entry(first.policy, kind, pattern) == has_entry(second.policy, kind, pattern)
+    }
+  }
+
+  renamed = renaming.apply(saved, site.formerly, fronts)
+  prove every front in fronts { sent_the_same(front, renamed, as_if) }
+  repeats_change_nothing(renamed, as_if, rulings, page, fronts, site)
+}
+
+// **Floods under several names.** Whichever front and whichever browser are flooding, each entry
+// but 'self' was accepted, or allows something that another browser reported under a name that was
+// never that front's.
+pub proof fn a_front_is_never_its_own_witness(
+  front: Front,
+  browser: Browser,
+  saved: List<Retained>,
+  rulings: [Ruling],
+  page: Page?,
+  fronts: Set<Front>,
+  site: Site,
+) {
+  require renaming.shares_no_name(site.formerly, fronts), fronts.has(front)
+  claim if renaming.apply(saved, site.formerly, fronts) returns renamed
+      and propose(renamed, rulings, page, fronts, site) returns proposal {
+    every kind, list in proposal.policy.lists {
+      every pattern in list {
+        pattern is :site or is_accepted(kind, pattern, page, rulings) or any row in saved {
+          not renaming.is_name_of(row.front, front, site.formerly)
+            and row.report.browser != browser
+            and row.report.kind == kind
+            and pattern.allows(row.report.source, site.origin)
+        }
+      }
+    }
+  }
+
+  renamed = renaming.apply(saved, site.formerly, fronts)
+  prove every row in renamed {
+    row.front == front or any earlier in saved {
+      earlier.report == row.report and not renaming.is_name_of(earlier.front, front, site.formerly)
+    }
+  }
+
+  prove if propose(renamed, rulings, page, fronts, site) returns proposal {
+    rests_on_others(proposal.policy, renamed, rulings, page, site, front, browser)
+  }
+}
+
 // Each topic with this decision in the first list has it in the second, whoever made it and when.
 spec fn keeps(decision: Decision, first: [Ruling], second: [Ruling]) -> Bool {
   every ruling in first {

@@ -54,6 +54,13 @@ fn run_listener(address: net.Address, tokens: Access, site: Site) {
 // The exit code is 2 for a bad setting, 3 if the data is in use, 4 if it's damaged, and 1 for any
 // other failure.
 fn main() {
+  // Nobody is served unless the former names have passed their check.
+  claim before run_listener(_, tokens, site) {
+    any renaming.check(formerly, fronts) returned _ {
+      identical(formerly, site.formerly) and identical(fronts, tokens.front_names())
+    }
+  }
+
   system.private_file_modes()  // so that this machine's other users can't read the reports
   options = cli.read<Options>("collector")
   site = settings.json_file<Site>(options.config.path())

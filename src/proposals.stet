@@ -6,6 +6,7 @@ import ./ballots { Ballot, Need }
 import ./patterns { Origins, Pattern }
 import ./permits { Permit }
 import ./policies { Entry, Policy }
+import ./renaming
 import ./reports { Browser, Front, Page, Retained }
 import ./rule
 import ./rulings {
