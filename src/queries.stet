@@ -82,7 +82,6 @@ proof fn count_by_list(
     }
   } by {
     state.count_by_list(saved, test)
-    renaming.same_total(rows, saved, site.formerly, fronts, test)
   }
 }
 

@@ -1,8 +1,6 @@
 // A report stays stored under the name that its front had then. The owner's `formerly` setting says
 // which front each old name belongs to now.
-part lemmas/renaming
-
-import ./reports { Front, Report, Retained }
+import ./reports { Front, Retained }
 
 // For a front's present name, the names that it had before. Any key is read, so that `check` can
 // name a misspelled one.
@@ -69,7 +67,6 @@ fn owners_of_former_names(formerly: Formerly, fronts: Set<Front>) -> Map<Front, 
 
   var owners = Map<Front, Front>()
   for front in fronts {
-    invariant every name, owner in owners { fronts.has(owner) and is_listed(name, owner, formerly) }
     invariant every name: Front, done: Front {
       if fronts.has(done) and not _rest.has(done) and is_listed(name, done, formerly) {
         owners.has(name)
@@ -135,4 +132,16 @@ spec fn is_renamed(row: Retained, saved: Retained, formerly: Formerly, fronts: S
     } else {
       row.front == saved.front
     }
+}
+
+// Each of these names is the front's present one, or has been recorded as that front's.
+spec fn are_owned(
+  names: [Front],
+  key: Text,
+  owners: Map<Front, Front>,
+  fronts: Set<Front>,
+) -> Bool {
+  every name in names {
+    if fronts.has(name) { name == key } else { owners.get(name) is some(owner) and owner == key }
+  }
 }
