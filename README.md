@@ -81,12 +81,13 @@ Serve the pages with `Content-Security-Policy-Report-Only: script-src 'none'; fo
 
 A portal needs at least two front servers, since neither one browser nor one front is believed alone. Each needs its own name and a token made from 16 random bytes, in FRONT_TOKENS. A front should send all of a page view's reports itself, and tag each browser with something that a visitor can't choose, such as a keyed hash of their IPv4 address, or of the first 48 bits of an IPv6 one. A visitor can choose the rest of an IPv6 address, and whoever has 20 tags can get a source proposed for a page type with 200 browsers or fewer. To send fewer reports, sample whole browsers. There's no TLS, so keep the collector on a private network.
 
-In the file that `--config` names, only `origin` is required. There are no permits by default, and these numbers are the defaults:
+In the file that `--config` names, only `origin` is required. There are no permits or former names by default, and these numbers are the defaults:
 
 ```json
 {
   "origin": "https://portal.example",
   "permits": {"script": [], "font": ["data:"], "image": ["https://*.tiles.example"]},
+  "formerly": {"coast": ["east"]},
   "bar": {"browsers": 20, "percent": 10, "fronts": 2},
   "retention": {"days": 7, "rows_per_front": 50000, "rows_per_browser": 500}
 }
@@ -94,6 +95,15 @@ In the file that `--config` names, only `origin` is required. There are no permi
 A permit is `https://*.DOMAIN`, an HTTP origin, `data:`, `blob:`, `'unsafe-inline'`, `'unsafe-eval'` or `'wasm-unsafe-eval'`. `browsers` and `fronts` can't be under 2. The two quotas are for a day in UTC, and a row holds all of that day's repeats of one report. A million rows, a third of them as long as is allowed, took 1.5 GB of memory at the peak, 3 s for PROPOSE and 4 s for BLOCKED. Split votes at every front add about 2 s, and so does withholding a wildcard that they vouch for. A thousand other rulings made no difference that showed. A query that reaches the limit in STET_MEMORY has its connection reset.
 
 A lying front can slow the queries, within its quota, since page types have no limit. A week of crafted reports made PROPOSE take about 15 s and BLOCKED 33 s. Removing the front restores PROPOSE at once, but BLOCKED and TEST stay slow until its reports expire.
+
+### Renaming a front
+Only the fronts in FRONT_TOKENS vote, so a new name alone loses a front's evidence. To rename `east` to `coast`, change its name in FRONT_TOKENS, add `"formerly": {"coast": ["east"]}` to the settings, and restart. If it later becomes `shore`, list both: `{"shore": ["east", "coast"]}`.
+
+Reports saved under those names then count as that front's own, in the proposal and the verdicts, and EVIDENCE and SEEN show them under its present name. A browser seen under several of them counts once, so have the new machine tag browsers as the old one did. STATUS and the quotas go by the name that a report was saved under, and new reports are saved under the present one. The setting changes nothing that's stored, so you can add it late or take it out again.
+
+A list may be empty, or have a name with no retained reports. The server exits with code 2 if the setting is malformed, if a key isn't in FRONT_TOKENS, or if a name would belong to two fronts, because it's in two lists or is another front's present name. That would give one sender two votes. So before you reuse a name for another front, let its reports expire, and take it off its list.
+
+**List a name only under the front that had it.** The server can't tell who did. A sender whose old name is in another front's list has a say in two votes, and a front that you removed for lying is believed again if you list it.
 
 ## The protocol
 A request is one line of words, of up to 16 KB. The first is `FRONT token` or `DEVELOPER token`, and gets `OK`. A longer line gets `ERR long`, and isn't counted as a refused report. So a proposal of more than some 500 origins can't be given to TEST, but BLOCKED still counts it.
@@ -141,12 +151,13 @@ These hold for any reports, rulings and settings. They're about calls that finis
 - **Wildcards.** The proposal restricts all three kinds, and each entry is `'self'`, one HTTPS origin, or something that the owner listed for that kind. So whatever it lets load is the site's own, is covered by a permit, or was itself reported or accepted.
 - **Rejections.** A rejected source can't load, unless it's the site's own. A rejection lets nothing new load.
 - **Acceptances.** Accepting one entry neither adds nor removes any other, unless it replaces a rejection.
+- **Renamed fronts.** The proposal has the same entries as if each front's reports had all been saved under its present name, and what's said of floods holds for a front under all of its names. Only a listed name is replaced, and no report is lost or changed. The check at the start passes just if each key is a configured front and no name belongs to two, and nobody is served unless it has passed.
 
-These go from the list of rulings as far as the proposal's entries and votes. Reading a ruling from its line, and back from the store, is only tested. An origin or a wildcard is proved to read back as it's printed, but joining them into PROPOSE's header and EVIDENCE's lines is only tested. So is whether the rule suits real traffic.
+These go from the list of rulings as far as the proposal's entries and votes. That PROPOSE, EVIDENCE and SEEN are given the renamed reports is only tested. Reading a ruling from its line, and back from the store, is only tested. An origin or a wildcard is proved to read back as it's printed, but joining them into PROPOSE's header and EVIDENCE's lines is only tested. So is whether the rule suits real traffic.
 
 **The counts**
 - TEST takes the page type and the policy that its line spells. Each kind goes by its first directive, or else by the first `default-src`, and no word there is skipped but `'none'` and `'report-sample'`. A header with a comma or an unknown directive is never counted.
-- The first line of TEST and of BLOCKED counts each stored report of that page type once, with its repeats, as allowed or as blocked according to the matching function.
+- The first line of TEST and of BLOCKED counts each stored report of that page type once, with its repeats, as allowed or as blocked according to the matching function, whatever `formerly` says.
 - That line ends with the exact totals of the stored counts of refusals, whatever the page type.
 - Given that page type's reports, each blocked source's three numbers are exact, and the sources' reports add up to the blocked total.
 - `'self'`, `data:`, `blob:` and one HTTPS origin match only themselves, `*` every HTTP and HTTPS origin and nothing else, and `*.a.example` only hosts that end in `.a.example`. Inline code and eval take their keywords.
@@ -163,12 +174,13 @@ The other matching rules are only tested, as are other spellings of an entry, wh
 - The cutoff for expiry is the right day. Removing just the rows before it is only tested.
 
 ## What's only tested
-- Every line of PROPOSE, EVIDENCE, BLOCKED, TEST, SEEN and RULINGS is compared with a plain model, on drawn reports, rulings, bars, permits and policies. On such draws the printed proposal, given to TEST, gets BLOCKED's answer.
+- Every line of PROPOSE, EVIDENCE, BLOCKED, TEST, SEEN and RULINGS is compared with a plain model, on drawn reports, rulings, bars, permits, former names and policies. On such draws the printed proposal, given to TEST, gets BLOCKED's answer.
 - On drawn traffic with known needs and a known add-on, the needs are proposed and the add-on isn't.
 - A service whose visitors spread evenly over its hosts can load, at drawn sizes of each front.
 - A script that all of its pages' visitors load stays in the proposal under one browser's drawn floods.
-- Queries stay within a limit on work, given 20,000 rows and a policy with thousands of entries, or thousands of rulings.
+- Queries stay within a limit on work, given 20,000 rows and a policy with thousands of entries, or thousands of rulings or former names.
 - Quotas and expiry are compared with a plain list.
+- Former names change no stored report, no quota, no line of STATUS, and no number in the lines of TEST.
 - Over drawn lines, power losses and days, STATUS, BLOCKED and TEST account for each report that was confirmed or refused.
 - Confirmed reports survive simulated crashes, power losses and disk faults, including during expiry and when fronts send at once. So does the count of a refusal that a front was told of, and a confirmed change of ruling.
 - Examples cover STATUS, errors and their order, a ruling's developer and day, developers who act at once, settings, which schemes are an add-on's, that no path reaches the disk, and that an expired report leaves it.
