@@ -141,35 +141,46 @@ A bad request gets `ERR word`, and src/protocol.stet explains each word. `ERR po
 ## What's proved
 These hold for any reports, rulings and settings. They're about calls that finish, and take the store's tables and the token check at their word. `stet prove --list-claims` prints the claims.
 
+Three gaps apply throughout:
+- **What an entry allows is only partly proved.** Below, "allows" and "can load" mean by this program's matching, and "Matching" says how much of that is proved.
+- **Most reading and printing is only tested.** That covers the settings, a ruling read from its line or from the store, every request line but TEST's, and every answer but the first line of TEST and BLOCKED. So the rules for the proposal are proved of what's worked out. That PROPOSE and EVIDENCE work it out from the right reports, former names, rulings and page type, and print it correctly, is only tested.
+- **The rule is proved to be followed, and not to be right.** Whether it tells real needs from add-ons is only tested. See "Where it can be wrong", and the bugs in REVIEWS.md.
+
 **The proposal**
 - **Floods.** Whichever browser and whichever front you suspect, each entry besides `'self'` was accepted by a developer, or allows something that another browser reported through another front. One sender can still be the last that's needed, as above.
 - **Repeats.** The proposal has the same entries however often a front repeats a report, on however many days and in whatever order.
-- **Other fronts.** Nothing that they send changes what a front vouches for, and no ruling does.
-- **The bar.** A front vouches for a source, other than the site's own, exactly when "How it decides" says so, with the percent, the rule for add-ons and the choice of a wildcard. The same goes for when it backs a host, and when that counts. Each front's two numbers are exact. Besides `'self'`, the proposal has everything that has enough configured fronts by that rule or was accepted for its page type, that needs no permit or has one, and that isn't withheld. It has nothing else.
-- **Split votes.** An HTTPS origin that isn't rejected is allowed if enough fronts vouch for it or back it on one page type, whether it or its wildcard is proposed. Backing takes no entry away, and adds no wildcard. It adds nothing that no front vouches for, but for the hosts of a withheld wildcard.
-- **Plain needs.** An HTTPS origin that isn't rejected is allowed if enough fronts see it on the same one page type alone, with the bar's number and share of browsers there.
+- **Other fronts.** What a front vouches for doesn't depend on other fronts' reports, or on rulings.
+- **The bar.** A front vouches for a source or backs a host exactly when "How it decides" says so, and its two numbers are exact. The site's own origin and an add-on's own files get no votes.
+- **Entries.** Besides `'self'`, an entry is proposed exactly when all three of these hold: enough configured fronts vouch for it or back it by that rule, or it was accepted for that page type; it has any permit that it needs; and it isn't withheld.
+- **Split votes.** An HTTPS origin that isn't rejected is allowed, by name or by its wildcard, if enough fronts vouch for it or back it on one page type. Backing takes no entry away, and adds no wildcard. It adds only hosts that some front vouches for, or whose wildcard is withheld.
+- **Plain needs.** An HTTPS origin that isn't rejected is allowed if enough fronts see it on the same page type and on no other, with the bar's number and share of browsers there.
 - **Wildcards.** The proposal restricts all three kinds, and each entry is `'self'`, one HTTPS origin, or something that the owner listed for that kind. So whatever it lets load is the site's own, is covered by a permit, or was itself reported or accepted.
-- **Rejections.** A rejected source can't load, unless it's the site's own. A rejection lets nothing new load.
+- **Rejections.** A rejected source can't load, unless it's the site's own. A rejection lets nothing new load. Recognizing every wildcard and `http://` entry that covers the source is only tested.
 - **Acceptances.** Accepting one entry neither adds nor removes any other, unless it replaces a rejection.
-- **Renamed fronts.** The proposal has the same entries as if each front's reports had all been saved under its present name, and what's said of floods holds for a front under all of its names. Only a listed name is replaced, and no report is lost or changed. The check at the start passes just if each key is a configured front and no name belongs to two, and nobody is served unless it has passed.
-
-These go from the list of rulings as far as the proposal's entries and votes. That PROPOSE, EVIDENCE and SEEN are given the renamed reports is only tested. Reading a ruling from its line, and back from the store, is only tested. An origin or a wildcard is proved to read back as it's printed, but joining them into PROPOSE's header and EVIDENCE's lines is only tested. So is whether the rule suits real traffic.
+- **Renamed fronts.** The proposal has the same entries as if each front's reports had all been saved under its present name. The rule on floods holds for a front under all of its listed names. Renaming loses no report, and changes nothing in one but a listed name.
+- **Former names.** The start refuses a well-formed `formerly` exactly when a key isn't a configured front, or a name belongs to two fronts. Nobody is served before that check.
 
 **The counts**
 - TEST takes the page type and the policy that its line spells. Each kind goes by its first directive, or else by the first `default-src`, and no word there is skipped but `'none'` and `'report-sample'`. A header with a comma or an unknown directive is never counted.
-- The first line of TEST and of BLOCKED counts each stored report of that page type once, with its repeats, as allowed or as blocked according to the matching function, whatever `formerly` says.
+- The first line of TEST and of BLOCKED counts each stored report of that page type once, with its repeats, as allowed or as blocked, whatever `formerly` says.
 - That line ends with the exact totals of the stored counts of refusals, whatever the page type.
 - Given that page type's reports, each blocked source's three numbers are exact, and the sources' reports add up to the blocked total.
-- `'self'`, `data:`, `blob:` and one HTTPS origin match only themselves, `*` every HTTP and HTTPS origin and nothing else, and `*.a.example` only hosts that end in `.a.example`. Inline code and eval take their keywords.
 
-The other matching rules are only tested, as are other spellings of an entry, which directives are ignored, that a valid policy isn't refused, and the text, verdicts and order of the blocked sources' lines. Matching was written from the CSP Level 3 rules, and hasn't been compared with a real browser.
+Which directives are ignored, and which entries are refused as impossible to count, is only tested. So is that a valid policy isn't refused.
+
+**Matching**
+- `'self'`, `data:`, `blob:` and one HTTPS origin each match themselves and nothing else, and `*` matches every HTTP and HTTPS origin and nothing else. Inline code and eval take their keywords.
+- `*.a.example` matches only hosts that end in `.a.example`. That it matches all of them is only tested.
+- An origin or a wildcard reads back as it's printed. Reading and printing any other entry, even `'self'`, is only tested.
+
+The other matching rules, such as that an `http://` entry allows its HTTPS twin, are only tested. Matching was written from the CSP Level 3 rules, and hasn't been compared with a real browser.
 
 **The reports and rulings**
-- Adding a report counts it once and lowers no other count. It's refused only if it needs a new row and its own front or browser has used up that day's quota.
-- Saving a batch of lines counts each over-quota or malformed one once, for its own day and front, and counts no other as refused. Counting a refusal changes no stored report. That the count is on disk before the `ERR` is sent is only tested.
+- Adding a report counts it once and lowers no other count. It's refused only if it needs a new row and its own front or browser has used up that day's quota. That each report which gets `OK` was added, and is on disk, is only tested.
+- Each line that's refused as over a quota or malformed is counted once, for its own day and front, and no other line is. Counting a refusal changes no stored report. That the count is on disk before the `ERR` is sent is only tested.
 - A path, query or fragment after an origin is dropped, and a stored source reads back as the same source. An address that spells out its default port, or pads its port with zeros, isn't covered.
-- Reports are saved only under the name of the front whose token was accepted, and a query is answered only after a developer's was. A ruling is changed only by a developer who has signed in.
-- Making or withdrawing a ruling changes no other stored row. Adding a report, counting a refusal and expiry change no ruling.
+- Reports are saved only under the name of the front whose token was accepted. Only a developer who has signed in gets an answer to a query, or changes a ruling.
+- Making or withdrawing a ruling changes one stored row at most, and no report or count of refusals. That different rulings never share a row is only tested. Adding a report, counting a refusal and expiry change no ruling.
 - A reply is flushed before the next save or query begins.
 - The cutoff for expiry is the right day. Removing just the rows before it is only tested.
 
