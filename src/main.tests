@@ -699,6 +699,32 @@ test "a host that no front vouches for is left out beside its neighbour" {
   })
 }
 
+test "a front that vouches for one host backs its neighbour, if another front vouches for that" {
+  with_config(tiles_permit, () => {
+    send_tiles("east", [("a", 500), ("b", 500)])
+    send_tiles("west", [("a", 20), ("b", 19)])
+    expect ask("PROPOSE") == [both_tiles]
+    expect ask("EVIDENCE") == [
+      "image https://a.tiles.example clinics east=500/1000 west=20/39",
+      "image https://b.tiles.example clinics east=500/1000 west=19/39",
+    ]
+    expect ask("BLOCKED") == ["allowed=1039 blocked=0"]
+  })
+}
+
+test "that takes two of its browsers, and a front that vouches for the neighbour" {
+  with_config(tiles_permit, () => {
+    send_tiles("east", [("a", 500), ("b", 500), ("evil", 2)])
+    send_tiles("west", [("a", 500), ("b", 1), ("evil", 2)])
+    expect ask("PROPOSE") == ["{only_self} https://a.tiles.example"]
+    expect ask("BLOCKED") == [
+      "allowed=1000 blocked=505",
+      "image https://b.tiles.example few-fronts reports=501 browsers=501 pages=1",
+      "image https://evil.tiles.example few-browsers reports=4 browsers=4 pages=1",
+    ]
+  })
+}
+
 // ## Refused reports
 
 const small_quota = `"retention": {"rows_per_front": 30}`
