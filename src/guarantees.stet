@@ -143,7 +143,7 @@ pub proof fn a_plain_need_can_load(
 }
 
 // **Split votes.** An HTTPS origin isn't blocked if enough fronts want it, whichever of them ask
-// for it by name and whichever by its wildcard. Rejecting any other source doesn't block it.
+// for it by name, by its wildcard or by a neighbour. Rejecting any other source doesn't block it.
 pub proof fn a_split_vote_blocks_nothing(
   kind: Kind,
   origin: Origin,
@@ -156,8 +156,9 @@ pub proof fn a_split_vote_blocks_nothing(
 ) {
   require origin.protocol is :https, scope is none or scope == page
   require not is_rejected(kind, :origin(origin), rulings)
-  require site.bar.fronts
-    <= fronts.items().count(front => wants(front.key, kind, :origin(origin), page, retained, site))
+  require site.bar.fronts <= fronts.items().count(front => {
+    wants(front.key, kind, :origin(origin), page, retained, fronts, site)
+  })
 
   claim if propose(retained, rulings, scope, fronts, site) returns proposal {
     proposal.policy.allows(kind, :origin(origin), site.origin)
@@ -165,7 +166,7 @@ pub proof fn a_split_vote_blocks_nothing(
 
   host = Need { kind, pattern: patterns.narrowest_for(:origin(origin)), page }
   prove every front in fronts {
-    if origin != site.origin and wants(front, kind, :origin(origin), page, retained, site) {
+    if origin != site.origin and wants(front, kind, :origin(origin), page, retained, fronts, site) {
       vouches(front, host, retained, site) or backs(front, host, retained, site)
     }
   } by {
@@ -414,19 +415,26 @@ spec fn is_plain_need(rows: [Retained], kind: Kind, source: Source, page: Page, 
     and every row in sightings { row.report.page == page }
 }
 
-// The front vouches for the source, or for its wildcard with two browsers that reported the source.
+// The front vouches for the source. Or two of its browsers reported the source, and it vouches for
+// its wildcard, or for any host under that while some front vouches for the source.
 spec fn wants(
   front: Front,
   kind: Kind,
   source: Source,
   page: Page,
   retained: [Retained],
+  fronts: Set<Front>,
   site: Site,
 ) -> Bool {
   opaque
+  host = Need { kind, pattern: patterns.narrowest_for(source), page }
+  if vouches(front, host, retained, site) { return true }
+  pattern = site.permits.wildcard_for(kind, source, site.origin) else return false
+  wildcard = Need { kind, pattern, page }
   sightings = ballots.reports_of(retained.filter(row => row.front == front), kind, source)
-  vouches(front, Need { kind, pattern: patterns.narrowest_for(source), page }, retained, site)
-    or (site.permits.wildcard_for(kind, source, site.origin) is some(pattern)
-      and vouches(front, Need { kind, pattern, page }, retained, site)
-      and rule.browsers_on(sightings, page).size() >= 2)
+  rule.browsers_on(sightings, page).size() >= 2
+    and (vouches(front, wildcard, retained, site)
+      or (vouchers(host, retained, fronts, site) > 0 and any other: Need {
+        ballots.wildcard_over(other, site) == wildcard and vouches(front, other, retained, site)
+      }))
 }

@@ -128,6 +128,35 @@ test "a service that each front sees enough of can load, however busy each front
   expect retained.all(row => policy.allows(:script, row.report.source, portal))
 }
 
+// Each host has two of the visitors, and the others pick one at random.
+fn pick_hosts(edit rng: random.Rng, front: Str, visitors: Int, hosts: [Text]) -> List<Retained> {
+  var rows = List<Retained>()
+  for visitor in 0..visitors {
+    at = if visitor < 2 * hosts.size { visitor / 2 } else { rng.below(hosts.size) }
+    rows.append(seen(front, visitor, visitor, "map", hosts[at]))
+  }
+
+  rows
+}
+
+test "a host that one front sees plenty of can load, however the others' visitors pick their hosts" (
+  seed: u64,
+) {
+  var rng = random.new(seed)
+  hosts = List.filled_by(2 + rng.below(9), i => "https://h{i}.cdn.example")
+  var retained =
+    List.filled_by(hosts.size, i => seen("east", 50 * i, 50 * i + 49, "map", hosts[i])).join([])
+  others = ["west", "north"].first_items(1 + rng.below(2))
+  for front in others {
+    visitors = 20 + rng.below(30 * hosts.size)
+    retained.append(pick_hosts(edit rng, front, visitors, hosts))
+  }
+
+  owner = Site { ..permitting("*.cdn.example"), bar: Bar { fronts: 1 + others.size } }
+  policy = propose(retained, [], none, Set.of<Front>(["east", "west", "north"]), owner).policy
+  expect retained.all(row => policy.allows(:script, row.report.source, portal))
+}
+
 test "an add-on under a wildcard is backed, but is proposed only if some front vouches for it" {
   coupons = "https://coupons.cdn.example"
   retained = scattered("west", "cdn.example")
