@@ -48,7 +48,11 @@ Each front server's reports are judged apart from the others'. A front *vouches*
 
 A source is proposed once two fronts vouch for it on the same page type. Anything but a single HTTPS origin also takes the owner's permit. A permitted wildcard is used only if the hosts under it that don't pass by themselves do pass together, and each host but the site's own counts toward the narrowest wildcard that covers it.
 
-A busy front can vouch for a service's hosts while a quiet one vouches for their wildcard. So a front *backs* a host on a page type if it vouches there for that host's wildcard, and at least two of its browsers reported the host there, for that kind. A host is also proposed once two fronts vouch for it or back it on the same page type, and each front counts once. Backing counts for nothing on a page type where the wildcard is itself proposed by their votes, and a vote for a host never counts toward a wildcard.
+A busy front can vouch for a service's hosts while a quiet one vouches for their wildcard, or for just some of them. So a front *backs* a host on a page type if at least two of its browsers reported the host there, for that kind, and one of these holds:
+- It vouches there for that host's wildcard.
+- It vouches there for a different host that counts toward the same wildcard, and some other front vouches there for this host.
+
+A host is also proposed once two fronts vouch for it or back it on the same page type, and each front counts once. Backing counts for nothing on a page type where the wildcard is itself proposed by their votes, and a vote for a host never counts toward a wildcard.
 
 ### Rulings
 A developer's *ruling* outranks the bar and the rule for add-ons and needs, but not the owner's permits. It needs no reports and never expires, and it doesn't change what a front vouches for.
@@ -64,7 +68,7 @@ Reports can't always settle what a source is, so read the evidence before you en
 - A tenth of all visitors have it, which looks like a need of the whole site. Two fronts can also see a tenth by chance, if it's a little rarer or they see few browsers.
 - Its browsers mostly keep to page types where a tenth have it, such as staff who see only staff pages.
 - It isn't seen to follow them, because it runs on only some pages, or because a front sees hardly any of them on a second page type.
-- It's under a permitted wildcard, one front takes it for a need, and another backs it. Backing takes just two browsers, even if it follows them. If a rejection withholds that wildcard, backing alone is enough.
+- It's under a permitted wildcard, one front takes it for a need, and another backs it. Where the page needs that wildcard or another of its hosts, backing takes just two browsers, even if it follows them. If a rejection withholds that wildcard, backing alone is enough.
 
 A real need may be left out, and called an add-on, if its browsers seldom see a page without it and:
 - Under a tenth of its pages' visitors use it, such as a font for a language that few choose.
@@ -187,7 +191,7 @@ The other matching rules, such as that an `http://` entry allows its HTTPS twin,
 ## What's only tested
 - Every line of PROPOSE, EVIDENCE, BLOCKED, TEST, SEEN and RULINGS is compared with a plain model, on drawn reports, rulings, bars, permits, former names and policies. On such draws the printed proposal, given to TEST, gets BLOCKED's answer.
 - On drawn traffic with known needs and a known add-on, the needs are proposed and the add-on isn't.
-- A service whose visitors spread evenly over its hosts can load, at drawn sizes of each front.
+- A service whose visitors spread evenly over its hosts can load, at drawn sizes of each front. So can one whose visitors pick a host at random, if one front vouches for every host and each other front has 20 visitors, with two for each host.
 - A script that all of its pages' visitors load stays in the proposal under one browser's drawn floods.
 - Queries stay within a limit on work, given 20,000 rows and a policy with thousands of entries, or thousands of rulings or former names.
 - Quotas and expiry are compared with a plain list.

@@ -1,5 +1,5 @@
-// A busy front can vouch for a service's hosts while a quiet one vouches for their wildcard. The
-// quiet one then backs those hosts, so that the two don't split the vote.
+// A busy front can vouch for a service's hosts while a quiet one vouches for their wildcard, or for
+// just some of them. The quiet one then backs the hosts, so that the two don't split the vote.
 part of proposals
 
 // Adds the fronts whose backing counts to those that vouch.
@@ -39,43 +39,103 @@ fn with_backing(
             and supports(done, need, retained, rulings, fronts, site)))
     }
 
-    lost = lost_wildcards(front, votes, withheld, site)
-    if lost.is_empty() { continue }
-    hosts = ballots.back_hosts(retained.filter(row => row.front == front), lost, site)
+    backable = backable_by(front, votes, withheld, site)
+    if backable.is_empty() { continue }
+    hosts = ballots.back_hosts(retained.filter(row => row.front == front), backable, site)
     add_ballot(edit tally, front, hosts)
   }
 
   tally
 }
 
-// A front's votes for wildcards that too few others vouch for, or that are withheld.
-fn lost_wildcards(
+// A front's lost wildcards, and the hosts that it has missed beside one that it vouches for.
+fn backable_by(
   front: Front,
   votes: Map<Need, Votes>,
   withheld: Set<Entry>,
   site: Site,
-) -> Ballot {
+) -> Backable {
   claim every need: Need {
-    result.has(need) == is_lost_wildcard(need, front, votes, withheld, site)
+    result.has(need) == is_backable(need, front, votes, withheld, site)
   }
 
-  claim every need, support in result { is_vote(votes, need, front, support) }
+  claim are_out_of(result, front, votes)
 
-  var lost = Ballot()
+  var backable = Backable()
+  var missed = Map<Need, Need>()  // Each host that only other fronts vouch for, with its wildcard.
   for need, voters in votes {
     invariant every done: Need {
-      lost.has(done)
+      backable.has(done)
         == (not _rest.has(done) and is_lost_wildcard(done, front, votes, withheld, site))
     }
 
-    if need.pattern is :origins(Origins { hosts: :subdomains_of(_), .. })
-        and (voters.size < site.bar.fronts or withheld.has(need.entry()))
-        and voters.get(front) is some(support) {
-      lost[need] = support
+    invariant every done: Need {
+      missed.has(done)
+        == (not _rest.has(done) and is_missed_host(done, front, votes, withheld, site))
+    }
+
+    invariant every host, wildcard in missed { ballots.wildcard_over(host, site) == wildcard }
+    invariant are_out_of(backable, front, votes)
+
+    if voters.get(front) is some(support) {
+      if need.pattern is :origins(Origins { hosts: :subdomains_of(_), .. })
+          and is_lost(need, votes, withheld, site) {
+        backable[need] = support.out_of
+      }
+    } else if not voters.is_empty()
+        and need.wildcard(site) is some(wildcard)
+        and is_lost(wildcard, votes, withheld, site) {
+      missed[need] = wildcard
     }
   }
 
-  lost
+  if missed.is_empty() { return backable }
+  in_use = wildcards_in_use(front, votes, site)
+  for host, wildcard in missed {
+    invariant every done: Need {
+      backable.has(done)
+        == (not _rest.has(done) and is_backable(done, front, votes, withheld, site))
+    }
+
+    invariant are_out_of(backable, front, votes)
+
+    if in_use.get(wildcard) is some(out_of) { backable[host] = out_of }
+  }
+
+  backable
+}
+
+// The wildcards over the hosts that a front vouches for, each with its page type's browsers.
+fn wildcards_in_use(front: Front, votes: Map<Need, Votes>, site: Site) -> Map<Need, Int> {
+  claim every wildcard: Need {
+    result.has(wildcard) == has_vote_under(wildcard, front, votes, site)
+  }
+
+  claim are_out_of(result, front, votes)
+
+  var in_use = Map<Need, Int>()
+  for need, voters in votes {
+    invariant every wildcard, _ in in_use { has_vote_under(wildcard, front, votes, site) }
+    invariant every done: Need {
+      if not _rest.has(done)
+          and has_vote(votes, done, front)
+          and ballots.wildcard_over(done, site) is some(wildcard) {
+        in_use.has(wildcard)
+      }
+    }
+
+    invariant are_out_of(in_use, front, votes)
+
+    support = voters.get(front) else continue
+    if need.wildcard(site) is some(wildcard) { in_use[wildcard] = support.out_of }
+  }
+
+  in_use
+}
+
+// Too few fronts vouch for the wildcard, or it's withheld.
+fn is_lost(wildcard: Need, votes: Map<Need, Votes>, withheld: Set<Entry>, site: Site) -> Bool {
+  (votes.get(wildcard)?.size else 0) < site.bar.fronts or withheld.has(wildcard.entry())
 }
 
 // ## When backing counts
@@ -91,16 +151,33 @@ spec fn supports(
 ) -> Bool {
   opaque
   vouches(front, need, retained, site)
-    or (backs(front, need, retained, site)
+    or (backs(front, need, retained, fronts, site)
       and ballots.wildcard_over(need, site) is some(wildcard)
       and (vouchers(wildcard, retained, fronts, site) < site.bar.fronts
         or is_withheld(wildcard.kind, wildcard.pattern, rulings, site)))
 }
 
-spec fn backs(front: Front, need: Need, retained: [Retained], site: Site) -> Bool {
+// The other host needn't differ, since a front that vouches for this one counts once anyway.
+spec fn backs(
+  front: Front,
+  need: Need,
+  retained: [Retained],
+  fronts: Set<Front>,
+  site: Site,
+) -> Bool {
   ballots.wildcard_over(need, site) is some(wildcard)
-    and vouches(front, wildcard, retained, site)
     and has_two_browsers(front, need, retained, site)
+    and (vouches(front, wildcard, retained, site)
+      or (vouchers(need, retained, fronts, site) > 0
+        and vouches_under(front, wildcard, retained, site)))
+}
+
+// The front vouches for some host that counts toward the wildcard, on the same page type.
+spec fn vouches_under(front: Front, wildcard: Need, retained: [Retained], site: Site) -> Bool {
+  opaque
+  any host: Need {
+    ballots.wildcard_over(host, site) == wildcard and vouches(front, host, retained, site)
+  }
 }
 
 spec fn has_two_browsers(front: Front, need: Need, retained: [Retained], site: Site) -> Bool {

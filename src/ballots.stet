@@ -3,19 +3,33 @@
 part lemmas/ballots
 
 import ./audience { Audience, Support }
-import ./patterns { Pattern }
+import ./patterns { Origins, Pattern }
 import ./policies { Entry }
 import ./reports { Browser, Page, Report, Retained }
 import ./rule
 import ./site { Site }
-import ./sources { Kind, Source }
+import ./sources { Kind, Origin, Source }
 
 // A page needs to load this kind of resource from the sources that the pattern allows.
 pub data Need { kind: Kind, pattern: Pattern, page: Page }
 
 pub fn Need.entry(self) -> Entry { Entry { kind: @kind, pattern: @pattern } }
 
+// If the need is for one host, this is the need for the wildcard that the host counts toward.
+pub fn Need.wildcard(self, site: Site) -> Need? {
+  claim result == wildcard_over(self, site)
+
+  :origins(Origins { protocol, hosts: :one(host), port: some(port) }) = @pattern else return none
+  origin = Origin { protocol, host, port }
+  if origin == site.origin { return none }
+  Need { ..self, pattern: try site.permits.wildcard_for(@kind, :origin(origin), site.origin) }
+}
+
 pub type Ballot = Map<Need, Support>
+
+// The hosts that a front backs if two of its browsers reported them, where a wildcard stands for
+// all of its hosts. Each has the number of browsers that the front saw on that page type.
+pub type Backable = Map<Need, Int>
 
 // `rows` are one front's reports.
 pub fn cast(rows: [Retained], site: Site) -> Ballot {
@@ -135,10 +149,13 @@ fn vouch(
   pages
 }
 
-// The hosts that a front backs by these votes of its own for wildcards.
-pub fn back_hosts(rows: [Retained], wildcards: Ballot, site: Site) -> Ballot {
-  proved require every need, support in wildcards { is_exact(need, support, rows, site) }
-  claim every need: Need { result.has(need) == is_backed(need, wildcards, rows, site) } by {
+// The hosts that a front backs. `rows` are its reports.
+pub fn back_hosts(rows: [Retained], backable: Backable, site: Site) -> Ballot {
+  proved require every need, out_of in backable {
+    out_of == rule.browsers_on(rows, need.page).size()
+  }
+
+  claim every need: Need { result.has(need) == is_backed(need, backable, rows, site) } by {
     has_evidence(rows, need, site)
   }
 
@@ -148,22 +165,23 @@ pub fn back_hosts(rows: [Retained], wildcards: Ballot, site: Site) -> Ballot {
   groups = rows.group_by(row => (row.report.kind, row.report.source, row.report.page))
   for (kind, source, page), sightings in groups {
     invariant every need, support in hosts {
-      is_backed(need, wildcards, rows, site) and is_exact(need, support, rows, site)
+      is_backed(need, backable, rows, site) and is_exact(need, support, rows, site)
     }
 
     invariant every row in rows {
       _rest.has((row.report.kind, row.report.source, row.report.page))
         or hosts.has(need_in(row.report))
-        or not is_backed(need_in(row.report), wildcards, rows, site)
+        or not is_backed(need_in(row.report), backable, rows, site)
     }
 
     host = Need { kind, pattern: patterns.narrowest_for(source), page }
     if source == :origin(site.origin) { continue }
     wildcard = site.permits.wildcard_for(kind, source, site.origin) else continue
-    vote = wildcards.get(Need { kind, pattern: wildcard, page }) else continue
+    out_of =
+      backable.get(Need { kind, pattern: wildcard, page }) else backable.get(host) else continue
     browsers = Set.of(sightings.map(row => row.report.browser))
     proof count_backers(browsers, sightings, evidence(rows, kind, host.pattern, site), page)
-    if browsers.size >= 2 { hosts[host] = Support { browsers, out_of: vote.out_of } }
+    if browsers.size >= 2 { hosts[host] = Support { browsers, out_of } }
   }
 
   hosts
@@ -181,12 +199,15 @@ pub spec fn wildcard_over(need: Need, site: Site) -> Need? {
   opaque
 
   claim if result is some(wildcard) {
-    is_wildcard(wildcard.pattern) and site.permits.let_in(wildcard.kind, wildcard.pattern)
+    is_wildcard(wildcard.pattern)
+      and site.permits.let_in(wildcard.kind, wildcard.pattern)
+      and wildcard.page == need.page
+      and not is_wildcard(need.pattern)
   }
 
-  :origins(patterns.Origins { protocol, hosts: :one(host), port: some(port) }) =
+  :origins(Origins { protocol, hosts: :one(host), port: some(port) }) =
     need.pattern else return none
-  source = Source.origin(sources.Origin { protocol, host, port })
+  source = Source.origin(Origin { protocol, host, port })
   if not is_candidate(source, site) { return none }
   Need { ..need, pattern: try site.permits.wildcard_for(need.kind, source, site.origin) }
 }
@@ -229,7 +250,7 @@ pub spec fn is_candidate(source: Source, site: Site) -> Bool {
 }
 
 pub spec fn is_wildcard(pattern: Pattern) -> Bool {
-  pattern is :origins(patterns.Origins { hosts: :subdomains_of(_), .. })
+  pattern is :origins(Origins { hosts: :subdomains_of(_), .. })
 }
 
 pub spec fn reports_of(rows: [Retained], kind: Kind, source: Source) -> [Retained] {

@@ -167,7 +167,7 @@ pub proof fn a_split_vote_blocks_nothing(
   host = Need { kind, pattern: patterns.narrowest_for(:origin(origin)), page }
   prove every front in fronts {
     if origin != site.origin and wants(front, kind, :origin(origin), page, retained, fronts, site) {
-      vouches(front, host, retained, site) or backs(front, host, retained, site)
+      vouches(front, host, retained, site) or backs(front, host, retained, fronts, site)
     }
   } by {
     ballots.own_evidence(retained.filter(row => row.front == front), kind, :origin(origin), site)

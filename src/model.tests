@@ -174,7 +174,13 @@ fn Owner.backers(
   wildcard = @wildcard_for(kind, host) else return []
   for_wildcard = @vouchers(sent, kind, wildcard, page)
   if for_wildcard.size >= @fronts and not is_withheld(kind, wildcard, rulings) { return [] }
-  for_wildcard.filter(front => browsers(@sent_by(front, reports)).size >= 2)
+  has_voucher = not @vouchers(sent, kind, host, page).is_empty()
+  for_neighbours = all_sources
+    .filter(
+      ((other, _)) => has_voucher and other != host and @wildcard_for(kind, other) == wildcard
+    )
+    .flat_map(((other, _)) => @vouchers(sent, kind, other, page))
+  (for_wildcard + for_neighbours).filter(front => browsers(@sent_by(front, reports)).size >= 2)
 }
 
 // ## The answers

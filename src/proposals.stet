@@ -2,7 +2,7 @@
 part backing, guarantees, lemmas/proposals
 
 import ./audience { Support }
-import ./ballots { Ballot, Need }
+import ./ballots { Backable, Ballot, Need }
 import ./patterns { Origins, Pattern }
 import ./permits { Permit }
 import ./policies { Entry, Policy }

@@ -157,6 +157,20 @@ test "a host that one front sees plenty of can load, however the others' visitor
   expect retained.all(row => policy.allows(:script, row.report.source, portal))
 }
 
+test "a vote for a neighbour backs a host only on its page type, and under the same wildcard" {
+  host = "https://b.cdn.example"
+  retained = seen("east", 1, 20, "map", host) + seen("west", 1, 2, "map", host)
+  (page, neighbour, kind, wanted) = each<(Text, Text, Kind, Text)>(
+    ("map", "https://a.cdn.example", :script, host),
+    ("home", "https://a.cdn.example", :script, ""),
+    ("map", "https://a.cdn.example", :image, ""),
+    ("map", "https://a.eu.cdn.example", :script, ""),
+    ("map", "https://a.example", :script, ""),
+  )
+  vote = seen("west", 1, 20, page, neighbour, kind)
+  expect script_list(retained + vote, "*.cdn.example *.eu.cdn.example") == wanted
+}
+
 test "an add-on under a wildcard is backed, but is proposed only if some front vouches for it" {
   coupons = "https://coupons.cdn.example"
   retained = scattered("west", "cdn.example")

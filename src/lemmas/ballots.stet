@@ -43,10 +43,10 @@ spec fn is_pooled(
     or (pools.get((kind, wildcard)) is some(pool) and pool.has(row))
 }
 
-spec fn is_backed(need: Need, wildcards: Ballot, rows: [Retained], site: Site) -> Bool {
+spec fn is_backed(need: Need, backable: Backable, rows: [Retained], site: Site) -> Bool {
   opaque
   wildcard_over(need, site) is some(wildcard)
-    and wildcards.has(wildcard)
+    and (backable.has(wildcard) or backable.has(need))
     and has_two_browsers(rows, need, site)
 }
 

@@ -26,7 +26,49 @@ spec fn is_lost_wildcard(
 ) -> Bool {
   ballots.is_wildcard(need.pattern)
     and has_vote(votes, need, front)
-    and ((votes.get(need)?.size else 0) < site.bar.fronts or withheld.has(need.entry()))
+    and is_lost(need, votes, withheld, site)
+}
+
+spec fn is_missed_host(
+  need: Need,
+  front: Front,
+  votes: Map<Need, Votes>,
+  withheld: Set<Entry>,
+  site: Site,
+) -> Bool {
+  (votes.get(need)?.size else 0) > 0
+    and not has_vote(votes, need, front)
+    and ballots.wildcard_over(need, site) is some(wildcard)
+    and is_lost(wildcard, votes, withheld, site)
+}
+
+spec fn is_backable(
+  need: Need,
+  front: Front,
+  votes: Map<Need, Votes>,
+  withheld: Set<Entry>,
+  site: Site,
+) -> Bool {
+  is_lost_wildcard(need, front, votes, withheld, site)
+    or (is_missed_host(need, front, votes, withheld, site)
+      and ballots.wildcard_over(need, site) is some(wildcard)
+      and has_vote_under(wildcard, front, votes, site))
+}
+
+spec fn has_vote_under(wildcard: Need, front: Front, votes: Map<Need, Votes>, site: Site) -> Bool {
+  opaque
+  any host: Need {
+    ballots.wildcard_over(host, site) == wildcard and has_vote(votes, host, front)
+  }
+}
+
+// Each number is from one of the front's votes on the same page type.
+spec fn are_out_of(numbers: Map<Need, Int>, front: Front, votes: Map<Need, Votes>) -> Bool {
+  every need, out_of in numbers {
+    any other, voters in votes {
+      other.page == need.page and voters.get(front) is some(support) and support.out_of == out_of
+    }
+  }
 }
 
 // Each vote is an earlier one, or is on the front's ballot.
@@ -132,6 +174,14 @@ proof fn same_support(
   if ballots.wildcard_over(need, site) is some(wildcard) {
     same_vote(front, wildcard, a, b, site)
     same_vouchers(wildcard, a, b, fronts, site)
+    same_vouchers(need, a, b, fronts, site)
+    prove every host: Need {
+      vouches(front, host, a, site) == vouches(front, host, b, site)
+    } by {
+      same_vote(front, host, a, b, site)
+    }
+
+    prove vouches_under(front, wildcard, a, site) == vouches_under(front, wildcard, b, site)
   }
 }
 
