@@ -725,6 +725,75 @@ test "that takes two of its browsers, and a front that vouches for the neighbour
   })
 }
 
+// ## Add-ons under a wildcard
+
+const cdn_permit = `"permits": {"script": ["https://*.cdn.example"]}`
+
+// The browsers numbered `first` to `last` report a script on each of `pages`. Both `senders` and
+// `pages` list words, and each front has tags of its own.
+fn send_script(senders: Str, first: Int, last: Int, pages: Str, host: Str) {
+  for front in senders.words() {
+    base = 10_000 * (fronts.find("{front}") else panic("not a front"))
+    for page in pages.words() {
+      report_from(front, base + first, base + last, "{page} script https://{host}.example")
+    }
+  }
+}
+
+// Forty of the browsers that have no add-on each need one of four hosts.
+fn send_clinic_visits(senders: Str) {
+  for i in 0..4 {
+    send_script(senders, 501 + 10 * i, 510 + 10 * i, "clinics", "t{i}.cdn")
+  }
+}
+
+test "two add-ons don't earn their wildcard together" {
+  with_config(cdn_permit, () => {
+    send_script("east west", 1, 1_000, "home results", "portal")
+    send_script("east west", 1, 60, "home results", "coupons.cdn")
+    send_script("east west", 61, 120, "home results", "toolbar.cdn")
+    expect ask("PROPOSE") == [only_self]
+    expect ask("EVIDENCE").is_empty()
+    expect ask("BLOCKED") == [
+      "allowed=4000 blocked=480",
+      "script https://coupons.cdn.example add-on reports=240 browsers=120 pages=2",
+      "script https://toolbar.cdn.example add-on reports=240 browsers=120 pages=2",
+    ]
+
+    change("REJECT script https://coupons.cdn.example x")
+    expect ask("PROPOSE") == [only_self]
+  })
+}
+
+test "an add-on on other pages doesn't take out a wildcard that one page needs" {
+  with_config(cdn_permit, () => {
+    for first in [1, 1_001] {
+      send_script("east west", first, first + 999, "home results", "portal")
+    }
+
+    send_script("east west", 1, 60, "home results", "coupons.cdn")
+    send_clinic_visits("east west")
+    expect ask("PROPOSE") == [policy_with("https://*.cdn.example")]
+    expect ask("EVIDENCE") == ["script https://*.cdn.example clinics east=40/40 west=40/40"]
+
+    change("REJECT script https://coupons.cdn.example x")
+    hosts = List.filled_by(4, i => "https://t{i}.cdn.example")
+    expect ask("PROPOSE") == [policy_with(hosts.join(" "))]
+  })
+}
+
+test "a service earns its wildcard, though each of its hosts follows a few browsers" {
+  with_config(cdn_permit, () => {
+    send_script("east west", 1, 1_000, "home results", "portal")
+    for i in 0..20 {
+      send_script("east west", 2_001 + 3 * i, 2_003 + 3 * i, "waiting call", "v{i}.cdn")
+    }
+
+    expect ask("PROPOSE") == [policy_with("https://*.cdn.example")]
+    expect ask("BLOCKED") == ["allowed=4240 blocked=0"]
+  })
+}
+
 // ## Refused reports
 
 const small_quota = `"retention": {"rows_per_front": 30}`
