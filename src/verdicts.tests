@@ -1,6 +1,8 @@
 // Draws a site's traffic with known needs and a known add-on, and expects each to be recognized.
 // Nothing here depends on how the program tells them apart.
+import json
 import random
+import ./reports { Report }
 import ./traffic { portal, seen, visits }
 
 const coupons = "https://coupons.example"  // An add-on, which is on every view of its browsers.
@@ -116,4 +118,89 @@ test "wherever one browser reports it, a script that all of its pages' visitors 
   findings =
     Findings.of(retained, [], none, Set.of<Front>(["east", "west"]), Site { origin: portal })
   expect verdict_on(findings, video) == :needed
+}
+
+// ## Under a permitted wildcard
+
+fn find_under_permit(retained: [Retained]) -> Findings {
+  Findings.of(retained, [], none, Set.of<Front>(["east", "west"]), cdn_site())
+}
+
+fn cdn_site() -> Site {
+  json.decode<Site>(
+    `{"origin": "https://portal.example", "permits": {"script": ["*.cdn.example"]}}`
+  )
+}
+
+// Of 600 browsers, which see `home` and `results`, up to 9% have each of up to five add-ons. They
+// may be the only visitors of `staff`, and every visit may need one more host by name.
+fn draw_add_ons(edit rng: random.Rng) -> List<Retained> {
+  var rows = visits("east west", 1, 600, "home results")
+  for i in 0..1 + rng.below(5) {
+    first = 1 + rng.below(500)
+    pages = if rng.below(3) == 0 { "home results staff" } else { "home results" }
+    rows.append(
+      seen("east west", first, first + rng.below(54), pages, "https://add-on{i}.cdn.example")
+    )
+  }
+
+  // An add-on is on every page type that its browsers see.
+  staff = Set.of(rows.filter(row => row.report.page == "staff").map(row => row.report.browser))
+  on_staff = rows
+    .filter(row => staff.has(row.report.browser))
+    .map(row => Retained { ..row, report: Report { ..row.report, page: "staff" } })
+  rows.append(on_staff)
+  if rng.below(2) == 0 {
+    rows.append(seen("east west", 1, 600, "home results", "https://static.cdn.example"))
+  }
+
+  rows
+}
+
+// At least 20 visitors are spread evenly over a service's hosts, and each keeps to one. Either they
+// leave it behind on other pages, or they see no others.
+fn draw_service(edit rng: random.Rng) -> List<Retained> {
+  hosts = 2 + rng.below(24)
+  per_host = 20.ceil_div(hosts) + rng.below([3, 25][rng.below(2)])
+  pages = ["clinics", "waiting call"][rng.below(2)]
+  var rows = List<Retained>()
+  for i in 0..hosts {
+    first = 1_000 + i * per_host
+    rows.append(seen("east west", first, first + per_host - 1, pages, "https://h{i}.cdn.example"))
+  }
+
+  if rng.below(2) == 0 {
+    rows.append(visits("east west", 1_000, 999 + hosts * per_host, "home"))
+  }
+
+  rows
+}
+
+test "add-ons under a wildcard can't load, however many there are" (seed: u64) {
+  var rng = random.new(seed)
+  retained = draw_add_ons(edit rng)
+  findings = find_under_permit(retained)
+  for source in Set.of(retained.map(row => row.report.source)) {
+    wanted: Verdict = if "{source}".contains("add-on") { :add_on } else { :needed }
+    expect findings.verdict(:script, source, cdn_site()) == wanted
+  }
+}
+
+test "a service under a wildcard can load, whatever add-ons and one browser report on other pages" (
+  seed: u64,
+) {
+  var rng = random.new(seed)
+  service = draw_service(edit rng)
+  hosts = Set.of(service.map(row => row.report.source))
+  var retained = service + draw_add_ons(edit rng) + visits("east west", 2_000, 3_000, "home")
+  if rng.below(2) == 0 {
+    for host in hosts {
+      retained.append(seen("east west", 99_999, 99_999, "home results", "{host}"))
+    }
+  }
+
+  findings = find_under_permit(retained)
+  for host in hosts {
+    expect findings.verdict(:script, host, cdn_site()) == :needed
+  }
 }
