@@ -48,6 +48,10 @@ Each front server's reports are judged apart from the others'. A front *vouches*
 
 A source is proposed once two fronts vouch for it on the same page type. Anything but a single HTTPS origin also takes the owner's permit. A permitted wildcard is used only if the hosts under it that don't pass by themselves do pass together, and each host but the site's own counts toward the narrowest wildcard that covers it.
 
+**An add-on is left out when its wildcard is judged, unless it keeps to page types that the wildcard serves.** Each of a service's many hosts can look like an add-on, but together they reach most of their pages' visitors.
+- The wildcard *serves* a page type if at least half of the browsers there reported one of its hosts. A host that half of them reported by itself doesn't count.
+- *It keeps to them* if at least half of its browsers reported it nowhere else.
+
 A busy front can vouch for a service's hosts while a quiet one vouches for their wildcard, or for just some of them. So a front *backs* a host on a page type if at least two of its browsers reported the host there, for that kind, and one of these holds:
 - It vouches there for that host's wildcard.
 - It vouches there for a different host that counts toward the same wildcard, and some other front vouches there for this host.
@@ -70,11 +74,17 @@ Reports can't always settle what a source is, so read the evidence before you en
 - It isn't seen to follow them, because it runs on only some pages, or because a front sees hardly any of them on a second page type.
 - It's under a permitted wildcard, one front takes it for a need, and another backs it. Where the page needs that wildcard or another of its hosts, backing takes just two browsers, even if it follows them. If a rejection withholds that wildcard, backing alone is enough.
 
+A wildcard that a page needs lets every add-on under it load too, until you reject one. Add-ons can also earn a wildcard together, and BLOCKED then shows none of them, if:
+- They keep to page types that it serves, because half of the visitors there have one of them, or use a real service's hosts.
+- They aren't seen to be add-ons host by host, as when a host has just a browser or two, and those saw one page type.
+
 A real need may be left out, and called an add-on, if its browsers seldom see a page without it and:
 - Under a tenth of its pages' visitors use it, such as a font for a language that few choose.
 - It's needed on quiet pages, but a quarter of its browsers also load it on a busy one where it's rare.
+- It's spread over a wildcard's hosts, which each have under a tenth of its pages' visitors, and the wildcard doesn't serve those pages. That's so if under half of their visitors use the service, or if one host has most of them. The reports look just like several add-ons', so accept the wildcard.
 
 A real need may also be left out with no such verdict:
+- An add-on that isn't left out can outnumber a quiet page's service under the same wildcard, and make the whole look like an add-on. One that changes its host from page to page isn't left out. Rejecting it doesn't help, so accept the service's hosts.
 - A host that no front vouches for can be left out beside its neighbours. If one front has 21 browsers for one host and 19 for another, and a second front has 19 for each, only the first host is proposed.
 - **A refused report is in neither `allowed` nor `blocked`, so don't trust `blocked=0` beside `over-quota` or `malformed`.** Only their number is kept, so have the fronts log every `ERR`. A front that has used up its quota gets `ERR quota` for anything new that day. A host that a policy can't spell (one with an underscore, a final dot or an IPv6 address) gets `ERR source`, and counts as `malformed`.
 
@@ -192,6 +202,7 @@ The other matching rules, such as that an `http://` entry allows its HTTPS twin,
 - Every line of PROPOSE, EVIDENCE, BLOCKED, TEST, SEEN and RULINGS is compared with a plain model, on drawn reports, rulings, bars, permits, former names and policies. On such draws the printed proposal, given to TEST, gets BLOCKED's answer.
 - On drawn traffic with known needs and a known add-on, the needs are proposed and the add-on isn't.
 - A service whose visitors spread evenly over its hosts can load, at drawn sizes of each front. So can one whose visitors pick a host at random, if one front vouches for every host and each other front has 20 visitors, with two for each host.
+- Under a permitted wildcard, up to five drawn add-ons can't load, and a service that's spread evenly over its hosts can, whatever they and one browser report on other pages.
 - A script that all of its pages' visitors load stays in the proposal under one browser's drawn floods.
 - Queries stay within a limit on work, given 20,000 rows and a policy with thousands of entries, or thousands of rulings or former names.
 - Quotas and expiry are compared with a plain list.

@@ -1,11 +1,12 @@
 // Tells a page's needs from add-on noise, by comparing the browsers that reported a source with
 // all the browsers that reported anything. Only different browsers are counted, and never repeats.
-part lemmas/audience
+part pools, lemmas/audience
 
 import ./counting
 import ./reports { Browser, Page, Retained }
 import ./rule
 import ./site { Bar }
+import ./sources { Source }
 
 pub type Audience {
   pages_of: Map<Browser, Int>,            // How many page types each browser was seen on.

@@ -42,10 +42,7 @@ pub fn cast(rows: [Retained], site: Site) -> Ballot {
 
   audience = Audience.of(rows)
   var ballot = Ballot()
-
-  // A wildcard is judged only on the reports that no single origin accounts for, so it's used for
-  // a service that spreads over many hosts, and not where a list of them would do.
-  var scattered = Map<(Kind, Pattern), List<Retained>>()
+  var by_wildcard = Map<(Kind, Pattern), List<Retained>>()
   groups = rows.group_by(row => (row.report.kind, row.report.source))
   for (kind, source), sightings in groups {
     invariant is_sound(ballot, rows, site)
@@ -56,35 +53,32 @@ pub fn cast(rows: [Retained], site: Site) -> Ballot {
       }
     }
 
-    invariant every key, pool in scattered {
-      is_wildcard(key.1) and every row in pool { evidence(rows, key.0, key.1, site).has(row) }
+    invariant every key, hosts in by_wildcard {
+      is_wildcard(key.1) and every row in hosts { hosts_under(rows, key.0, key.1, site).has(row) }
     }
 
     invariant every row in rows {
-      _rest.has((row.report.kind, row.report.source)) or is_pooled(row, scattered, rows, site)
+      _rest.has((row.report.kind, row.report.source)) or is_gathered(row, by_wildcard, site)
     }
 
     // The site's own origin is always allowed, and an add-on's own files never are.
     if source == :origin(site.origin) or source.is_add_on() { continue }
-    prove same_rows(sightings, reports_of(rows, kind, source))
     prove same_rows(sightings, evidence(rows, kind, patterns.narrowest_for(source), site))
-    proof rule.only_visits_matter(sightings, rows, reports_of(rows, kind, source), rows, site.bar)
-    pages = vouch(edit ballot, kind, patterns.narrowest_for(source), sightings, audience, site)
+    vouch(edit ballot, kind, patterns.narrowest_for(source), sightings, audience, site)
 
     wildcard = site.permits.wildcard_for(kind, source, site.origin) else continue
-    unexplained = sightings.filter(row => not pages.has(row.report.page))
-    prove every row in unexplained { evidence(rows, kind, wildcard, site).has(row) }
-    spec earlier = scattered
-    scattered.get_or_insert((kind, wildcard), []).append(unexplained)
+    prove every row in sightings { hosts_under(rows, kind, wildcard, site).has(row) }
+    spec earlier = by_wildcard
+    by_wildcard.get_or_insert((kind, wildcard), []).extend(sightings)
 
-    // Without these two steps, the invariant about pools takes a long search.
-    prove every row in sightings { is_pooled(row, scattered, rows, site) }
+    // Without these two steps, the invariant about gathered rows takes a long search.
+    prove every row in sightings { is_gathered(row, by_wildcard, site) }
     prove every row in rows {
-      if is_pooled(row, earlier, rows, site) { is_pooled(row, scattered, rows, site) }
+      if is_gathered(row, earlier, site) { is_gathered(row, by_wildcard, site) }
     }
   }
 
-  for (kind, wildcard), sightings in scattered {
+  for (kind, wildcard), hosts in by_wildcard {
     invariant is_sound(ballot, rows, site)
     invariant every row in rows {
       if is_candidate(row.report.source, site) {
@@ -92,17 +86,19 @@ pub fn cast(rows: [Retained], site: Site) -> Ballot {
       }
     }
 
-    invariant every key, _ in scattered {
+    invariant every key, _ in by_wildcard {
       _rest.has(key) or is_judged(ballot, key.0, key.1, rows, site)
     }
 
-    _ = vouch(edit ballot, kind, wildcard, sightings, audience, site)
+    prove same_rows(hosts, hosts_under(rows, kind, wildcard, site))
+    proof rule.same_pool(hosts, rows, hosts_under(rows, kind, wildcard, site), rows, site.bar)
+    vouch(edit ballot, kind, wildcard, audience.pool(hosts, site.bar), audience, site)
   }
 
   ballot
 }
 
-// Adds a vote for each page that needs the pattern, and returns those pages.
+// Adds a vote for each page that needs the pattern.
 fn vouch(
   edit ballot: Ballot,
   kind: Kind,
@@ -110,17 +106,13 @@ fn vouch(
   sightings: [Retained],
   audience: Audience,
   site: Site,
-) -> Map<Page, Support> {
+) {
   spec rows = audience.rows
   proved require is_sound(ballot, rows, site),
     same_rows(sightings, evidence(rows, kind, pattern, site))
   claim is_sound(ballot, rows, site) and is_judged(ballot, kind, pattern, rows, site)
   claim every need: Need {
     if (old ballot).has(need) { ballot.has(need) }
-  }
-
-  claim every page: Page {
-    result.has(page) == rule.is_needed(sightings, rows, page, site.bar)
   }
 
   pages = audience.pages_in_need(sightings, site.bar)
@@ -145,8 +137,6 @@ fn vouch(
     prove is_witnessed(Need { kind, pattern, page }, support, rows, site)
     ballot[Need { kind, pattern, page }] = support
   }
-
-  pages
 }
 
 // The hosts that a front backs. `rows` are its reports.
@@ -216,8 +206,8 @@ pub spec fn has_two_browsers(rows: [Retained], need: Need, site: Site) -> Bool {
   rule.browsers_on(evidence(rows, need.kind, need.pattern, site), need.page).size() >= 2
 }
 
-// The reports that count toward a pattern. Each counts toward its own source's, and if its page
-// doesn't need that source by itself, toward the narrowest permitted wildcard.
+// The reports that count toward a pattern. Each counts toward its own source's, and if the rule
+// pools it, toward the narrowest permitted wildcard.
 pub spec fn evidence(rows: [Retained], kind: Kind, pattern: Pattern, site: Site) -> [Retained] {
   opaque
 
@@ -242,7 +232,16 @@ pub spec fn counts_toward(
   if report.kind != kind or not is_candidate(report.source, site) { return false }
   if not is_wildcard(pattern) { return pattern == patterns.narrowest_for(report.source) }
   site.permits.wildcard_for(kind, report.source, site.origin) == pattern
-    and not rule.is_needed(reports_of(rows, kind, report.source), rows, report.page, site.bar)
+    and rule.is_pooled(report, hosts_under(rows, kind, pattern, site), rows, site.bar)
+}
+
+// The reports of the hosts whose narrowest permitted wildcard this is.
+pub spec fn hosts_under(rows: [Retained], kind: Kind, wildcard: Pattern, site: Site) -> [Retained] {
+  rows.filter(row => {
+    row.report.kind == kind
+      and is_candidate(row.report.source, site)
+      and site.permits.wildcard_for(kind, row.report.source, site.origin) == wildcard
+  })
 }
 
 pub spec fn is_candidate(source: Source, site: Site) -> Bool {
@@ -255,16 +254,6 @@ pub spec fn is_wildcard(pattern: Pattern) -> Bool {
 
 pub spec fn reports_of(rows: [Retained], kind: Kind, source: Source) -> [Retained] {
   rows.filter(row => row.report.kind == kind and row.report.source == source)
-}
-
-// The lists differ only in their order and their repeats.
-pub spec fn same_reports(a: [Retained], b: [Retained]) -> Bool {
-  (every row in a {
-    any other in b { other.report == row.report }
-  })
-    and every row in b {
-      any other in a { other.report == row.report }
-    }
 }
 
 // The numbers that EVIDENCE shows are right.

@@ -322,7 +322,7 @@ pub proof fn a_renaming_loses_no_evidence(
 ) {
   require renaming.shares_no_name(site.formerly, fronts)
   require every front in fronts {
-    ballots.same_reports(
+    rule.same_reports(
       saved.filter(row => renaming.is_name_of(row.front, front, site.formerly)),
       as_if.filter(row => row.front == front),
     )
@@ -403,7 +403,7 @@ spec fn replaces_wildcard(
 
 // The front has the same different reports in both lists.
 spec fn sent_the_same(front: Front, a: [Retained], b: [Retained]) -> Bool {
-  ballots.same_reports(a.filter(row => row.front == front), b.filter(row => row.front == front))
+  rule.same_reports(a.filter(row => row.front == front), b.filter(row => row.front == front))
 }
 
 spec fn is_plain_need(rows: [Retained], kind: Kind, source: Source, page: Page, bar: Bar) -> Bool {

@@ -134,11 +134,28 @@ fn Owner.wildcard_for(self, kind: Str, source: Str) -> Text? {
   wildcards.first_where(wildcard => @has_permit(kind, wildcard) and allows(wildcard, source))
 }
 
+fn Owner.serves(self, own: [Sent], kind: Str, wildcard: Str, page: Str) -> Bool {
+  here = on(page, own)
+  spread = all_sources
+    .filter(((host, _)) => @wildcard_for(kind, host) == wildcard)
+    .map(((host, _)) => reports_of(kind, host, here))
+    .filter(reports => browsers(reports).size * 2 < browsers(here).size)
+  browsers(spread.join([])).size * 2 >= browsers(here).size
+}
+
+fn Owner.is_left_out(self, own: [Sent], kind: Str, host: Str, wildcard: Str) -> Bool {
+  reports = reports_of(kind, host, own)
+  if not @follows_a_few(reports, own) { return false }
+  unserved = all_pages.filter(page => not @serves(own, kind, wildcard, page))
+  browsers(reports.filter(report => unserved.has(report.page))).size * 2 > browsers(reports).size
+}
+
 fn Owner.sightings(self, own: [Sent], kind: Str, entry: Str) -> List<Sent> {
   own.filter(report => {
     if report.kind != kind { return false }
     if @wildcard_for(kind, report.source) != entry { return name_of(report.source) == entry }
     not @is_needed(reports_of(kind, report.source, own), own, report.page)
+      and not @is_left_out(own, kind, report.source, entry)
   })
 }
 

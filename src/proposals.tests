@@ -179,3 +179,41 @@ test "an add-on under a wildcard is backed, but is proposed only if some front v
   expect script_list(retained, "*.cdn.example") == ""
   expect script_list(retained + seen("north", 1, 20, "home", coupons), "*.cdn.example") == coupons
 }
+
+// Each of 20 hosts has two browsers, and follows them from `waiting` to `call`.
+fn appointments() -> List<Retained> {
+  List
+    .filled_by(
+      20,
+      i => seen("east west", 2 * i, 2 * i + 1, "waiting call", "https://v{i}.cdn.example"),
+    )
+    .join([])
+}
+
+test "hosts that look like add-ons earn their wildcard if half of their pages' browsers have one" {
+  (others, wanted) = each<(Int, Text)>((40, "https://*.cdn.example"), (41, ""))
+  retained = appointments() + visits("east west", 101, 100 + others, "waiting call")
+  expect script_list(retained, "*.cdn.example") == wanted
+}
+
+test "such a host is left out once most of its browsers also report it elsewhere" {
+  (strays, wanted) = each<(Int, Text)>((1, "https://*.cdn.example"), (2, ""))
+  var retained = appointments() + visits("east west", 101, 400, "home")
+  for i in 0..20 {
+    retained.append(
+      seen("east west", 2 * i, 2 * i + strays - 1, "home", "https://v{i}.cdn.example")
+    )
+  }
+
+  expect script_list(retained, "*.cdn.example") == wanted
+}
+
+test "a service can load when some of its hosts are just over a tenth, and the others just under" {
+  var retained = List<Retained>()
+  for i in 0..10 {
+    last = 100 * i + if i < 6 { 52 } else { 45 }
+    retained.append(seen("east west", 100 * i, last, "waiting call", "https://v{i}.cdn.example"))
+  }
+
+  expect script_list(retained, "*.cdn.example").words().has("https://*.cdn.example")
+}

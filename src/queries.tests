@@ -71,6 +71,33 @@ fn draw_hosts(edit rng: random.Rng) -> List<Sent> {
   sent
 }
 
+// Most browsers keep to one host under the wildcards, on every page type that they see. So many of
+// those hosts look like add-ons, and a wildcard serves some page types and not others.
+fn draw_followers(edit rng: random.Rng) -> List<Sent> {
+  var sent = List<Sent>()
+  for crowd in 0..3 {
+    pages = all_pages.filter(_ => rng.below(3) != 0)
+    hosts = all_sources[rng.below(4)..].first_items(2 + rng.below(4)).map(((source, _)) => source)
+    for browser in 10 * crowd..10 * crowd + rng.below(9) {
+      source: Text = if rng.below(4) == 0 {
+        "https://portal.example"
+      } else {
+        pick(edit rng, hosts)
+      }
+
+      for front in all_fronts {
+        for page in pages {
+          if rng.below(10) != 0 {
+            sent.push(Sent { front, browser, page, kind: "script", source })
+          }
+        }
+      }
+    }
+  }
+
+  sent
+}
+
 // Moves some of each front's reports to two former names.
 fn scatter_names(edit rng: random.Rng, sent: [Sent]) -> List<Sent> {
   sent.map(one => Sent { ..one, front: pick<Text>(edit rng, ["", "old-", "older-"]) + one.front })
@@ -258,6 +285,13 @@ test "so it does where the fronts split their votes" (seed: u64) {
   _ = compare_answers(edit rng, owner, sent, has_rulings: each(false, true))
 }
 
+test "so it does where a wildcard's hosts follow their browsers" (seed: u64) {
+  var rng = random.new(seed)
+  owner = Owner { ..draw_owner(edit rng), percent: pick(edit rng, [25, 40]) }
+  sent = draw_followers(edit rng)
+  _ = compare_answers(edit rng, owner, sent, has_rulings: each(false, true))
+}
+
 test "so it does where the fronts were renamed" (seed: u64) {
   var rng = random.new(seed)
   owner = Owner { ..draw_owner(edit rng), formerly: draw_formerly(edit rng) }
@@ -273,7 +307,7 @@ test "so it does where the fronts were renamed" (seed: u64) {
 
 test "the draws reach every verdict, and every kind of entry" {
   set_time_limit(120s)
-  lines = List.filled_by(100, seed => compare_with_model(u64(seed), has_rulings: false)).join([])
+  lines = List.filled_by(130, seed => compare_with_model(u64(seed), has_rulings: false)).join([])
   verdicts: List<Text> = ["add-on", "few-browsers", "few-fronts", "not-permitted", "needed"]
   entries = wildcards + ["https://cdn.example", "http://a.cdn.example", "data:", "'unsafe-eval'"]
   for verdict in verdicts { expect lines.any(line => line.words().has(verdict)) }

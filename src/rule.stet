@@ -4,8 +4,9 @@
 // Throughout, `rows` are one front's reports, and `sightings` are those of them that name a source.
 part lemmas/rule
 
-import ./reports { Browser, Page, Retained }
+import ./reports { Browser, Page, Report, Retained }
 import ./site { Bar }
+import ./sources { Source }
 import ./counting
 
 pub spec fn is_needed(sightings: [Retained], rows: [Retained], page: Page, bar: Bar) -> Bool {
@@ -82,6 +83,63 @@ pub spec fn strays(sightings: [Retained], rows: [Retained], bar: Bar) -> SpecSet
   browsers(sightings.filter(row => not is_common(sightings, rows, row.report.page, bar)))
 }
 
+// ## What a wildcard is judged on
+// `hosts` are those of the rows that name a host which counts toward the wildcard.
+
+// The report's page doesn't need its host by itself, and that host isn't left out.
+pub spec fn is_pooled(report: Report, hosts: [Retained], rows: [Retained], bar: Bar) -> Bool {
+  opaque
+  sightings = reports_of_host(hosts, report.source)
+  not is_needed(sightings, rows, report.page, bar) and not is_left_out(sightings, hosts, rows, bar)
+}
+
+// The host is an add-on, and most of its browsers reported it where the wildcard doesn't serve.
+pub spec fn is_left_out(
+  sightings: [Retained],
+  hosts: [Retained],
+  rows: [Retained],
+  bar: Bar,
+) -> Bool {
+  is_add_on(sightings, rows, bar)
+    and browsers(outside(sightings, hosts, rows)).size() * 2 > browsers(sightings).size()
+}
+
+pub spec fn outside(sightings: [Retained], hosts: [Retained], rows: [Retained]) -> [Retained] {
+  sightings.filter(row => not serves(hosts, rows, row.report.page))
+}
+
+pub spec fn serves(hosts: [Retained], rows: [Retained], page: Page) -> Bool {
+  opaque
+  spread_on(hosts, rows, page).size() * 2 >= browsers_on(rows, page).size()
+}
+
+// The browsers that reported a minor host on the page type.
+pub spec fn spread_on(hosts: [Retained], rows: [Retained], page: Page) -> SpecSet<Browser> {
+  opaque
+
+  claim every browser: Browser {
+    result.has(browser) == any row in hosts {
+      row.report.browser == browser
+        and row.report.page == page
+        and is_minor(row.report.source, hosts, rows, page)
+    }
+  }
+
+  browsers(
+    hosts.filter(row => row.report.page == page and is_minor(row.report.source, hosts, rows, page))
+  )
+}
+
+// Under half of the page type's browsers reported this host there.
+pub spec fn is_minor(host: Source, hosts: [Retained], rows: [Retained], page: Page) -> Bool {
+  opaque
+  browsers_on(reports_of_host(hosts, host), page).size() * 2 < browsers_on(rows, page).size()
+}
+
+pub spec fn reports_of_host(hosts: [Retained], host: Source) -> [Retained] {
+  hosts.filter(row => row.report.source == host)
+}
+
 // ## Who was seen where
 
 pub spec fn saw(rows: [Retained], browser: Browser, page: Page) -> Bool {
@@ -118,4 +176,14 @@ pub spec fn pages_of(rows: [Retained], browser: Browser) -> SpecSet<Page> {
   claim every page: Page { result.has(page) == saw(rows, browser, page) }
 
   SpecSet.of(rows.filter(row => row.report.browser == browser).map(row => row.report.page))
+}
+
+// The lists differ only in their order and their repeats.
+pub spec fn same_reports(a: [Retained], b: [Retained]) -> Bool {
+  (every row in a {
+    any other in b { other.report == row.report }
+  })
+    and every row in b {
+      any other in a { other.report == row.report }
+    }
 }

@@ -50,3 +50,36 @@ proof fn count_on_page(browsers: Set<Browser>, sightings: [Retained], page: Page
   claim every browser: Browser { browsers.has(browser) == rule.saw(sightings, browser, page) }
   claim browsers.size == rule.browsers_on(sightings, page).size()
 }
+
+proof fn count_host_on_page(
+  browsers: Set<Browser>,
+  sightings: [Retained],
+  hosts: [Retained],
+  host: Source,
+  page: Page,
+) {
+  spec reports = rule.reports_of_host(hosts, host)
+
+  require every browser: Browser {
+    browsers.has(browser) == rule.browsers(sightings).has(browser)
+  }
+
+  require every row in sightings {
+    hosts.has(row) and row.report.source == host and row.report.page == page
+  }
+
+  require every row in hosts {
+    row.report.source != host or row.report.page != page or sightings.has(row)
+  }
+
+  claim every browser in browsers {
+    any row in hosts {
+      row.report.browser == browser and row.report.page == page and row.report.source == host
+    }
+  }
+
+  claim browsers.size == rule.browsers_on(reports, page).size()
+
+  prove every browser: Browser { browsers.has(browser) == rule.saw(reports, browser, page) }
+  counting.set_size(browsers, rule.browsers_on(reports, page))
+}

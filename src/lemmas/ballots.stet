@@ -30,17 +30,15 @@ spec fn is_judged(
   }
 }
 
-// If the row counts toward a wildcard, it's in that wildcard's pool.
-spec fn is_pooled(
+// If the row's host counts toward a wildcard, the row is in that wildcard's list.
+spec fn is_gathered(
   row: Retained,
-  pools: Map<(Kind, Pattern), List<Retained>>,
-  rows: [Retained],
+  lists: Map<(Kind, Pattern), List<Retained>>,
   site: Site,
 ) -> Bool {
-  kind = row.report.kind
-  wildcard = site.permits.wildcard_for(kind, row.report.source, site.origin) else return true
-  not counts_toward(row.report, kind, wildcard, rows, site)
-    or (pools.get((kind, wildcard)) is some(pool) and pool.has(row))
+  Report { kind, source, .. } = row.report
+  wildcard = site.permits.wildcard_for(kind, source, site.origin) else return true
+  not is_candidate(source, site) or (lists.get((kind, wildcard)) is some(list) and list.has(row))
 }
 
 spec fn is_backed(need: Need, backable: Backable, rows: [Retained], site: Site) -> Bool {
@@ -106,23 +104,24 @@ pub proof fn find_other_browser(rows: [Retained], need: Need, site: Site, browse
 }
 
 pub proof fn only_reports_matter(a: [Retained], b: [Retained], need: Need, site: Site) {
-  require same_reports(a, b)
+  require rule.same_reports(a, b)
   claim vouches(a, need, site) == vouches(b, need, site)
   claim has_two_browsers(a, need, site) == has_two_browsers(b, need, site)
 
   Need { kind, pattern, .. } = need
-  prove every report: Report {
-    counts_toward(report, kind, pattern, a, site) == counts_toward(report, kind, pattern, b, site)
-  } by {
-    same_needs(reports_of(a, kind, report.source), a, reports_of(b, kind, report.source), b, site)
-  }
-
+  rule.same_pool(
+    hosts_under(a, kind, pattern, site),
+    a,
+    hosts_under(b, kind, pattern, site),
+    b,
+    site.bar,
+  )
   same_needs(evidence(a, kind, pattern, site), a, evidence(b, kind, pattern, site), b, site)
   rule.same_counts(evidence(a, kind, pattern, site), evidence(b, kind, pattern, site))
 }
 
 proof fn same_needs(in_a: [Retained], a: [Retained], in_b: [Retained], b: [Retained], site: Site) {
-  require same_reports(in_a, in_b), same_reports(a, b)
+  require rule.same_reports(in_a, in_b), rule.same_reports(a, b)
   claim every page: Page {
     rule.is_needed(in_a, a, page, site.bar) == rule.is_needed(in_b, b, page, site.bar)
   }

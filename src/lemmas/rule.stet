@@ -51,6 +51,8 @@ pub proof fn only_visits_matter(
     is_needed(sightings, rows, page, bar) == is_needed(other_sightings, other_rows, page, bar)
   }
 
+  claim is_add_on(sightings, rows, bar) == is_add_on(other_sightings, other_rows, bar)
+
   same_counts(sightings, other_sightings)
   same_counts(rows, other_rows)
   prove followed(sightings, rows).size() == followed(other_sightings, other_rows).size()
@@ -75,6 +77,53 @@ pub proof fn only_visits_matter(
   }
 
   counting.same_size(visitors(sightings, rows, bar), visitors(other_sightings, other_rows, bar))
+}
+
+// Nor does a wildcard's pool go by how often or in what order its hosts were reported.
+pub proof fn same_pool(
+  hosts: [Retained],
+  rows: [Retained],
+  other_hosts: [Retained],
+  other_rows: [Retained],
+  bar: Bar,
+) {
+  require same_reports(hosts, other_hosts), same_visits(rows, other_rows)
+  claim every report: Report {
+    is_pooled(report, hosts, rows, bar) == is_pooled(report, other_hosts, other_rows, bar)
+  } by {
+    sightings = reports_of_host(hosts, report.source)
+    other_sightings = reports_of_host(other_hosts, report.source)
+    prove same_reports(sightings, other_sightings)
+    only_visits_matter(sightings, rows, other_sightings, other_rows, bar)
+    same_counts(sightings, other_sightings)
+    same_pages_served(hosts, rows, other_hosts, other_rows)
+    prove same_reports(
+      outside(sightings, hosts, rows),
+      outside(other_sightings, other_hosts, other_rows),
+    )
+    same_counts(outside(sightings, hosts, rows), outside(other_sightings, other_hosts, other_rows))
+  }
+}
+
+proof fn same_pages_served(
+  hosts: [Retained],
+  rows: [Retained],
+  other_hosts: [Retained],
+  other_rows: [Retained],
+) {
+  require same_reports(hosts, other_hosts), same_visits(rows, other_rows)
+  claim every page: Page {
+    serves(hosts, rows, page) == serves(other_hosts, other_rows, page)
+  } by {
+    same_counts(rows, other_rows)
+    prove every host: Source {
+      is_minor(host, hosts, rows, page) == is_minor(host, other_hosts, other_rows, page)
+    } by {
+      same_counts(reports_of_host(hosts, host), reports_of_host(other_hosts, host))
+    }
+
+    counting.same_size(spread_on(hosts, rows, page), spread_on(other_hosts, other_rows, page))
+  }
 }
 
 pub proof fn same_counts(a: [Retained], b: [Retained]) {
