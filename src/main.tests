@@ -794,6 +794,22 @@ test "a service earns its wildcard, though each of its hosts follows a few brows
   })
 }
 
+test "an add-on is still called one when a front vouches for its wildcard" {
+  with_config(cdn_permit, () => {
+    send_script("east west", 1, 1_000, "home results", "portal")
+    send_script("east west", 1, 10, "home results", "coupons.cdn")
+    send_clinic_visits("east")
+    expect ask("BLOCKED") == [
+      "allowed=4000 blocked=80",
+      "script https://coupons.cdn.example add-on reports=40 browsers=20 pages=2",
+      "script https://t0.cdn.example few-fronts reports=10 browsers=10 pages=1",
+      "script https://t1.cdn.example few-fronts reports=10 browsers=10 pages=1",
+      "script https://t2.cdn.example few-fronts reports=10 browsers=10 pages=1",
+      "script https://t3.cdn.example few-fronts reports=10 browsers=10 pages=1",
+    ]
+  })
+}
+
 // ## Refused reports
 
 const small_quota = `"retention": {"rows_per_front": 30}`
