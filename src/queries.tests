@@ -379,6 +379,21 @@ fn numbers_in(lines: [Text]) -> List<Text> {
   lines.map(line => line.words().filter(word => word.has('=')).join(" "))
 }
 
+// README.md's meaning of `add-on` goes by the source's own reports, whatever is permitted.
+test "no permit changes which blocked sources are called add-ons" (seed: u64) {
+  var rng = random.new(seed), state = State.new()
+  owner = Owner { ..draw_owner(edit rng), percent: pick(edit rng, [25, 40]) }
+  sent = if each(false, true) { draw_followers(edit rng) } else { draw_traffic(edit rng) }
+  send(edit state, edit rng, sent)
+
+  without_permits = ask(state, Owner { ..owner, permits: [] }, "BLOCKED")
+  for line in ask(state, owner, "BLOCKED")[1..] {
+    source = "{line.words().list()[..2].join(" ")} "
+    plain = without_permits.first_where(it => it.starts_with(source)) else panic("not blocked")
+    expect line.contains(" add-on ") == plain.contains(" add-on ")
+  }
+}
+
 // ## Cost
 
 const plain_owner = Owner { browsers: 2, percent: 10, fronts: 2, permits: [] }
