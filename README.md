@@ -148,7 +148,7 @@ A ruling replaces any with the same kind, source and page. A source is read as i
 
 Each line of STATUS ends with ` over-quota=N` and then ` malformed=N`, each left out where N is 0. The first counts the REPORT lines that got `ERR quota`, and the second those that got `ERR args`, `browser`, `page`, `kind` or `source`, with their repeats. The first line of BLOCKED and of TEST ends in the same way, with the whole site's totals for all retained days and fronts, even with `page=`. A refusal is counted on disk before its `ERR` is sent, uses no quota, and expires with that day's reports. No part of its line is stored.
 
-Each blocked source has a verdict: `rejected`, `withheld` (the proposal would allow it if nothing were rejected), `add-on`, `few-browsers`, `few-fronts`, `not-permitted` (it has the evidence but no permit), or `needed` (the proposal allows it, and your policy doesn't). `needed` comes before all the others, and then `rejected` and `withheld`. `add-on` means that it's an add-on's own file, or that no front vouches for it and at least one finds it to be an add-on by the rule above.
+Each blocked source has a verdict: `rejected`, `withheld` (the proposal would allow it if nothing were rejected), `add-on`, `few-browsers`, `few-fronts`, `not-permitted` (it has the evidence but no permit), or `needed` (the proposal allows it, and your policy doesn't). `needed` comes before all the others, and then `rejected` and `withheld`. `add-on` means that it's an add-on's own file, or that no front vouches for it and at least one finds it to be an add-on by the rule above, even if a front vouches for its wildcard. So while too few fronts vouch for a service's wildcard, its hosts are called `add-on` if each follows a few browsers.
 
 A bad request gets `ERR word`, and src/protocol.stet explains each word. `ERR policy word` names the part of a policy that's malformed, or that can't be counted exactly from the reports, such as a path, a nonce, a hash or `'strict-dynamic'`.
 
@@ -199,7 +199,7 @@ The other matching rules, such as that an `http://` entry allows its HTTPS twin,
 - The cutoff for expiry is the right day. Removing just the rows before it is only tested.
 
 ## What's only tested
-- Every line of PROPOSE, EVIDENCE, BLOCKED, TEST, SEEN and RULINGS is compared with a plain model, on drawn reports, rulings, bars, permits, former names and policies. On such draws the printed proposal, given to TEST, gets BLOCKED's answer.
+- Every line of PROPOSE, EVIDENCE, BLOCKED, TEST, SEEN and RULINGS is compared with a plain model, on drawn reports, rulings, bars, permits, former names and policies. On such draws the printed proposal, given to TEST, gets BLOCKED's answer, and no permit changes which blocked sources are called add-ons.
 - On drawn traffic with known needs and a known add-on, the needs are proposed and the add-on isn't.
 - A service whose visitors spread evenly over its hosts can load, at drawn sizes of each front. So can one whose visitors pick a host at random, if one front vouches for every host and each other front has 20 visitors, with two for each host.
 - Under a permitted wildcard, up to five drawn add-ons can't load, and a service that's spread evenly over its hosts can, whatever they and one browser report on other pages.

@@ -364,15 +364,20 @@ fn Model.verdict(self, kind: Str, source: Str, unrejected: Map<Text, List<Text>>
 
   if is_allowed(unrejected, kind, source) { return "withheld" }
   if source == "moz-extension" { return "add-on" }
-  wildcard = @owner.wildcard_for(kind, source)
-  votes = @tallies
-    .filter(it => it.kind == kind and (it.entry == name_of(source) or wildcard == it.entry))
-    .map(it => it.vouchers)
+  votes = @votes_for(kind, name_of(source))
   if votes.any(count => count >= @owner.fronts) { return "not-permitted" }
   if votes.any(count => count > 0) { return "few-fronts" }
 
   is_add_on = @owner.senders(@sent)
     .map(front => @owner.sent_by(front, @sent))
     .any(own => @owner.follows_a_few(reports_of(kind, source, own), own))
-  if is_add_on { "add-on" } else { "few-browsers" }
+  if is_add_on { return "add-on" }
+
+  wildcard = @owner.wildcard_for(kind, source) else return "few-browsers"
+  if @votes_for(kind, wildcard).any(count => count > 0) { "few-fronts" } else { "few-browsers" }
+}
+
+// How many fronts vouch for the entry, on each page type.
+fn Model.votes_for(self, kind: Str, entry: Str) -> List<Int> {
+  @tallies.filter(it => it.kind == kind and it.entry == entry).map(it => it.vouchers)
 }

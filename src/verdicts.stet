@@ -13,7 +13,7 @@ pub table Verdict | word: Str {
   rejected        | "rejected"       // A developer has rejected it.
   withheld        | "withheld"       // The proposal would allow it if nothing were rejected.
   not_permitted   | "not-permitted"  // It has the evidence, but would take the owner's permit.
-  few_fronts      | "few-fronts"     // Some fronts vouch for it, but not enough.
+  few_fronts      | "few-fronts"     // Too few fronts vouch for it, or for its wildcard.
   add_on          | "add-on"         // It's an add-on's file, or follows a few browsers everywhere.
   few_browsers    | "few-browsers"   // No front saw enough browsers report it on one page.
 }
@@ -77,11 +77,9 @@ pub fn Findings.verdict(self, kind: Kind, source: Source, site: Site) -> Verdict
 
   votes = @most_votes.get((kind, patterns.narrowest_for(source))) else 0
   if votes >= site.bar.fronts { return :not_permitted }
+  if votes > 0 { return :few_fronts }
+  if @followers.has((kind, source)) { return :add_on }
 
-  wildcard = site.permits.wildcard_for(kind, source, site.origin)
-  if votes > 0 or (wildcard is some(pattern) and @most_votes.has((kind, pattern))) {
-    return :few_fronts
-  }
-
-  if @followers.has((kind, source)) { :add_on } else { :few_browsers }
+  wildcard = site.permits.wildcard_for(kind, source, site.origin) else return :few_browsers
+  if @most_votes.has((kind, wildcard)) { :few_fronts } else { :few_browsers }
 }
