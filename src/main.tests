@@ -1371,6 +1371,56 @@ test "a rejected source that has become the site's own loads, and can be withdra
   })
 }
 
+// ## Mistyped sources
+
+test "a rejection of what no proposal could let load is refused" {
+  with_config(`"permits": {"script": ["'unsafe-inline'"]}`, () => {
+    report_at_both(30, "home script inline")
+    for topic in [
+      "script unsafe-inline",
+      "font htps://grammar.example",
+      "script chrome-extension",
+    ] {
+      expect send("developer", "REJECT {topic} x") == "ERR source"
+    }
+
+    expect ask("RULINGS").is_empty()
+    change("REJECT script inline x")
+    expect ask("PROPOSE") == [only_self]
+
+    expect send("east", "REPORT z home script self") == "ERR source"
+    expect send("east", "REPORT z home script about") == "OK"
+    expect ask("BLOCKED") == [
+      "allowed=0 blocked=61 malformed=1",
+      "script inline rejected reports=60 browsers=60 pages=1",
+      "script about few-browsers reports=1 browsers=1 pages=1",
+    ]
+  })
+}
+
+test "a report of the word self is malformed, and can't count as blocked under 'self'" {
+  with_server(() => {
+    expect send("east", "REPORT z home script {each("self", "SELF", "self:")}") == "ERR source"
+    expect ask("TEST script-src 'self'") == ["allowed=0 blocked=0 malformed=1"]
+  })
+}
+
+test "a permit that's a bare word stops the start" {
+  with_server(() => {
+    for permits in [`{"font": ["data:"]}`, `{"image": ["*.tiles.example"]}`] {
+      restart_with(fronts, `"permits": ` + permits)
+      expect ask("PROPOSE") == [only_self]
+    }
+
+    scenarios.send_sigterm()
+    for permits in [`{"font": ["data"]}`, `{"script": ["unsafe-inline"]}`] {
+      scenarios.write_file("site.json", config_with(`"permits": ` + permits))
+      ended = scenarios.run_command("--listen 127.0.0.1:8090 --config site.json")
+      expect ended.exit_code == 2 and ended.stderr.contains("permits")
+    }
+  })
+}
+
 // ## Renamed fronts
 
 // Restarts the server with just these fronts. None of them has signed in yet.

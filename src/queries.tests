@@ -394,6 +394,30 @@ test "no permit changes which blocked sources are called add-ons" (seed: u64) {
   }
 }
 
+// ## Saved data
+
+test "a saved report of self still counts, and a saved rejection of any word can be withdrawn" {
+  var state = State.new()
+  report = Report { browser: "z", page: "home", kind: :script, source: :scheme("self") }
+  expect state.add(time.Date { year: 2027, month: 3, day: 1 }, "east", report, Retention {})
+  state.add_ruling(Ruled {
+    kind: "script",
+    source: "unsafe-inline",
+    page: "*",
+    is_accepted: false,
+    developer: "dana",
+  })
+
+  expect ask(state, plain_owner, "BLOCKED")
+    == ["allowed=0 blocked=1", "script self few-browsers reports=1 browsers=1 pages=1"]
+  expect ask(state, plain_owner, "SEEN script self") == ["home east=1/1"]
+  expect ask(state, plain_owner, "RULINGS") == ["script unsafe-inline * rejected dana 2027-03-01 x"]
+
+  request = protocol.parse_request("WITHDRAW script unsafe-inline", site_of(plain_owner))
+  expect request is :change(topic, :withdraw) and state.withdraw(topic)
+  expect ask(state, plain_owner, "RULINGS").is_empty()
+}
+
 // ## Cost
 
 const plain_owner = Owner { browsers: 2, percent: 10, fronts: 2, permits: [] }
