@@ -9,3 +9,9 @@ test "a permit that no proposal could use is refused" {
   text = each("*", "https:", "https://*", "http://*.a.example", "a.example:*", "moz-extension:", "")
   expect read_permit(text) fails json.Error { path: "font[0]", .. }
 }
+
+test "a word is never taken for a permit, whatever it was meant to be" (picks: List<u8>) {
+  parts: List<Text> = ["data", "blob", "self", "unsafe-", "inline", "eval", "https", "X", "7", "/"]
+  word = picks.first_items(3).map(pick => parts[Int(pick) % parts.size]).join("")
+  expect read_permit(word) fails json.Error { path: "font[0]", .. }
+}

@@ -1,4 +1,5 @@
 // Parses the lines that follow a sign-in.
+import ./permits { Permit }
 import ./policies { Policy }
 import ./reports { Browser, Page, Refusal, Report }
 import ./rulings { Change, Note, Subject, Topic }
@@ -62,6 +63,11 @@ pub fn parse_report(line: Str) -> Report {
 
 pub fn parse_request(line: Str, site: Site) -> Request {
   claim if succeeds and result is :query(query) { identical(query, parse_query(line)) }
+
+  // A rejection is taken only for a source that some entry of a proposal could let load.
+  claim if succeeds and result is :change(topic, :decide(:rejected, _)) {
+    topic.subject is :source(source) and any entry: Permit { entry.allows(source, site.origin) }
+  }
 
   words = line.words().list()
   match words[..] {
