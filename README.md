@@ -106,7 +106,7 @@ In the file that `--config` names, only `origin` is required. There are no permi
   "retention": {"days": 7, "rows_per_front": 50000, "rows_per_browser": 500}
 }
 ```
-A permit is `https://*.DOMAIN`, an HTTP origin, `data:`, `blob:`, `'unsafe-inline'`, `'unsafe-eval'` or `'wasm-unsafe-eval'`. `browsers` and `fronts` can't be under 2. The two quotas are for a day in UTC, and a row holds all of that day's repeats of one report. A million rows, a third of them as long as is allowed, took 1.5 GB of memory at the peak, 3 s for PROPOSE and 4 s for BLOCKED. Split votes at every front add about 2 s, and so does withholding a wildcard that they vouch for. A thousand other rulings made no difference that showed. A query that reaches the limit in STET_MEMORY has its connection reset.
+A permit is `https://*.DOMAIN`, an HTTP origin, `data:`, `blob:`, `'unsafe-inline'`, `'unsafe-eval'` or `'wasm-unsafe-eval'`. A bare word, with no dot, colon or quotes, stops the start with exit code 2. `browsers` and `fronts` can't be under 2. The two quotas are for a day in UTC, and a row holds all of that day's repeats of one report. A million rows, a third of them as long as is allowed, took 1.5 GB of memory at the peak, 3 s for PROPOSE and 4 s for BLOCKED. Split votes at every front add about 2 s, and so does withholding a wildcard that they vouch for. A thousand other rulings made no difference that showed. A query that reaches the limit in STET_MEMORY has its connection reset.
 
 A lying front can slow the queries, within its quota, since page types have no limit. A week of crafted reports made PROPOSE take about 15 s and BLOCKED 33 s. Removing the front restores PROPOSE at once, but BLOCKED and TEST stay slow until its reports expire.
 
@@ -122,7 +122,7 @@ A list may be empty, or have a name with no retained reports. The server exits w
 ## The protocol
 A request is one line of words, of up to 16 KB. The first is `FRONT token` or `DEVELOPER token`, and gets `OK`. A longer line gets `ERR long`, and isn't counted as a refused report. So a proposal of more than some 500 origins can't be given to TEST, but BLOCKED still counts it.
 
-A front then sends `REPORT browser page kind source`, and gets `OK` once that's on disk. It needn't wait before it sends the next, as long as it keeps reading the replies. The browser tag and the page type are 1 to 64 letters, digits or `-_.`, and the kind is `script`, `font` or `image`. The source is the report's `blocked-uri`: a URL, of which only the origin is kept, a scheme such as `data`, or `inline`, `eval` or `wasm-eval`.
+A front then sends `REPORT browser page kind source`, and gets `OK` once that's on disk. It needn't wait before it sends the next, as long as it keeps reading the replies. The browser tag and the page type are 1 to 64 letters, digits or `-_.`, and the kind is `script`, `font` or `image`. The source is the report's `blocked-uri`: a URL, of which only the origin is kept, a scheme such as `data`, or `inline`, `eval` or `wasm-eval`. The word `self`, which older browsers send, doesn't say what was blocked, so it gets `ERR source`.
 
 A developer's query gets `OK n` and then n lines. To ask about one page type, put `page=NAME` right after any command but STATUS and RULINGS.
 
@@ -144,7 +144,7 @@ A developer's change gets `OK 0` once it's on disk, or else `ERR down`.
 | `REJECT kind source note` | Rejects it for the whole site |
 | `WITHDRAW [page=NAME] kind source` | Removes just that ruling, or gets `ERR ruling` if there's none |
 
-A ruling replaces any with the same kind, source and page. A source is read as in REPORT, and ACCEPT and WITHDRAW also take `https://*.DOMAIN`, spelled as a permit is. The site's own origin can't be accepted or rejected. A note, such as a ticket number, is spelled like a page type. A bad change or SEEN gets the first error that applies, of `args`, `page`, `kind`, `source`, `note` and `permit`.
+A ruling replaces any with the same kind, source and page. A source is read as in REPORT, and ACCEPT and WITHDRAW also take `https://*.DOMAIN`, spelled as a permit is. REJECT takes only what a proposal could let load: an HTTP or HTTPS address, `data`, `blob`, `inline`, `eval` or `wasm-eval`. A misspelled host is still an address, so read PROPOSE afterward. The site's own origin can't be accepted or rejected. A note, such as a ticket number, is spelled like a page type. A bad change or SEEN gets the first error that applies, of `args`, `page`, `kind`, `source`, `note` and `permit`.
 
 Each line of STATUS ends with ` over-quota=N` and then ` malformed=N`, each left out where N is 0. The first counts the REPORT lines that got `ERR quota`, and the second those that got `ERR args`, `browser`, `page`, `kind` or `source`, with their repeats. The first line of BLOCKED and of TEST ends in the same way, with the whole site's totals for all retained days and fronts, even with `page=`. A refusal is counted on disk before its `ERR` is sent, uses no quota, and expires with that day's reports. No part of its line is stored.
 
@@ -157,8 +157,8 @@ These hold for any reports, rulings and settings. They're about calls that finis
 
 Three gaps apply throughout:
 - **What an entry allows is only partly proved.** Below, "allows" and "can load" mean by this program's matching, and "Matching" says how much of that is proved.
-- **Most reading and printing is only tested.** That covers the settings, a ruling read from its line or from the store, every request line but TEST's, and every answer but the first line of TEST and BLOCKED. So the rules for the proposal are proved of what's worked out. That PROPOSE and EVIDENCE work it out from the right reports, former names, rulings and page type, and print it correctly, is only tested.
-- **The rule is proved to be followed, and not to be right.** Whether it tells real needs from add-ons is only tested. See "Where it can be wrong", and the bugs in REVIEWS.md.
+- **Most reading and printing is only tested.** That covers the settings, which ruling a line or a stored row spells, every request line but TEST's, and every answer but the first line of TEST and BLOCKED. So the rules for the proposal are proved of what's worked out. That PROPOSE and EVIDENCE work it out from the right reports, former names, rulings and page type, and print it correctly, is only tested.
+- **The rule is proved to be followed, and not to be right.** Whether it tells real needs from add-ons is only tested. See "Where it can be wrong".
 
 **The proposal**
 - **Floods.** Whichever browser and whichever front you suspect, each entry besides `'self'` was accepted by a developer, or allows something that another browser reported through another front. One sender can still be the last that's needed, as above.
@@ -194,6 +194,7 @@ The other matching rules, such as that an `http://` entry allows its HTTPS twin,
 - Each line that's refused as over a quota or malformed is counted once, for its own day and front, and no other line is. Counting a refusal changes no stored report. That the count is on disk before the `ERR` is sent is only tested.
 - A path, query or fragment after an origin is dropped, and a stored source reads back as the same source. An address that spells out its default port, or pads its port with zeros, isn't covered.
 - Reports are saved only under the name of the front whose token was accepted. Only a developer who has signed in gets an answer to a query, or changes a ruling.
+- A line is read as a rejection only if it names one source that a single origin or a possible permit would let load. That each such source can be rejected is only tested.
 - Making or withdrawing a ruling changes one stored row at most, and no report or count of refusals. That different rulings never share a row is only tested. Adding a report, counting a refusal and expiry change no ruling.
 - A reply is flushed before the next save or query begins.
 - The cutoff for expiry is the right day. Removing just the rows before it is only tested.

@@ -1051,14 +1051,14 @@ test "a ruling replaces the one with the same kind, source and page, and no othe
     change("ACCEPT script https://a.example second")
     change("ACCEPT image https://a.example third")
     change("ACCEPT image *.TILES.example fourth")
-    change("REJECT script chrome-extension://abc/inject.js fifth")
+    change("REJECT script blob:https://a.example/inject.js fifth")
     move_clock(24h)
     expect send_as("eli", "ACCEPT page=login script https://a.example sixth") == "OK 0"
     expect send_as("eli", "REJECT image https://a.example seventh") == "OK 0"
     expect ask("RULINGS") == [
       "image https://*.tiles.example * accepted dana 2027-03-01 fourth",
       "image https://a.example * rejected eli 2027-03-02 seventh",
-      "script chrome-extension * rejected dana 2027-03-01 fifth",
+      "script blob * rejected dana 2027-03-01 fifth",
       "script https://a.example * accepted dana 2027-03-01 second",
       "script https://a.example login accepted eli 2027-03-02 sixth",
     ]
@@ -1071,7 +1071,7 @@ test "a ruling replaces the one with the same kind, source and page, and no othe
 
     expect ask("RULINGS") == [
       "image https://a.example * rejected eli 2027-03-02 seventh",
-      "script chrome-extension * rejected dana 2027-03-01 fifth",
+      "script blob * rejected dana 2027-03-01 fifth",
       "script https://a.example login accepted eli 2027-03-02 sixth",
     ]
   })
@@ -1089,6 +1089,8 @@ test "a bad ruling gets the first error that applies, and changes nothing" {
       ("ACCEPT image https://*.tiles.example:8443 x", "permit"),
       ("REJECT image https://*.tiles.example x", "source"),
       ("REJECT script https://portal.example x", "source"),
+      ("REJECT script chrome-extension://abc/inject.js a/b", "source"),
+      ("ACCEPT script self x", "permit"),
       ("ACCEPT script https://PORTAL.example/app.js a/b", "source"),
       ("ACCEPT image * x", "source"),
       ("ACCEPT image https://* x", "source"),
@@ -1398,6 +1400,18 @@ test "a rejection of what no proposal could let load is refused" {
   })
 }
 
+test "whatever a proposal could let load can be rejected, even with no permit for it" {
+  with_server(() => {
+    for source in [
+      "http://a.example", "https://a.example:8443", "data", "BLOB:", "inline", "eval", "wasm-eval",
+    ] {
+      change("REJECT font {source} x")
+    }
+
+    expect ask("RULINGS").size == 7
+  })
+}
+
 test "a report of the word self is malformed, and can't count as blocked under 'self'" {
   with_server(() => {
     expect send("east", "REPORT z home script {each("self", "SELF", "self:")}") == "ERR source"
@@ -1416,7 +1430,7 @@ test "a permit that's a bare word stops the start" {
     for permits in [`{"font": ["data"]}`, `{"script": ["unsafe-inline"]}`] {
       scenarios.write_file("site.json", config_with(`"permits": ` + permits))
       ended = scenarios.run_command("--listen 127.0.0.1:8090 --config site.json")
-      expect ended.exit_code == 2 and ended.stderr.contains("permits")
+      expect ended.exit_code == 2 and ended.stderr.contains("must be a source expression")
     }
   })
 }

@@ -160,10 +160,16 @@ fn parse_hosts(text: Str) -> Hosts? {
   :one(try Host.of(text))
 }
 
-pub Pattern is FromText {
-  misfit = "must be a source expression, such as https://*.cdn.example"
+const punctuation = ascii_set(".:'*")
 
-  fn read(text: Str) -> Pattern? { parse(text) }
+// This reads the owner's permits. A browser takes a bare word for a host, but in the settings it's
+// far likelier to be `data:` without its colon, or a keyword without its quotes.
+pub Pattern is FromText {
+  misfit = "must be a source expression, such as https://*.cdn.example, data: or 'unsafe-inline'"
+
+  fn read(text: Str) -> Pattern? {
+    if text.find_in(punctuation) is none { none } else { parse(text) }
+  }
 }
 
 pub Pattern is Shown {

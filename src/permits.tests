@@ -5,6 +5,11 @@ test "an owner can permit a domain's subdomains, an HTTP origin, or a keyword" {
   expect read_permit(text).font.map(permit => "{permit}") == [text]
 }
 
+test "a host with no dot can be permitted as an address" {
+  (text, wanted) = each(("http://intranet", "http://intranet"), ("maps:8443", "https://maps:8443"))
+  expect read_permit(text).font.map(permit => "{permit}") == [wanted]
+}
+
 test "a permit that no proposal could use is refused" {
   text = each("*", "https:", "https://*", "http://*.a.example", "a.example:*", "moz-extension:", "")
   expect read_permit(text) fails json.Error { path: "font[0]", .. }

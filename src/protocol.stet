@@ -30,7 +30,7 @@ pub table Rejection | closes_connection: Bool {
   browser           | false  // The browser tag is malformed.
   page              | false  // The page type is malformed.
   kind              | false  // The kind isn't script, font or image.
-  source            | false  // The source is malformed, or is the site's own in a ruling.
+  source            | false  // The source is malformed, or isn't one that this command takes.
   note              | false  // A ruling's note is malformed.
   permit            | false  // Accepting this would take a permit that the owner hasn't given.
   ruling            | false  // There's no such ruling to withdraw.
@@ -54,11 +54,18 @@ pub fn parse_report(line: Str) -> Report {
       browser: Browser.of(browser) else fail Rejection.browser,
       page: Page.of(page) else fail Rejection.page,
       kind: Kind.from_name(kind) else fail Rejection.kind,
-      source: sources.parse(source) else fail Rejection.source,
+      source: parse_reported(source) else fail Rejection.source,
     }
     ["REPORT", ..] => fail Rejection.args
     else => fail Rejection.unknown
   }
+}
+
+// Older browsers send the word `self`, which doesn't say what was blocked. The store may still hold
+// such reports, so `sources.parse` has to read it.
+fn parse_reported(text: Str) -> Source? {
+  source = try sources.parse(text)
+  if source == :scheme("self") { none } else { source }
 }
 
 pub fn parse_request(line: Str, site: Site) -> Request {
@@ -86,11 +93,13 @@ fn parse_acceptance(words: [Str], site: Site) -> Request {
   :change(topic, :decide(:accepted, note))
 }
 
-// A rejection is of one source, for the whole site.
+// A rejection is of one source, for the whole site. Any word reads as a scheme, so one that no
+// proposal could name is refused as a likely slip.
 fn parse_rejection(words: [Str], site: Site) -> Request {
   if names_page(words) { fail Rejection.args }
   (topic, rest) = split_topic(words, 1)
   if topic.subject is :wildcard(_) or is_own(topic.subject, site) { fail Rejection.source }
+  if Permit.of(topic.subject.pattern()) is none { fail Rejection.source }
   :change(topic, :decide(:rejected, Note.of(rest[0]) else fail Rejection.note))
 }
 

@@ -141,6 +141,7 @@ for refused in [
     {"bar": {"browsers": 1}},
     {"bar": {"fronts": 1}},
     {"permits": {"script": ["*"]}},
+    {"permits": {"font": ["data"]}},
     {"formerly": {"cost": ["coast"]}},
     {"formerly": {"east": ["west"]}},
 ]:
