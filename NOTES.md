@@ -1,7 +1,7 @@
 # Notes
 
 ## Open questions about the spec
-- May `formerly` give one name to two fronts, by having it in two lists, or by listing another front that's still in FRONT_TOKENS? The ticket doesn't rule that out, but one sender's reports would then vote twice, against rule 1. So the server refuses to start, even if the name has no retained reports. To reuse a name for another front, the owner has to take it off its list.
+None.
 
 ## Rules that must always hold
 1. A flood from one sender, whether a browser or a front server, never earns a source a place in the policy. A sender counts once and is never enough alone, but may be the last that a source needs. Two honest votes despite a liar take three fronts and a bar of 3.
@@ -17,14 +17,16 @@
 11. Only evidence or a developer's acceptance puts a source in the proposal, and no ruling gets past the owner's permits. An acceptance adds its own entry, and changes nothing else unless it replaces a rejection.
 12. A confirmed ruling survives any crash, until it's replaced or withdrawn. It never expires, and outlasts its developer's token.
 13. Rulings never change what a front vouches for, or the counts for a policy given to TEST.
-14. A renamed front gives the same proposal as if its reports had all been saved under its present name. A name belongs to one front at most.
+14. A renamed front gives the same proposal as if its reports had all been saved under its present name. A name that would belong to two fronts stops the start, even if it has no retained reports.
 15. `formerly` changes nothing that's stored, and no count for a policy given to TEST. Taking it out gives the answers that there would have been without it.
+16. A rejection is confirmed only if it names something that a proposal could let load.
 
 ## Other rules
 - Besides the spec's three fields, a report carries an opaque browser tag, which the front server makes. Browsers are told apart by that alone.
 - The proposal always allows `'self'`, whatever was reported, and the site has to be on HTTPS.
 - An add-on's own files, such as `chrome-extension`, are never proposed and can't be permitted.
 - A front may back a host that it finds to be an add-on. So an add-on under a permitted wildcard can be proposed if one front vouches for it, or if a rejection withholds that wildcard.
+- A vote for a host lets its front back the host's neighbours even if that host is rejected.
 - A front that's removed from FRONT_TOKENS loses its vote at the next start, unless `formerly` lists its name. Its reports and refusals still count in BLOCKED and TEST, and its reports in SEEN, until they expire.
 - A list in `formerly` may repeat a name, or hold its own front's present name, to no effect.
 - A report over a quota gets `ERR quota`, and nothing older is dropped to make room. A repeat of one that's already kept that day is always accepted.
@@ -32,6 +34,9 @@
 - After `ERR down` or a lost connection, an unconfirmed report may have been saved, or counted as refused. Sending it again can add to the counts of reports or refusals, but not to those of browsers.
 - A refused line whose count can't be saved gets `ERR down` in place of its own `ERR`.
 - A report whose host a policy couldn't name (one with an underscore, a final dot or an IPv6 address) gets `ERR source`, isn't retained, and counts as `malformed`. An IPv4 address is treated as a host name.
+- A report whose source reads as the scheme `self`, such as `SELF` or `self:x`, is refused like that word.
+- A report of `self` that's already saved counts as blocked under `'self'` until it expires, and SEEN shows it. A saved rejection that REJECT wouldn't take stays until it's withdrawn.
+- A bare word in a policy given to TEST is a host, as it is to a browser.
 - TEST ignores directives about other things, such as `style-src` and `report-uri`. It refuses one that it doesn't know, and `script-src-elem`, `script-src-attr`, `sandbox` and `upgrade-insecure-requests`, whose effect the reports don't show.
 - A change of ruling that gets `ERR down` may have been saved, and its connection is closed.
 - `EVIDENCE page=NAME` includes the acceptances for the whole site, with `*` for their page.
