@@ -19,10 +19,6 @@ pub fn Audience.pool(self, hosts: [Retained], bar: Bar) -> List<Retained> {
   var pool = List<Retained>()
   by_host = hosts.group_by(row => row.report.source)
   for source, sightings in by_host {
-    invariant every row in pool {
-      hosts.has(row) and rule.is_pooled(row.report, hosts, @rows, bar)
-    }
-
     invariant every row in hosts {
       if not _rest.has(row.report.source) and rule.is_pooled(row.report, hosts, @rows, bar) {
         pool.has(row)
@@ -103,6 +99,5 @@ fn browsers_in(rows: [Retained]) -> Set<Browser> {
   claim result.size == rule.browsers(rows).size()
 
   browsers = Set.of(rows.map(row => row.report.browser))
-  proof counting.set_size(browsers, rule.browsers(rows))
   browsers
 }

@@ -80,6 +80,5 @@ proof fn count_host_on_page(
 
   claim browsers.size == rule.browsers_on(reports, page).size()
 
-  prove every browser: Browser { browsers.has(browser) == rule.saw(reports, browser, page) }
   counting.set_size(browsers, rule.browsers_on(reports, page))
 }

@@ -172,7 +172,6 @@ proof fn same_support(
 
   same_vote(front, need, a, b, site)
   if ballots.wildcard_over(need, site) is some(wildcard) {
-    same_vote(front, wildcard, a, b, site)
     same_vouchers(wildcard, a, b, fronts, site)
     same_vouchers(need, a, b, fronts, site)
     prove every host: Need {
@@ -180,8 +179,6 @@ proof fn same_support(
     } by {
       same_vote(front, host, a, b, site)
     }
-
-    prove vouches_under(front, wildcard, a, site) == vouches_under(front, wildcard, b, site)
   }
 }
 
