@@ -106,7 +106,7 @@ In the file that `--config` names, only `origin` is required. There are no permi
   "retention": {"days": 7, "rows_per_front": 50000, "rows_per_browser": 500}
 }
 ```
-A permit is `https://*.DOMAIN`, an HTTP origin, `data:`, `blob:`, `'unsafe-inline'`, `'unsafe-eval'` or `'wasm-unsafe-eval'`. A bare word, with no dot, colon or quotes, stops the start with exit code 2. `browsers` and `fronts` can't be under 2. The two quotas are for a day in UTC, and a row holds all of that day's repeats of one report. A million rows, a third of them as long as is allowed, took 1.5 GB of memory at the peak, 3 s for PROPOSE and 4 s for BLOCKED. Split votes at every front add about 2 s, and so does withholding a wildcard that they vouch for. A thousand other rulings made no difference that showed. A query that reaches the limit in STET_MEMORY has its connection reset.
+A permit is `https://*.DOMAIN`, an HTTP origin, `data:`, `blob:`, `'unsafe-inline'`, `'unsafe-eval'` or `'wasm-unsafe-eval'`. A bare word, with no dot, colon or quotes, stops the start with exit code 2. `browsers` and `fronts` can't be under 2. The two quotas are for a day in UTC, and a row holds all of that day's repeats of one report. A million rows, a third of them as long as is allowed, took 1.5 GB of memory at the peak, 3 s for PROPOSE and 4 s for BLOCKED. Split votes at every front add about 2 s, and so does withholding a wildcard that they vouch for. With every row under a permitted wildcard, it took up to 1.9 GB, 8 s and 12 s. A thousand other rulings made no difference that showed. A query that reaches the limit in STET_MEMORY has its connection reset.
 
 A lying front can slow the queries, within its quota, since page types have no limit. A week of crafted reports made PROPOSE take about 15 s and BLOCKED 33 s. Removing the front restores PROPOSE at once, but BLOCKED and TEST stay slow until its reports expire.
 

@@ -3,7 +3,7 @@
 part pools, lemmas/audience
 
 import ./counting
-import ./reports { Browser, Page, Retained }
+import ./reports { Browser, Page, Report, Retained }
 import ./rule
 import ./site { Bar }
 import ./sources { Source }

@@ -25,6 +25,10 @@ pub fn Need.wildcard(self, site: Site) -> Need? {
   Need { ..self, pattern: try site.permits.wildcard_for(@kind, :origin(origin), site.origin) }
 }
 
+fn need_in(report: Report) -> Need {
+  Need { kind: report.kind, pattern: patterns.narrowest_for(report.source), page: report.page }
+}
+
 pub type Ballot = Map<Need, Support>
 
 // The hosts that a front backs if two of its browsers reported them, where a wildcard stands for
@@ -92,7 +96,9 @@ pub fn cast(rows: [Retained], site: Site) -> Ballot {
 
     prove same_rows(hosts, hosts_under(rows, kind, wildcard, site))
     proof rule.same_pool(hosts, rows, hosts_under(rows, kind, wildcard, site), rows, site.bar)
-    vouch(edit ballot, kind, wildcard, audience.pool(hosts, site.bar), audience, site)
+    proof own_votes(ballot, kind, wildcard, hosts, rows, site)
+    pool = audience.pool(hosts, report => ballot.has(need_in(report)), site.bar)
+    vouch(edit ballot, kind, wildcard, pool, audience, site)
   }
 
   ballot

@@ -5,8 +5,19 @@ part of audience
 // A pool has only the reports that no single origin accounts for, so a wildcard is used for a
 // service that spreads over many hosts, and not where a list of them would do. It leaves out
 // add-ons, which could otherwise earn the wildcard together, or make a service look like one.
-pub fn Audience.pool(self, hosts: [Retained], bar: Bar) -> List<Retained> {
+// `is_needed` says whether a report's page needs its host by itself.
+pub fn Audience.pool(
+  self,
+  hosts: [Retained],
+  is_needed: fn(Report) -> Bool,
+  bar: Bar,
+) -> List<Retained> {
   proved require rule.is_within(hosts, @rows)
+  proved require every row in hosts {
+    is_needed(row.report)
+      == rule.is_needed(rule.reports_of_host(hosts, row.report.source), @rows, row.report.page, bar)
+  }
+
   claim every row in result {
     hosts.has(row) and rule.is_pooled(row.report, hosts, @rows, bar)
   }
@@ -19,6 +30,10 @@ pub fn Audience.pool(self, hosts: [Retained], bar: Bar) -> List<Retained> {
   var pool = List<Retained>()
   by_host = hosts.group_by(row => row.report.source)
   for source, sightings in by_host {
+    invariant every row in pool {
+      hosts.has(row) and rule.is_pooled(row.report, hosts, @rows, bar)
+    }
+
     invariant every row in hosts {
       if not _rest.has(row.report.source) and rule.is_pooled(row.report, hosts, @rows, bar) {
         pool.has(row)
@@ -26,24 +41,40 @@ pub fn Audience.pool(self, hosts: [Retained], bar: Bar) -> List<Retained> {
     }
 
     prove sightings == rule.reports_of_host(hosts, source)
+    unexplained = sightings.filter(row => not is_needed(row.report))
 
-    // One of a service's many hosts can follow a few browsers too, but only on the service's pages.
-    outside = sightings.filter(row => not served.has(row.report.page))
-    prove every row in sightings {
-      served.has(row.report.page) == rule.serves(hosts, @rows, row.report.page)
-    }
+    prove unexplained.size == sightings.size or not rule.is_add_on(sightings, @rows, bar)
 
-    prove outside == rule.outside(sightings, hosts, @rows)
-    if browsers_in(outside).size * 2 > browsers_in(sightings).size
-        and @is_followed(sightings, bar) {
+    // No page needs an add-on, which saves judging the other hosts again.
+    if unexplained.size == sightings.size
+        and @is_left_out(sightings, served, proof_only(hosts), bar) {
       continue
     }
 
-    pages = @pages_in_need(sightings, bar)
-    pool.append(sightings.filter(row => not pages.has(row.report.page)))
+    pool.append(unexplained)
   }
 
   pool
+}
+
+// One of a service's many hosts can follow a few browsers too, but only on the service's pages.
+fn Audience.is_left_out(
+  self,
+  sightings: [Retained],
+  served: Set<Page>,
+  hosts: ProofOnly<List<Retained>>,
+  bar: Bar,
+) -> Bool {
+  proved require rule.is_within(sightings, @rows),
+    every row in sightings {
+      served.has(row.report.page) == rule.serves(hosts, @rows, row.report.page)
+    }
+
+  claim result == rule.is_left_out(sightings, hosts, @rows, bar)
+
+  outside = sightings.filter(row => not served.has(row.report.page))
+  prove outside == rule.outside(sightings, hosts, @rows)
+  browsers_in(outside).size * 2 > browsers_in(sightings).size and @is_followed(sightings, bar)
 }
 
 // The pages where half of the browsers reported one of the hosts. A host that half reported by

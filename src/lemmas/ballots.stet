@@ -48,8 +48,35 @@ spec fn is_backed(need: Need, backable: Backable, rows: [Retained], site: Site) 
     and has_two_browsers(rows, need, site)
 }
 
-spec fn need_in(report: Report) -> Need {
-  Need { kind: report.kind, pattern: patterns.narrowest_for(report.source), page: report.page }
+// Once a wildcard's hosts have been judged, the ballot says which pages need them.
+proof fn own_votes(
+  ballot: Ballot,
+  kind: Kind,
+  wildcard: Pattern,
+  hosts: [Retained],
+  rows: [Retained],
+  site: Site,
+) {
+  require is_sound(ballot, rows, site), same_rows(hosts, hosts_under(rows, kind, wildcard, site))
+  require every row in hosts {
+    is_judged(ballot, kind, patterns.narrowest_for(row.report.source), rows, site)
+  }
+
+  claim every row in hosts {
+    ballot.has(need_in(row.report)) == rule.is_needed(
+      rule.reports_of_host(hosts, row.report.source),
+      rows,
+      row.report.page,
+      site.bar,
+    )
+  } by {
+    sightings = rule.reports_of_host(hosts, row.report.source)
+    found = evidence(rows, kind, patterns.narrowest_for(row.report.source), site)
+    prove row.report.kind == kind and is_candidate(row.report.source, site)
+    prove ballot.has(need_in(row.report)) == vouches(rows, need_in(row.report), site)
+    prove same_rows(sightings, found)
+    same_needs(sightings, rows, found, rows, site)
+  }
 }
 
 proof fn count_backers(
