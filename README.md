@@ -50,7 +50,7 @@ A source is proposed once two fronts vouch for it on the same page type. Anythin
 
 **An add-on is left out when its wildcard is judged, unless it keeps to page types that the wildcard serves.** Each of a service's many hosts can look like an add-on, but together they reach most of their pages' visitors.
 - The wildcard *serves* a page type if at least half of the browsers there reported one of its hosts. A host that half of them reported by itself doesn't count.
-- *It keeps to them* if at least half of its browsers reported it nowhere else.
+- The add-on *keeps to them* if at least half of its browsers reported it nowhere else.
 
 A busy front can vouch for a service's hosts while a quiet one vouches for their wildcard, or for just some of them. So a front *backs* a host on a page type if at least two of its browsers reported the host there, for that kind, and one of these holds:
 - It vouches there for that host's wildcard.

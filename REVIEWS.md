@@ -1,4 +1,5 @@
 # Reviews
+Each is as it was written. Bugs 1 to 4 have since been mended, and misspelled keywords are refused.
 
 ## 2027-01-08, at 53286c3
 I found three bugs, all where an add-on's host is under a permitted wildcard. I found none in renaming, the counts or the store.
