@@ -8,16 +8,15 @@ import server/scenarios {
 
 with scenarios
 
-const fronts: List<Text> = ["east", "west", "north"]
+// ## Running the server
+
+const all_fronts: List<Text> = ["east", "west", "north"]
 
 fn token_of(name: Str) -> Text { "{name}-0123456789abcdef" }
 
-fn front_tokens(names: [Text]) -> Text {
-  "FRONT_TOKENS={names.map(front => "{front}:{token_of(front)}").join(",")}"
+fn front_tokens(fronts: [Text]) -> Text {
+  "FRONT_TOKENS={fronts.map(front => "{front}:{token_of(front)}").join(",")}"
 }
-
-// Starts the server, and signs in a connection for each front and one called "developer".
-fn with_server(scenario: fn()) { with_config("", scenario) }
 
 // `fields` are added to the smallest configuration that's valid.
 fn config_with(fields: Str) -> Text {
@@ -25,7 +24,12 @@ fn config_with(fields: Str) -> Text {
   `{"origin": "https://portal.example"` + separator + fields + "}"
 }
 
-fn with_config(fields: Str, scenario: fn()) {
+fn with_server(scenario: fn()) { with_config("", scenario) }
+
+fn with_config(fields: Str, scenario: fn()) { with_fronts(all_fronts, fields, scenario) }
+
+// Starts the server, and signs in a connection for each front and one called "developer".
+fn with_fronts(fronts: [Text], fields: Str, scenario: fn()) {
   config = config_with(fields)
   settings: List<Text> = [
     "--listen",
@@ -40,22 +44,46 @@ fn with_config(fields: Str, scenario: fn()) {
     settings: settings.map(setting => setting[..]),
     files: [("site.json", config)],
     () => {
-      sign_in()
+      sign_in(fronts)
       scenario()
     },
   )
 }
 
-fn sign_in() {
+fn sign_in(fronts: [Text]) {
   for front in fronts { expect send(front, "FRONT {token_of(front)}") == "OK" }
   expect send("developer", "DEVELOPER {token_of("dana")}") == "OK"
 }
 
 // Replaces the connections that a restart has ended.
-fn reconnect() {
-  for connection in fronts + ["developer"] { close(connection) }
-  sign_in()
+fn reconnect(fronts: [Text] = all_fronts) {
+  for connection in fronts { close(connection) }
+  close("developer")
+  sign_in(fronts)
 }
+
+// Restarts the server with just these fronts. Only the developer signs in again.
+fn restart_with(fronts: [Text], fields: Str) {
+  scenarios.write_file("site.json", config_with(fields))
+  start([front_tokens(fronts)])
+  reconnect(fronts: [])
+}
+
+fn lose_power_and_restart() {
+  power_loss()
+  start([])
+  reconnect()
+}
+
+// Returns the message of a server that won't start with these settings. No other may be running.
+fn failed_start(fronts: [Text], fields: Str) -> Text {
+  scenarios.write_file("site.json", config_with(fields))
+  ended = scenarios.run_command("{front_tokens(fronts)} --listen 127.0.0.1:8090 --config site.json")
+  expect ended.exit_code == 2
+  ended.stderr
+}
+
+// ## Talking to it
 
 // Sends lines on the named connection, which stays open. Returns the reply, which is empty if there
 // wasn't one.
@@ -71,12 +99,23 @@ fn ask(query: Str) -> List<Text> {
   lines[1..].map(line => "{line}")
 }
 
+// Dana makes a change, which has to be confirmed.
+fn change(request: Str) { expect send("developer", request) == "OK 0" }
+
+// Sends a request on a connection of its own, and returns the reply that follows the sign-in's.
+fn send_as(developer: Str, request: Str) -> Text {
+  expect send(developer, "DEVELOPER {token_of(developer)}") == "OK"
+  reply = send(developer, request)
+  close(developer)
+  reply
+}
+
+// ## Keeping reports
+
 test "a confirmed report survives a power failure" {
   with_server(() => {
     expect send("east", "REPORT b1 home font https://fonts.example") == "OK"
-    power_loss()
-    start([])
-    reconnect()
+    lose_power_and_restart()
     expect ask("STATUS") == ["2027-03-01 east reports=1 rows=1"]
   })
 }
@@ -295,9 +334,7 @@ test "whatever fails, a confirmed report is counted exactly once" {
   with_server(() => {
     reply = simulate(() => send("east", "REPORT b1 home image data"))
 
-    power_loss()
-    start([])
-    reconnect()
+    lose_power_and_restart()
     status = ask("STATUS")
     expect status == ["2027-03-01 east reports=1 rows=1"] or (status.is_empty() and reply != "OK")
   })
@@ -306,13 +343,11 @@ test "whatever fails, a confirmed report is counted exactly once" {
 test "whatever fails, fronts that send batches at once keep all that was confirmed" {
   with_server(() => {
     batch = "REPORT b1 home image data\nREPORT b1 home image data\nREPORT b2 home image data"
-    replies = simulate(() => tasks.map(fronts, front => send(front, batch)))
+    replies = simulate(() => tasks.map(all_fronts, front => send(front, batch)))
 
-    power_loss()
-    start([])
-    reconnect()
+    lose_power_and_restart()
     status = ask("STATUS")
-    for i, front in fronts {
+    for i, front in all_fronts {
       // A read may end at any line, so what's kept is the batch's first reports, from none to all.
       outcomes: List<List<Text>> = [
         [],
@@ -336,17 +371,15 @@ test "whatever fails while one day expires, the next day's reports are kept" {
       wait(70s)
     })
 
-    power_loss()
-    start([])
+    lose_power_and_restart()
     wait(70s)
-    reconnect()
     expect ask("STATUS") == ["2027-03-02 east reports=1 rows=1"]
   })
 }
 
 test "an answer that's given while reports arrive agrees with itself" {
   with_server(() => {
-    replies = simulate(only: [], () => tasks.map(fronts + ["developer"], client => {
+    replies = simulate(only: [], () => tasks.map(all_fronts + ["developer"], client => {
       send(
         client,
         if client == "developer" { "BLOCKED" } else { "REPORT {client} home image data" },
@@ -473,7 +506,7 @@ data Crowd { browsers: Int, pages: Text, reports_on: Text = "" }
 // Each front has browser tags of its own, and every visit reports the site's own script.
 fn send_crowds(senders: Str, script: Str, crowds: [Crowd]) {
   for front in senders.words() {
-    var first = 10_000 * (fronts.find("{front}") else panic("not a front"))
+    var first = 10_000 * (all_fronts.find("{front}") else panic("not a front"))
     for crowd in crowds {
       last = first + crowd.browsers - 1
       for page in crowd.pages.words() {
@@ -605,7 +638,7 @@ const both_tiles = "{only_self} https://a.tiles.example https://b.tiles.example"
 
 // Each host is reported by that many browsers, which report nothing else.
 fn send_tiles(front: Str, hosts: [(Str, Int)], page: Str = "clinics") {
-  var first = 10_000 * (fronts.find("{front}") else panic("not a front"))
+  var first = 10_000 * (all_fronts.find("{front}") else panic("not a front"))
   for (host, browsers) in hosts {
     report_from(front, first, first + browsers - 1, "{page} image https://{host}.tiles.example")
     first += browsers
@@ -733,7 +766,7 @@ const cdn_permit = `"permits": {"script": ["https://*.cdn.example"]}`
 // `pages` list words, and each front has tags of its own.
 fn send_script(senders: Str, first: Int, last: Int, pages: Str, host: Str) {
   for front in senders.words() {
-    base = 10_000 * (fronts.find("{front}") else panic("not a front"))
+    base = 10_000 * (all_fronts.find("{front}") else panic("not a front"))
     for page in pages.words() {
       report_from(front, base + first, base + last, "{page} script https://{host}.example")
     }
@@ -902,9 +935,7 @@ test "whatever fails, a refusal that a front was told of is counted exactly once
     requests = [("east", "REPORT b2 home image data"), ("west", "REPORT b1 home style data")]
     replies = simulate(() => tasks.map(requests, ((front, line)) => send(front, line)))
 
-    power_loss()
-    start([])
-    reconnect()
+    lose_power_and_restart()
     status = ask("STATUS")
     expect status[0] == "2027-03-01 east reports=1 rows=1 over-quota=1"
       or (status[0] == "2027-03-01 east reports=1 rows=1" and replies[0] != "ERR quota")
@@ -962,13 +993,9 @@ test "every REPORT line that was answered is in the counts once, until its day e
           day += 1
           log.retain(it => it.day > day - 2)
         }
-        1 => {
-          power_loss()
-          start([])
-          reconnect()
-        }
+        1 => { lose_power_and_restart() }
         else => {
-          front = fronts[rng.below(fronts.size)]
+          front = all_fronts[rng.below(all_fronts.size)]
           lines = List.filled_by(1 + rng.below(5), i => if rng.below(3) == 0 {
             malformed_lines[rng.below(malformed_lines.size)]
           } else {
@@ -1033,17 +1060,6 @@ test "a bad SEEN gets the first error that applies" {
 }
 
 // ## Keeping rulings
-
-// Dana makes a change, which has to be confirmed.
-fn change(request: Str) { expect send("developer", request) == "OK 0" }
-
-// Sends a request on a connection of its own, and returns the reply that follows the sign-in's.
-fn send_as(developer: Str, request: Str) -> Text {
-  expect send(developer, "DEVELOPER {token_of(developer)}") == "OK"
-  reply = send(developer, request)
-  close(developer)
-  reply
-}
 
 test "a ruling replaces the one with the same kind, source and page, and no other" {
   with_config(tiles_permit, () => {
@@ -1147,9 +1163,7 @@ test "whatever fails, a confirmed change of ruling is kept, and the other ruling
     before = ask("RULINGS")
     reply = simulate(() => send("developer", request))
 
-    power_loss()
-    start([])
-    reconnect()
+    lose_power_and_restart()
     after = ask("RULINGS")
     expect after == wanted or (after == before and reply != "OK 0")
   })
@@ -1219,9 +1233,7 @@ test "an acceptance outlasts a kill, its permit, the reports' retention and its 
     expect ask("EVIDENCE") == ["font data: * accepted-by=dana"]
     expect ask("RULINGS") == [ruling]
 
-    scenarios.write_file("site.json", config_with(""))
-    start([])
-    reconnect()
+    restart_with(all_fronts, "")
     expect ask("PROPOSE") == [only_self] and ask("EVIDENCE").is_empty()
     expect ask("RULINGS") == ["{ruling} idle"]
 
@@ -1347,7 +1359,7 @@ test "one browser's flood earns no host a withheld wildcard's place" {
     send_tiles_with_ads()
     change("REJECT image https://ads.tiles.example x")
     flood = "REPORT flooder clinics image https://evil.tiles.example\n".repeat(1_000)
-    for front in fronts {
+    for front in all_fronts {
       expect send(front, flood.trim_end()) == "OK\n".repeat(1_000).trim_end()
     }
 
@@ -1422,37 +1434,19 @@ test "a report of the word self is malformed, and can't count as blocked under '
 test "a permit that's a bare word stops the start" {
   with_server(() => {
     for permits in [`{"font": ["data:"]}`, `{"image": ["*.tiles.example"]}`] {
-      restart_with(fronts, `"permits": ` + permits)
+      restart_with(all_fronts, `"permits": ` + permits)
       expect ask("PROPOSE") == [only_self]
     }
 
     scenarios.send_sigterm()
     for permits in [`{"font": ["data"]}`, `{"script": ["unsafe-inline"]}`] {
-      scenarios.write_file("site.json", config_with(`"permits": ` + permits))
-      ended = scenarios.run_command("--listen 127.0.0.1:8090 --config site.json")
-      expect ended.exit_code == 2 and ended.stderr.contains("must be a source expression")
+      message = failed_start(all_fronts, `"permits": ` + permits)
+      expect message.contains("must be a source expression")
     }
   })
 }
 
 // ## Renamed fronts
-
-// Restarts the server with just these fronts. None of them has signed in yet.
-fn restart_with(names: [Text], fields: Str) {
-  scenarios.write_file("site.json", config_with(fields))
-  start([front_tokens(names)])
-  close("developer")
-  expect send("developer", "DEVELOPER {token_of("dana")}") == "OK"
-}
-
-// Returns the message of a server that won't start with the fronts coast and west.
-fn refusal_of(formerly: Str) -> Text {
-  scenarios.write_file("site.json", config_with(`"formerly": ` + formerly))
-  tokens = front_tokens(["coast", "west"])
-  ended = scenarios.run_command("{tokens} --listen 127.0.0.1:8090 --config site.json")
-  expect ended.exit_code == 2
-  ended.stderr
-}
 
 test "a list of former names may be empty, or have a name with no reports" {
   with_server(() => {
@@ -1485,7 +1479,7 @@ test "malformed former names, or a key that isn't a front, stop the start" {
       (`{"co st": ["east"]}`, "co st"),
       (`{"dana": ["east"]}`, "dana"),
     ] {
-      expect refusal_of(formerly).contains(word)
+      expect failed_start(["coast", "west"], `"formerly": ` + formerly).contains(word)
     }
   })
 }
@@ -1499,21 +1493,14 @@ test "a name that two fronts would share stops the start" {
       (`{"coast": ["west"], "west": ["coast"]}`, "west"),
       (`{"west": ["west"], "coast": ["west"]}`, "west"),
     ] {
-      expect refusal_of(formerly).contains("makes {name} a name of two")
+      expect failed_start(["coast", "west"], `"formerly": ` + formerly)
+        .contains("makes {name} a name of two")
     }
   })
 }
 
 const map = "image https://maps.example"
 const coast_was_east = `"formerly": {"coast": ["east"]}`
-
-// Starts with just the fronts east and west.
-fn before_renaming(fields: Str, scenario: fn()) {
-  with_config(fields, () => {
-    restart_with(["east", "west"], fields)
-    scenario()
-  })
-}
 
 // As `report_from`, but on a connection of its own.
 fn report_as(front: Str, first: Int, last: Int, report: Str) {
@@ -1523,7 +1510,7 @@ fn report_as(front: Str, first: Int, last: Int, report: Str) {
 }
 
 test "a renamed front keeps its evidence, until the setting is taken out" {
-  before_renaming("", () => {
+  with_fronts(["east", "west"], "", () => {
     report_as("east", 1, 30, "clinics {map}")
     report_as("west", 101, 130, "clinics {map}")
     stored = stored_rows("reports")
@@ -1546,7 +1533,7 @@ test "a renamed front keeps its evidence, until the setting is taken out" {
 }
 
 test "a browser that's seen under both of a front's names counts once" {
-  before_renaming("", () => {
+  with_fronts(["east", "west"], "", () => {
     report_as("east", 1, 12, "clinics {map}")
     report_as("west", 101, 130, "clinics {map}")
     restart_with(["coast", "west"], coast_was_east)
@@ -1565,7 +1552,7 @@ test "a browser that's seen under both of a front's names counts once" {
 }
 
 test "the percent is of the browsers seen under all of a front's names" {
-  before_renaming("", () => {
+  with_fronts(["east", "west"], "", () => {
     report_as("east", 1, 25, "clinics {map}")
     report_as("west", 101, 130, "clinics {map}")
     restart_with(["coast", "west"], coast_was_east)
@@ -1578,7 +1565,7 @@ test "the percent is of the browsers seen under all of a front's names" {
 }
 
 test "a front may have had several names, and only those that are listed count" {
-  before_renaming("", () => {
+  with_fronts(["east", "west"], "", () => {
     report_as("east", 1, 10, "clinics {map}")
     report_as("west", 101, 120, "clinics {map}")
     restart_with(["coast", "west"], coast_was_east)
@@ -1595,7 +1582,7 @@ test "a front may have had several names, and only those that are listed count" 
 }
 
 test "an add-on is seen to follow its browsers across a renaming" {
-  before_renaming("", () => {
+  with_fronts(["east", "west"], "", () => {
     report_as("east", 1, 100, "home script https://portal.example")
     report_as("east", 1, 5, "home script {coupons}")
     restart_with(["coast", "west"], coast_was_east)
@@ -1611,7 +1598,7 @@ test "an add-on is seen to follow its browsers across a renaming" {
 
 test "a quota goes by the name that a report is saved under" {
   quota = `"retention": {"rows_per_front": 30}`
-  before_renaming(quota, () => {
+  with_fronts(["east", "west"], quota, () => {
     report_as("east", 1, 30, "clinics {map}")
     report_as("west", 101, 130, "clinics {map}")
     expect send("full", "FRONT {token_of("east")}") == "OK"
@@ -1629,7 +1616,7 @@ test "a quota goes by the name that a report is saved under" {
 }
 
 test "one front's flood earns nothing, under however many of its names" {
-  before_renaming("", () => {
+  with_fronts(["east", "west"], "", () => {
     report_as("east", 1, 100, "clinics {map}")
     restart_with(["coast", "west"], `"formerly": {"coast": ["east", "coast", "east"]}`)
     report_as("coast", 101, 200, "clinics {map}")
