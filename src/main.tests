@@ -110,6 +110,46 @@ fn send_as(developer: Str, request: Str) -> Text {
   reply
 }
 
+// Whether each front has browser tags of its own, or a number means the same browser at all of
+// them.
+type Tags = own | shared
+
+// At each front, the browsers numbered `first` to `last` each send a report such as "font data" on
+// each page type, and all are confirmed. `fronts` and `pages` are lists of words.
+fn send_crowd(
+  fronts: Str,
+  first: Int,
+  last: Int,
+  pages: Str,
+  report: Str,
+  tags: Tags = :own,
+  repeats: Int = 1,
+) {
+  for front in fronts.words() {
+    expect send("crowd", "FRONT {token_of(front)}") == "OK"
+    prefix: Text = if tags is :own { "{front}-" } else { "b" }
+    for page in pages.words() {
+      lines = List.filled_by((last - first + 1) * repeats, i => {
+        "REPORT {prefix}{first + i / repeats} {page} {report}"
+      })
+
+      expect send("crowd", lines.join("\n")) == lines.map(_ => "OK").join("\n")
+    }
+
+    close("crowd")
+  }
+}
+
+// The browsers load the site's own script, which shows that they were on those pages.
+fn send_visits(fronts: Str, first: Int, last: Int, pages: Str) {
+  send_crowd(fronts, first, last, pages, "script https://portal.example")
+}
+
+// One browser sends the report a thousand times on each page type, through each front.
+fn send_flood(fronts: Str, pages: Str, report: Str) {
+  send_crowd(fronts, 0, 0, pages, report, tags: :shared, repeats: 1_000)
+}
+
 // ## Keeping reports
 
 test "a confirmed report survives a power failure" {
@@ -261,10 +301,7 @@ test "thousands of lines that are sent at once are each answered" {
 
 test "a day that takes several removals is still gone within a minute" {
   with_config(`"retention": {"days": 1}`, () => {
-    for thousand in 0..=5 {
-      report_from("east", thousand * 1_000, thousand * 1_000 + 999, "p font x")
-    }
-
+    send_crowd("east", 1, 6_000, "p", "font x")
     expect ask("STATUS") == ["2027-03-01 east reports=6000 rows=6000"]
     move_clock(24h)
     wait(1m)
@@ -430,18 +467,12 @@ test "a query that can't be answered exactly is refused, and the connection stay
   })
 }
 
-// Sends a report such as "home font data" from each of the browsers numbered `first` to `last`.
-fn report_from(front: Str, first: Int, last: Int, report: Str) {
-  lines = List.filled_by(last - first + 1, i => "REPORT b{first + i} {report}")
-  expect send(front, lines.join("\n")) == lines.map(_ => "OK").join("\n")
-}
-
 test "a developer reads the proposal and its evidence" {
   with_server(() => {
-    report_from("east", 1, 30, "map image https://tiles.example/4/2/7.png")
-    report_from("east", 1, 40, "map script https://portal.example")
-    report_from("west", 41, 60, "map image https://tiles.example")
-    report_from("north", 61, 160, "home script https://evil.example")
+    send_crowd("east", 1, 30, "map", "image https://tiles.example/4/2/7.png")
+    send_visits("east", 1, 40, "map")
+    send_crowd("west", 41, 60, "map", "image https://tiles.example")
+    send_crowd("north", 61, 160, "home", "script https://evil.example")
 
     expect ask("PROPOSE")
       == ["script-src 'self'; font-src 'self'; img-src 'self' https://tiles.example"]
@@ -454,19 +485,19 @@ test "a developer reads the proposal and its evidence" {
 
 test "a developer reads what the proposal would still block, and why" {
   with_config(`"permits": {"image": ["https://*.maps.example"]}`, () => {
-    for front in ["east", "west"] {
-      report_from(front, 1, 100, "home font https://fonts.example")
-      report_from(front, 1, 40, "map script inline")
-      report_from(front, 1, 50, "home script chrome-extension")
-      for page in ["home", "map"] {
-        report_from(front, 1, 3, "{page} script https://coupons.example")
-      }
+    for (browsers, pages, report) in [
+      (100, "home", "font https://fonts.example"),
+      (40, "map", "script inline"),
+      (50, "home", "script chrome-extension"),
+      (3, "home map", "script https://coupons.example"),
+    ] {
+      send_crowd("east west", 1, browsers, pages, report, tags: :shared)
     }
 
-    report_from("north", 101, 130, "map script https://evil.example")
-    report_from("north", 101, 110, "map image https://a.maps.example")
-    report_from("north", 111, 120, "map image https://b.maps.example")
-    report_from("east", 7, 7, "home image https://stray.example")
+    send_crowd("north", 101, 130, "map", "script https://evil.example")
+    send_crowd("north", 101, 110, "map", "image https://a.maps.example")
+    send_crowd("north", 111, 120, "map", "image https://b.maps.example")
+    send_crowd("east", 7, 7, "home", "image https://stray.example", tags: :shared)
 
     expect ask("BLOCKED") == [
       "allowed=200 blocked=243",
@@ -500,51 +531,29 @@ fn policy_with(script: Str) -> Text {
   "script-src 'self' {script}; font-src 'self'; img-src 'self'"
 }
 
-// Each of these browsers visits `pages`, and reports a script on `reports_on`. Both list words.
-data Crowd { browsers: Int, pages: Text, reports_on: Text = "" }
-
-// Each front has browser tags of its own, and every visit reports the site's own script.
-fn send_crowds(senders: Str, script: Str, crowds: [Crowd]) {
-  for front in senders.words() {
-    var first = 10_000 * (all_fronts.find("{front}") else panic("not a front"))
-    for crowd in crowds {
-      last = first + crowd.browsers - 1
-      for page in crowd.pages.words() {
-        report_from(front, first, last, "{page} script https://portal.example")
-      }
-
-      for page in crowd.reports_on.words() {
-        report_from(front, first, last, "{page} script {script}")
-      }
-
-      first = last + 1
-    }
-  }
+// Of 1,000 browsers, 865 see just `home`, 120 just `clinics` and 15 both.
+fn send_home_and_clinics(fronts: Str) {
+  send_visits(fronts, 1, 880, "home")
+  send_visits(fronts, 866, 1_000, "clinics")
 }
 
-const coupons_everywhere: List<Crowd> = [
-  Crowd { browsers: 820, pages: "home" },
-  Crowd { browsers: 100, pages: "clinics" },
-  Crowd { browsers: 45, pages: "home", reports_on: "home" },
-  Crowd { browsers: 20, pages: "clinics", reports_on: "clinics" },
-  Crowd { browsers: 15, pages: "home clinics", reports_on: "home clinics" },
-]
+// Eighty of those have it wherever they go, including the 15 that see both page types.
+fn send_coupons_everywhere(fronts: Str) {
+  send_home_and_clinics(fronts)
+  send_crowd(fronts, 821, 880, "home", "script {coupons}")
+  send_crowd(fronts, 866, 900, "clinics", "script {coupons}")
+}
 
-const coupons_on_clinics: List<Crowd> = [
-  Crowd { browsers: 865, pages: "home" },
-  Crowd { browsers: 100, pages: "clinics" },
-  Crowd { browsers: 20, pages: "clinics", reports_on: "clinics" },
-  Crowd { browsers: 15, pages: "home clinics", reports_on: "clinics" },
-]
-
-const appointments: List<Crowd> = [
-  Crowd { browsers: 900, pages: "home" },
-  Crowd { browsers: 60, pages: "waiting call", reports_on: "waiting call" },
-]
+// Sixty browsers have an appointment and see nothing else, and 900 others see `home`.
+fn send_appointments() {
+  send_visits("east west", 1, 900, "home")
+  send_visits("east west", 901, 960, "waiting call")
+  send_crowd("east west", 901, 960, "waiting call", "script {video}")
+}
 
 test "an add-on isn't proposed when most of its browsers see just one page" {
   with_server(() => {
-    send_crowds("east west", coupons, coupons_everywhere)
+    send_coupons_everywhere("east west")
     expect ask("PROPOSE") == [only_self]
     expect ask("EVIDENCE").is_empty()
     expect ask("BLOCKED") == [
@@ -556,10 +565,9 @@ test "an add-on isn't proposed when most of its browsers see just one page" {
 
 test "an add-on isn't proposed for a quiet page whose visitors all have it" {
   with_server(() => {
-    send_crowds("east west", coupons, [
-      Crowd { browsers: 470, pages: "home" },
-      Crowd { browsers: 30, pages: "home staff", reports_on: "home staff" },
-    ])
+    send_visits("east west", 1, 500, "home")
+    send_visits("east west", 471, 500, "staff")
+    send_crowd("east west", 471, 500, "home staff", "script {coupons}")
     expect ask("PROPOSE") == [only_self]
     expect ask("BLOCKED") == [
       "allowed=1060 blocked=120",
@@ -570,7 +578,7 @@ test "an add-on isn't proposed for a quiet page whose visitors all have it" {
 
 test "a need is proposed when its visitors see only the pages that need it" {
   with_server(() => {
-    send_crowds("east west", video, appointments)
+    send_appointments()
     expect ask("PROPOSE") == [policy_with(video)]
     expect ask("EVIDENCE") == [
       "script https://video.example call east=60/60 west=60/60",
@@ -582,14 +590,8 @@ test "a need is proposed when its visitors see only the pages that need it" {
 
 test "one browser's flood on every page doesn't turn that need into an add-on" {
   with_server(() => {
-    send_crowds("east west", video, appointments)
-    for front in ["east", "west"] {
-      for page in ["home", "waiting", "call"] {
-        flood = "REPORT flooder {page} script {video}\n".repeat(1_000)
-        expect send(front, flood.trim_end()) == "OK\n".repeat(1_000).trim_end()
-      }
-    }
-
+    send_appointments()
+    send_flood("east west", "home waiting call", "script {video}")
     expect ask("PROPOSE") == [policy_with(video)]
   })
 }
@@ -597,22 +599,21 @@ test "one browser's flood on every page doesn't turn that need into an add-on" {
 test "nor does its flood on many quiet pages, where one browser is a tenth" {
   with_server(() => {
     topics = List.filled_by(70, i => "topic{i}")
-    readers = topics.map(topic => Crowd { browsers: 8, pages: topic })
-    send_crowds("east west", video, appointments + readers)
-    for front in ["east", "west"] {
-      for topic in topics {
-        expect send(front, "REPORT flooder {topic} script {video}") == "OK"
-      }
+    send_appointments()
+    for i, topic in topics {
+      send_visits("east west", 1_001 + 8 * i, 1_008 + 8 * i, topic)
     }
 
+    send_crowd("east west", 0, 0, topics.join(" "), "script {video}", tags: :shared)
     expect ask("PROPOSE") == [policy_with(video)]
   })
 }
 
 test "a source that stays on one page is proposed, even if a third front sees an add-on" {
   with_server(() => {
-    send_crowds("east west", coupons, coupons_on_clinics)
-    if each(false, true) { send_crowds("north", coupons, coupons_everywhere) }
+    send_home_and_clinics("east west")
+    send_crowd("east west", 866, 900, "clinics", "script {coupons}")
+    if each(false, true) { send_coupons_everywhere("north") }
     expect ask("PROPOSE") == [policy_with(coupons)]
     expect ask("EVIDENCE") == ["script https://coupons.example clinics east=35/135 west=35/135"]
   })
@@ -620,11 +621,10 @@ test "a source that stays on one page is proposed, even if a third front sees an
 
 test "another front's reports don't hide why an add-on was left out" {
   with_server(() => {
-    send_crowds("east west", coupons, coupons_everywhere)
-    send_crowds("north", coupons, [
-      Crowd { browsers: 500, pages: "home" },
-      Crowd { browsers: 30, pages: "home clinics", reports_on: "home" },
-    ])
+    send_coupons_everywhere("east west")
+    send_visits("north", 1, 530, "home")
+    send_visits("north", 501, 530, "clinics")
+    send_crowd("north", 501, 530, "home", "script {coupons}")
     expect ask("PROPOSE") == [only_self]
     expect ask("BLOCKED")[1]
       == "script https://coupons.example add-on reports=220 browsers=190 pages=2"
@@ -637,11 +637,11 @@ const tiles_permit = `"permits": {"image": ["https://*.tiles.example"]}`
 const both_tiles = "{only_self} https://a.tiles.example https://b.tiles.example"
 
 // Each host is reported by that many browsers, which report nothing else.
-fn send_tiles(front: Str, hosts: [(Str, Int)], page: Str = "clinics") {
-  var first = 10_000 * (all_fronts.find("{front}") else panic("not a front"))
+fn send_tiles(fronts: Str, hosts: [(Str, Int)], page: Str = "clinics") {
+  var sent = 0
   for (host, browsers) in hosts {
-    report_from(front, first, first + browsers - 1, "{page} image https://{host}.tiles.example")
-    first += browsers
+    send_crowd(fronts, sent + 1, sent + browsers, page, "image https://{host}.tiles.example")
+    sent += browsers
   }
 }
 
@@ -671,8 +671,7 @@ test "one browser's flood doesn't get a host backed" {
   with_config(tiles_permit, () => {
     send_tiles("east", [("a", 21), ("b", 21), ("evil", 25)])
     send_tiles("west", [("a", 19), ("b", 19)])
-    flood = "REPORT flooder clinics image https://evil.tiles.example\n".repeat(1_000)
-    expect send("west", flood.trim_end()) == "OK\n".repeat(1_000).trim_end()
+    send_flood("west", "clinics", "image https://evil.tiles.example")
     expect ask("PROPOSE") == [both_tiles]
     expect ask("BLOCKED") == [
       "allowed=80 blocked=1025",
@@ -704,7 +703,7 @@ test "two browsers are enough to back a host" {
 
 test "a backing front is in the evidence, even if enough others vouch" {
   with_config(tiles_permit, () => {
-    for front in ["east", "north"] { send_tiles(front, [("a", 21)]) }
+    send_tiles("east north", [("a", 21)])
     send_tiles("west", [("a", 19), ("b", 19)])
     expect ask("EVIDENCE")
       == ["image https://a.tiles.example clinics east=21/21 north=21/21 west=19/38"]
@@ -715,7 +714,7 @@ test "a wildcard that's proposed for one page type doesn't cancel backing on ano
   with_config(tiles_permit, () => {
     send_tiles("east", [("a", 21), ("b", 21)])
     send_tiles("west", [("a", 19), ("b", 19)])
-    for front in ["east", "west"] { send_tiles(front, [("a", 19), ("b", 19)], "home") }
+    send_tiles("east west", [("a", 19), ("b", 19)], "home")
     expect ask("PROPOSE page=clinics") == [both_tiles]
     expect ask("PROPOSE page=home") == ["{only_self} https://*.tiles.example"]
   })
@@ -762,29 +761,18 @@ test "that takes two of its browsers, and a front that vouches for the neighbour
 
 const cdn_permit = `"permits": {"script": ["https://*.cdn.example"]}`
 
-// The browsers numbered `first` to `last` report a script on each of `pages`. Both `senders` and
-// `pages` list words, and each front has tags of its own.
-fn send_script(senders: Str, first: Int, last: Int, pages: Str, host: Str) {
-  for front in senders.words() {
-    base = 10_000 * (all_fronts.find("{front}") else panic("not a front"))
-    for page in pages.words() {
-      report_from(front, base + first, base + last, "{page} script https://{host}.example")
-    }
-  }
-}
-
 // Forty of the browsers that have no add-on each need one of four hosts.
-fn send_clinic_visits(senders: Str) {
+fn send_clinic_visits(fronts: Str) {
   for i in 0..4 {
-    send_script(senders, 501 + 10 * i, 510 + 10 * i, "clinics", "t{i}.cdn")
+    send_crowd(fronts, 501 + 10 * i, 510 + 10 * i, "clinics", "script https://t{i}.cdn.example")
   }
 }
 
 test "two add-ons don't earn their wildcard together" {
   with_config(cdn_permit, () => {
-    send_script("east west", 1, 1_000, "home results", "portal")
-    send_script("east west", 1, 60, "home results", "coupons.cdn")
-    send_script("east west", 61, 120, "home results", "toolbar.cdn")
+    send_visits("east west", 1, 1_000, "home results")
+    send_crowd("east west", 1, 60, "home results", "script https://coupons.cdn.example")
+    send_crowd("east west", 61, 120, "home results", "script https://toolbar.cdn.example")
     expect ask("PROPOSE") == [only_self]
     expect ask("EVIDENCE").is_empty()
     expect ask("BLOCKED") == [
@@ -800,11 +788,8 @@ test "two add-ons don't earn their wildcard together" {
 
 test "an add-on on other pages doesn't take out a wildcard that one page needs" {
   with_config(cdn_permit, () => {
-    for first in [1, 1_001] {
-      send_script("east west", first, first + 999, "home results", "portal")
-    }
-
-    send_script("east west", 1, 60, "home results", "coupons.cdn")
+    send_visits("east west", 1, 2_000, "home results")
+    send_crowd("east west", 1, 60, "home results", "script https://coupons.cdn.example")
     send_clinic_visits("east west")
     expect ask("PROPOSE") == [policy_with("https://*.cdn.example")]
     expect ask("EVIDENCE") == ["script https://*.cdn.example clinics east=40/40 west=40/40"]
@@ -817,9 +802,15 @@ test "an add-on on other pages doesn't take out a wildcard that one page needs" 
 
 test "a service earns its wildcard, though each of its hosts follows a few browsers" {
   with_config(cdn_permit, () => {
-    send_script("east west", 1, 1_000, "home results", "portal")
+    send_visits("east west", 1, 1_000, "home results")
     for i in 0..20 {
-      send_script("east west", 2_001 + 3 * i, 2_003 + 3 * i, "waiting call", "v{i}.cdn")
+      send_crowd(
+        "east west",
+        2_001 + 3 * i,
+        2_003 + 3 * i,
+        "waiting call",
+        "script https://v{i}.cdn.example",
+      )
     }
 
     expect ask("PROPOSE") == [policy_with("https://*.cdn.example")]
@@ -829,8 +820,8 @@ test "a service earns its wildcard, though each of its hosts follows a few brows
 
 test "an add-on is still called one when a front vouches for its wildcard" {
   with_config(cdn_permit, () => {
-    send_script("east west", 1, 1_000, "home results", "portal")
-    send_script("east west", 1, 10, "home results", "coupons.cdn")
+    send_visits("east west", 1, 1_000, "home results")
+    send_crowd("east west", 1, 10, "home results", "script https://coupons.cdn.example")
     send_clinic_visits("east")
     expect ask("BLOCKED") == [
       "allowed=4000 blocked=80",
@@ -849,7 +840,7 @@ const small_quota = `"retention": {"rows_per_front": 30}`
 
 fn send_payments_over_quota() {
   for front in ["east", "west"] {
-    report_from(front, 1, 30, "home script https://portal.example")
+    send_crowd(front, 1, 30, "home", "script https://portal.example", tags: :shared)
     for browser in 1..=30 {
       expect send(front, "REPORT b{browser} pay script https://pay.example") == "ERR quota"
     }
@@ -1017,15 +1008,9 @@ test "every REPORT line that was answered is in the counts once, until its day e
 
 const captcha = "https://captcha.example"
 
-// East and west each have this many browsers of their own, which send the report.
-fn report_at_both(browsers: Int, report: Str) {
-  report_from("east", 1, browsers, report)
-  report_from("west", 10_001, 10_000 + browsers, report)
-}
-
 fn send_sign_ins() {
-  report_at_both(100, "login script https://portal.example")
-  report_at_both(5, "login script {captcha}")
+  send_visits("east west", 1, 100, "login")
+  send_crowd("east west", 1, 5, "login", "script {captcha}")
 }
 
 test "a developer sees where a source was reported, and by how many of each front's browsers" {
@@ -1035,8 +1020,8 @@ test "a developer sees where a source was reported, and by how many of each fron
     expect ask("SEEN page=home script {captcha}").is_empty()
     expect ask("SEEN image {captcha}").is_empty()
 
-    report_from("north", 1, 2, "booking script {captcha}")
-    report_from("north", 1, 3, "login script https://portal.example")
+    send_crowd("north", 1, 2, "booking", "script {captcha}")
+    send_visits("north", 1, 3, "login")
     expect ask("SEEN script https://CAPTCHA.example/api.js")
       == ["booking north=2/2", "login east=5/100 west=5/100"]
     expect ask("SEEN page=login script https://portal.example")
@@ -1261,7 +1246,7 @@ test "an accepted wildcard doesn't cancel backing" {
 
 test "a rejection outranks the evidence and a page's acceptance, until it's replaced" {
   with_server(() => {
-    report_at_both(30, "home font https://grammar.example")
+    send_crowd("east west", 1, 30, "home", "font https://grammar.example")
     expect ask("PROPOSE")[0].contains("https://grammar.example")
 
     change("REJECT font https://grammar.example addon")
@@ -1291,10 +1276,7 @@ test "a rejection outranks the evidence and a page's acceptance, until it's repl
 const any_tile = "{only_self} https://*.tiles.example"
 
 fn send_tiles_with_ads() {
-  for front in ["east", "west"] {
-    send_tiles(front, [("a", 15), ("b", 15), ("c", 1), ("ads", 5)])
-  }
-
+  send_tiles("east west", [("a", 15), ("b", 15), ("c", 1), ("ads", 5)])
   expect ask("PROPOSE") == [any_tile]
 }
 
@@ -1339,8 +1321,8 @@ test "a wildcard is withheld just if it covers a rejected source of its kind, re
 
 test "a rejection withholds a source's HTTP twin, and 'unsafe-eval' over wasm-eval" {
   with_config(`"permits": {"script": ["http://old.example", "'unsafe-eval'"]}`, () => {
-    report_at_both(20, "home script http://old.example")
-    report_at_both(20, "home script eval")
+    send_crowd("east west", 1, 20, "home", "script http://old.example")
+    send_crowd("east west", 1, 20, "home", "script eval")
     expect ask("PROPOSE") == [policy_with("'unsafe-eval' http://old.example")]
 
     change("REJECT script https://old.example x")
@@ -1358,11 +1340,7 @@ test "one browser's flood earns no host a withheld wildcard's place" {
   with_config(tiles_permit, () => {
     send_tiles_with_ads()
     change("REJECT image https://ads.tiles.example x")
-    flood = "REPORT flooder clinics image https://evil.tiles.example\n".repeat(1_000)
-    for front in all_fronts {
-      expect send(front, flood.trim_end()) == "OK\n".repeat(1_000).trim_end()
-    }
-
+    send_flood("east west north", "clinics", "image https://evil.tiles.example")
     expect ask("PROPOSE") == [both_tiles]
   })
 }
@@ -1371,7 +1349,7 @@ test "a rejected source that has become the site's own loads, and can be withdra
   with_config(tiles_permit, () => {
     change("ACCEPT image https://*.tiles.example x")
     change("REJECT image https://www.tiles.example x")
-    report_at_both(1, "home image https://www.tiles.example")
+    send_crowd("east west", 1, 1, "home", "image https://www.tiles.example")
     scenarios.write_file("site.json", config_with(tiles_permit).replace("portal", "www.tiles"))
     start([])
     reconnect()
@@ -1389,7 +1367,7 @@ test "a rejected source that has become the site's own loads, and can be withdra
 
 test "a rejection of what no proposal could let load is refused" {
   with_config(`"permits": {"script": ["'unsafe-inline'"]}`, () => {
-    report_at_both(30, "home script inline")
+    send_crowd("east west", 1, 30, "home", "script inline")
     for topic in [
       "script unsafe-inline",
       "font htps://grammar.example",
@@ -1502,17 +1480,10 @@ test "a name that two fronts would share stops the start" {
 const map = "image https://maps.example"
 const coast_was_east = `"formerly": {"coast": ["east"]}`
 
-// As `report_from`, but on a connection of its own.
-fn report_as(front: Str, first: Int, last: Int, report: Str) {
-  expect send("renamed", "FRONT {token_of(front)}") == "OK"
-  report_from("renamed", first, last, report)
-  close("renamed")
-}
-
 test "a renamed front keeps its evidence, until the setting is taken out" {
   with_fronts(["east", "west"], "", () => {
-    report_as("east", 1, 30, "clinics {map}")
-    report_as("west", 101, 130, "clinics {map}")
+    send_crowd("east", 1, 30, "clinics", map, tags: :shared)
+    send_crowd("west", 101, 130, "clinics", map, tags: :shared)
     stored = stored_rows("reports")
 
     restart_with(["coast", "west"], coast_was_east)
@@ -1534,14 +1505,14 @@ test "a renamed front keeps its evidence, until the setting is taken out" {
 
 test "a browser that's seen under both of a front's names counts once" {
   with_fronts(["east", "west"], "", () => {
-    report_as("east", 1, 12, "clinics {map}")
-    report_as("west", 101, 130, "clinics {map}")
+    send_crowd("east", 1, 12, "clinics", map, tags: :shared)
+    send_crowd("west", 101, 130, "clinics", map, tags: :shared)
     restart_with(["coast", "west"], coast_was_east)
-    report_as("coast", 6, 19, "clinics {map}")
+    send_crowd("coast", 6, 19, "clinics", map, tags: :shared)
     expect ask("PROPOSE") == [only_self]
     expect ask("SEEN {map}") == ["clinics coast=19/19 west=30/30"]
 
-    report_as("coast", 20, 20, "clinics {map}")
+    send_crowd("coast", 20, 20, "clinics", map, tags: :shared)
     expect ask("EVIDENCE") == ["{map} clinics coast=20/20 west=30/30"]
     expect ask("STATUS") == [
       "2027-03-01 coast reports=15 rows=15",
@@ -1553,23 +1524,23 @@ test "a browser that's seen under both of a front's names counts once" {
 
 test "the percent is of the browsers seen under all of a front's names" {
   with_fronts(["east", "west"], "", () => {
-    report_as("east", 1, 25, "clinics {map}")
-    report_as("west", 101, 130, "clinics {map}")
+    send_crowd("east", 1, 25, "clinics", map, tags: :shared)
+    send_crowd("west", 101, 130, "clinics", map, tags: :shared)
     restart_with(["coast", "west"], coast_was_east)
-    report_as("coast", 201, 425, "clinics script https://portal.example")
+    send_crowd("coast", 201, 425, "clinics", "script https://portal.example", tags: :shared)
     expect ask("EVIDENCE") == ["{map} clinics coast=25/250 west=30/30"]
 
-    report_as("coast", 426, 426, "clinics script https://portal.example")
+    send_crowd("coast", 426, 426, "clinics", "script https://portal.example", tags: :shared)
     expect ask("PROPOSE") == [only_self]
   })
 }
 
 test "a front may have had several names, and only those that are listed count" {
   with_fronts(["east", "west"], "", () => {
-    report_as("east", 1, 10, "clinics {map}")
-    report_as("west", 101, 120, "clinics {map}")
+    send_crowd("east", 1, 10, "clinics", map, tags: :shared)
+    send_crowd("west", 101, 120, "clinics", map, tags: :shared)
     restart_with(["coast", "west"], coast_was_east)
-    report_as("coast", 11, 20, "clinics {map}")
+    send_crowd("coast", 11, 20, "clinics", map, tags: :shared)
 
     both = `"formerly": {"shore": ["east", "coast"], "inland": ["west"]}`
     restart_with(["shore", "inland"], both)
@@ -1583,11 +1554,11 @@ test "a front may have had several names, and only those that are listed count" 
 
 test "an add-on is seen to follow its browsers across a renaming" {
   with_fronts(["east", "west"], "", () => {
-    report_as("east", 1, 100, "home script https://portal.example")
-    report_as("east", 1, 5, "home script {coupons}")
+    send_crowd("east", 1, 100, "home", "script https://portal.example", tags: :shared)
+    send_crowd("east", 1, 5, "home", "script {coupons}", tags: :shared)
     restart_with(["coast", "west"], coast_was_east)
-    report_as("coast", 1, 100, "results script https://portal.example")
-    report_as("coast", 1, 5, "results script {coupons}")
+    send_crowd("coast", 1, 100, "results", "script https://portal.example", tags: :shared)
+    send_crowd("coast", 1, 5, "results", "script {coupons}", tags: :shared)
     numbers = "reports=10 browsers=5 pages=2"
     expect ask("BLOCKED") == ["allowed=200 blocked=10", "script {coupons} add-on {numbers}"]
 
@@ -1599,13 +1570,13 @@ test "an add-on is seen to follow its browsers across a renaming" {
 test "a quota goes by the name that a report is saved under" {
   quota = `"retention": {"rows_per_front": 30}`
   with_fronts(["east", "west"], quota, () => {
-    report_as("east", 1, 30, "clinics {map}")
-    report_as("west", 101, 130, "clinics {map}")
+    send_crowd("east", 1, 30, "clinics", map, tags: :shared)
+    send_crowd("west", 101, 130, "clinics", map, tags: :shared)
     expect send("full", "FRONT {token_of("east")}") == "OK"
     expect send("full", "REPORT b31 clinics {map}") == "ERR quota"
 
     restart_with(["coast", "west"], "{quota}, {coast_was_east}")
-    report_as("coast", 31, 31, "clinics {map}")
+    send_crowd("coast", 31, 31, "clinics", map, tags: :shared)
     expect ask("BLOCKED") == ["allowed=61 blocked=0 over-quota=1"]
     expect ask("STATUS") == [
       "2027-03-01 coast reports=1 rows=1",
@@ -1617,9 +1588,9 @@ test "a quota goes by the name that a report is saved under" {
 
 test "one front's flood earns nothing, under however many of its names" {
   with_fronts(["east", "west"], "", () => {
-    report_as("east", 1, 100, "clinics {map}")
+    send_crowd("east", 1, 100, "clinics", map, tags: :shared)
     restart_with(["coast", "west"], `"formerly": {"coast": ["east", "coast", "east"]}`)
-    report_as("coast", 101, 200, "clinics {map}")
+    send_crowd("coast", 101, 200, "clinics", map, tags: :shared)
     expect ask("SEEN {map}") == ["clinics coast=200/200"]
     expect ask("BLOCKED")
       == ["allowed=0 blocked=200", "{map} few-fronts reports=200 browsers=200 pages=1"]
