@@ -19,7 +19,7 @@ test "a page needs a source that enough browsers report" {
   expect pages_in_need([], []).is_empty()
 }
 
-test "they have to be a large enough share of the page's browsers" {
+test "a needed source's browsers have to be a large enough share of the page's" {
   expect pages_in_need(visits(1, 200, "map"), seen(1, 20, "map")) == ["map"]
   expect pages_in_need(visits(1, 201, "map"), seen(1, 20, "map")).is_empty()
 }

@@ -588,7 +588,7 @@ test "a need is proposed when its visitors see only the pages that need it" {
   })
 }
 
-test "one browser's flood on every page doesn't turn that need into an add-on" {
+test "one browser's flood on every page doesn't turn a quiet page's need into an add-on" {
   with_server(() => {
     send_appointments()
     send_flood("east west", "home waiting call", "script {video}")
@@ -596,7 +596,7 @@ test "one browser's flood on every page doesn't turn that need into an add-on" {
   })
 }
 
-test "nor does its flood on many quiet pages, where one browser is a tenth" {
+test "one browser's flood on many quiet pages, where it's a tenth, doesn't take out a need" {
   with_server(() => {
     topics = List.filled_by(70, i => "topic{i}")
     send_appointments()
@@ -744,7 +744,7 @@ test "a front that vouches for one host backs its neighbour, if another front vo
   })
 }
 
-test "that takes two of its browsers, and a front that vouches for the neighbour" {
+test "backing a neighbour takes two browsers, and another front that vouches for the neighbour" {
   with_config(tiles_permit, () => {
     send_tiles("east", [("a", 500), ("b", 500), ("evil", 2)])
     send_tiles("west", [("a", 500), ("b", 1), ("evil", 2)])
@@ -901,7 +901,7 @@ test "a day with only refusals expires too" {
   })
 }
 
-test "no other rejection counts as a refused report" {
+test "only a front's malformed or over-quota REPORT line counts as a refused report" {
   with_server(() => {
     expect send("stranger", "REPORT b1 home font") == "ERR denied"
     expect send("east", "HELLO\nREPORT") == "ERR unknown"
@@ -1435,7 +1435,7 @@ test "a list of former names may be empty, or have a name with no reports" {
   })
 }
 
-test "a list may repeat a name, or have its own front's" {
+test "a list of former names may repeat a name, or have its own front's" {
   with_server(() => {
     restart_with(["coast", "west"], `"formerly": {"coast": ["east", "coast", "east"]}`)
     expect ask("PROPOSE") == [only_self]

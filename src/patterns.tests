@@ -62,7 +62,7 @@ test "a pattern reads back as it's written" (origins: Origins) {
   expect parse("{pattern}") == pattern
 }
 
-test "so does each keyword" {
+test "each keyword reads back as it's written" {
   text = each("'self'", "*", "data:", "'unsafe-inline'", "'unsafe-eval'", "'wasm-unsafe-eval'")
   expect parse(text) is some(pattern) and "{pattern}" == text
 }

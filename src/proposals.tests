@@ -106,7 +106,7 @@ test "a flood can't widen a needed origin into a permitted wildcard" {
   }
 }
 
-test "nor can a front that drowns out the origin in its own reports" {
+test "a front that drowns out an origin in its own reports can't widen it into a wildcard" {
   need = seen("west", 1, 20, "home", "https://a.cdn.example")
   expect script_list(need + scattered("east", "cdn.example"), "*.cdn.example") == ""
 }
@@ -196,7 +196,7 @@ test "hosts that look like add-ons earn their wildcard if half of their pages' b
   expect script_list(retained, "*.cdn.example") == wanted
 }
 
-test "such a host is left out once most of its browsers also report it elsewhere" {
+test "a host that looks like an add-on is left out once most of its browsers report it elsewhere too" {
   (strays, wanted) = each<(Int, Text)>((1, "https://*.cdn.example"), (2, ""))
   var retained = appointments() + visits("east west", 101, 400, "home")
   for i in 0..20 {

@@ -278,21 +278,21 @@ test "every line of each answer matches the model" (seed: u64) {
   _ = compare_with_model(seed, has_rulings: each(false, true))
 }
 
-test "so it does where the fronts split their votes" (seed: u64) {
+test "the answers match the model where the fronts split their votes" (seed: u64) {
   var rng = random.new(seed)
   owner = Owner { ..draw_owner(edit rng), browsers: 4, percent: 25 }
   sent = draw_hosts(edit rng)
   _ = compare_answers(edit rng, owner, sent, has_rulings: each(false, true))
 }
 
-test "so it does where a wildcard's hosts follow their browsers" (seed: u64) {
+test "the answers match the model where a wildcard's hosts follow their browsers" (seed: u64) {
   var rng = random.new(seed)
   owner = Owner { ..draw_owner(edit rng), percent: pick(edit rng, [25, 40]) }
   sent = draw_followers(edit rng)
   _ = compare_answers(edit rng, owner, sent, has_rulings: each(false, true))
 }
 
-test "so it does where the fronts were renamed" (seed: u64) {
+test "the answers match the model where the fronts were renamed" (seed: u64) {
   var rng = random.new(seed)
   owner = Owner { ..draw_owner(edit rng), formerly: draw_formerly(edit rng) }
   (drawn, settings) = if each(false, true) {

@@ -46,7 +46,7 @@ test "a source can't smuggle a wildcard or a directive into a policy" {
   }
 }
 
-test "whatever is read reads back the same" (start: Int, rest: Text) {
+test "whatever source is read reads back the same" (start: Int, rest: Text) {
   prefix = ["", "https://", "http://a", "https://a:", "data"][start.floor_mod(5)]
   if parse("{prefix}{rest}") is some(source) { expect parse("{source}") == source }
 }

@@ -1,9 +1,12 @@
-// Draws a site's traffic with known needs and a known add-on, and expects each to be recognized.
-// Nothing here depends on how the program tells them apart.
+// Draws a site's traffic with known needs and known add-ons, and expects the needs to be proposed
+// and the add-ons to be called that. Nothing here depends on how the program tells them apart.
 import json
 import random
-import ./reports { Report }
+import ./reports { Front, Report, Retained }
+import ./site { Site }
+import ./sources
 import ./traffic { portal, seen, visits }
+import ./verdicts { Findings, Verdict }
 
 const coupons = "https://coupons.example"  // An add-on, which is on every view of its browsers.
 const maps = "https://maps.example"  // Two of the ordinary page types need this.
