@@ -6,7 +6,7 @@ import server/scenarios {
 import ./harness {
   all_fronts, any_tile, ask, both_tiles, change, config_with, failed_start, lose_power_and_restart,
   only_self, policy_with, reconnect, restart_with, send, send_as, send_crowd, send_flood,
-  send_tiles, send_visits, tiles_permit, token_of, with_config, with_server,
+  send_tiles, send_visits, tiles_permit, token_of, with_config, with_fronts, with_server,
 }
 
 with scenarios
@@ -246,6 +246,20 @@ test "an accepted wildcard doesn't cancel backing" {
     change("ACCEPT image https://*.tiles.example maps")
     expect ask("PROPOSE")
       == ["{only_self} https://*.tiles.example https://a.tiles.example https://b.tiles.example"]
+  })
+}
+
+test "an accepted source that has become the site's own keeps its entry until it's withdrawn" {
+  with_fronts(["east", "west"], "", () => {
+    change("ACCEPT script https://www.example x")
+    scenarios.write_file("site.json", `{"origin": "https://www.example"}`)
+    start([])
+    reconnect(["east", "west"])
+    expect ask("PROPOSE") == [policy_with("https://www.example")]
+    expect send("developer", "ACCEPT script https://www.example y") == "ERR source"
+
+    change("WITHDRAW script https://www.example")
+    expect ask("PROPOSE") == [only_self]
   })
 }
 

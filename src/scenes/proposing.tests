@@ -1,8 +1,8 @@
 // What's proposed for a site's traffic, and what a developer is told about the rest.
 import server/scenarios
 import ./harness {
-  ask, coupons, only_self, policy_with, send, send_crowd, send_flood, send_visits, with_config,
-  with_server,
+  ask, coupons, only_self, policy_with, restart_with, send, send_crowd, send_flood, send_visits,
+  with_config, with_fronts, with_server,
 }
 
 with scenarios
@@ -93,6 +93,16 @@ test "a developer reads what the proposal would still block, and why" {
       "script chrome-extension add-on reports=100 browsers=50 pages=1",
       "script https://coupons.example add-on reports=6 browsers=3 pages=1",
     ]
+  })
+}
+
+test "SEEN sorts a line's fronts by the whole word, and TEST takes a bare word for a host" {
+  with_fronts(["east", "east2"], "", () => {
+    send_crowd("east east2", 1, 1, "home", "font https://data")
+    send_crowd("east", 1, 1, "home", "font data")
+    expect ask("SEEN font https://data") == ["home east2=1/1 east=1/1"]
+    expect ask("TEST font-src data")
+      == ["allowed=2 blocked=1", "font data few-browsers reports=1 browsers=1 pages=1"]
   })
 }
 
@@ -197,5 +207,50 @@ test "another front's reports don't hide why an add-on was left out" {
     expect ask("PROPOSE") == [only_self]
     expect ask("BLOCKED")[1]
       == "script https://coupons.example add-on reports=220 browsers=190 pages=2"
+  })
+}
+
+// ## Limits that README.md gives
+
+test "a lower percent lets an add-on in, and a misspelled page type shows nothing blocked" {
+  with_fronts(["east", "west"], "", () => {
+    send_visits("east west", 1, 1_000, "home results")
+    send_crowd("east west", 1, 60, "home results", "script {coupons}")
+    expect ask("PROPOSE") == [only_self]
+    expect ask("BLOCKED")
+      == ["allowed=4000 blocked=240", "script {coupons} add-on reports=240 browsers=120 pages=2"]
+    expect ask("BLOCKED page=Home") == ["allowed=0 blocked=0"]
+
+    restart_with(["east", "west"], `"bar": {"percent": 5}`)
+    expect ask("PROPOSE") == [policy_with(coupons)]
+  })
+}
+
+test "a removed front's reports still decide a verdict" {
+  with_server(() => {
+    pay = "script https://pay.example"
+    send_crowd("east west", 1, 5, "pay", pay)
+    send_visits("north", 1, 11, "home pay")
+    send_crowd("north", 1, 1, "home pay", pay)
+    restart_with(["east", "west"], "")
+    expect ask("BLOCKED")
+      == ["allowed=22 blocked=12", "{pay} add-on reports=12 browsers=11 pages=2"]
+    expect ask("SEEN {pay}") == ["home north=1/11", "pay east=5/5 north=1/11 west=5/5"]
+  })
+}
+
+test "one stray report can take out a need that many browsers also load where it's rare" {
+  with_fronts(["east", "west"], "", () => {
+    maps = "script https://maps.example"
+    send_visits("east west", 1, 2_000, "home")
+    send_visits("east west", 2_001, 2_500, "search")
+    send_crowd("east west", 2_001, 2_040, "search clinics", maps)
+    send_crowd("east west", 2_501, 2_560, "clinics", maps)
+    expect ask("EVIDENCE") == ["{maps} clinics east=100/100 west=100/100"]
+
+    send_crowd("east", 1, 1, "home", maps)
+    expect ask("PROPOSE") == [only_self]
+    expect ask("BLOCKED")
+      == ["allowed=5000 blocked=281", "{maps} few-fronts reports=281 browsers=201 pages=3"]
   })
 }

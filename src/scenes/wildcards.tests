@@ -2,7 +2,7 @@
 import server/scenarios
 import ./harness {
   any_tile, ask, both_tiles, change, coupons, only_self, policy_with, send_crowd, send_flood,
-  send_tiles, send_visits, tiles_permit, with_config,
+  send_tiles, send_visits, tiles_permit, with_config, with_fronts,
 }
 
 with scenarios
@@ -118,6 +118,45 @@ test "backing a neighbour takes two browsers, and another front that vouches for
       "image https://b.tiles.example few-fronts reports=501 browsers=501 pages=1",
       "image https://evil.tiles.example few-browsers reports=4 browsers=4 pages=1",
     ]
+  })
+}
+
+test "a service that gives each front its own hosts loses its wildcard as traffic grows" {
+  with_fronts(["east", "west"], tiles_permit, () => {
+    send_tiles("east", [("a", 19), ("b", 19)])
+    send_tiles("west", [("c", 19), ("d", 19)])
+    expect ask("PROPOSE") == [any_tile]
+
+    for (front, browser, host) in [
+      ("east", 39, "a"),
+      ("east", 40, "b"),
+      ("west", 39, "c"),
+      ("west", 40, "d"),
+    ] {
+      send_crowd(front, browser, browser, "clinics", "image https://{host}.tiles.example")
+    }
+
+    expect ask("PROPOSE") == [only_self]
+    expect ask("BLOCKED") == [
+      "allowed=0 blocked=80",
+      "image https://a.tiles.example few-fronts reports=20 browsers=20 pages=1",
+      "image https://b.tiles.example few-fronts reports=20 browsers=20 pages=1",
+      "image https://c.tiles.example few-fronts reports=20 browsers=20 pages=1",
+      "image https://d.tiles.example few-fronts reports=20 browsers=20 pages=1",
+    ]
+
+    change("ACCEPT image https://*.tiles.example maps")
+    expect ask("BLOCKED") == ["allowed=80 blocked=0"]
+  })
+}
+
+test "a vote for a rejected host still lets its front back a neighbour" {
+  with_fronts(["east", "west"], tiles_permit, () => {
+    send_tiles("east", [("b", 500)])
+    send_tiles("west", [("ads", 20), ("b", 2)])
+    change("REJECT image https://ads.tiles.example x")
+    expect ask("PROPOSE") == ["{only_self} https://b.tiles.example"]
+    expect ask("EVIDENCE") == ["image https://b.tiles.example clinics east=500/500 west=2/22"]
   })
 }
 
