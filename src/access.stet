@@ -2,7 +2,7 @@
 import net
 import server/auth_throttle
 import server/config
-import ./protocol { Rejection }
+import ./protocol { RequestError }
 import ./reports { Front }
 
 pub type Access { fronts: config.Tokens, developers: config.Tokens }
@@ -43,7 +43,7 @@ pub fn Access.sign_in(self, socket: net.Conn, line: Str) -> Client {
   match line.words().list()[..] {
     ["FRONT", token] => :front(front_named(owner_of(token, @fronts, socket)))
     ["DEVELOPER", token] => :developer(owner_of(token, @developers, socket))
-    else => fail Rejection.denied
+    else => fail RequestError.denied
   }
 }
 
@@ -52,7 +52,7 @@ fn front_named(name: Str) -> Front { Front.of(name) else panic("`from_env` check
 fn owner_of(token: Str, tokens: config.Tokens, socket: net.Conn) -> Text {
   match auth_throttle.verify_token_text(socket, token, tokens) {
     :valid(name) => name
-    :invalid => fail Rejection.denied
-    :try_later => fail Rejection.busy
+    :invalid => fail RequestError.denied
+    :try_later => fail RequestError.busy
   }
 }

@@ -85,7 +85,7 @@ pub fn Audience.pages_in_need(self, sightings: [Retained], bar: Bar) -> Map<Page
   }
 
   var pages = Map<Page, Support>()
-  if @is_followed(sightings, bar) { return pages }
+  if @is_add_on(sightings, bar) { return pages }
   by_page = sightings.group_by(row => row.report.page)
   prove every page: Page {
     by_page.has(page) or rule.browsers_on(sightings, page).size() == 0
@@ -114,7 +114,7 @@ pub fn Audience.pages_in_need(self, sightings: [Retained], bar: Bar) -> Map<Page
 
 // Whether a source follows a few browsers everywhere, as an add-on does. A page's own need either
 // stays behind when the visitor moves on, or is common among the visitors of its pages.
-pub fn Audience.is_followed(self, sightings: [Retained], bar: Bar) -> Bool {
+pub fn Audience.is_add_on(self, sightings: [Retained], bar: Bar) -> Bool {
   proved require rule.is_within(sightings, @rows)
   claim result == rule.is_add_on(sightings, @rows, bar)
 

@@ -66,7 +66,7 @@ pub fn cast(rows: [Retained], site: Site) -> Ballot {
     }
 
     // The site's own origin is always allowed, and an add-on's own files never are.
-    if source == :origin(site.origin) or source.is_add_on() { continue }
+    if source == :origin(site.origin) or source.is_add_on_file() { continue }
     prove same_rows(sightings, evidence(rows, kind, patterns.narrowest_for(source), site))
     vouch(edit ballot, kind, patterns.narrowest_for(source), sightings, audience, site)
 
@@ -251,7 +251,7 @@ pub spec fn hosts_under(rows: [Retained], kind: Kind, wildcard: Pattern, site: S
 }
 
 pub spec fn is_candidate(source: Source, site: Site) -> Bool {
-  source != :origin(site.origin) and not source.is_add_on()
+  source != :origin(site.origin) and not source.is_add_on_file()
 }
 
 pub spec fn is_wildcard(pattern: Pattern) -> Bool {

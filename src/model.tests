@@ -100,7 +100,7 @@ fn Owner.is_many(self, some_of: [Sent], whole: [Sent]) -> Bool {
   browsers(some_of).size * 100 >= browsers(whole).size * @percent
 }
 
-fn Owner.follows_a_few(self, sightings: [Sent], own: [Sent]) -> Bool {
+fn Owner.is_add_on(self, sightings: [Sent], own: [Sent]) -> Bool {
   travelers = browsers(sightings).filter(browser => pages_seen(own, browser) > 1)
   followed = travelers.count(browser => pages_seen(sightings, browser) == pages_seen(own, browser))
   rare_on = all_pages.filter(page => not @is_many(on(page, sightings), on(page, own)))
@@ -118,7 +118,7 @@ fn Owner.is_needed(self, sightings: [Sent], own: [Sent], page: Str) -> Bool {
   here = on(page, sightings)
   browsers(here).size >= @browsers
     and @is_many(here, on(page, own))
-    and not @follows_a_few(sightings, own)
+    and not @is_add_on(sightings, own)
 }
 
 fn Owner.has_permit(self, kind: Str, entry: Str) -> Bool {
@@ -145,7 +145,7 @@ fn Owner.serves(self, own: [Sent], kind: Str, wildcard: Str, page: Str) -> Bool 
 
 fn Owner.is_left_out(self, own: [Sent], kind: Str, host: Str, wildcard: Str) -> Bool {
   reports = reports_of(kind, host, own)
-  if not @follows_a_few(reports, own) { return false }
+  if not @is_add_on(reports, own) { return false }
   unserved = all_pages.filter(page => not @serves(own, kind, wildcard, page))
   browsers(reports.filter(report => unserved.has(report.page))).size * 2 > browsers(reports).size
 }
@@ -370,7 +370,7 @@ fn Model.verdict(self, kind: Str, source: Str, unrejected: Map<Text, List<Text>>
 
   is_add_on = @owner.senders(@sent)
     .map(front => @owner.sent_by(front, @sent))
-    .any(own => @owner.follows_a_few(reports_of(kind, source, own), own))
+    .any(own => @owner.is_add_on(reports_of(kind, source, own), own))
   if is_add_on { return "add-on" }
 
   wildcard = @owner.wildcard_for(kind, source) else return "few-browsers"

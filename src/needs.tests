@@ -87,8 +87,7 @@ test "in ordinary traffic, the needs are proposed and only the add-on is called 
   if seed % 2 == 1 { retained.append(flood(fronts.join(" "), seed)) }
 
   findings = Findings.of(retained, [], none, Set.of(fronts), Site { origin: portal })
-  expect "{findings.proposal}"
-    == "script-src 'self' {maps} {video}; font-src 'self'; img-src 'self'"
+  expect "{findings.policy}" == "script-src 'self' {maps} {video}; font-src 'self'; img-src 'self'"
   expect verdict_on(findings, coupons) == :add_on
   expect verdict_on(findings, chat) == :few_browsers
 }

@@ -74,7 +74,7 @@ fn Audience.is_left_out(
 
   outside = sightings.filter(row => not served.has(row.report.page))
   prove outside == rule.outside(sightings, hosts, @rows)
-  browsers_in(outside).size * 2 > browsers_in(sightings).size and @is_followed(sightings, bar)
+  browsers_in(outside).size * 2 > browsers_in(sightings).size and @is_add_on(sightings, bar)
 }
 
 // The pages where half of the browsers reported one of the hosts. A host that half reported by

@@ -212,7 +212,7 @@ fn test_policy(
   var retained = read_reports(state, fronts, site)
   spec all = retained
   findings = Findings.of(retained, state.rulings(), page, fronts, site)
-  policy = candidate else findings.proposal
+  policy = candidate else findings.policy
   retained.retain(row => reports.is_in_scope(row.report.page, page))
 
   blocked_sources = trial.blocked_sources(policy, retained, site.origin)

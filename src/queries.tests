@@ -193,7 +193,7 @@ fn State.add_ruling(edit self, ruled: Ruled) {
 }
 
 // Makes drawn rulings, and withdraws some. Returns those that should be left.
-fn rule(edit state: State, edit rng: random.Rng) -> List<Ruled> {
+fn make_rulings(edit state: State, edit rng: random.Rng) -> List<Ruled> {
   var left = List<Ruled>()
   for ruled in draw_rulings(edit rng) {
     left.retain(it => (it.kind, it.source, it.page) != (ruled.kind, ruled.source, ruled.page))
@@ -249,7 +249,7 @@ fn compare_answers(
 ) -> List<Text> {
   var state = State.new(), compared = List<Text>()
   send(edit state, edit rng, sent)
-  ruled = if has_rulings { rule(edit state, edit rng) } else { [] }
+  ruled = if has_rulings { make_rulings(edit state, edit rng) } else { [] }
 
   page = pick(edit rng, all_pages)
   scopes: List<(Text, List<Text>)> = [("", all_pages), ("page={page}", [page])]
@@ -330,7 +330,7 @@ test "the printed proposal, given to TEST, gets BLOCKED's answer" (seed: u64) {
   var rng = random.new(seed), state = State.new()
   (owner, sent) = (draw_owner(edit rng), draw_traffic(edit rng))
   send(edit state, edit rng, sent)
-  if each(false, true) { _ = rule(edit state, edit rng) }
+  if each(false, true) { _ = make_rulings(edit state, edit rng) }
 
   for scope in all_pages.map(page => "page={page}") + [""] {
     header = ask(state, owner, "PROPOSE {scope}")[0]

@@ -48,7 +48,7 @@ fn is_scheme(text: Str) -> Bool {
 }
 
 // Whether this is the scheme that some browser gives to an add-on's own files.
-pub fn Source.is_add_on(self) -> Bool {
+pub fn Source.is_add_on_file(self) -> Bool {
   self is :scheme(scheme) and (scheme.ends_with("-extension") or scheme == "webkit-masked-url")
 }
 

@@ -51,9 +51,9 @@ test "whatever source is read reads back the same" (start: Int, rest: Text) {
   if parse("{prefix}{rest}") is some(source) { expect parse("{source}") == source }
 }
 
-fn is_add_on(sent: Str) -> Bool { (parse(sent) else panic("not a source")).is_add_on() }
+fn is_add_on_file(sent: Str) -> Bool { (parse(sent) else panic("not a source")).is_add_on_file() }
 
-test is_add_on {
+test is_add_on_file {
   "chrome-extension://abc/a.js" => true
   "moz-extension"               => true
   "safari-web-extension"        => true

@@ -8,7 +8,7 @@ import server/rules
 import server/slots
 import ./access { Access }
 import ./policies { Untestable }
-import ./protocol { Query, Rejection }
+import ./protocol { Query, RequestError }
 import ./queries
 import ./reports { Front, Refusal, Report }
 import ./rulings { Change, Ruling, Topic }
@@ -46,8 +46,8 @@ pub fn handle_connection(edit connection: listener.Connection, access: Access, s
   claim before save_ruling(_, _, _) { are_replies_flushed() }
 
   first_line = next_line(edit connection)
-  client = access.sign_in(connection.socket, first_line) catch rejection {
-    return connection.send(rejection.reply())
+  client = access.sign_in(connection.socket, first_line) catch error {
+    return connection.send(error.reply())
   }
 
   send_now(edit connection, "OK\n")
@@ -70,8 +70,8 @@ fn next_line(edit connection: listener.Connection) -> Text {
 
 pub fn send_goodbye(socket: net.Conn, reason: listener.EndReason) {
   match reason {
-    :full => _ = Net.write(socket, Rejection.busy.reply())
-    :too_long => _ = Net.write(socket, Rejection.long.reply())
+    :full => _ = Net.write(socket, RequestError.busy.reply())
+    :too_long => _ = Net.write(socket, RequestError.long.reply())
     :draining | :idle | :stopped(_) | :closed | :aborted => {}
   }
 }
@@ -79,36 +79,34 @@ pub fn send_goodbye(socket: net.Conn, reason: listener.EndReason) {
 // ## Front servers
 
 // A line from a front server. Once it has been handled, a `:report` is one that was saved.
-type Entry = report(Report) | rejected(Rejection)
+type Line = report(Report) | failed(RequestError)
 
-fn Entry.closes_connection(self) -> Bool {
-  self is :rejected(rejection) and rejection.closes_connection
-}
+fn Line.closes_connection(self) -> Bool { self is :failed(error) and error.closes_connection }
 
 fn serve_front(edit connection: listener.Connection, front: Front, site: Site) {
   loop {
     batch = read_batch(edit connection)
     handled = save(batch, front, site) catch failure {
       Log.line("can't save reports: {failure}")
-      return connection.send(Rejection.down.reply())
+      return connection.send(RequestError.down.reply())
     }
 
-    replies = handled.map(entry => if entry is :rejected(why) { why.reply() } else { "OK\n" })
+    replies = handled.map(line => if line is :failed(why) { why.reply() } else { "OK\n" })
     send_now(edit connection, replies.join(""))
-    if handled.any(entry => entry.closes_connection()) { return }
+    if handled.any(line => line.closes_connection()) { return }
   }
 }
 
 // Waits for one line, and takes those that have already arrived behind it, so that they all share
 // one write to the disk.
-fn read_batch(edit connection: listener.Connection) -> List<Entry> {
-  var batch = List<Entry>()
+fn read_batch(edit connection: listener.Connection) -> List<Line> {
+  var batch = List<Line>()
   connection.mark_idle()
   loop {
-    line = connection.read_line(max_line_size).utf8_lossy()
-    entry = Entry.report(protocol.parse_report(line)) catch rejection { Entry.rejected(rejection) }
-    is_last = entry.closes_connection() or not has_whole_line(connection)
-    batch.push(entry)
+    text = connection.read_line(max_line_size).utf8_lossy()
+    line = Line.report(protocol.parse_report(text)) catch error { Line.failed(error) }
+    is_last = line.closes_connection() or not has_whole_line(connection)
+    batch.push(line)
     if is_last or batch.size == max_batch_size { return batch }
   }
 }
@@ -117,7 +115,7 @@ fn has_whole_line(connection: listener.Connection) -> Bool {
   connection.buffered().first_items(max_line_size).has('\n')
 }
 
-fn save(batch: [Entry], front: Front, site: Site) -> List<Entry> {
+fn save(batch: [Line], front: Front, site: Site) -> List<Line> {
   claim before State.add(_, _, sender, _, _) { sender == front }
   claim before State.count_refusal(_, _, sender, _) { sender == front }
 
@@ -128,23 +126,22 @@ fn save(batch: [Entry], front: Front, site: Site) -> List<Entry> {
 
 fn record(
   edit state: State,
-  batch: [Entry],
+  batch: [Line],
   today: time.Date,
   front: Front,
   site: Site,
-) -> List<Entry> {
+) -> List<Line> {
   // The counts of refusals grow by just those that the front is to be told of.
   claim result.size == batch.size and are_counted(result, old state, state, today, front)
 
-  var handled = List<Entry>()
-  for entry in batch {
-    outcome = match entry {
-      :report(report) if not state.add(today, front, report, site.retention) =>
-        Entry.rejected(:quota)
-      else => entry
+  var handled = List<Line>()
+  for line in batch {
+    outcome = match line {
+      :report(report) if not state.add(today, front, report, site.retention) => Line.failed(:quota)
+      else => line
     }
 
-    if outcome is :rejected(rejection) and rejection.refusal() is some(refusal) {
+    if outcome is :failed(error) and error.refusal() is some(refusal) {
       state.count_refusal(today, front, refusal)
     }
 
@@ -166,9 +163,9 @@ fn serve_developer(
     line = next_line(edit connection)
     reply = respond(line, name, fronts, site) catch e {
       match e {
-        Rejection(why) if why.closes_connection => return connection.send(why.reply())
-        Rejection(why) => why.reply()
-        Untestable(refusal) => "ERR policy {refusal.word}\n"
+        RequestError(why) if why.closes_connection => return connection.send(why.reply())
+        RequestError(why) => why.reply()
+        Untestable(untestable) => "ERR policy {untestable.word}\n"
       }
     }
 
@@ -182,10 +179,10 @@ fn respond(line: Str, developer: Text, fronts: Set<Front>, site: Site) -> Text {
     :change(topic, change) => {
       has_changed = save_ruling(topic, change, developer) catch failure {
         Log.line("can't save a ruling: {failure}")
-        fail Rejection.down
+        fail RequestError.down
       }
 
-      if has_changed { "OK 0\n" } else { fail Rejection.ruling }
+      if has_changed { "OK 0\n" } else { fail RequestError.ruling }
     }
   }
 }
@@ -206,10 +203,10 @@ fn save_ruling(topic: Topic, change: Change, developer: Text) -> Bool {
 fn answer(query: Query, fronts: Set<Front>, site: Site) -> Text {
   reply = slots.run_when_free("queries", () => 1, 1m, () => {
     snapshot = database.state()
-    cores.compute(() => queries.run(snapshot, query, fronts, site)) else fail Rejection.busy
+    cores.compute(() => queries.run(snapshot, query, fronts, site)) else fail RequestError.busy
   })
 
-  reply else fail Rejection.busy
+  reply else fail RequestError.busy
 }
 
 // ## Terms for claims
@@ -219,7 +216,7 @@ spec fn are_replies_flushed() -> Bool {
 }
 
 spec fn are_counted(
-  handled: [Entry],
+  handled: [Line],
   earlier: State,
   state: State,
   today: time.Date,
@@ -228,16 +225,16 @@ spec fn are_counted(
   every day: time.Date, sender: Front, why: Refusal {
     state.refusals_at(day, sender, why) - earlier.refusals_at(day, sender, why)
       == if day == today and sender == front {
-        handled.count(entry => entry.is_refused_as(why))
+        handled.count(line => line.is_refused_as(why))
       } else {
         0
       }
   }
 }
 
-spec fn Entry.is_refused_as(self, why: Refusal) -> Bool {
+spec fn Line.is_refused_as(self, why: Refusal) -> Bool {
   match why {
-    :over_quota => self is :rejected(:quota)
-    :malformed => self is :rejected(:args | :browser | :page | :kind | :source)
+    :over_quota => self is :failed(:quota)
+    :malformed => self is :failed(:args | :browser | :page | :kind | :source)
   }
 }

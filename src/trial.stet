@@ -11,9 +11,9 @@ pub data Blocked { kind: Kind, source: Source, reports: Int, browsers: Int, page
 // A policy can have thousands of entries, so it's asked once about each source, and not each row.
 pub fn blocked_sources(policy: Policy, retained: [Retained], site: Origin) -> List<Blocked> {
   // The lines add up to the blocked total, and each has its own source's numbers.
-  claim result.sum(entry => entry.reports) == retained.sum(row => blocked_in(row, policy, site))
-  claim every entry in result {
-    not policy.allows(entry.kind, entry.source, site) and entry.is_exact(retained)
+  claim result.sum(blocked => blocked.reports) == retained.sum(row => blocked_in(row, policy, site))
+  claim every blocked in result {
+    not policy.allows(blocked.kind, blocked.source, site) and blocked.is_exact(retained)
   }
 
   matcher = Matcher.of(policy)
@@ -26,11 +26,11 @@ pub fn blocked_sources(policy: Policy, retained: [Retained], site: Origin) -> Li
   )
   var list = List<Blocked>()
   for (kind, source), rows in groups {
-    invariant every entry in list {
-      not policy.allows(entry.kind, entry.source, site) and entry.is_exact(retained)
+    invariant every blocked in list {
+      not policy.allows(blocked.kind, blocked.source, site) and blocked.is_exact(retained)
     }
 
-    invariant list.sum(entry => entry.reports)
+    invariant list.sum(blocked => blocked.reports)
         + _rest.entry_list().sum(group => group.value.sum(row => blocked_in(row, policy, site)))
       == retained.sum(row => blocked_in(row, policy, site))
 
@@ -50,7 +50,7 @@ pub fn blocked_sources(policy: Policy, retained: [Retained], site: Origin) -> Li
     })
   }
 
-  list.sort_by(entry => (-entry.browsers, Int(entry.kind), "{entry.source}"))
+  list.sort_by(blocked => (-blocked.browsers, Int(blocked.kind), "{blocked.source}"))
   list
 }
 

@@ -20,12 +20,12 @@ pub table Verdict | word: Str {
 
 // What the reports show about one page type, or about the whole site.
 pub type Findings {
-  pub readonly proposal: Policy,
+  pub readonly policy: Policy,  // The proposed one.
   proposed: Matcher,
   unrejected: Matcher,
   rejected: Set<(Kind, Subject)>,
   most_votes: Map<(Kind, Pattern), Int>,  // For each pattern, on its best page.
-  followers: Set<(Kind, Source)>,
+  add_ons: Set<(Kind, Source)>,           // What some front finds to be one.
 }
 
 // `retained` is always the whole site's reports, since an add-on shows only across pages.
@@ -36,7 +36,7 @@ pub fn Findings.of(
   fronts: Set<Front>,
   site: Site,
 ) -> Findings {
-  claim identical(result.proposal, proposals.propose(retained, rulings, page, fronts, site).policy)
+  claim identical(result.policy, proposals.propose(retained, rulings, page, fronts, site).policy)
 
   Proposal { policy, unrejected, votes, .. } =
     proposals.propose(retained, rulings, page, fronts, site)
@@ -48,24 +48,24 @@ pub fn Findings.of(
   }
 
   // Each front's reports are judged apart, as they are for its ballot.
-  var followers = Set<(Kind, Source)>()
+  var add_ons = Set<(Kind, Source)>()
   for front in Set.of(retained.map(row => row.front)) {
     rows = retained.filter(row => row.front == front)
     audience = Audience.of(rows)
     for key, sightings in rows.group_by(row => (row.report.kind, row.report.source)) {
-      if audience.is_followed(sightings, site.bar) { followers.add(key) }
+      if audience.is_add_on(sightings, site.bar) { add_ons.add(key) }
     }
   }
 
   rejections = rulings.filter(ruling => ruling.decision is :rejected)
   rejected = Set.of(rejections.map(ruling => (ruling.topic.kind, ruling.topic.subject)))
   Findings {
-    proposal: policy,
+    policy,
     proposed: Matcher.of(policy),
     unrejected: Matcher.of(unrejected),
     rejected,
     most_votes,
-    followers,
+    add_ons,
   }
 }
 
@@ -73,12 +73,12 @@ pub fn Findings.verdict(self, kind: Kind, source: Source, site: Site) -> Verdict
   if @proposed.allows(kind, source, site.origin) { return :needed }
   if @rejected.has((kind, :source(source))) { return :rejected }
   if @unrejected.allows(kind, source, site.origin) { return :withheld }
-  if source.is_add_on() { return :add_on }
+  if source.is_add_on_file() { return :add_on }
 
   votes = @most_votes.get((kind, patterns.narrowest_for(source))) else 0
   if votes >= site.bar.fronts { return :not_permitted }
   if votes > 0 { return :few_fronts }
-  if @followers.has((kind, source)) { return :add_on }
+  if @add_ons.has((kind, source)) { return :add_on }
 
   wildcard = site.permits.wildcard_for(kind, source, site.origin) else return :few_browsers
   if @most_votes.has((kind, wildcard)) { :few_fronts } else { :few_browsers }
