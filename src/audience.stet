@@ -62,11 +62,11 @@ pub fn Audience.of(rows: [Retained]) -> Audience {
   Audience { pages_of, browsers_on, rows: proof_only(rows) }
 }
 
-// The browsers that reported a source on a page, and the number that reported anything there.
-pub data Support { browsers: Set<Browser>, out_of: Int }
+// How many browsers reported a source on a page, and how many reported anything there.
+pub data Support { browsers: Int, out_of: Int }
 
 pub spec fn Support.is_exact(self, sightings: [Retained], rows: [Retained], page: Page) -> Bool {
-  @browsers.size == rule.browsers_on(sightings, page).size()
+  @browsers == rule.browsers_on(sightings, page).size()
     and @out_of == rule.browsers_on(rows, page).size()
 }
 
@@ -78,11 +78,6 @@ pub fn Audience.pages_in_need(self, sightings: [Retained], bar: Bar) -> Map<Page
   }
 
   claim every page, support in result { support.is_exact(sightings, @rows, page) }
-  claim every page, support in result {
-    support.browsers.size >= bar.browsers and every browser in support.browsers {
-      any row in sightings { row.report.browser == browser and row.report.page == page }
-    }
-  }
 
   var pages = Map<Page, Support>()
   if @is_add_on(sightings, bar) { return pages }
@@ -97,15 +92,12 @@ pub fn Audience.pages_in_need(self, sightings: [Retained], bar: Bar) -> Map<Page
     }
 
     invariant every done, support in pages { support.is_exact(sightings, @rows, done) }
-    invariant every done, support in pages {
-      every browser in support.browsers { rule.saw(sightings, browser, done) }
-    }
 
     browsers = Set.of(rows.map(row => row.report.browser))
     proof count_on_page(browsers, sightings, page)
     out_of = @browsers_on[page].size
     if browsers.size >= bar.browsers and has_share(browsers.size, out_of, bar) {
-      pages[page] = Support { browsers, out_of }
+      pages[page] = Support { browsers: browsers.size, out_of }
     }
   }
 

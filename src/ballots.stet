@@ -3,6 +3,7 @@
 part lemmas/ballots
 
 import ./audience { Audience, Support }
+import ./counting
 import ./patterns { Origins, Pattern }
 import ./policies { Entry }
 import ./reports { Browser, Page, Report, Retained }
@@ -42,7 +43,6 @@ pub fn cast(rows: [Retained], site: Site) -> Ballot {
   }
 
   claim every need, support in result { is_exact(need, support, rows, site) }
-  claim every need, support in result { is_witnessed(need, support, rows, site) }
 
   audience = Audience.of(rows)
   var ballot = Ballot()
@@ -140,7 +140,6 @@ fn vouch(
       _rest.has(done) or ballot.has(Need { kind, pattern, page: done })
     }
 
-    prove is_witnessed(Need { kind, pattern, page }, support, rows, site)
     ballot[Need { kind, pattern, page }] = support
   }
 }
@@ -177,7 +176,7 @@ pub fn back_hosts(rows: [Retained], backable: Backable, site: Site) -> Ballot {
       backable.get(Need { kind, pattern: wildcard, page }) else backable.get(host) else continue
     browsers = Set.of(sightings.map(row => row.report.browser))
     proof count_backers(browsers, sightings, evidence(rows, kind, host.pattern, site), page)
-    if browsers.size >= 2 { hosts[host] = Support { browsers, out_of } }
+    if browsers.size >= 2 { hosts[host] = Support { browsers: browsers.size, out_of } }
   }
 
   hosts
@@ -274,11 +273,7 @@ pub spec fn shows(report: Report, need: Need, site: Site) -> Bool {
     and need.pattern.allows(report.source, site.origin)
 }
 
-// The support has enough different browsers, and each of them did report the need.
-pub spec fn is_witnessed(need: Need, support: Support, rows: [Retained], site: Site) -> Bool {
-  support.browsers.size >= site.bar.browsers and every browser in support.browsers {
-    any row in rows {
-      row.report.browser == browser and shows(row.report, need, site)
-    }
-  }
+// The browsers that sent such a report.
+pub spec fn witnesses(rows: [Retained], need: Need, site: Site) -> SpecSet<Browser> {
+  rule.browsers(rows.filter(row => shows(row.report, need, site)))
 }

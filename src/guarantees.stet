@@ -58,6 +58,27 @@ pub proof fn other_fronts_change_no_vote(
   }
 }
 
+// **The bar.** A vote's browsers are at least the bar's number, and no more than those of that
+// front's which reported something that the entry allows, on that page type.
+pub proof fn a_vote_has_real_browsers(
+  front: Front,
+  need: Need,
+  retained: [Retained],
+  rulings: [Ruling],
+  page: Page?,
+  fronts: Set<Front>,
+  site: Site,
+) {
+  spec own = retained.filter(row => row.front == front)
+  claim if propose(retained, rulings, page, fronts, site) returns proposal
+      and proposal.votes.get(need) is some(voters)
+      and voters.get(front) is some(support) {
+    site.bar.browsers <= support.browsers <= ballots.witnesses(own, need, site).size()
+  }
+
+  ballots.evidence_is_witnessed(own, need, site)
+}
+
 // **Strangers.** What the proposal lets a page load is the site's own, or is covered by a permit,
 // or is the very source that a developer accepted, or that another browser reported through another
 // front.
@@ -264,20 +285,6 @@ pub proof fn a_rejection_lets_nothing_new_load(
     }
   } by {
     find_earlier_entry(kind, pattern, source, retained, before, after, page, fronts, site)
-  }
-
-  prove every pattern: Pattern {
-    if propose(retained, before, page, fronts, site) returns first {
-      has_entry(first.policy, kind, pattern)
-        == has_place(kind, pattern, retained, before, page, fronts, site)
-    }
-  }
-
-  prove every pattern: Pattern {
-    if propose(retained, after, page, fronts, site) returns second {
-      has_entry(second.policy, kind, pattern)
-        == has_place(kind, pattern, retained, after, page, fronts, site)
-    }
   }
 }
 

@@ -44,27 +44,11 @@ pub fn propose(
     find_other_senders(result.tally, retained, rulings, fronts, site, front, browser)
   }
 
-  // **The bar.** Each entry was accepted or has enough fronts, and each front that vouches has
-  // enough browsers.
-  claim every kind, list in result.policy.lists {
-    every pattern in list {
-      pattern is :site
-        or is_accepted(kind, pattern, page, rulings)
-        or is_elected(kind, pattern, result.tally, site)
-    }
-  }
-
-  claim every need, voters in result.votes { are_witnessed(need, voters, retained, fronts, site) }
-
   // **Needs.** Besides 'self', the policy has all that has earned a place or was accepted within
   // the permits, unless it's withheld, and nothing else.
   claim every kind: Kind, pattern: Pattern {
     has_entry(result.policy, kind, pattern)
-      == (pattern is :site
-        or (not is_withheld(kind, pattern, rulings, site)
-          and (is_granted(kind, pattern, rulings, page, site) or any need: Need {
-            is_for(need, kind, pattern, page) and is_earned(need, retained, rulings, fronts, site)
-          })))
+      == has_place(kind, pattern, retained, rulings, page, fronts, site)
   }
 
   // **Votes.** A front's vote, and the numbers that are shown for it, come from its own reports.
@@ -114,7 +98,6 @@ pub fn propose(
 // Only `fronts` vote. Otherwise a front that was renamed would vote twice, and one that was removed
 // for lying would still be believed.
 fn count_votes(retained: [Retained], fronts: Set<Front>, site: Site) -> Map<Need, Votes> {
-  claim every need, voters in result { are_witnessed(need, voters, retained, fronts, site) }
   claim are_exact(result, retained, site)
   claim every need: Need, front: Front {
     has_vote(result, need, front) == (fronts.has(front) and vouches(front, need, retained, site))
@@ -127,8 +110,6 @@ fn count_votes(retained: [Retained], fronts: Set<Front>, site: Site) -> Map<Need
       has_vote(votes, need, done)
         == (fronts.has(done) and not _rest.has(done) and vouches(done, need, retained, site))
     }
-
-    invariant every need, voters in votes { are_witnessed(need, voters, retained, fronts, site) }
 
     ballot = ballots.cast(retained.filter(row => row.front == front), site)
     prove every need: Need { ballot.has(need) == vouches(front, need, retained, site) }
@@ -156,20 +137,6 @@ fn add_ballot(edit votes: Map<Need, Votes>, front: Front, ballot: Ballot) {
     }
 
     votes.get_or_insert(need, Votes()).set(front, support)
-  }
-}
-
-// Each vote is by a configured front, and rests on that front's own reports.
-spec fn are_witnessed(
-  need: Need,
-  voters: Votes,
-  retained: [Retained],
-  fronts: Set<Front>,
-  site: Site,
-) -> Bool {
-  every front, support in voters {
-    fronts.has(front)
-      and ballots.is_witnessed(need, support, retained.filter(row => row.front == front), site)
   }
 }
 
@@ -240,13 +207,24 @@ spec fn is_narrow(list: [Pattern], permitted: [Permit]) -> Bool {
   }
 }
 
-spec fn is_elected(kind: Kind, pattern: Pattern, votes: Map<Need, Votes>, site: Site) -> Bool {
-  any need, voters in votes {
-    need.kind == kind and need.pattern == pattern and voters.size >= site.bar.fronts
-  }
-}
-
 // ## What earns a place
+
+spec fn has_place(
+  kind: Kind,
+  pattern: Pattern,
+  retained: [Retained],
+  rulings: [Ruling],
+  page: Page?,
+  fronts: Set<Front>,
+  site: Site,
+) -> Bool {
+  opaque
+  pattern is :site
+    or (not is_withheld(kind, pattern, rulings, site)
+      and (is_granted(kind, pattern, rulings, page, site) or any need: Need {
+        is_for(need, kind, pattern, page) and is_earned(need, retained, rulings, fronts, site)
+      }))
+}
 
 // Enough fronts vouch for the need or back it, and it's one HTTPS origin or the owner permits it.
 spec fn is_earned(

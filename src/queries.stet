@@ -166,10 +166,7 @@ fn seen(
 
 // Each front's browsers, out of all that it saw.
 fn shares(fronts: Votes) -> Text {
-  fronts
-    .map((front, support) => "{front}={support.browsers.size}/{support.out_of}")
-    .sorted()
-    .join(" ")
+  fronts.map((front, support) => "{front}={support.browsers}/{support.out_of}").sorted().join(" ")
 }
 
 fn list_rulings(state: State, site: Site) -> List<Text> {

@@ -10,7 +10,7 @@ pub fn by_page(retained: [Retained], kind: Kind, source: Source) -> Map<Page, Ma
     sightings = rows.filter(row => row.report.kind == kind and row.report.source == source)
     if sightings.is_empty() { continue }
     support = Support {
-      browsers: Set.of(sightings.map(row => row.report.browser)),
+      browsers: Set.of(sightings.map(row => row.report.browser)).size,
       out_of: Set.of(rows.map(row => row.report.browser)).size,
     }
 

@@ -9,9 +9,7 @@ spec fn same_rows(a: [Retained], b: [Retained]) -> Bool {
 spec fn is_sound(ballot: Ballot, rows: [Retained], site: Site) -> Bool {
   opaque
   every need, support in ballot {
-    vouches(rows, need, site)
-      and is_exact(need, support, rows, site)
-      and is_witnessed(need, support, rows, site)
+    vouches(rows, need, site) and is_exact(need, support, rows, site)
   }
 }
 
@@ -115,6 +113,13 @@ pub proof fn own_evidence(rows: [Retained], kind: Kind, source: Source, site: Si
   }
 
   if is_candidate(source, site) { rule.same_counts(found, reports_of(rows, kind, source)) }
+}
+
+pub proof fn evidence_is_witnessed(rows: [Retained], need: Need, site: Site) {
+  spec browsers = rule.browsers_on(evidence(rows, need.kind, need.pattern, site), need.page)
+  claim browsers.size() <= witnesses(rows, need, site).size()
+
+  counting.subset_size(browsers, witnesses(rows, need, site))
 }
 
 // Of any two browsers, one isn't the flooding one.

@@ -184,24 +184,6 @@ proof fn same_support(
 
 // ## Why a rejection lets nothing new load
 
-// The proposal has this entry.
-spec fn has_place(
-  kind: Kind,
-  pattern: Pattern,
-  retained: [Retained],
-  rulings: [Ruling],
-  page: Page?,
-  fronts: Set<Front>,
-  site: Site,
-) -> Bool {
-  opaque
-  pattern is :site
-    or (not is_withheld(kind, pattern, rulings, site)
-      and (is_granted(kind, pattern, rulings, page, site) or any need: Need {
-        is_for(need, kind, pattern, page) and is_earned(need, retained, rulings, fronts, site)
-      }))
-}
-
 spec fn has_place_for(
   kind: Kind,
   source: Source,
