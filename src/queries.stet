@@ -1,6 +1,8 @@
 // Answers a developer's queries. Every answer is "OK n" and then n lines.
+part lemmas/queries
+
 import ./policies { Entry, Policy }
-import ./proposals { Votes }
+import ./proposals { Proposal, Votes }
 import ./protocol { Query }
 import ./renaming
 import ./reports { Front, Page, Report, Retained }
@@ -26,26 +28,15 @@ fn answer(state: State, query: Query, fronts: Set<Front>, site: Site) -> List<Te
     result.size > 0 and result[0] == totals(state, policy, page, site)
   }
 
-  claim if query is :blocked(page)
-      and proposals.propose(
-        read_reports(state, fronts, site),
-        state.rulings(),
-        page,
-        fronts,
-        site,
-      ) returns proposal {
+  claim if query is :blocked(page) and read_proposal(state, page, fronts, site) returns proposal {
     result.size > 0 and result[0] == totals(state, proposal.policy, page, site)
   }
 
   match query {
     :status => status(state)
-    :propose(page) => {
-      proposal =
-        proposals.propose(read_reports(state, fronts, site), state.rulings(), page, fronts, site)
-      ["{proposal.policy}"]
-    }
+    :propose(page) => ["{read_proposal(state, page, fronts, site).policy}"]
     :evidence(page) => evidence(state, page, fronts, site)
-    :blocked(page) => test_policy(state, none, page, fronts, site)
+    :blocked(page) => test_proposal(state, page, fronts, site)
     :test(page, policy) => test_policy(state, policy, page, fronts, site)
     :seen(page, kind, source) => seen(state, page, kind, source, fronts, site)
     :rulings => list_rulings(state, site)
@@ -59,60 +50,8 @@ fn read_reports(state: State, fronts: Set<Front>, site: Site) -> List<Retained> 
   renaming.apply(state.retained(), site.formerly, fronts)
 }
 
-spec fn are_reports_of(rows: [Retained], state: State, fronts: Set<Front>, site: Site) -> Bool {
-  opaque
-  any saved: List<Retained> {
-    state.is_listed_by(saved) and renaming.is_renaming(rows, saved, site.formerly, fronts)
-  }
-}
-
-proof fn count_by_list(
-  rows: [Retained],
-  state: State,
-  fronts: Set<Front>,
-  site: Site,
-  test: fn(Report) -> Bool,
-) {
-  require are_reports_of(rows, state, fronts, site)
-  claim state.count_where(test) == rows.sum(row => if test(row.report) { row.count } else { 0 })
-
-  prove every saved: List<Retained> {
-    if state.is_listed_by(saved) and renaming.is_renaming(rows, saved, site.formerly, fronts) {
-      state.count_where(test) == rows.sum(row => if test(row.report) { row.count } else { 0 })
-    }
-  } by {
-    state.count_by_list(saved, test)
-  }
-}
-
-spec fn totals(state: State, policy: Policy, page: Page?, site: Site) -> [u8] {
-  allowed = state.count_where(it => is_counted(it, page, policy, true, site))
-  blocked = state.count_where(it => is_counted(it, page, policy, false, site))
-  "allowed="
-    + signed_decimal(allowed)
-    + " blocked="
-    + signed_decimal(blocked)
-    + ending(state.all_refusals(:over_quota), state.all_refusals(:malformed))
-}
-
-spec fn ending(over_quota: Int, malformed: Int) -> [u8] {
-  opaque
-  unless_zero(" over-quota=", over_quota) + unless_zero(" malformed=", malformed)
-}
-
-spec fn unless_zero(label: [u8], count: Int) -> [u8] {
-  if count == 0 { "" } else { label + signed_decimal(count) }
-}
-
-spec fn is_counted(
-  report: Report,
-  page: Page?,
-  policy: Policy,
-  as_allowed: Bool,
-  site: Site,
-) -> Bool {
-  (page is none or page == report.page)
-    and policy.allows(report.kind, report.source, site.origin) == as_allowed
+fn read_proposal(state: State, page: Page?, fronts: Set<Front>, site: Site) -> Proposal {
+  proposals.propose(read_reports(state, fronts, site), state.rulings(), page, fronts, site)
 }
 
 fn status(state: State) -> List<Text> {
@@ -132,15 +71,14 @@ fn refusal_words(refused: Refused) -> Text {
 }
 
 fn evidence(state: State, page: Page?, fronts: Set<Front>, site: Site) -> List<Text> {
-  rulings = state.rulings()
-  proposal = proposals.propose(read_reports(state, fronts, site), rulings, page, fronts, site)
+  proposal = read_proposal(state, page, fronts, site)
   var lines = List<Text>()
   for need, votes in proposals.winners(proposal.tally, site) {
     if not reports.is_in_scope(need.page, page) or proposal.withheld.has(need.entry()) { continue }
     lines.push("{need.kind.name} {need.pattern} {need.page} {shares(votes)}")
   }
 
-  for ruling in rulings {
+  for ruling in state.rulings() {
     if not ruling.accepts_for(page) or ruling.is_idle(proposal.withheld, site) { continue }
     Entry { kind, pattern } = ruling.entry()
     lines.push("{kind.name} {pattern} {ruling.topic.page_word()} accepted-by={author(ruling)}")
@@ -184,32 +122,45 @@ fn list_rulings(state: State, site: Site) -> List<Text> {
 // A name in DEVELOPER_TOKENS may have spaces, but has to be one word in a line.
 fn author(ruling: Ruling) -> Text { ruling.developer.words().list().join("%20") }
 
-// With no `candidate`, this tests the proposal.
+fn test_proposal(state: State, page: Page?, fronts: Set<Front>, site: Site) -> List<Text> {
+  claim result.size > 0
+  claim if read_proposal(state, page, fronts, site) returns proposal {
+    result[0] == totals(state, proposal.policy, page, site)
+  }
+
+  retained = read_reports(state, fronts, site)
+  findings = Findings.of(retained, state.rulings(), page, fronts, site)
+  trial_lines(state, findings.policy, retained, findings, page, proof_only(fronts), site)
+}
+
 fn test_policy(
   state: State,
-  candidate: Policy?,
+  policy: Policy,
   page: Page?,
   fronts: Set<Front>,
   site: Site,
 ) -> List<Text> {
-  claim result.size > 0
-  claim if candidate is none
-      and proposals.propose(
-        read_reports(state, fronts, site),
-        state.rulings(),
-        page,
-        fronts,
-        site,
-      ) returns proposal {
-    result[0] == totals(state, proposal.policy, page, site)
-  }
+  claim result.size > 0 and result[0] == totals(state, policy, page, site)
 
-  claim if candidate is some(policy) { result[0] == totals(state, policy, page, site) }
-
-  var retained = read_reports(state, fronts, site)
-  spec all = retained
+  retained = read_reports(state, fronts, site)
   findings = Findings.of(retained, state.rulings(), page, fronts, site)
-  policy = candidate else findings.policy
+  trial_lines(state, policy, retained, findings, page, proof_only(fronts), site)
+}
+
+// The policy's totals, and then each source that it blocks.
+fn trial_lines(
+  state: State,
+  policy: Policy,
+  take retained: List<Retained>,
+  findings: Findings,
+  page: Page?,
+  fronts: ProofOnly<Set<Front>>,
+  site: Site,
+) -> List<Text> {
+  proved require are_reports_of(retained, state, fronts, site)
+  claim result.size > 0 and result[0] == totals(state, policy, page, site)
+
+  spec all = retained
   retained.retain(row => reports.is_in_scope(row.report.page, page))
 
   blocked_sources = trial.blocked_sources(policy, retained, site.origin)
@@ -232,4 +183,36 @@ fn test_policy(
   }
 
   lines
+}
+
+// ## What the totals mean
+
+spec fn totals(state: State, policy: Policy, page: Page?, site: Site) -> [u8] {
+  allowed = state.count_where(it => is_counted(it, page, policy, true, site))
+  blocked = state.count_where(it => is_counted(it, page, policy, false, site))
+  "allowed="
+    + signed_decimal(allowed)
+    + " blocked="
+    + signed_decimal(blocked)
+    + ending(state.all_refusals(:over_quota), state.all_refusals(:malformed))
+}
+
+spec fn ending(over_quota: Int, malformed: Int) -> [u8] {
+  opaque
+  unless_zero(" over-quota=", over_quota) + unless_zero(" malformed=", malformed)
+}
+
+spec fn unless_zero(label: [u8], count: Int) -> [u8] {
+  if count == 0 { "" } else { label + signed_decimal(count) }
+}
+
+spec fn is_counted(
+  report: Report,
+  page: Page?,
+  policy: Policy,
+  as_allowed: Bool,
+  site: Site,
+) -> Bool {
+  (page is none or page == report.page)
+    and policy.allows(report.kind, report.source, site.origin) == as_allowed
 }
