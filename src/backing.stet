@@ -39,103 +39,157 @@ fn with_backing(
             and supports(done, need, retained, rulings, fronts, site)))
     }
 
-    backable = backable_by(front, votes, withheld, site)
-    if backable.is_empty() { continue }
-    hosts = ballots.back_hosts(retained.filter(row => row.front == front), backable, site)
-    add_ballot(edit tally, front, hosts)
+    add_votes(edit tally, front, backed_hosts(front, votes, withheld, retained, site))
   }
 
   tally
 }
 
-// A front's lost wildcards, and the hosts that it has missed beside one that it vouches for.
-fn backable_by(
+// The hosts that a front backs, where that counts. Each takes two of its browsers, and has to be
+// under one of `wildcards` or be one of `neighbours`, which are README.md's two conditions.
+fn backed_hosts(
+  front: Front,
+  votes: Map<Need, Votes>,
+  withheld: Set<Entry>,
+  retained: [Retained],
+  site: Site,
+) -> Map<Need, Support> {
+  spec own = retained.filter(row => row.front == front)
+
+  proved require are_exact(votes, retained, site)
+
+  claim every host: Need {
+    result.has(host)
+      == (may_back(front, host, votes, withheld, site)
+        and ballots.has_two_browsers(own, host, site))
+  } by {
+    ballots.has_evidence(own, host, site)
+  }
+
+  claim every host, support in result { ballots.is_exact(host, support, own, site) }
+
+  wildcards = own_wildcards(front, votes, withheld, site)
+  neighbours = neighbours_of_own_hosts(front, votes, withheld, site)
+  var backed = Map<Need, Support>()
+  if wildcards.is_empty() and neighbours.is_empty() { return backed }
+
+  out_of = browsers_by_page(front, votes)
+  rows = retained.filter(row => row.front == front)
+  by_need = rows.group_by(row => ballots.need_in(row.report))
+  for host, sightings in by_need {
+    invariant every done, support in backed {
+      may_back(front, done, votes, withheld, site)
+        and ballots.has_two_browsers(own, done, site)
+        and ballots.is_exact(done, support, own, site)
+    }
+
+    invariant every done, _ in by_need {
+      _rest.has(done)
+        or backed.has(done)
+        or not may_back(front, done, votes, withheld, site)
+        or not ballots.has_two_browsers(own, done, site)
+    }
+
+    wildcard = host.wildcard(site) else continue
+    if not wildcards.has(wildcard) and not neighbours.has(host) { continue }
+    browsers = Set.of(sightings.map(row => row.report.browser))
+    proof count_backers(browsers, sightings, own, host, site)
+    if browsers.size >= 2 {
+      backed[host] = Support { browsers: browsers.size, out_of: out_of[host.page] }
+    }
+  }
+
+  backed
+}
+
+// The first condition: the front vouches for the host's wildcard.
+fn own_wildcards(
   front: Front,
   votes: Map<Need, Votes>,
   withheld: Set<Entry>,
   site: Site,
-) -> Backable {
+) -> Set<Need> {
   claim every need: Need {
-    result.has(need) == is_backable(need, front, votes, withheld, site)
+    result.has(need)
+      == (ballots.is_wildcard(need.pattern)
+        and has_vote(votes, need, front)
+        and backing_counts(need, votes, withheld, site))
   }
 
-  claim are_out_of(result, front, votes)
-
-  var backable = Backable()
-  var missed = Map<Need, Need>()  // Each host that only other fronts vouch for, with its wildcard.
-  for need, voters in votes {
-    invariant every done: Need {
-      backable.has(done)
-        == (not _rest.has(done) and is_lost_wildcard(done, front, votes, withheld, site))
-    }
-
-    invariant every done: Need {
-      missed.has(done)
-        == (not _rest.has(done) and is_missed_host(done, front, votes, withheld, site))
-    }
-
-    invariant every host, wildcard in missed { ballots.wildcard_over(host, site) == wildcard }
-    invariant are_out_of(backable, front, votes)
-
-    if voters.get(front) is some(support) {
-      if need.pattern is :origins(Origins { hosts: :subdomains_of(_), .. })
-          and is_lost(need, votes, withheld, site) {
-        backable[need] = support.out_of
-      }
-    } else if not voters.is_empty()
-        and need.wildcard(site) is some(wildcard)
-        and is_lost(wildcard, votes, withheld, site) {
-      missed[need] = wildcard
-    }
-  }
-
-  if missed.is_empty() { return backable }
-  in_use = wildcards_in_use(front, votes, site)
-  for host, wildcard in missed {
-    invariant every done: Need {
-      backable.has(done)
-        == (not _rest.has(done) and is_backable(done, front, votes, withheld, site))
-    }
-
-    invariant are_out_of(backable, front, votes)
-
-    if in_use.get(wildcard) is some(out_of) { backable[host] = out_of }
-  }
-
-  backable
+  Set.of(vouched_needs(front, votes).filter(need => {
+    need.pattern is :origins(Origins { hosts: :subdomains_of(_), .. })
+      and backing_counts(need, votes, withheld, site)
+  }))
 }
 
-// The wildcards over the hosts that a front vouches for, each with its page type's browsers.
-fn wildcards_in_use(front: Front, votes: Map<Need, Votes>, site: Site) -> Map<Need, Int> {
-  claim every wildcard: Need {
-    result.has(wildcard) == has_vote_under(wildcard, front, votes, site)
+// The second condition: the front vouches for a different host that counts toward the same
+// wildcard, and some other front vouches for this one.
+fn neighbours_of_own_hosts(
+  front: Front,
+  votes: Map<Need, Votes>,
+  withheld: Set<Entry>,
+  site: Site,
+) -> Set<Need> {
+  claim every host: Need {
+    result.has(host)
+      == (ballots.wildcard_over(host, site) is some(wildcard)
+        and is_neighbour(front, host, wildcard, votes, site)
+        and backing_counts(wildcard, votes, withheld, site))
   }
 
-  claim are_out_of(result, front, votes)
+  others = votes.filter_map((host, voters) => {
+    if voters.is_empty() or voters.has(front) { return none }
+    wildcard = try host.wildcard(site)
+    if backing_counts(wildcard, votes, withheld, site) { (host, wildcard) } else { none }
+  })
 
-  var in_use = Map<Need, Int>()
-  for need, voters in votes {
-    invariant every wildcard, _ in in_use { has_vote_under(wildcard, front, votes, site) }
-    invariant every done: Need {
-      if not _rest.has(done)
-          and has_vote(votes, done, front)
-          and ballots.wildcard_over(done, site) is some(wildcard) {
-        in_use.has(wildcard)
-      }
-    }
-
-    invariant are_out_of(in_use, front, votes)
-
-    support = voters.get(front) else continue
-    if need.wildcard(site) is some(wildcard) { in_use[wildcard] = support.out_of }
+  prove every host: Need, wildcard: Need {
+    others.has((host, wildcard))
+      == (is_vouched_by_others(front, host, votes)
+        and ballots.wildcard_over(host, site) == wildcard
+        and backing_counts(wildcard, votes, withheld, site))
   }
 
-  in_use
+  // Finding a wildcard takes a pass over the permits, and fronts mostly agree.
+  if others.is_empty() { return Set() }
+
+  over_own = Set.of(vouched_needs(front, votes).filter_map(need => need.wildcard(site)))
+  prove every wildcard: Need {
+    over_own.has(wildcard) == has_vote_under(wildcard, front, votes, site)
+  }
+
+  Set.of(others.filter(((_, wildcard)) => over_own.has(wildcard)).map(((host, _)) => host))
 }
 
-// Too few fronts vouch for the wildcard, or it's withheld.
-fn is_lost(wildcard: Need, votes: Map<Need, Votes>, withheld: Set<Entry>, site: Site) -> Bool {
+// Backing counts for nothing where the wildcard is itself proposed by the votes.
+fn backing_counts(
+  wildcard: Need,
+  votes: Map<Need, Votes>,
+  withheld: Set<Entry>,
+  site: Site,
+) -> Bool {
   (votes.get(wildcard)?.size else 0) < site.bar.fronts or withheld.has(wildcard.entry())
+}
+
+fn vouched_needs(front: Front, votes: Map<Need, Votes>) -> List<Need> {
+  claim every need: Need { result.has(need) == has_vote(votes, need, front) }
+
+  votes.filter_map((need, voters) => if voters.has(front) { need } else { none })
+}
+
+// How many browsers the front saw on each page type where it has a vote, as it has wherever it
+// backs a host.
+fn browsers_by_page(front: Front, votes: Map<Need, Votes>) -> Map<Page, Int> {
+  claim are_out_of(result, front, votes)
+
+  var out_of = Map<Page, Int>()
+  for need, voters in votes {
+    invariant are_out_of(out_of, front, votes)
+
+    if voters.get(front) is some(support) { out_of[need.page] = support.out_of }
+  }
+
+  out_of
 }
 
 // ## When backing counts

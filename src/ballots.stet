@@ -26,15 +26,12 @@ pub fn Need.wildcard(self, site: Site) -> Need? {
   Need { ..self, pattern: try site.permits.wildcard_for(@kind, :origin(origin), site.origin) }
 }
 
-fn need_in(report: Report) -> Need {
+// The need for just the report's own source.
+pub fn need_in(report: Report) -> Need {
   Need { kind: report.kind, pattern: patterns.narrowest_for(report.source), page: report.page }
 }
 
 pub type Ballot = Map<Need, Support>
-
-// The hosts that a front backs if two of its browsers reported them, where a wildcard stands for
-// all of its hosts. Each has the number of browsers that the front saw on that page type.
-pub type Backable = Map<Need, Int>
 
 // `rows` are one front's reports.
 pub fn cast(rows: [Retained], site: Site) -> Ballot {
@@ -142,44 +139,6 @@ fn vouch(
 
     ballot[Need { kind, pattern, page }] = support
   }
-}
-
-// The hosts that a front backs. `rows` are its reports.
-pub fn back_hosts(rows: [Retained], backable: Backable, site: Site) -> Ballot {
-  proved require every need, out_of in backable {
-    out_of == rule.browsers_on(rows, need.page).size()
-  }
-
-  claim every need: Need { result.has(need) == is_backed(need, backable, rows, site) } by {
-    has_evidence(rows, need, site)
-  }
-
-  claim every need, support in result { is_exact(need, support, rows, site) }
-
-  var hosts = Ballot()
-  groups = rows.group_by(row => (row.report.kind, row.report.source, row.report.page))
-  for (kind, source, page), sightings in groups {
-    invariant every need, support in hosts {
-      is_backed(need, backable, rows, site) and is_exact(need, support, rows, site)
-    }
-
-    invariant every row in rows {
-      _rest.has((row.report.kind, row.report.source, row.report.page))
-        or hosts.has(need_in(row.report))
-        or not is_backed(need_in(row.report), backable, rows, site)
-    }
-
-    host = Need { kind, pattern: patterns.narrowest_for(source), page }
-    if source == :origin(site.origin) { continue }
-    wildcard = site.permits.wildcard_for(kind, source, site.origin) else continue
-    out_of =
-      backable.get(Need { kind, pattern: wildcard, page }) else backable.get(host) else continue
-    browsers = Set.of(sightings.map(row => row.report.browser))
-    proof count_backers(browsers, sightings, evidence(rows, kind, host.pattern, site), page)
-    if browsers.size >= 2 { hosts[host] = Support { browsers: browsers.size, out_of } }
-  }
-
-  hosts
 }
 
 // ## What a vote means

@@ -1,8 +1,8 @@
 // Combines the front servers' ballots and the developers' rulings into a proposed policy.
-part backing, guarantees, lemmas/proposals
+part backing, guarantees, lemmas/backing, lemmas/proposals
 
 import ./audience { Support }
-import ./ballots { Backable, Ballot, Need }
+import ./ballots { Need }
 import ./patterns { Origins, Pattern }
 import ./permits { Permit }
 import ./policies { Entry, Policy }
@@ -113,27 +113,27 @@ fn count_votes(retained: [Retained], fronts: Set<Front>, site: Site) -> Map<Need
 
     ballot = ballots.cast(retained.filter(row => row.front == front), site)
     prove every need: Need { ballot.has(need) == vouches(front, need, retained, site) }
-    add_ballot(edit votes, front, ballot)
+    add_votes(edit votes, front, ballot)
   }
 
   votes
 }
 
-// A front counts once for a need, however many of its ballots have it.
-fn add_ballot(edit votes: Map<Need, Votes>, front: Front, ballot: Ballot) {
+// A front counts once for a need, even if it both vouches for it and backs it.
+fn add_votes(edit votes: Map<Need, Votes>, front: Front, added: Map<Need, Support>) {
   claim every need: Need, voter: Front {
     has_vote(votes, need, voter)
-      == (has_vote(old votes, need, voter) or (voter == front and ballot.has(need)))
+      == (has_vote(old votes, need, voter) or (voter == front and added.has(need)))
   }
 
-  claim are_taken_from(votes, old votes, front, ballot)
+  claim are_taken_from(votes, old votes, front, added)
 
-  for need, support in ballot {
-    invariant are_taken_from(votes, old votes, front, ballot)
+  for need, support in added {
+    invariant are_taken_from(votes, old votes, front, added)
     invariant every done: Need, voter: Front {
       has_vote(votes, done, voter)
         == (has_vote(old votes, done, voter)
-          or (voter == front and ballot.has(done) and not _rest.has(done)))
+          or (voter == front and added.has(done) and not _rest.has(done)))
     }
 
     votes.get_or_insert(need, Votes()).set(front, support)

@@ -39,13 +39,6 @@ spec fn is_gathered(
   not is_candidate(source, site) or (lists.get((kind, wildcard)) is some(list) and list.has(row))
 }
 
-spec fn is_backed(need: Need, backable: Backable, rows: [Retained], site: Site) -> Bool {
-  opaque
-  wildcard_over(need, site) is some(wildcard)
-    and (backable.has(wildcard) or backable.has(need))
-    and has_two_browsers(rows, need, site)
-}
-
 // Once a wildcard's hosts have been judged, the ballot says which pages need them.
 proof fn own_votes(
   ballot: Ballot,
@@ -77,24 +70,7 @@ proof fn own_votes(
   }
 }
 
-proof fn count_backers(
-  browsers: Set<Browser>,
-  sightings: [Retained],
-  found: [Retained],
-  page: Page,
-) {
-  spec tags = sightings.map(row => row.report.browser)
-
-  require every browser: Browser { browsers.has(browser) == tags.has(browser) }
-  require every row in sightings { found.has(row) and row.report.page == page }
-  require every row in found { row.report.page != page or sightings.has(row) }
-
-  claim browsers.size == rule.browsers_on(found, page).size()
-
-  prove every browser: Browser { tags.has(browser) == rule.saw(found, browser, page) }
-}
-
-proof fn has_evidence(rows: [Retained], need: Need, site: Site) {
+pub proof fn has_evidence(rows: [Retained], need: Need, site: Site) {
   claim if vouches(rows, need, site) or has_two_browsers(rows, need, site) {
     any row in rows {
       row.report.page == need.page

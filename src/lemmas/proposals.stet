@@ -17,71 +17,17 @@ spec fn is_vote(votes: Map<Need, Votes>, need: Need, front: Front, support: Supp
   votes.get(need) is some(voters) and voters.get(front) is some(own) and identical(own, support)
 }
 
-spec fn is_lost_wildcard(
-  need: Need,
-  front: Front,
-  votes: Map<Need, Votes>,
-  withheld: Set<Entry>,
-  site: Site,
-) -> Bool {
-  ballots.is_wildcard(need.pattern)
-    and has_vote(votes, need, front)
-    and is_lost(need, votes, withheld, site)
-}
-
-spec fn is_missed_host(
-  need: Need,
-  front: Front,
-  votes: Map<Need, Votes>,
-  withheld: Set<Entry>,
-  site: Site,
-) -> Bool {
-  (votes.get(need)?.size else 0) > 0
-    and not has_vote(votes, need, front)
-    and ballots.wildcard_over(need, site) is some(wildcard)
-    and is_lost(wildcard, votes, withheld, site)
-}
-
-spec fn is_backable(
-  need: Need,
-  front: Front,
-  votes: Map<Need, Votes>,
-  withheld: Set<Entry>,
-  site: Site,
-) -> Bool {
-  is_lost_wildcard(need, front, votes, withheld, site)
-    or (is_missed_host(need, front, votes, withheld, site)
-      and ballots.wildcard_over(need, site) is some(wildcard)
-      and has_vote_under(wildcard, front, votes, site))
-}
-
-spec fn has_vote_under(wildcard: Need, front: Front, votes: Map<Need, Votes>, site: Site) -> Bool {
-  opaque
-  any host: Need {
-    ballots.wildcard_over(host, site) == wildcard and has_vote(votes, host, front)
-  }
-}
-
-// Each number is from one of the front's votes on the same page type.
-spec fn are_out_of(numbers: Map<Need, Int>, front: Front, votes: Map<Need, Votes>) -> Bool {
-  every need, out_of in numbers {
-    any other, voters in votes {
-      other.page == need.page and voters.get(front) is some(support) and support.out_of == out_of
-    }
-  }
-}
-
-// Each vote is an earlier one, or is on the front's ballot.
+// Each vote is an earlier one, or is one of the front's new ones.
 spec fn are_taken_from(
   votes: Map<Need, Votes>,
   earlier: Map<Need, Votes>,
   front: Front,
-  ballot: Ballot,
+  added: Map<Need, Support>,
 ) -> Bool {
   every need, voters in votes {
     every voter, support in voters {
       is_vote(earlier, need, voter, support)
-        or (voter == front and ballot.get(need) is some(own) and identical(own, support))
+        or (voter == front and added.get(need) is some(own) and identical(own, support))
     }
   }
 }
