@@ -33,19 +33,38 @@ pub fn need_in(report: Report) -> Need {
 
 pub type Ballot = Map<Need, Support>
 
+type BySource = Map<(Kind, Source), List<Retained>>
+type ByWildcard = Map<(Kind, Pattern), List<Retained>>
+
 // `rows` are one front's reports.
 pub fn cast(rows: [Retained], site: Site) -> Ballot {
-  claim every need: Need { result.has(need) == vouches(rows, need, site) } by {
-    has_evidence(rows, need, site)
-  }
-
+  claim every need: Need { result.has(need) == vouches(rows, need, site) }
   claim every need, support in result { is_exact(need, support, rows, site) }
 
   audience = Audience.of(rows)
+  by_source = rows.group_by(row => (row.report.kind, row.report.source))
+  for_sources = judge_sources(by_source, audience, site)
+  by_wildcard = gather_hosts(by_source, proof_only(rows), site)
+  for_wildcards = judge_wildcards(by_wildcard, for_sources, audience, site)
+
+  var ballot = for_sources
+  for need, support in for_wildcards { ballot[need] = support }
+  ballot
+}
+
+// The votes for single sources.
+fn judge_sources(by_source: BySource, audience: Audience, site: Site) -> Ballot {
+  spec rows = audience.rows
+  proved require are_grouped(by_source, rows)
+  claim is_sound(result, rows, site)
+  claim every need: Need {
+    if not is_wildcard(need.pattern) and vouches(rows, need, site) { result.has(need) }
+  } by {
+    has_evidence(rows, need, site)
+  }
+
   var ballot = Ballot()
-  var by_wildcard = Map<(Kind, Pattern), List<Retained>>()
-  groups = rows.group_by(row => (row.report.kind, row.report.source))
-  for (kind, source), sightings in groups {
+  for (kind, source), sightings in by_source {
     invariant is_sound(ballot, rows, site)
     invariant every row in rows {
       if not _rest.has((row.report.kind, row.report.source))
@@ -54,6 +73,22 @@ pub fn cast(rows: [Retained], site: Site) -> Ballot {
       }
     }
 
+    // The site's own origin is always allowed, and an add-on's own files never are.
+    if source == :origin(site.origin) or source.is_add_on_file() { continue }
+    prove same_rows(sightings, evidence(rows, kind, patterns.narrowest_for(source), site))
+    vouch(edit ballot, kind, patterns.narrowest_for(source), sightings, audience, site)
+  }
+
+  ballot
+}
+
+// The reports of the hosts that count toward each wildcard.
+fn gather_hosts(by_source: BySource, rows: ProofOnly<List<Retained>>, site: Site) -> ByWildcard {
+  proved require are_grouped(by_source, rows)
+  claim are_gathered(result, rows, site)
+
+  var by_wildcard = ByWildcard()
+  for (kind, source), sightings in by_source {
     invariant every key, hosts in by_wildcard {
       is_wildcard(key.1) and every row in hosts { hosts_under(rows, key.0, key.1, site).has(row) }
     }
@@ -62,12 +97,13 @@ pub fn cast(rows: [Retained], site: Site) -> Ballot {
       _rest.has((row.report.kind, row.report.source)) or is_gathered(row, by_wildcard, site)
     }
 
-    // The site's own origin is always allowed, and an add-on's own files never are.
-    if source == :origin(site.origin) or source.is_add_on_file() { continue }
-    prove same_rows(sightings, evidence(rows, kind, patterns.narrowest_for(source), site))
-    vouch(edit ballot, kind, patterns.narrowest_for(source), sightings, audience, site)
-
+    if source == :origin(site.origin) { continue }
     wildcard = site.permits.wildcard_for(kind, source, site.origin) else continue
+    prove is_candidate(source, site)
+    prove every row in sightings {
+      rows.has(row) and row.report.kind == kind and row.report.source == source
+    }
+
     prove every row in sightings { hosts_under(rows, kind, wildcard, site).has(row) }
     spec earlier = by_wildcard
     by_wildcard.get_or_insert((kind, wildcard), []).extend(sightings)
@@ -79,22 +115,36 @@ pub fn cast(rows: [Retained], site: Site) -> Ballot {
     }
   }
 
+  by_wildcard
+}
+
+// The votes for wildcards, which are judged on what the votes for single sources leave over.
+fn judge_wildcards(
+  by_wildcard: ByWildcard,
+  for_sources: Ballot,
+  audience: Audience,
+  site: Site,
+) -> Ballot {
+  spec rows = audience.rows
+  proved require are_gathered(by_wildcard, rows, site), has_source_votes(for_sources, rows, site)
+  claim is_sound(result, rows, site)
+  claim every need: Need {
+    if is_wildcard(need.pattern) and vouches(rows, need, site) { result.has(need) }
+  } by {
+    has_evidence(rows, need, site)
+  }
+
+  var ballot = Ballot()
   for (kind, wildcard), hosts in by_wildcard {
     invariant is_sound(ballot, rows, site)
-    invariant every row in rows {
-      if is_candidate(row.report.source, site) {
-        is_judged(ballot, row.report.kind, patterns.narrowest_for(row.report.source), rows, site)
-      }
-    }
-
     invariant every key, _ in by_wildcard {
       _rest.has(key) or is_judged(ballot, key.0, key.1, rows, site)
     }
 
     prove same_rows(hosts, hosts_under(rows, kind, wildcard, site))
     proof rule.same_pool(hosts, rows, hosts_under(rows, kind, wildcard, site), rows, site.bar)
-    proof own_votes(ballot, kind, wildcard, hosts, rows, site)
-    pool = audience.pool(hosts, report => ballot.has(need_in(report)), site.bar)
+    proof own_votes(for_sources, kind, wildcard, hosts, rows, site)
+    pool = audience.pool(hosts, report => for_sources.has(need_in(report)), site.bar)
     vouch(edit ballot, kind, wildcard, pool, audience, site)
   }
 

@@ -28,18 +28,33 @@ spec fn is_judged(
   }
 }
 
+// Each source has just its own reports.
+spec fn are_grouped(by_source: BySource, rows: [Retained]) -> Bool {
+  (every row in rows { by_source.has((row.report.kind, row.report.source)) })
+    and every key, sightings in by_source { same_rows(sightings, reports_of(rows, key.0, key.1)) }
+}
+
+// Each wildcard has just its hosts' reports.
+spec fn are_gathered(by_wildcard: ByWildcard, rows: [Retained], site: Site) -> Bool {
+  (every row in rows { is_gathered(row, by_wildcard, site) }) and every key, hosts in by_wildcard {
+    is_wildcard(key.1) and every row in hosts { hosts_under(rows, key.0, key.1, site).has(row) }
+  }
+}
+
 // If the row's host counts toward a wildcard, the row is in that wildcard's list.
-spec fn is_gathered(
-  row: Retained,
-  lists: Map<(Kind, Pattern), List<Retained>>,
-  site: Site,
-) -> Bool {
+spec fn is_gathered(row: Retained, lists: ByWildcard, site: Site) -> Bool {
   Report { kind, source, .. } = row.report
   wildcard = site.permits.wildcard_for(kind, source, site.origin) else return true
   not is_candidate(source, site) or (lists.get((kind, wildcard)) is some(list) and list.has(row))
 }
 
-// Once a wildcard's hosts have been judged, the ballot says which pages need them.
+spec fn has_source_votes(ballot: Ballot, rows: [Retained], site: Site) -> Bool {
+  every need: Need {
+    is_wildcard(need.pattern) or ballot.has(need) == vouches(rows, need, site)
+  }
+}
+
+// The votes for single sources say which pages need each of a wildcard's hosts.
 proof fn own_votes(
   ballot: Ballot,
   kind: Kind,
@@ -48,10 +63,8 @@ proof fn own_votes(
   rows: [Retained],
   site: Site,
 ) {
-  require is_sound(ballot, rows, site), same_rows(hosts, hosts_under(rows, kind, wildcard, site))
-  require every row in hosts {
-    is_judged(ballot, kind, patterns.narrowest_for(row.report.source), rows, site)
-  }
+  require has_source_votes(ballot, rows, site)
+  require same_rows(hosts, hosts_under(rows, kind, wildcard, site))
 
   claim every row in hosts {
     ballot.has(need_in(row.report)) == rule.is_needed(
