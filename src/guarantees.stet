@@ -156,6 +156,10 @@ pub proof fn a_plain_need_can_load(
         site,
       )
     }
+
+    prove vouchers(need, retained, fronts, site) >= site.bar.fronts
+    compare_with_vouchers(need, retained, rulings, fronts, site)
+    prove has_place(kind, need.pattern, retained, rulings, scope, fronts, site)
   }
 
   prove if propose(retained, rulings, scope, fronts, site) returns proposal {
