@@ -17,19 +17,17 @@ None.
 11. **Privacy.** The path and the query of an address, which could identify a patient, are never stored. Nor is any part of a refused line.
 
 ## Other rules
-- Browsers are told apart by their tags alone.
-- The proposal always allows `'self'`, whatever was reported, and the site has to be on HTTPS.
-- The server refuses to start, with exit code 2, if it has fewer fronts than the bar asks for, or if a front and a developer share a token.
-- A front that's removed from FRONT_TOKENS loses its vote at the next start, unless `formerly` lists its name. Its reports and refusals still count in BLOCKED and TEST until they expire.
-- Queries run one at a time, and one that has waited a minute gets `ERR busy`. A connection that's silent for five minutes is closed.
-- `ERR down` closes the connection, and a refused line whose count can't be saved gets it in place of its own `ERR`. After it or a lost connection, an unconfirmed report or change of ruling may have been saved, or the report counted as refused. Sending a report again can add to the counts of reports or refusals, but not to those of browsers.
+- The server won't start, and exits with code 2, if a front and a developer share a token, if the origin isn't on HTTPS, or if `formerly` is malformed.
+- Queries run one at a time. A connection that's silent for five minutes is closed.
+- A refused line whose count can't be saved gets `ERR down` in place of its own `ERR`. After `ERR down` or a lost connection, an unconfirmed report or change of ruling may have been saved, or the report counted as refused. Sending a report again can add to the counts of reports or refusals, but not to those of browsers.
 - A report is dated when it's saved. A day's reports are removed within about a minute of their retention's end, and count until then. The store's files can hold them for a day longer.
 - Nothing older is dropped to make room under a quota, and a repeat of a report that's already kept that day is always accepted.
+- A refusal is counted on disk before its `ERR` is sent, and so is each repeat of it. The totals are for all retained days and fronts, including removed ones.
 - An IPv4 address is treated as a host name.
 - A report whose source reads as the scheme `self`, such as `SELF` or `self:x`, is refused like that word. One that an earlier release saved counts as blocked under `'self'` until it expires, and SEEN shows it.
 - A saved ruling stays, and can be withdrawn, even if ACCEPT or REJECT wouldn't take it today. If its source has become the site's own origin, an acceptance still adds its entry beside `'self'`, and a rejection still withholds every other entry over it.
 - A vote for a host lets its front back the host's neighbours even if that host is rejected.
-- A list in `formerly` may repeat a name, or hold its own front's present name, to no effect.
+- A list in `formerly` may be empty, repeat a name, or hold its own front's present name or a name with no reports, to no effect.
 - TEST takes a bare word for a host, as a browser does, and ignores directives about other things, such as `style-src` and `report-uri`. It refuses a directive that it doesn't know, and `script-src-elem`, `script-src-attr`, `sandbox` and `upgrade-insecure-requests`, whose effect the reports don't show.
 - `EVIDENCE page=NAME` includes the acceptances for the whole site, with `*` for their page.
 - EVIDENCE and SEEN sort a line's fronts by the whole word, so `east2=1/9` comes before `east=1/9`.
