@@ -95,6 +95,7 @@ fn backed_hosts(
     browsers = Set.of(sightings.map(row => row.report.browser))
     proof count_backers(browsers, sightings, own, host, site)
     if browsers.size >= 2 {
+      prove out_of.has(host.page)  // Either condition takes a vote on this page type.
       backed[host] = Support { browsers: browsers.size, out_of: out_of[host.page] }
     }
   }
@@ -177,15 +178,15 @@ fn vouched_needs(front: Front, votes: Map<Need, Votes>) -> List<Need> {
   votes.filter_map((need, voters) => if voters.has(front) { need } else { none })
 }
 
-// How many browsers the front saw on each page type where it has a vote, as it has wherever it
-// backs a host.
+// How many browsers the front saw on each page type where it has a vote.
 fn browsers_by_page(front: Front, votes: Map<Need, Votes>) -> Map<Page, Int> {
   claim are_out_of(result, front, votes)
+  claim every need: Need {
+    if has_vote(votes, need, front) { result.has(need.page) }
+  }
 
   var out_of = Map<Page, Int>()
   for need, voters in votes {
-    invariant are_out_of(out_of, front, votes)
-
     if voters.get(front) is some(support) { out_of[need.page] = support.out_of }
   }
 

@@ -65,7 +65,6 @@ fn judge_sources(by_source: BySource, audience: Audience, site: Site) -> Ballot 
 
   var ballot = Ballot()
   for (kind, source), sightings in by_source {
-    invariant is_sound(ballot, rows, site)
     invariant every row in rows {
       if not _rest.has((row.report.kind, row.report.source))
           and is_candidate(row.report.source, site) {
@@ -99,12 +98,10 @@ fn gather_hosts(by_source: BySource, rows: ProofOnly<List<Retained>>, site: Site
 
     if source == :origin(site.origin) { continue }
     wildcard = site.permits.wildcard_for(kind, source, site.origin) else continue
-    prove is_candidate(source, site)
     prove every row in sightings {
       rows.has(row) and row.report.kind == kind and row.report.source == source
     }
 
-    prove every row in sightings { hosts_under(rows, kind, wildcard, site).has(row) }
     spec earlier = by_wildcard
     by_wildcard.get_or_insert((kind, wildcard), []).extend(sightings)
 
@@ -136,7 +133,6 @@ fn judge_wildcards(
 
   var ballot = Ballot()
   for (kind, wildcard), hosts in by_wildcard {
-    invariant is_sound(ballot, rows, site)
     invariant every key, _ in by_wildcard {
       _rest.has(key) or is_judged(ballot, key.0, key.1, rows, site)
     }
@@ -179,10 +175,6 @@ fn vouch(
   proof rule.same_counts(sightings, evidence(rows, kind, pattern, site))
   for page, support in pages {
     invariant is_sound(ballot, rows, site)
-    invariant every need: Need {
-      if (old ballot).has(need) { ballot.has(need) }
-    }
-
     invariant every done, _ in pages {
       _rest.has(done) or ballot.has(Need { kind, pattern, page: done })
     }

@@ -157,7 +157,6 @@ pub proof fn a_plain_need_can_load(
       )
     }
 
-    prove vouchers(need, retained, fronts, site) >= site.bar.fronts
     compare_with_vouchers(need, retained, rulings, fronts, site)
     prove has_place(kind, need.pattern, retained, rulings, scope, fronts, site)
   }

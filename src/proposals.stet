@@ -88,6 +88,14 @@ pub fn propose(
   }
 
   wanted = wanted_entries(tally, rulings, page, site)
+
+  // Without this step, the claim about needs takes a long search.
+  prove every kind: Kind, pattern: Pattern {
+    has_place(kind, pattern, retained, rulings, page, fronts, site)
+      == (pattern is :site
+        or (wanted.has(Entry { kind, pattern }) and not withheld.has(Entry { kind, pattern })))
+  }
+
   policy = policy_of(wanted.filter(entry => not withheld.has(entry)))
 
   // The tally may have more hosts than it would with nothing rejected, but their wildcards are
@@ -105,7 +113,6 @@ fn count_votes(retained: [Retained], fronts: Set<Front>, site: Site) -> Map<Need
 
   var votes = Map<Need, Votes>()
   for front in fronts {
-    invariant are_exact(votes, retained, site)
     invariant every need: Need, done: Front {
       has_vote(votes, need, done)
         == (fronts.has(done) and not _rest.has(done) and vouches(done, need, retained, site))

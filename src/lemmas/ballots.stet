@@ -77,7 +77,6 @@ proof fn own_votes(
     sightings = rule.reports_of_host(hosts, row.report.source)
     found = evidence(rows, kind, patterns.narrowest_for(row.report.source), site)
     prove row.report.kind == kind and is_candidate(row.report.source, site)
-    prove ballot.has(need_in(row.report)) == vouches(rows, need_in(row.report), site)
     prove same_rows(sightings, found)
     same_needs(sightings, rows, found, rows, site)
   }
