@@ -246,7 +246,7 @@ A browser counts once however much it sends, but one can still tip a source that
 These hold for any reports, rulings and settings. They're about calls that finish, and take the store's tables and the token check at their word. `stet prove --list-claims` prints the claims. Three gaps apply throughout:
 - **The rule is proved to be followed, and not to be right.** Whether it tells real needs from add-ons is only tested.
 - **Most reading and printing is only tested.** That covers the settings, stored rulings, every request line but TEST's, and every answer but the first line of TEST and BLOCKED. So the proposal is proved as it's worked out, and that PROPOSE and EVIDENCE show the right one is only tested.
-- **What an entry allows is only partly proved.** `'self'`, `*`, `data:`, `blob:` and one HTTPS origin are proved to match just what they should, and inline code and eval to take their keywords. `*.a.example` is proved to match only hosts that end in `.a.example`. The rest is only tested, such as that it matches all of them. Matching follows CSP Level 3, and hasn't been compared with a real browser.
+- **What an entry allows is only partly proved,** and "allows" and "can load" below mean by this program's matching. `'self'`, `*`, `data:`, `blob:` and one HTTPS origin are proved to match just what they should, and inline code and eval to take their keywords. `*.a.example` is proved to match only hosts that end in `.a.example`. The rest is only tested, such as that it matches all of them. Matching follows CSP Level 3, and hasn't been compared with a real browser.
 
 **The proposal**
 - **Floods.** Whichever browser and front you suspect, each entry besides `'self'` was accepted by a developer, or allows something that another browser reported through another front. Repeating or reordering reports changes no entry.
@@ -264,7 +264,7 @@ These hold for any reports, rulings and settings. They're about calls that finis
 - Given that page type's reports, each blocked source's three numbers are exact.
 
 **The reports and rulings**
-- Adding a report counts it once and lowers no other count. It's refused only if it needs a new row and its own front or browser has used up that day's quota.
+- Adding a report counts it once and lowers no other count. It's refused only if it needs a new row and its own front or browser has used up that day's quota. That each report which gets `OK` was added is only tested.
 - Each line that's refused as over a quota or malformed is counted once, for its own day and front, and no other line is.
 - A path, query or fragment after an origin is dropped. An address that spells out its default port, or pads its port with zeros, isn't covered.
 - Reports are saved only under the name of the front whose token was accepted. Only a developer who has signed in gets an answer to a query, or changes a ruling.
