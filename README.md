@@ -133,7 +133,7 @@ In the file that `--config` names, only `origin` is required. There are no permi
 | 101, 102 | It hit a bug, or ran out of memory. |
 
 ### Memory and time
-A million rows, a third of them as long as is allowed, took 1.5 GB of memory at the peak, 3 s for PROPOSE and 4 s for BLOCKED. With every row under a permitted wildcard, that was up to 1.9 GB, 8 s and 12 s. **Memory can pass those figures.** With 700,000 of the longest rows, each for a different host, it was 2.4 GB after BLOCKED. A query that reaches the limit in STET_MEMORY has its connection reset.
+A million rows, a third of them as long as is allowed, took 1.5 GB of memory at the peak, 4 s for PROPOSE and 8 s for BLOCKED. With every row under a permitted wildcard, that was up to 1.9 GB, 8 s and 12 s. **Memory can pass those figures.** With 700,000 of the longest rows, each for a different host, it was 2.4 GB after BLOCKED. A query that reaches the limit in STET_MEMORY has its connection reset.
 
 Rulings and page types have no limit. A thousand rulings made no difference that showed, but a lying front can slow the queries, within its quota. A week of crafted reports made PROPOSE take about 15 s and BLOCKED 33 s.
 
